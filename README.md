@@ -1,0 +1,3 @@
+# vcredit
+
+Simulates a server whose cores are shared by many towns' virtual machines.

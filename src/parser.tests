@@ -1,0 +1,78 @@
+const header = "cores 2\nduration 1s\n"
+
+fn problem(input: [u8]) -> Text {
+  _ = parse(input) catch e { return "{e.line else 0}: {e.message}" }
+  "accepted"
+}
+
+test "it reads every part of the format" {
+  text = """
+    # The whole office.
+    cores 2
+    duration 3s  # Not long.
+    slice 5ms
+    seed 7
+
+    guest Åre weight 300 vcpus 4 quantum 250us
+      tasks 2: compute 1ms..3ms,syscall 5us , sleep 1s
+    guest idle
+    """
+  steps: List<Step> = [
+    Step { action: :compute, shortest: 1000, longest: 3000 },
+    Step { action: :syscall, shortest: 5, longest: 5 },
+    Step { action: :sleep, shortest: 1_000_000, longest: 1_000_000 },
+  ]
+  programs: List<Program> = [Program { tasks: 2, steps }]
+  guests: List<Guest> = [
+    Guest { name: "Åre", vcpus: 4, weight: 300, quantum: 250, programs },
+    Guest { name: "idle", vcpus: 1, weight: 100, quantum: 4000 },
+  ]
+  expect parse(text) == Workload { cores: 2, duration: 3_000_000, slice: 5000, seed: 7, guests }
+}
+
+test "a file from Windows reads the same" {
+  expect parse("\u{feff}cores 2\r\nduration 1s\r\nguest a\r\ntasks 1: sleep 1s\r\n")
+    == parse("{header}guest a\ntasks 1: sleep 1s")
+}
+
+test "a workload needs cores, a duration and a guest" {
+  expect problem("") == "0: the workload has no cores line"
+  expect problem("cores 1\nguest a") == "0: the workload has no duration line"
+  expect problem(header) == "0: the workload has no guests"
+}
+
+test "a mistake is reported with its line" {
+  (lines, message) = each(
+    ("cores 3", "3: cores is given twice"),
+    ("cores", "3: expected a guest, its tasks, or a setting and its value"),
+    ("core 3", "3: expected cores, duration, slice, seed, guest or tasks, but found 'core'"),
+    ("seed -1", "3: expected a 64-bit seed, but found '-1'"),
+    ("guest", "3: a guest needs a name"),
+    ("guest a\u{1b}", "3: a guest's name can't have control characters"),
+    ("guest a\nguest a", "4: there's already a guest called a"),
+    ("guest a vcpus 1 vcpus 2", "3: vcpus is given twice"),
+    ("guest a vcpus", "3: expected vcpus, weight or quantum, and its value, but found 'vcpus'"),
+    ("tasks 1: sleep 1s", "3: tasks need a guest above them"),
+    ("guest a\ntasks 1", "4: expected tasks COUNT: STEP, ..., but found 'tasks 1'"),
+    ("guest a\ntasks 1:", "4: expected compute TIME, syscall TIME or sleep TIME, but found ''"),
+    (
+      "guest a\ntasks 1: sleep 2s..1s",
+      "4: expected a range with its shorter time first, but found '2s..1s'",
+    ),
+  )
+  expect problem("{header}{lines}") == message
+}
+
+expect problem([0xff]) == "1: this isn't UTF-8"
+
+test "numbers are held to their ranges" {
+  expect parse_count("1") == 1 and parse_count("65536") == 65_536
+  expect parse_span("1us") == 1 and parse_span("1000000s") == 1_000_000_000_000
+  for word in ["0", "65537", "-1", "+1", "", "99999999999999999999"] {
+    expect parse_count(word) fails Mistake { .. }
+  }
+
+  for word in ["0us", "1000001s", "5", "ms", "1.5ms", "-1s", "9223372036854775807s"] {
+    expect parse_span(word) fails Mistake { .. }
+  }
+}

@@ -1,0 +1,29 @@
+// What to simulate: one host, and the guests that share it.
+import ./units { Count, Span }
+
+pub data Workload {
+  cores: Count,
+  duration: Span,
+  slice: Span = 10_000,  // The length of a processor's turn on a core.
+  seed: u64 = 1,
+  guests: List<Guest>,
+}
+
+pub data Guest {
+  name: Text,
+  vcpus: Count = 1,
+  weight: Count = 100,
+  quantum: Span = 4000,  // The length of a task's turn on a processor.
+  programs: List<Program> = [],
+}
+
+// Some identical tasks, each of which repeats the steps for the whole run.
+pub data Program { tasks: Count, steps: List<Step> } where steps.size > 0
+
+// Each time that a task takes a step, its length is drawn from this range.
+pub data Step { action: Action, shortest: Span, longest: Span } where shortest <= longest
+
+pub type Action =
+  | compute  // Work in user mode.
+  | syscall  // Work in kernel mode.
+  | sleep    // Leave the processor to other tasks.
