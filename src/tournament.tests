@@ -1,0 +1,28 @@
+type Slots = Int where 1 <= it <= 9
+
+test "it agrees with a scan of the keys" (slots: Slots, changes: List<(u8, i8?)>) {
+  var tournament = Tournament.new(slots), keys: List<Int?> = List.filled_by(slots, _ => none)
+  expect tournament.least() is none
+  for (number, small_key) in changes {
+    slot = Int(number) % slots
+    keys[slot] = small_key.map(key => Int(key))
+    tournament.set(slot, keys[slot])
+
+    var expected: (Size, Int)? = none
+    for at, held in keys {
+      key = held else continue
+      if expected is some((_, least)) and least <= key { continue }
+      expected = (at, key)
+    }
+
+    expect tournament.least() == expected
+  }
+}
+
+test "large keys and slots don't run into each other" {
+  var tournament = Tournament.new(100_000)
+  tournament.set(99_999, 1 << 62)
+  expect tournament.least() == (99_999, 1 << 62)
+  tournament.set(70_000, -(1 << 62))
+  expect tournament.least() == (70_000, -(1 << 62))
+}
