@@ -1,0 +1,99 @@
+const slice = 1000
+
+fn Host.wake_all(edit self, guest: Size, now: Size) {
+  for vcpu in 0..@tenants[guest].sheets.size { @wake(guest, vcpu, now) }
+}
+
+// Runs processors that never halt, between two times that are counted in slices. Returns how many
+// turns each guest got.
+fn Host.run_flat_out(edit self, from: Size, to: Size) -> List<Int> {
+  var turns = List.filled(@tenants.size, 0)
+  for round in from..to {
+    var busy = List<Size>()
+    while @start_turn(round * slice) is some(core) { busy.push(core) }
+    for core in busy {
+      turns[@turn_on(core).guest] += 1
+      @preempt(core)
+    }
+  }
+
+  turns
+}
+
+test "a turn is paid for at its start, and what's unused is refunded" {
+  var host = Host.new(1, slice, [Lease { vcpus: 2, weight: 7 }])
+  expect host.start_turn(0) is none
+  host.wake_all(0, 5)
+  expect host.start_turn(5) == 0 and host.start_turn(5) is none
+  expect host.turns[0] == Turn { guest: 0, vcpu: 0, ends: 1005 }
+  expect host.tenants[0].account.charged == 1000
+  host.halt(0, 105)
+  expect host.tenants[0].account.charged == 100
+
+  expect host.start_turn(105) == 0 and host.turn_on(0).vcpu == 1
+  tenants = host.shut_down(300)
+  expect tenants[0].account.charged == 295
+  expect tenants[0].sheets.map(sheet => (sheet.running, sheet.waiting, sheet.halted))
+    == [(100, 0, 200), (195, 100, 5)]
+}
+
+// Shares the cores by weight, but gives no guest more than it has processors, by a binary search
+// for what one unit of weight gets.
+fn fair_cores(cores: Int, leases: [Lease]) -> List<F64> {
+  var low = 0.0, high = 1000.0
+  for _ in 0..60 {
+    level = (low + high) / 2.0
+    used = leases.sum(lease => min(level * F64(lease.weight), F64(lease.vcpus)))
+    if used < F64(cores) { low = level } else { high = level }
+  }
+
+  leases.map(lease => min(low * F64(lease.weight), F64(lease.vcpus)))
+}
+
+type Few = Int where 1 <= it <= 6
+type Weight = Int where 1 <= it <= 1000
+
+test "busy guests share the cores by weight" (cores: Few, drawn: [(Few, Weight); 5], guests: Few) {
+  leases = drawn.first_items(guests).map(((vcpus, weight)) => Lease { vcpus, weight })
+  var host = Host.new(cores, slice, leases)
+  for guest in 0..leases.size { host.wake_all(guest, 0) }
+  turns = host.run_flat_out(0, 1000)
+  for guest, share in fair_cores(cores, leases) {
+    expect (F64(turns[guest]) - 1000.0 * share).abs() <= 10.0
+  }
+}
+
+test "a heavy guest with one processor keeps a core among many light ones" {
+  var leases = List.filled(20, Lease { vcpus: 1, weight: 1 })
+  leases.push(Lease { vcpus: 1, weight: 100 })
+  var host = Host.new(2, slice, leases)
+  for guest in 0..leases.size { host.wake_all(guest, 0) }
+  _ = host.run_flat_out(0, 20)  // They all start with no credit, so each light one gets a turn.
+  expect host.run_flat_out(20, 1020)[20] == 1000
+}
+
+test "a guest that was idle can't shut the others out, whatever the weights" {
+  lease = Lease { vcpus: 1, weight: 60_000 }
+  var host = Host.new(1, slice, [lease, lease, Lease { vcpus: 1, weight: 1 }])
+  host.wake_all(0, 0)
+  _ = host.run_flat_out(0, 10_000)
+  host.wake_all(1, 10_000 * slice)
+
+  // One award buys 60 turns here, so they take the core in runs of that length.
+  expect host.run_flat_out(10_000, 10_240) == [120, 120, 0]
+}
+
+test "a guest that had more credit than it could spend doesn't keep the rest for later" {
+  leases = [
+    Lease { vcpus: 2, weight: 300 },
+    Lease { vcpus: 4, weight: 100 },
+    Lease { vcpus: 4, weight: 400 },
+  ]
+  var host = Host.new(4, slice, leases)
+  host.wake_all(0, 0)
+  host.wake_all(1, 0)
+  expect host.run_flat_out(0, 1000) == [2000, 2000, 0]
+  host.wake_all(2, 1000 * slice)
+  turns = host.run_flat_out(1000, 2000)
+  for guest, share in [1500, 500, 2000] { expect (turns[guest] - share).abs() <= 10 }
+}

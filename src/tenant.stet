@@ -1,0 +1,61 @@
+// All that the host knows about one guest: its processors' states, and its credits.
+import ./account { Account }
+import ./mask { Mask }
+import ./timesheet { Timesheet }
+import ./units { Count, Span }
+
+pub type Tenant {
+  pub readonly sheets: List<Timesheet>,  // one for each processor
+  pub readonly account: Account,
+  pub readonly waiting: Mask = Mask.new(),
+}
+
+pub fn Tenant.new(vcpus: Count, weight: Count, most_saved: Size) -> Tenant {
+  Tenant { sheets: List.filled(vcpus, Timesheet.new()), account: Account.new(weight, most_saved) }
+}
+
+// The guest's place in the line for a core, where less is earlier, or none if it doesn't want one.
+pub fn Tenant.rank(self) -> Int? {
+  if @waiting.size > 0 { @account.awards_used } else { none }
+}
+
+// A halted processor has work again.
+pub fn Tenant.wake(edit self, vcpu: Size, now: Size, awards: Int) {
+  require @sheets[vcpu].state is :halted
+
+  @line_up(vcpu, now, awards)
+}
+
+// Starts a turn for the next waiting processor, and returns that processor. The whole turn is paid
+// for now, so that a guest can't spend the same credits on several cores at once.
+pub fn Tenant.start_turn(edit self, now: Size, slice: Span) -> Size {
+  vcpu = @waiting.take_next() else panic("only a guest with a waiting processor has a rank")
+  @sheets[vcpu].enter(:running(now + slice), now)
+  @account.charge(slice)
+  vcpu
+}
+
+// A processor has used all of its turn, and still has work.
+pub fn Tenant.preempt(edit self, vcpu: Size, now: Size, awards: Int) {
+  require @sheets[vcpu].state == :running(now)
+
+  @line_up(vcpu, now, awards)
+}
+
+// A processor has no more work. The rest of its turn is refunded.
+pub fn Tenant.halt(edit self, vcpu: Size, now: Size) {
+  if @sheets[vcpu].state is :running(turn_ends) { @account.charge(now - turn_ends) }
+  @sheets[vcpu].enter(:halted, now)
+  @waiting.remove(vcpu)
+}
+
+// Ends every processor's life.
+pub fn Tenant.shut_down(edit self, now: Size) {
+  for vcpu in 0..@sheets.size { @halt(vcpu, now) }
+}
+
+fn Tenant.line_up(edit self, vcpu: Size, now: Size, awards: Int) {
+  @sheets[vcpu].enter(:waiting, now)
+  @waiting.add(vcpu)
+  @account.limit_savings(awards)
+}
