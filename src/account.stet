@@ -1,33 +1,37 @@
-// A guest's credits. One credit buys one microsecond on a core, and each award that the host makes
+// A guest's credits. A microsecond on a core has a fixed price, and each award that the host makes
 // gives every guest as many credits as its weight.
 //
 // An account doesn't store its balance, but how many awards it has used up. So the host makes any
 // number of awards to all guests by raising one counter, and that doesn't change their order.
 import ./units { Count }
 
+// In credits. No award buys more than a microsecond, so even the heaviest guest moves back in the
+// line with each turn that it takes.
+const microsecond_price = units.max_count
+
 pub type Account {
   weight: Count,
-  savings_limit: Size,  // in awards
-  pub readonly awards_used: Int = 0,
+  savings_limit: i128,  // in awards
+  pub readonly awards_used: i128 = 0,
   remainder: Size = 0,            // The credits that have been spent out of the next award.
-  pub readonly charged: Int = 0,  // All that has been paid for turns, less refunds.
+  pub readonly charged: Int = 0,  // The microseconds that have been paid for, less refunds.
 } where remainder < weight
 
-// The guest may save this many credits, rounded up to a whole award.
+// The guest may save up for this many microseconds, rounded up to a whole award.
 pub fn Account.new(weight: Count, most_saved: Size) -> Account {
-  Account { weight, savings_limit: most_saved.ceil_div(weight) }
+  Account { weight, savings_limit: (i128(most_saved) * microsecond_price + weight - 1) / weight }
 }
 
 // A negative charge is a refund.
-pub fn Account.charge(edit self, credits: Int) {
-  spent = @remainder + credits
+pub fn Account.charge(edit self, microseconds: Int) {
+  spent = @remainder + microseconds * microsecond_price
   @awards_used += spent.floor_div(@weight)
   @remainder = spent.floor_mod(@weight)
-  @charged += credits
+  @charged += microseconds
 }
 
 // Gives up what's over the limit, given how many awards there have been.
-pub fn Account.limit_savings(edit self, awards: Int) {
+pub fn Account.limit_savings(edit self, awards: i128) {
   if awards - @awards_used > @savings_limit {
     @awards_used = awards - @savings_limit
     @remainder = 0

@@ -1,14 +1,13 @@
-type Change = charge(i16) | award(u8) | limit_savings
-type Weight = Int where 1 <= it <= 300
+type Change = charge(i8) | award(u16) | limit_savings
 
-test "it agrees with a plain balance" (weight: Weight, most_saved: u16, changes: List<Change>) {
+test "it agrees with a plain balance" (weight: Count, most_saved: u8, changes: List<Change>) {
   var account = Account.new(weight, most_saved), awards = 0, balance = 0, charged = 0
   for change in changes {
     match change {
-      :charge(credits) => {
-        account.charge(credits)
-        balance -= credits
-        charged += credits
+      :charge(microseconds) => {
+        account.charge(microseconds)
+        balance -= 65_536 * Int(microseconds)
+        charged += microseconds
       }
       :award(count) => {
         awards += count
@@ -16,7 +15,7 @@ test "it agrees with a plain balance" (weight: Weight, most_saved: u16, changes:
       }
       :limit_savings => {
         account.limit_savings(awards)
-        balance = min(balance, Int(most_saved).round_up(weight))
+        balance = min(balance, (65_536 * Int(most_saved)).round_up(weight))
       }
     }
 

@@ -17,7 +17,7 @@ pub type Host {
   pub readonly turns: List<Turn?>,  // one for each core
   free_cores: Mask,
   ranking: Tournament,  // Each tenant's rank.
-  awards: Int = 0,      // How many there have been.
+  awards: i128 = 0,     // How many there have been.
 }
 
 pub fn Host.new(cores: Count, slice: Span, leases: [Lease]) -> Host {

@@ -79,8 +79,9 @@ test "a guest that was idle can't shut the others out, whatever the weights" {
   _ = host.run_flat_out(0, 10_000)
   host.wake_all(1, 10_000 * slice)
 
-  // One award buys 60 turns here, so they take the core in runs of that length.
-  expect host.run_flat_out(10_000, 10_240) == [120, 120, 0]
+  // It has saved up for three turns, and after those they alternate.
+  expect host.run_flat_out(10_000, 10_005) == [1, 4, 0]
+  expect host.run_flat_out(10_005, 10_205) == [100, 100, 0]
 }
 
 test "a guest that had more credit than it could spend doesn't keep the rest for later" {

@@ -8,7 +8,7 @@ pub type Task {
   // Each task has its own generator, so its steps' lengths don't depend on how it's scheduled.
   lengths: random.Rng,
   pub readonly action: Action = :sleep,
-  pub work_left: Size = 0,  // in this step
+  pub work_left: Size = 0,        // in this step
   pub readonly rounds: Size = 0,  // How many times it has finished its program.
 }
 

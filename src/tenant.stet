@@ -15,12 +15,12 @@ pub fn Tenant.new(vcpus: Count, weight: Count, most_saved: Size) -> Tenant {
 }
 
 // The guest's place in the line for a core, where less is earlier, or none if it doesn't want one.
-pub fn Tenant.rank(self) -> Int? {
+pub fn Tenant.rank(self) -> i128? {
   if @waiting.size > 0 { @account.awards_used } else { none }
 }
 
 // A halted processor has work again.
-pub fn Tenant.wake(edit self, vcpu: Size, now: Size, awards: Int) {
+pub fn Tenant.wake(edit self, vcpu: Size, now: Size, awards: i128) {
   require @sheets[vcpu].state is :halted
 
   @line_up(vcpu, now, awards)
@@ -36,7 +36,7 @@ pub fn Tenant.start_turn(edit self, now: Size, slice: Span) -> Size {
 }
 
 // A processor has used all of its turn, and still has work.
-pub fn Tenant.preempt(edit self, vcpu: Size, now: Size, awards: Int) {
+pub fn Tenant.preempt(edit self, vcpu: Size, now: Size, awards: i128) {
   require @sheets[vcpu].state == :running(now)
 
   @line_up(vcpu, now, awards)
@@ -54,7 +54,7 @@ pub fn Tenant.shut_down(edit self, now: Size) {
   for vcpu in 0..@sheets.size { @halt(vcpu, now) }
 }
 
-fn Tenant.line_up(edit self, vcpu: Size, now: Size, awards: Int) {
+fn Tenant.line_up(edit self, vcpu: Size, now: Size, awards: i128) {
   @sheets[vcpu].enter(:waiting, now)
   @waiting.add(vcpu)
   @account.limit_savings(awards)

@@ -5,10 +5,10 @@
 // climbs the tree without a branch to predict.
 type Entry = i128
 
-const slot_bits = 64
+const slot_bits = 32
 
 // The key of a slot that has none.
-const absent = Int.max_value()
+const absent = i128.max_value() >> slot_bits
 
 // Node 1 is the root, node n's children are 2n and 2n + 1, and the leaves are the second half.
 pub type Tournament { nodes: List<Entry> } where nodes.size >= 2
@@ -20,7 +20,7 @@ pub fn Tournament.new(slots: Size) -> Tournament {
   Tournament { nodes: List.filled(2 * leaves, entry(absent, 0)) }
 }
 
-pub fn Tournament.set(edit self, slot: Size, key: Int?) {
+pub fn Tournament.set(edit self, slot: Size, key: i128?) {
   var node = @nodes.size / 2 + slot, least = entry(key else absent, slot)
   @nodes[node] = least
   while node > 1 {
@@ -31,9 +31,9 @@ pub fn Tournament.set(edit self, slot: Size, key: Int?) {
 }
 
 // Returns the slot with the least key, and that key. The lowest slot wins a tie.
-pub fn Tournament.least(self) -> (Size, Int)? {
-  key = Int(@nodes[1] >> slot_bits)
-  if key == absent { none } else { (Size(u64.wrap(@nodes[1])), key) }
+pub fn Tournament.least(self) -> (Size, i128)? {
+  key = @nodes[1] >> slot_bits
+  if key == absent { none } else { (Size(u32.wrap(@nodes[1])), key) }
 }
 
-fn entry(key: Int, slot: Size) -> Entry { (i128(key) << slot_bits) | slot }
+fn entry(key: i128, slot: Size) -> Entry { (key << slot_bits) | u32(slot) }

@@ -1,0 +1,45 @@
+import ./parser
+
+fn run(text: Str) -> List<Results> { simulate(parser.parse(text)) }
+
+// Each processor's running, waiting and halted times.
+fn Results.times(self) -> List<(Int, Int, Int)> {
+  @sheets.map(sheet => (Int(sheet.running), Int(sheet.waiting), Int(sheet.halted)))
+}
+
+test "a guest that's alone loses no time, and a spare processor stays halted" {
+  results = run("cores 1\nduration 100us\nguest a vcpus 2\ntasks 1: compute 10us")
+  expect results[0].times() == [(100, 0, 0), (0, 0, 100)]
+  expect results[0].rounds == 10 and results[0].charged == 100
+}
+
+test "time on a shared core is stolen from the guest that waits" {
+  results = run("""
+    cores 1
+    duration 4s
+    guest heavy weight 300
+      tasks 1: compute 1ms
+    guest light weight 100
+      tasks 1: compute 1ms
+    """)
+  expect results[0].times() == [(3_000_000, 1_000_000, 0)] and results[0].rounds == 3000
+  expect results[1].times() == [(1_000_000, 3_000_000, 0)] and results[1].rounds == 1000
+}
+
+test "a processor that wakes waits for the turn in progress to end" {
+  results = run("""
+    cores 1
+    duration 25us
+    slice 10us
+    guest busy
+      tasks 1: compute 1s
+    guest sleepy
+      tasks 1: sleep 3us, compute 2us, sleep 1s
+    """)
+  expect results[0].times() == [(23, 2, 0)]
+  expect results[1].times() == [(2, 7, 16)] and results[1].charged == 2
+}
+
+test "a guest with no tasks is halted all its life" {
+  expect run("cores 1\nduration 1000000s\nguest a")[0].times() == [(0, 0, 1_000_000_000_000)]
+}
