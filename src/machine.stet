@@ -14,6 +14,8 @@ pub data Results {
   rounds: Int,
 }
 
+pub fn Results.running(self) -> Int { @sheets.sum(sheet => sheet.running) }
+
 type Machine {
   host: Host,
   kernels: List<Kernel>,

@@ -1,15 +1,28 @@
-// vcredit [FILE]
+// vcredit [OPTIONS] [FILE]
 //
-// Reads a workload from the file, or from standard input if there's none.
+// Reads a workload from the file, or from standard input if there's none, simulates it, and prints
+// a report.
 import cli
 import io
 import system
+import ./machine
 import ./parser
+import ./report
+import ./workload { Workload }
 
 // Simulates guests' virtual processors on a host's shared cores.
-data Options { file: cli.FileOrDash? }
+data Options {
+  file: cli.FileOrDash?,  // the workload, or standard input if it's left out
+  vcpus: Bool,            // add a row for each virtual processor
+}
 
 Options is cli.Cli { file as "FILE" }
+
+fn run(workload: Workload, options: Options, print: fn([u8]) fails io.Error) {
+  results = machine.simulate(workload)
+  print(report.summary(workload, results))
+  if options.vcpus { print("\n{report.processors(workload, results)}") }
+}
 
 // Prints the message on standard error, with any control characters escaped, and returns the code.
 fn complain(exit_code: u8, message: Str) -> u8 {
@@ -23,7 +36,7 @@ fn main() -> u8 {
     return complain(1, if e.line is some(line) { "line {line}: {e.message}" } else { e.message })
   }
 
-  io.with_stdout(print => print("{workload.guests.size.with_noun("guest", "guests")}\n")) catch e {
+  io.with_stdout(print => run(workload, options, print)) catch e {
     return complain(3, "the output is incomplete: {e}")
   }
 

@@ -1,15 +1,43 @@
 // These tests run the real main on a simulated machine.
 import server/scenarios { CommandResult, run_command, start_command }
 
-const office = "cores 1\nduration 10ms\nguest ashford\n  tasks 1: compute 1ms, sleep 1ms\n"
+const office = """
+  cores 1
+  duration 25us
+  slice 10us
+  guest ashford weight 200
+    tasks 1: compute 5us
+  guest Åre vcpus 2
+    tasks 1: sleep 3us, compute 2us, sleep 1s
+  """
 
 fn with_tool(scene: fn()) {
   scenarios.run(main, autostart: false, files: [("office", office)], scene)
 }
 
+test "the report has a row for each guest, and can have one for each processor" with scenarios {
+  summary = """
+    1 core for 0.025 ms, 100.0% busy. Times are in ms.
+
+    guest    weight  vcpus  share  charged  running  stolen  halted  rounds
+    ashford     200      1  92.0%    0.023    0.023   0.002   0.000       4
+    Åre         100      2   8.0%    0.002    0.002   0.007   0.041       0
+    """
+  processors = """
+    guest    vcpu  running  stolen  halted  lifetime
+    ashford     0    0.023   0.002   0.000     0.025
+    Åre         0    0.002   0.007   0.016     0.025
+    Åre         1    0.000   0.000   0.025     0.025
+    """
+  with_tool(() => {
+    expect run_command("office") == CommandResult { stdout: "{summary}\n" }
+    expect run_command("office --vcpus") == CommandResult { stdout: "{summary}\n\n{processors}\n" }
+  })
+}
+
 test "it reads a file or standard input" with scenarios {
   with_tool(() => {
-    expect run_command("office") == CommandResult { stdout: "1 guest\n" }
+    expect run_command("office").exit_code == 0
     expect run_command("", input: office) == run_command("office")
     expect run_command("-", input: office) == run_command("office")
   })

@@ -20,7 +20,7 @@ expect_text() {
 
 printf 'cores 1\nduration 1s\nguest ashford\n' > in
 expect_exit 0 "$PROGRAM" in
-expect_text out '1 guest'
+expect_text out '0.0% busy'
 
 echo 'cores 0' > bad
 expect_exit 1 "$PROGRAM" bad

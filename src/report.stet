@@ -1,0 +1,70 @@
+// The tables that the command prints. Times are exact, in milliseconds, and percentages are
+// rounded.
+import unicode
+import ./machine { Results }
+import ./workload { Workload }
+
+// A line about the host, and a row for each guest.
+pub fn summary(workload: Workload, results: [Results]) -> Text {
+  capacity = workload.cores * workload.duration
+  busy = results.sum(guest => guest.running())
+  var rows: List<List<Text>> = [
+    ["guest", "weight", "vcpus", "share", "charged", "running", "stolen", "halted", "rounds"],
+  ]
+  for number, guest in workload.guests {
+    result = results[number]
+    rows.push([
+      guest.name,
+      "{guest.weight}",
+      "{guest.vcpus}",
+      percent(result.running(), capacity),
+      milliseconds(result.charged),
+      milliseconds(result.running()),
+      milliseconds(result.sheets.sum(sheet => sheet.waiting)),
+      milliseconds(result.sheets.sum(sheet => sheet.halted)),
+      "{result.rounds}",
+    ])
+  }
+
+  host = "{workload.cores.with_noun("core", "cores")} for {milliseconds(workload.duration)} ms"
+  "{host}, {percent(busy, capacity)} busy. Times are in ms.\n\n{tabulate(rows)}"
+}
+
+// A row for each virtual processor.
+pub fn processors(workload: Workload, results: [Results]) -> Text {
+  var rows: List<List<Text>> = [["guest", "vcpu", "running", "stolen", "halted", "lifetime"]]
+  for number, guest in workload.guests {
+    for vcpu, sheet in results[number].sheets {
+      times = [sheet.running, sheet.waiting, sheet.halted, sheet.age]
+      rows.push([guest.name, "{vcpu}"] + times.map(time => milliseconds(time)))
+    }
+  }
+
+  tabulate(rows)
+}
+
+// The first column has names, and the others have numbers.
+fn tabulate(rows: [List<Text>]) -> Text {
+  alignments: List<unicode.Align> = List.filled_by(rows[0].size, column => {
+    if column == 0 { :left } else { :right }
+  })
+
+  unicode.format_table(rows, alignments)
+}
+
+fn milliseconds(microseconds: Size) -> Text {
+  "{microseconds / 1000}.{(microseconds % 1000).zero_pad(3)}"
+}
+
+fn percent(part: Size, whole: Size) -> Text {
+  require whole > 0
+
+  tenths = Int((i128(part) * 1000 + whole / 2) / whole)
+  "{tenths / 10}.{tenths % 10}%"
+}
+
+expect milliseconds(7) == "0.007" and milliseconds(12_340) == "12.340"
+
+expect percent(0, 3) == "0.0%"
+  and percent(2, 3) == "66.7%"
+  and percent(1 << 55, 1 << 55) == "100.0%"
