@@ -14,7 +14,7 @@ test "tasks take turns on a processor, a quantum at a time" {
   var kernel = boot("quantum 10us\ntasks 2: compute 15us")
   for (task, deadline) in [(0, 10), (1, 20), (0, 25), (0, 30), (1, 35)] {
     expect kernel.processors[0].task == task and kernel.deadline(0) == deadline
-    expect kernel.run(0, deadline) == :continues
+    expect kernel.run(0, deadline) == Outcome {}
   }
 
   expect kernel.rounds() == 2
@@ -25,21 +25,30 @@ test "a paused processor makes no progress, and uses none of its quantum" {
   kernel.pause(0, 4)
   kernel.resume(0, 100)
   expect kernel.deadline(0) == 106
-  expect kernel.run(0, 106) == :continues and kernel.deadline(0) == 111
+  expect kernel.run(0, 106) == Outcome {} and kernel.deadline(0) == 111
 }
 
 test "a processor halts when its task sleeps, until the task wakes" {
   var kernel = boot("\ntasks 1: syscall 5us, sleep 20us, sleep 3us")
-  expect kernel.run(0, 5) == :halts and kernel.alarm() == 25
+  expect kernel.run(0, 5) == Outcome { halts: true } and kernel.alarm() == 25
   expect kernel.ring_alarm() is none and kernel.alarm() == 28 and kernel.rounds() == 0
   expect kernel.ring_alarm() == 0 and kernel.alarm() is none and kernel.rounds() == 1
+}
+
+test "a lock's holder and its spinner keep their processors past the quantum" {
+  var kernel = boot("vcpus 2 quantum 5us\ntasks 3: lock x 20us")
+  expect kernel.deadline(0) == 20 and kernel.deadline(1) is none
+  expect kernel.run(0, 20) == Outcome { unblocked: 1 }
+  expect kernel.processors.map(processor => processor.current()) == [2, 1]
+  expect kernel.deadline(0) is none and kernel.deadline(1) == 40 and kernel.spun() == [0, 20]
 }
 
 test "a step's length can be either end of its range, and nothing outside it" {
   var kernel = boot("quantum 1s\ntasks 1: compute 3us..5us"), now = 0, lengths = Set<Int>()
   for _ in 0..100 {
-    lengths.add(kernel.deadline(0) - now)
-    now = kernel.deadline(0)
+    deadline = kernel.deadline(0) else panic("it has no lock to spin on")
+    lengths.add(deadline - now)
+    now = deadline
     _ = kernel.run(0, now)
   }
 

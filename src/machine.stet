@@ -1,8 +1,8 @@
 // The simulated hardware, which joins the host to the guests' kernels. It jumps from each event to
 // the next. Within one microsecond, the guests' alarms ring in order, then the cores are served in
 // order, and then the free cores are filled.
-import ./host { Host, Lease }
-import ./kernel { Kernel }
+import ./host { Host, Lease, Turn }
+import ./kernel { Kernel, Outcome }
 import ./timesheet { Timesheet }
 import ./tournament { Tournament }
 import ./workload { Workload }
@@ -10,6 +10,8 @@ import ./workload { Workload }
 // How one guest fared.
 pub data Results {
   sheets: List<Timesheet>,  // one for each processor
+  spun: List<Size>,         // The part of each processor's running time that it spent spinning.
+  stalled: Int,             // The part of that spinning in which the lock's holder was paused.
   charged: Int,
   rounds: Int,
 }
@@ -19,8 +21,9 @@ pub fn Results.running(self) -> Int { @sheets.sum(sheet => sheet.running) }
 type Machine {
   host: Host,
   kernels: List<Kernel>,
-  alarms: Tournament,     // When each guest's next task wakes.
-  deadlines: Tournament,  // When each busy core next needs attention.
+  alarms: Tournament,            // When each guest's next task wakes.
+  deadlines: Tournament,         // When each busy core next needs attention.
+  last_cores: List<List<Size>>,  // Where each processor of each guest last ran.
   now: Size = 0,
 }
 
@@ -46,6 +49,7 @@ fn Machine.new(workload: Workload) -> Machine {
     host: Host.new(workload.cores, workload.slice, leases),
     kernels,
     alarms,
+    last_cores: guests.map(guest => List.filled(guest.vcpus, Size(0))),
     deadlines: Tournament.new(workload.cores),
   }
 }
@@ -64,45 +68,59 @@ fn Machine.ring_alarm(edit self, guest: Size) {
 // A core's deadline has come: its processor has reached the end of a step, a quantum or its turn.
 fn Machine.serve(edit self, core: Size) {
   turn = @host.turn_on(core)
-  edit kernel = @kernels[turn.guest]
-  alarm = kernel.alarm()
-  outcome = if kernel.deadline(turn.vcpu) == @now {
-    kernel.run(turn.vcpu, @now)
-  } else {
-    :continues
-  }
-
-  if kernel.alarm() != alarm { @alarms.set(turn.guest, kernel.alarm()) }
-
-  if outcome is :halts {
+  deadline = @kernels[turn.guest].deadline(turn.vcpu)
+  if deadline == @now and @run_guest(turn).halts {
     @host.halt(core, @now)
   } else if turn.ends == @now {
-    kernel.pause(turn.vcpu, @now)
+    @kernels[turn.guest].pause(turn.vcpu, @now)
     @host.preempt(core)
   }
 
   @set_deadline(core)
 }
 
+fn Machine.run_guest(edit self, turn: Turn) -> Outcome {
+  edit kernel = @kernels[turn.guest]
+  alarm = kernel.alarm()
+  outcome = kernel.run(turn.vcpu, @now)
+  if kernel.alarm() != alarm { @alarms.set(turn.guest, kernel.alarm()) }
+  if outcome.unblocked is some(sibling) { @set_deadline(@last_cores[turn.guest][sibling]) }
+  outcome
+}
+
 fn Machine.fill_cores(edit self) {
   while @host.start_turn(@now) is some(core) {
-    turn = @host.turn_on(core)
-    @kernels[turn.guest].resume(turn.vcpu, @now)
+    @resume(core)
     @set_deadline(core)
   }
 }
 
-fn Machine.set_deadline(edit self, core: Size) {
-  deadline = @host.turns[core].map(turn => min(turn.ends, @kernels[turn.guest].deadline(turn.vcpu)))
-  @deadlines.set(core, deadline)
+// Loads the processor that the host has put on this core.
+fn Machine.resume(edit self, core: Size) {
+  turn = @host.turn_on(core)
+  @last_cores[turn.guest][turn.vcpu] = core
+  @kernels[turn.guest].resume(turn.vcpu, @now)
+}
+
+fn Machine.set_deadline(edit self, core: Size) { @deadlines.set(core, @deadline(core)) }
+
+fn Machine.deadline(self, core: Size) -> Size? {
+  turn = try @host.turns[core]
+  deadline = @kernels[turn.guest].deadline(turn.vcpu) else return turn.ends
+  min(deadline, turn.ends)
 }
 
 fn Machine.shut_down(take self, end: Size) -> List<Results> {
-  Machine { host, kernels, .. } = take self
-  var results = List<Results>()
-  for guest, tenant in host.shut_down(end) {
+  var kernels = take @kernels, results = List<Results>()
+  for turn in @host.turns {
+    if turn is some(last) { kernels[last.guest].pause(last.vcpu, end) }
+  }
+
+  for guest, tenant in @host.shut_down(end) {
     results.push(Results {
       sheets: tenant.sheets,
+      spun: kernels[guest].spun(),
+      stalled: kernels[guest].stalled(),
       charged: tenant.account.charged,
       rounds: kernels[guest].rounds(),
     })

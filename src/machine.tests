@@ -40,6 +40,28 @@ test "a processor that wakes waits for the turn in progress to end" {
   expect results[1].times() == [(2, 7, 16)] and results[1].charged == 2
 }
 
+// The first processor is paused at 100, with 50 to go in its lock. The second wants that lock at
+// 110, and is the only one on a core until 200.
+const paused_holder = """
+  cores 1
+  duration 300us
+  slice 100us
+  guest a vcpus 2
+    tasks 1: compute 90us, lock x 60us, compute 1s
+    tasks 1: compute 10us, lock x 5us, compute 1s
+  """
+
+test "a processor spins for the rest of its turn on a lock whose holder is paused" {
+  result = run(paused_holder)[0]
+  expect result.spun == [0, 90] and result.stalled == 90
+  expect result.times() == [(200, 100, 0), (100, 200, 0)]
+}
+
+test "spinning behind a holder that's running isn't a stall" {
+  result = run("cores 2\nduration 100us\nguest a vcpus 2\ntasks 2: lock x 30us")[0]
+  expect result.spun == [40, 60] and result.stalled == 0 and result.rounds == 3
+}
+
 test "a guest with no tasks is halted all its life" {
   expect run("cores 1\nduration 1000000s\nguest a")[0].times() == [(0, 0, 1_000_000_000_000)]
 }

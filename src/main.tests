@@ -22,12 +22,16 @@ test "the report has a row for each guest, and can have one for each processor" 
     guest    weight  vcpus  share  charged  running  stolen  halted  rounds
     ashford     200      1  92.0%    0.023    0.023   0.002   0.000       4
     Åre         100      2   8.0%    0.002    0.002   0.007   0.041       0
+
+    guest     spun  wasted  stalled
+    ashford  0.000    0.0%    0.000
+    Åre      0.000    0.0%    0.000
     """
   processors = """
-    guest    vcpu  running  stolen  halted  lifetime
-    ashford     0    0.023   0.002   0.000     0.025
-    Åre         0    0.002   0.007   0.016     0.025
-    Åre         1    0.000   0.000   0.025     0.025
+    guest    vcpu  running  stolen  halted  lifetime   spun
+    ashford     0    0.023   0.002   0.000     0.025  0.000
+    Åre         0    0.002   0.007   0.016     0.025  0.000
+    Åre         1    0.000   0.000   0.025     0.025  0.000
     """
   with_tool(() => {
     expect run_command("office") == CommandResult { stdout: "{summary}\n" }

@@ -15,6 +15,7 @@ type Draft {
   workload: Workload = Workload { cores: 1, duration: 1, guests: [] },
   settings: Set<Text> = Set(),
   guest_names: Set<Text> = Set(),
+  lock_numbers: Map<Text, Size> = Map(),  // The last guest's.
 }
 
 pub fn parse(input: [u8]) -> Workload {
@@ -89,6 +90,7 @@ fn Draft.add_guest(edit self, words: [Str]) {
   }
 
   @workload.guests.push(guest)
+  @lock_numbers.clear()
 }
 
 // Reads a line such as: tasks 4: compute 2ms, sleep 1ms..3ms
@@ -100,16 +102,21 @@ fn Draft.add_program(edit self, line: Str) {
   tasks = parse_count(count)
 
   var steps = List<Step>()
-  for step in body.split(',') { steps.push(parse_step(step)) }
+  for step in body.split(',') { steps.push(parse_step(step, edit @lock_numbers)) }
+  guest.locks = @lock_numbers.size
   guest.programs.push(Program { tasks, steps })
 }
 
-fn parse_step(text: Str) -> Step {
+fn parse_step(text: Str, edit lock_numbers: Map<Text, Size>) -> Step {
   match text.words().list() {
     ["compute", length] => timed_step(:compute, length)
     ["syscall", length] => timed_step(:syscall, length)
+    ["lock", name, length] => {
+      unused_number = lock_numbers.size
+      timed_step(:lock(lock_numbers.get_or_insert(name, unused_number)), length)
+    }
     ["sleep", length] => timed_step(:sleep, length)
-    else => fail expected("compute TIME, syscall TIME or sleep TIME", text.trim())
+    else => fail expected("compute TIME, syscall TIME, lock NAME TIME or sleep TIME", text.trim())
   }
 }
 

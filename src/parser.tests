@@ -30,6 +30,21 @@ test "it reads every part of the format" {
   expect parse(text) == Workload { cores: 2, duration: 3_000_000, slice: 5000, seed: 7, guests }
 }
 
+test "a lock's name belongs to its guest" {
+  guests = parse("""
+    {header}
+    guest a
+      tasks 1: lock x 1us, lock y 1us
+      tasks 1: lock x 1us
+    guest b
+      tasks 1: lock y 1us
+    """).guests
+  expect guests[0].locks == 2 and guests[1].locks == 1
+  programs = guests.flat_map(guest => guest.programs)
+  expect programs.flat_map(program => program.steps).map(step => step.action)
+    == [:lock(0), :lock(1), :lock(0), :lock(0)]
+}
+
 test "a file from Windows reads the same" {
   expect parse("\u{feff}cores 2\r\nduration 1s\r\nguest a\r\ntasks 1: sleep 1s\r\n")
     == parse("{header}guest a\ntasks 1: sleep 1s")
@@ -54,7 +69,10 @@ test "a mistake is reported with its line" {
     ("guest a vcpus", "3: expected vcpus, weight or quantum, and its value, but found 'vcpus'"),
     ("tasks 1: sleep 1s", "3: tasks need a guest above them"),
     ("guest a\ntasks 1", "4: expected tasks COUNT: STEP, ..., but found 'tasks 1'"),
-    ("guest a\ntasks 1:", "4: expected compute TIME, syscall TIME or sleep TIME, but found ''"),
+    (
+      "guest a\ntasks 1:",
+      "4: expected compute TIME, syscall TIME, lock NAME TIME or sleep TIME, but found ''",
+    ),
     (
       "guest a\ntasks 1: sleep 2s..1s",
       "4: expected a range with its shorter time first, but found '2s..1s'",

@@ -4,10 +4,16 @@ import unicode
 import ./machine { Results }
 import ./workload { Workload }
 
-// A line about the host, and a row for each guest.
+// A line about the host, and two tables with a row for each guest.
 pub fn summary(workload: Workload, results: [Results]) -> Text {
   capacity = workload.cores * workload.duration
   busy = results.sum(guest => guest.running())
+  host = "{workload.cores.with_noun("core", "cores")} for {milliseconds(workload.duration)} ms"
+  heading = "{host}, {percent(busy, capacity)} busy. Times are in ms."
+  "{heading}\n\n{times(workload, results)}\n{spinning(workload, results)}"
+}
+
+fn times(workload: Workload, results: [Results]) -> Text {
   var rows: List<List<Text>> = [
     ["guest", "weight", "vcpus", "share", "charged", "running", "stolen", "halted", "rounds"],
   ]
@@ -17,7 +23,7 @@ pub fn summary(workload: Workload, results: [Results]) -> Text {
       guest.name,
       "{guest.weight}",
       "{guest.vcpus}",
-      percent(result.running(), capacity),
+      percent(result.running(), workload.cores * workload.duration),
       milliseconds(result.charged),
       milliseconds(result.running()),
       milliseconds(result.sheets.sum(sheet => sheet.waiting)),
@@ -26,17 +32,33 @@ pub fn summary(workload: Workload, results: [Results]) -> Text {
     ])
   }
 
-  host = "{workload.cores.with_noun("core", "cores")} for {milliseconds(workload.duration)} ms"
-  "{host}, {percent(busy, capacity)} busy. Times are in ms.\n\n{tabulate(rows)}"
+  tabulate(rows)
+}
+
+fn spinning(workload: Workload, results: [Results]) -> Text {
+  var rows: List<List<Text>> = [["guest", "spun", "wasted", "stalled"]]
+  for number, guest in workload.guests {
+    result = results[number]
+    rows.push([
+      guest.name,
+      milliseconds(result.spun.sum()),
+      percent(result.spun.sum(), result.running()),
+      milliseconds(result.stalled),
+    ])
+  }
+
+  tabulate(rows)
 }
 
 // A row for each virtual processor.
 pub fn processors(workload: Workload, results: [Results]) -> Text {
-  var rows: List<List<Text>> = [["guest", "vcpu", "running", "stolen", "halted", "lifetime"]]
+  var rows: List<List<Text>> = [
+    ["guest", "vcpu", "running", "stolen", "halted", "lifetime", "spun"],
+  ]
   for number, guest in workload.guests {
     for vcpu, sheet in results[number].sheets {
-      times = [sheet.running, sheet.waiting, sheet.halted, sheet.age]
-      rows.push([guest.name, "{vcpu}"] + times.map(time => milliseconds(time)))
+      spent = [sheet.running, sheet.waiting, sheet.halted, sheet.age, results[number].spun[vcpu]]
+      rows.push([guest.name, "{vcpu}"] + spent.map(time => milliseconds(time)))
     }
   }
 
@@ -57,13 +79,14 @@ fn milliseconds(microseconds: Size) -> Text {
 }
 
 fn percent(part: Size, whole: Size) -> Text {
-  require whole > 0
-
+  if whole == 0 { return "-" }
   tenths = Int((i128(part) * 1000 + whole / 2) / whole)
   "{tenths / 10}.{tenths % 10}%"
 }
 
 expect milliseconds(7) == "0.007" and milliseconds(12_340) == "12.340"
+
+expect percent(0, 0) == "-"
 
 expect percent(0, 3) == "0.0%"
   and percent(2, 3) == "66.7%"

@@ -15,6 +15,7 @@ pub data Guest {
   weight: Count = 100,
   quantum: Span = 4000,  // The length of a task's turn on a processor.
   programs: List<Program> = [],
+  locks: Size = 0,  // How many different ones its programs name.
 }
 
 // Some identical tasks, each of which repeats the steps for the whole run.
@@ -24,6 +25,7 @@ pub data Program { tasks: Count, steps: List<Step> } where steps.size > 0
 pub data Step { action: Action, shortest: Span, longest: Span } where shortest <= longest
 
 pub type Action =
-  | compute  // Work in user mode.
-  | syscall  // Work in kernel mode.
-  | sleep    // Leave the processor to other tasks.
+  | compute     // Work in user mode.
+  | syscall     // Work in kernel mode.
+  | lock(Size)  // Work in kernel mode, while holding one of the guest's spinlocks.
+  | sleep       // Leave the processor to other tasks.
