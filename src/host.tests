@@ -13,7 +13,7 @@ fn Host.run_flat_out(edit self, from: Size, to: Size) -> List<Int> {
     while @start_turn(round * slice) is some(core) { busy.push(core) }
     for core in busy {
       turns[@turn_on(core).guest] += 1
-      @preempt(core)
+      @preempt(core, is_in_kernel_mode: false)
     }
   }
 
@@ -35,6 +35,40 @@ test "a turn is paid for at its start, and what's unused is refunded" {
   expect tenants[0].account.charged == 295
   expect tenants[0].sheets.map(sheet => (sheet.running, sheet.waiting, sheet.halted))
     == [(100, 0, 200), (195, 100, 5)]
+}
+
+// Gives the only core to each of these processors for a whole turn, which ends in the given mode.
+fn Host.run_turns(edit self, turns: [(Size, Size, Bool)]) {
+  for round, (guest, vcpu, is_in_kernel_mode) in turns {
+    expect @start_turn(round * slice) == 0
+    expect @turn_on(0).guest == guest and @turn_on(0).vcpu == vcpu
+    @preempt(0, is_in_kernel_mode)
+  }
+}
+
+test "a turn is donated to each sibling that was paused in kernel mode, and to no others" {
+  var host = Host.new(1, slice, [Lease { vcpus: 130, weight: 1 }])
+  host.wake_all(0, 0)
+  host.run_turns(List.filled_by(128, vcpu => (Size(0), Size(vcpu), [5, 64, 127].has(vcpu))))
+  now = 128 * slice
+  expect host.start_turn(now) == 0
+  for at, sibling in [5, 64, 127] {
+    expect host.donate(0, now + at) == sibling
+    expect host.turns[0] == Turn { guest: 0, vcpu: sibling, ends: now + slice }
+  }
+
+  // The others were paused in user mode, haven't run since they woke, or were caught spinning.
+  expect host.donate(0, now + 3) is none and host.turn_on(0).vcpu == 127
+  expect host.tenants[0].account.charged == 129 * slice
+}
+
+test "a turn isn't donated to another guest's processor" {
+  var host = Host.new(1, slice, [Lease { vcpus: 2, weight: 1 }; 2])
+  host.wake_all(0, 0)
+  host.wake_all(1, 0)
+  host.run_turns([(0, 0, false), (1, 0, true)])
+  expect host.start_turn(2 * slice) == 0 and host.donate(0, 2 * slice + 1) is none
+  expect host.turns[0] == Turn { guest: 0, vcpu: 1, ends: 3 * slice }
 }
 
 // Shares the cores by weight, but gives no guest more than it has processors, by a binary search

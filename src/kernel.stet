@@ -95,6 +95,14 @@ pub fn Kernel.pause(edit self, vcpu: Size, now: Size) {
   if @action(vcpu) is :lock(lock) { @locks[lock].pause(vcpu, now) }
 }
 
+// Whether a processor that has a task is in kernel mode, which the hardware can see.
+pub fn Kernel.is_in_kernel_mode(self, vcpu: Size) -> Bool { @action(vcpu) is :syscall | :lock(_) }
+
+// Who holds the lock that a processor's step needs. This is for scoring the host's guesses.
+pub fn Kernel.lock_holder(self, vcpu: Size) -> Size? {
+  if @action(vcpu) is :lock(lock) { @locks[lock].holder } else { none }
+}
+
 // When a running processor's step or quantum will end, if it stays on its core. It has no deadline
 // while it spins.
 pub fn Kernel.deadline(self, vcpu: Size) -> Size? {

@@ -5,6 +5,7 @@ import ./host { Host, Lease, Turn }
 import ./kernel { Kernel, Outcome }
 import ./timesheet { Timesheet }
 import ./tournament { Tournament }
+import ./units { Span }
 import ./workload { Workload }
 
 // How one guest fared.
@@ -14,6 +15,13 @@ pub data Results {
   stalled: Int,             // The part of that spinning in which the lock's holder was paused.
   charged: Int,
   rounds: Int,
+  guesses: Guesses,
+}
+
+pub data Guesses {
+  exits: Size = 0,      // How often the host heard that a processor had spun for a whole window.
+  donations: Size = 0,  // How many of those turns it gave to a sibling.
+  hits: Size = 0,       // How many of those siblings held the lock.
 }
 
 pub fn Results.running(self) -> Int { @sheets.sum(sheet => sheet.running) }
@@ -24,11 +32,13 @@ type Machine {
   alarms: Tournament,            // When each guest's next task wakes.
   deadlines: Tournament,         // When each busy core next needs attention.
   last_cores: List<List<Size>>,  // Where each processor of each guest last ran.
+  spin_window: Span?,            // It's none if the host isn't told about spinning.
+  guesses: List<Guesses>,        // for each guest
   now: Size = 0,
 }
 
-pub fn simulate(workload: Workload) -> List<Results> {
-  var machine = Machine.new(workload)
+pub fn simulate(workload: Workload, donates: Bool) -> List<Results> {
+  var machine = Machine.new(workload, donates)
   while machine.next_event() is some(time) and time <= workload.duration {
     machine.now = Size(time)
     while machine.alarms.least() is some((guest, due)) and due == time { machine.ring_alarm(guest) }
@@ -39,7 +49,7 @@ pub fn simulate(workload: Workload) -> List<Results> {
   machine.shut_down(workload.duration)
 }
 
-fn Machine.new(workload: Workload) -> Machine {
+fn Machine.new(workload: Workload, donates: Bool) -> Machine {
   guests = workload.guests[..]
   leases = guests.map(guest => Lease { vcpus: guest.vcpus, weight: guest.weight })
   kernels = List.filled_by(guests.size, number => Kernel.new(guests[number], number, workload.seed))
@@ -51,6 +61,8 @@ fn Machine.new(workload: Workload) -> Machine {
     alarms,
     last_cores: guests.map(guest => List.filled(guest.vcpus, Size(0))),
     deadlines: Tournament.new(workload.cores),
+    spin_window: if donates { workload.spin_window } else { none },
+    guesses: List.filled(guests.size, Guesses {}),
   }
 }
 
@@ -65,7 +77,8 @@ fn Machine.ring_alarm(edit self, guest: Size) {
   @alarms.set(guest, @kernels[guest].alarm())
 }
 
-// A core's deadline has come: its processor has reached the end of a step, a quantum or its turn.
+// A core's deadline has come: its processor has reached the end of a step, a quantum, its turn or a
+// window of spinning.
 fn Machine.serve(edit self, core: Size) {
   turn = @host.turn_on(core)
   deadline = @kernels[turn.guest].deadline(turn.vcpu)
@@ -73,10 +86,23 @@ fn Machine.serve(edit self, core: Size) {
     @host.halt(core, @now)
   } else if turn.ends == @now {
     @kernels[turn.guest].pause(turn.vcpu, @now)
-    @host.preempt(core)
+    @host.preempt(core, @kernels[turn.guest].is_in_kernel_mode(turn.vcpu))
+  } else if deadline is none {
+    @exit_on_spin(core, turn)
   }
 
   @set_deadline(core)
+}
+
+fn Machine.exit_on_spin(edit self, core: Size, turn: Turn) {
+  @guesses[turn.guest].exits += 1
+  sibling = @host.donate(core, @now) else return
+
+  // The choice has been made. The score goes to the report, and the host never learns it.
+  @guesses[turn.guest].donations += 1
+  if @kernels[turn.guest].lock_holder(turn.vcpu) == sibling { @guesses[turn.guest].hits += 1 }
+  @kernels[turn.guest].pause(turn.vcpu, @now)
+  @resume(core)
 }
 
 fn Machine.run_guest(edit self, turn: Turn) -> Outcome {
@@ -104,10 +130,12 @@ fn Machine.resume(edit self, core: Size) {
 
 fn Machine.set_deadline(edit self, core: Size) { @deadlines.set(core, @deadline(core)) }
 
+// This is only asked when the core's processor has just changed what it's doing or been through an
+// exit, so if it's spinning, its window starts now.
 fn Machine.deadline(self, core: Size) -> Size? {
   turn = try @host.turns[core]
-  deadline = @kernels[turn.guest].deadline(turn.vcpu) else return turn.ends
-  min(deadline, turn.ends)
+  if @kernels[turn.guest].deadline(turn.vcpu) is some(due) { return min(due, turn.ends) }
+  if @spin_window is some(window) { min(@now + window, turn.ends) } else { turn.ends }
 }
 
 fn Machine.shut_down(take self, end: Size) -> List<Results> {
@@ -123,6 +151,7 @@ fn Machine.shut_down(take self, end: Size) -> List<Results> {
       stalled: kernels[guest].stalled(),
       charged: tenant.account.charged,
       rounds: kernels[guest].rounds(),
+      guesses: @guesses[guest],
     })
   }
 

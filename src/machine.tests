@@ -1,6 +1,6 @@
 import ./parser
 
-fn run(text: Str) -> List<Results> { simulate(parser.parse(text)) }
+fn run(text: Str, donates: Bool = true) -> List<Results> { simulate(parser.parse(text), donates) }
 
 // Each processor's running, waiting and halted times.
 fn Results.times(self) -> List<(Int, Int, Int)> {
@@ -51,15 +51,45 @@ const paused_holder = """
     tasks 1: compute 10us, lock x 5us, compute 1s
   """
 
-test "a processor spins for the rest of its turn on a lock whose holder is paused" {
-  result = run(paused_holder)[0]
+test "without donations, a processor spins out its turn on a lock whose holder is paused" {
+  result = run(paused_holder, donates: false)[0]
   expect result.spun == [0, 90] and result.stalled == 90
   expect result.times() == [(200, 100, 0), (100, 200, 0)]
+}
+
+test "with them, the holder gets the rest of that turn after one window" {
+  result = run(paused_holder)[0]
+  expect result.spun == [0, 20] and result.stalled == 20
+  expect result.guesses == Guesses { exits: 1, donations: 1, hits: 1 }
+  expect result.times() == [(270, 30, 0), (30, 270, 0)] and result.charged == 300
+}
+
+// The first two processors are paused in kernel mode, and the third wants lock x at 210.
+fn guesses_with(first: Str, second: Str) -> Results {
+  run("""
+    cores 1
+    duration 290us
+    slice 100us
+    guest a vcpus 3
+      tasks 1: {first} 1s
+      tasks 1: {second} 1s
+      tasks 1: compute 10us, lock x 1us
+    """)[0]
+}
+
+test "the host makes the same guess whichever sibling holds the lock" {
+  other = each("lock y", "syscall")
+  right = guesses_with("lock x", other)
+  wrong = guesses_with(other, "lock x")
+  expect right.times() == wrong.times() and right.times()[0] == (160, 130, 0)
+  expect right.guesses == Guesses { exits: 1, donations: 1, hits: 1 }
+  expect wrong.guesses == Guesses { exits: 1, donations: 1, hits: 0 }
 }
 
 test "spinning behind a holder that's running isn't a stall" {
   result = run("cores 2\nduration 100us\nguest a vcpus 2\ntasks 2: lock x 30us")[0]
   expect result.spun == [40, 60] and result.stalled == 0 and result.rounds == 3
+  expect result.guesses == Guesses { exits: 3 }
 }
 
 test "a guest with no tasks is halted all its life" {

@@ -14,12 +14,13 @@ import ./workload { Workload }
 data Options {
   file: cli.FileOrDash?,  // the workload, or standard input if it's left out
   vcpus: Bool,            // add a row for each virtual processor
+  no_donations: Bool,     // let processors spin until their turns end
 }
 
 Options is cli.Cli { file as "FILE" }
 
 fn run(workload: Workload, options: Options, print: fn([u8]) fails io.Error) {
-  results = machine.simulate(workload)
+  results = machine.simulate(workload, donates: not options.no_donations)
   print(report.summary(workload, results))
   if options.vcpus { print("\n{report.processors(workload, results)}") }
 }

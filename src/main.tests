@@ -11,8 +11,17 @@ const office = """
     tasks 1: sleep 3us, compute 2us, sleep 1s
   """
 
+const locks = """
+  cores 1
+  duration 300us
+  slice 100us
+  guest a vcpus 2
+    tasks 1: compute 90us, lock x 60us, compute 1s
+    tasks 1: compute 10us, lock x 5us, compute 1s
+  """
+
 fn with_tool(scene: fn()) {
-  scenarios.run(main, autostart: false, files: [("office", office)], scene)
+  scenarios.run(main, autostart: false, files: [("office", office), ("locks", locks)], scene)
 }
 
 test "the report has a row for each guest, and can have one for each processor" with scenarios {
@@ -23,9 +32,9 @@ test "the report has a row for each guest, and can have one for each processor" 
     ashford     200      1  92.0%    0.023    0.023   0.002   0.000       4
     Åre         100      2   8.0%    0.002    0.002   0.007   0.041       0
 
-    guest     spun  wasted  stalled
-    ashford  0.000    0.0%    0.000
-    Åre      0.000    0.0%    0.000
+    guest     spun  wasted  stalled  exits  donations  hits
+    ashford  0.000    0.0%    0.000      0          0     0
+    Åre      0.000    0.0%    0.000      0          0     0
     """
   processors = """
     guest    vcpu  running  stolen  halted  lifetime   spun
@@ -36,6 +45,15 @@ test "the report has a row for each guest, and can have one for each processor" 
   with_tool(() => {
     expect run_command("office") == CommandResult { stdout: "{summary}\n" }
     expect run_command("office --vcpus") == CommandResult { stdout: "{summary}\n\n{processors}\n" }
+  })
+}
+
+test "turns are donated unless that's turned off" with scenarios {
+  with_tool(() => {
+    expect run_command("locks").stdout
+      .ends_with("a      0.020    6.7%    0.020      1          1     1\n")
+    expect run_command("locks --no-donations").stdout
+      .ends_with("a      0.090   30.0%    0.090      0          0     0\n")
   })
 }
 

@@ -57,8 +57,9 @@ fn Draft.set(edit self, name: Str, value: Str) {
     "cores" => @workload.cores = parse_count(value)
     "duration" => @workload.duration = parse_span(value)
     "slice" => @workload.slice = parse_span(value)
+    "spin-window" => @workload.spin_window = parse_span(value)
     "seed" => @workload.seed = value.to_u64() else fail expected("a 64-bit seed", value)
-    else => fail expected("cores, duration, slice, seed, guest or tasks", name)
+    else => fail expected("cores, duration, slice, spin-window, seed, guest or tasks", name)
   }
 
   note_setting(edit @settings, name)

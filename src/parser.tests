@@ -11,6 +11,7 @@ test "it reads every part of the format" {
     cores 2
     duration 3s  # Not long.
     slice 5ms
+    spin-window 9us
     seed 7
 
     guest Åre weight 300 vcpus 4 quantum 250us
@@ -27,7 +28,8 @@ test "it reads every part of the format" {
     Guest { name: "Åre", vcpus: 4, weight: 300, quantum: 250, programs },
     Guest { name: "idle", vcpus: 1, weight: 100, quantum: 4000 },
   ]
-  expect parse(text) == Workload { cores: 2, duration: 3_000_000, slice: 5000, seed: 7, guests }
+  expect parse(text)
+    == Workload { cores: 2, duration: 3_000_000, slice: 5000, spin_window: 9, seed: 7, guests }
 }
 
 test "a lock's name belongs to its guest" {
@@ -60,7 +62,10 @@ test "a mistake is reported with its line" {
   (lines, message) = each(
     ("cores 3", "3: cores is given twice"),
     ("cores", "3: expected a guest, its tasks, or a setting and its value"),
-    ("core 3", "3: expected cores, duration, slice, seed, guest or tasks, but found 'core'"),
+    (
+      "core 3",
+      "3: expected cores, duration, slice, spin-window, seed, guest or tasks, but found 'core'",
+    ),
     ("seed -1", "3: expected a 64-bit seed, but found '-1'"),
     ("guest", "3: a guest needs a name"),
     ("guest a\u{1b}", "3: a guest's name can't have control characters"),

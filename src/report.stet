@@ -36,7 +36,9 @@ fn times(workload: Workload, results: [Results]) -> Text {
 }
 
 fn spinning(workload: Workload, results: [Results]) -> Text {
-  var rows: List<List<Text>> = [["guest", "spun", "wasted", "stalled"]]
+  var rows: List<List<Text>> = [
+    ["guest", "spun", "wasted", "stalled", "exits", "donations", "hits"],
+  ]
   for number, guest in workload.guests {
     result = results[number]
     rows.push([
@@ -44,6 +46,9 @@ fn spinning(workload: Workload, results: [Results]) -> Text {
       milliseconds(result.spun.sum()),
       percent(result.spun.sum(), result.running()),
       milliseconds(result.stalled),
+      "{result.guesses.exits}",
+      "{result.guesses.donations}",
+      "{result.guesses.hits}",
     ])
   }
 

@@ -4,7 +4,8 @@ import ./units { Count, Span }
 pub data Workload {
   cores: Count,
   duration: Span,
-  slice: Span = 10_000,  // The length of a processor's turn on a core.
+  slice: Span = 10_000,    // The length of a processor's turn on a core.
+  spin_window: Span = 20,  // How long a processor spins before the host hears of it.
   seed: u64 = 1,
   guests: List<Guest>,
 }
