@@ -7,4 +7,4 @@ limits src/main.stet
   only src/machine may use src/kernel.stet
   only src/kernel may use src/spinlock.stet, src/task.stet
   only src/machine may use src/host.stet
-  only src/main may use src/machine.simulate
+  only src/main may use src/machine.simulate, src/machine.simulate_with

@@ -26,6 +26,11 @@ pub data Guesses {
 
 pub fn Results.running(self) -> Int { @sheets.sum(sheet => sheet.running) }
 
+// A change in what a core is running.
+pub data Event { time: Size, core: Size, guest: Size, vcpu: Size, change: Change }
+
+pub type Change = starts | is_preempted | halts | donates(sibling: Size, is_hit: Bool)
+
 type Machine {
   host: Host,
   kernels: List<Kernel>,
@@ -38,12 +43,25 @@ type Machine {
 }
 
 pub fn simulate(workload: Workload, donates: Bool) -> List<Results> {
+  simulate_with(workload, donates, _ => {})
+}
+
+// Also passes each event to `observe`, as it happens.
+pub fn simulate_with<E>(
+  workload: Workload,
+  donates: Bool,
+  observe: fn(Event) fails E,
+) -> List<Results> {
   var machine = Machine.new(workload, donates)
   while machine.next_event() is some(time) and time <= workload.duration {
     machine.now = Size(time)
     while machine.alarms.least() is some((guest, due)) and due == time { machine.ring_alarm(guest) }
-    while machine.deadlines.least() is some((core, due)) and due == time { machine.serve(core) }
-    if time < workload.duration { machine.fill_cores() }
+    while machine.deadlines.least() is some((core, due)) and due == time {
+      if machine.serve(core) is some(event) { observe(event) }
+    }
+
+    if time == workload.duration { break }
+    while machine.fill_core() is some(event) { observe(event) }
   }
 
   machine.shut_down(workload.duration)
@@ -79,30 +97,36 @@ fn Machine.ring_alarm(edit self, guest: Size) {
 
 // A core's deadline has come: its processor has reached the end of a step, a quantum, its turn or a
 // window of spinning.
-fn Machine.serve(edit self, core: Size) {
+fn Machine.serve(edit self, core: Size) -> Event? {
   turn = @host.turn_on(core)
   deadline = @kernels[turn.guest].deadline(turn.vcpu)
+  var change: Change? = none
   if deadline == @now and @run_guest(turn).halts {
     @host.halt(core, @now)
+    change = :halts
   } else if turn.ends == @now {
     @kernels[turn.guest].pause(turn.vcpu, @now)
     @host.preempt(core, @kernels[turn.guest].is_in_kernel_mode(turn.vcpu))
+    change = :is_preempted
   } else if deadline is none {
-    @exit_on_spin(core, turn)
+    change = @exit_on_spin(core, turn)
   }
 
   @set_deadline(core)
+  @event(core, turn, try change)
 }
 
-fn Machine.exit_on_spin(edit self, core: Size, turn: Turn) {
+fn Machine.exit_on_spin(edit self, core: Size, turn: Turn) -> Change? {
   @guesses[turn.guest].exits += 1
-  sibling = @host.donate(core, @now) else return
+  sibling = try @host.donate(core, @now)
 
   // The choice has been made. The score goes to the report, and the host never learns it.
+  is_hit = @kernels[turn.guest].lock_holder(turn.vcpu) == sibling
   @guesses[turn.guest].donations += 1
-  if @kernels[turn.guest].lock_holder(turn.vcpu) == sibling { @guesses[turn.guest].hits += 1 }
+  @guesses[turn.guest].hits += Int(is_hit)
   @kernels[turn.guest].pause(turn.vcpu, @now)
   @resume(core)
+  :donates(sibling, is_hit)
 }
 
 fn Machine.run_guest(edit self, turn: Turn) -> Outcome {
@@ -114,11 +138,16 @@ fn Machine.run_guest(edit self, turn: Turn) -> Outcome {
   outcome
 }
 
-fn Machine.fill_cores(edit self) {
-  while @host.start_turn(@now) is some(core) {
-    @resume(core)
-    @set_deadline(core)
-  }
+// Starts one turn, if a core is free and a processor is waiting.
+fn Machine.fill_core(edit self) -> Event? {
+  core = try @host.start_turn(@now)
+  @resume(core)
+  @set_deadline(core)
+  @event(core, @host.turn_on(core), :starts)
+}
+
+fn Machine.event(self, core: Size, turn: Turn, change: Change) -> Event {
+  Event { time: @now, core, guest: turn.guest, vcpu: turn.vcpu, change }
 }
 
 // Loads the processor that the host has put on this core.

@@ -15,12 +15,20 @@ data Options {
   file: cli.FileOrDash?,  // the workload, or standard input if it's left out
   vcpus: Bool,            // add a row for each virtual processor
   no_donations: Bool,     // let processors spin until their turns end
+  trace: Bool,            // first list each change in what a core is running
 }
 
 Options is cli.Cli { file as "FILE" }
 
 fn run(workload: Workload, options: Options, print: fn([u8]) fails io.Error) {
-  results = machine.simulate(workload, donates: not options.no_donations)
+  donates = not options.no_donations
+  results = if options.trace {
+    machine.simulate_with(workload, donates, event => print(report.trace_line(workload, event)))
+  } else {
+    machine.simulate(workload, donates)
+  }
+
+  if options.trace { print("\n") }
   print(report.summary(workload, results))
   if options.vcpus { print("\n{report.processors(workload, results)}") }
 }

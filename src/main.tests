@@ -57,6 +57,22 @@ test "turns are donated unless that's turned off" with scenarios {
   })
 }
 
+test "a trace comes before the same report" with scenarios {
+  lines = """
+    0.000 core 0 a/0 starts
+    0.100 core 0 a/0 is preempted
+    0.100 core 0 a/1 starts
+    0.130 core 0 a/1 donates to a/0: hit
+    0.200 core 0 a/0 is preempted
+    0.200 core 0 a/0 starts
+    0.300 core 0 a/0 is preempted
+    """
+  with_tool(() => {
+    expect run_command("locks --trace").stdout == "{lines}\n\n{run_command("locks").stdout}"
+    expect run_command("office --trace").stdout.contains("\n0.012 core 0 Åre/0 halts\n")
+  })
+}
+
 test "it reads a file or standard input" with scenarios {
   with_tool(() => {
     expect run_command("office").exit_code == 0

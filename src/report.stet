@@ -1,7 +1,7 @@
 // The tables that the command prints. Times are exact, in milliseconds, and percentages are
 // rounded.
 import unicode
-import ./machine { Results }
+import ./machine { Event, Results }
 import ./workload { Workload }
 
 // A line about the host, and two tables with a row for each guest.
@@ -68,6 +68,19 @@ pub fn processors(workload: Workload, results: [Results]) -> Text {
   }
 
   tabulate(rows)
+}
+
+pub fn trace_line(workload: Workload, event: Event) -> Text {
+  name = workload.guests[event.guest].name[..]
+  change = match event.change {
+    :starts => "starts"
+    :is_preempted => "is preempted"
+    :halts => "halts"
+    :donates(sibling, true) => "donates to {name}/{sibling}: hit"
+    :donates(sibling, false) => "donates to {name}/{sibling}: miss"
+  }
+
+  "{milliseconds(event.time)} core {event.core} {name}/{event.vcpu} {change}\n"
 }
 
 // The first column has names, and the others have numbers.
