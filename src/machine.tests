@@ -1,3 +1,5 @@
+import random
+import ./model { Totals }
 import ./parser
 
 fn run(text: Str, donates: Bool = true) -> List<Results> { simulate(parser.parse(text), donates) }
@@ -94,4 +96,72 @@ test "spinning behind a holder that's running isn't a stall" {
 
 test "a guest with no tasks is halted all its life" {
   expect run("cores 1\nduration 1000000s\nguest a")[0].times() == [(0, 0, 1_000_000_000_000)]
+}
+
+// A workload whose times are so short that events often fall in the same microsecond. Now and then
+// a guest has more processors than one word of a mask holds.
+fn crowded_workload(seed: u64) -> Text {
+  var rng = random.new(seed)
+  var text = "cores {rng.between(1, 5)}\nduration {rng.between(1, 800)}us\nseed {seed}\n"
+  text += "slice {rng.between(1, 50)}us\nspin-window {rng.between(1, 6)}us\n"
+  for guest in 0..rng.between(1, 3) {
+    is_wide = rng.below(30) == 0
+    vcpus = if is_wide { 70 } else { rng.between(1, 7) }
+    weight = if rng.below(8) == 0 { [1, 65_536][rng.below(2)] } else { rng.between(100, 300) }
+    text += "guest g{guest} vcpus {vcpus} weight {weight} quantum {rng.between(1, 40)}us\n"
+    for _ in 0..rng.between(0, 4) {
+      var steps = List<Text>()
+      for _ in 0..rng.between(1, 4) {
+        action = ["compute", "syscall", "lock x", "lock x", "lock y", "sleep"][rng.below(6)]
+        shortest = rng.between(1, 12)
+        steps.push("{action} {shortest}us..{shortest * rng.between(1, 3)}us")
+      }
+
+      text += "tasks {if is_wide { 35 } else { rng.between(1, 3) }}: {steps.join(", ")}\n"
+    }
+  }
+
+  text
+}
+
+test "it agrees with the plain model, event for event" (seed: u64, donates: Bool) {
+  set_time_limit(120s)
+  workload = parser.parse(crowded_workload(seed))
+  var events = List<Event>()
+  results = simulate_with(workload, donates, event => events.push(event))
+  expected = model.run(workload, donates)
+  expect events == expected.events
+  for guest, town in expected.towns {
+    result = results[guest]
+    for vcpu, totals in town.totals() {
+      Timesheet { running, waiting, halted, .. } = result.sheets[vcpu]
+      expect Totals { running, waiting, halted, spun: result.spun[vcpu] } == totals
+    }
+
+    expect result.charged == town.totals().sum(totals => totals.running)
+    expect result.rounds == town.rounds() and result.stalled == town.stalled
+
+    changes = expected.events.filter(event => event.guest == guest).map(event => event.change)
+    expect result.guesses == Guesses {
+      exits: town.exits,
+      donations: changes.count(change => change is :donates(_, _)),
+      hits: changes.count(change => change is :donates(_, true)),
+    }
+  }
+}
+
+test "those workloads are full of hits, misses and exits with no candidate" {
+  guesses = List
+    .filled_by(100, seed => run(crowded_workload(u64(seed))))
+    .flat_map(results => results.map(result => result.guesses))
+  expect guesses.count(guest => guest.hits > 0) >= 30
+  expect guesses.count(guest => guest.donations > guest.hits) >= 30
+  expect guesses.count(guest => guest.exits > guest.donations) >= 30
+}
+
+test "a guest can't win time from its neighbor by spinning" {
+  neighbor = "cores 3\nduration 1s\nslice 1ms\nguest a vcpus 3\ntasks 3: compute 1ms"
+  results = run("{neighbor}\nguest b vcpus 8\ntasks 8: compute 1us..50us, lock x 300us")
+  expect results[1].guesses.donations > 100
+  expect results.map(result => result.running()) == [1_500_000, 1_500_000]
 }

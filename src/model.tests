@@ -1,0 +1,268 @@
+// A slow and plain version of the whole simulation, which shares no code with the real one. It
+// steps through every microsecond, stores real balances, and finds everything by scanning. It also
+// checks the rules in NOTES.md at each step.
+import random
+import ./machine { Change, Event }
+import ./workload { Guest, Step, Workload }
+
+const credits_per_microsecond = 65_536
+
+pub data Totals { running: Int = 0, waiting: Int = 0, halted: Int = 0, spun: Int = 0 }
+
+type Job { steps: List<Step>, lengths: random.Rng, begun: Int = 0, left: Int = 0 }
+
+type Cpu {
+  job: Int? = none,
+  is_on_core: Bool = false,
+  holds_lock: Bool = false,
+  is_candidate: Bool = false,
+  quantum_left: Int = 0,
+  window_used: Int = 0,
+  totals: Totals = Totals {},
+}
+
+pub type Town {
+  guest: Guest,
+  jobs: List<Job>,
+  cpus: List<Cpu>,
+  queue: List<Int> = [],
+  last_picks: Map<Text, Int> = Map(),
+  balance: Int = 0,
+  pub readonly stalled: Int = 0,
+  pub readonly exits: Int = 0,
+}
+
+data Core { town: Int, cpu: Int, ends: Int }
+
+pub type Model {
+  workload: Workload,
+  cores: List<Core?>,
+  last_core: Int = -1,
+  pub readonly towns: List<Town>,
+  pub readonly events: List<Event> = [],
+}
+
+pub fn run(workload: Workload, donates: Bool) -> Model {
+  towns = List.filled_by(workload.guests.size, number => Town.new(workload, number))
+  var model = Model { workload, towns, cores: List.filled_by(workload.cores, _ => none) }
+  for now in 0..=workload.duration {
+    for town in 0..model.towns.size { model.wake_jobs(town) }
+    for core in 0..workload.cores { model.serve(core, now, donates) }
+    if now == workload.duration { break }
+    while model.fill_core(now) {}
+    model.check_rules()
+    for edit town in model.towns { town.tick() }
+  }
+
+  model
+}
+
+pub fn Town.totals(self) -> List<Totals> { @cpus.map(cpu => cpu.totals) }
+
+pub fn Town.rounds(self) -> Int { @jobs.sum(job => (job.begun - 1) / job.steps.size) }
+
+fn Town.new(workload: Workload, number: Int) -> Town {
+  guest = workload.guests[number]
+  var jobs = List<Job>()
+  for program in guest.programs {
+    for _ in 0..program.tasks {
+      lengths = random.stream(workload.seed, number * (1 << 32) + jobs.size)
+      jobs.push(Job { steps: program.steps, lengths })
+    }
+  }
+
+  Town { guest, jobs, cpus: List.filled(guest.vcpus, Cpu {}) }
+}
+
+fn Job.step(self) -> Step { @steps[(@begun - 1) % @steps.size] }
+
+fn Job.is_asleep(self) -> Bool { @begun == 0 or @step().action is :sleep }
+
+fn Job.begin_step(edit self) {
+  @begun += 1
+  step = @step()
+  @left = step.shortest
+  if step.shortest < step.longest { @left = @lengths.between(step.shortest, step.longest) }
+}
+
+// The first index after `last` whose flag is set, going round.
+fn next_after(last: Int, flags: [Bool]) -> Int? {
+  List.filled_by(flags.size, step => (last + 1 + step) % flags.size).first_where(at => flags[at])
+}
+
+// Each kind of choice among processors goes round on its own.
+fn Town.pick(edit self, kind: Str, flags: [Bool]) -> Int? {
+  cpu = try next_after(@last_picks.get(kind) else -1, flags)
+  @last_picks[kind] = cpu
+  cpu
+}
+
+fn Cpu.is_waiting(self) -> Bool { @job is not none and not @is_on_core }
+
+fn Town.lock_of(self, cpu: Cpu) -> Int? {
+  if @jobs[try cpu.job].step().action is :lock(lock) { lock } else { none }
+}
+
+// Who holds the lock that this processor's step needs.
+fn Town.holder_for(self, cpu: Cpu) -> Int? {
+  lock = try @lock_of(cpu)
+  @cpus.find_where(other => other.holds_lock and @lock_of(other) == lock)
+}
+
+fn Town.is_spinning(self, cpu: Cpu) -> Bool {
+  cpu.is_on_core and @lock_of(cpu) is not none and not cpu.holds_lock
+}
+
+fn Town.try_lock(edit self, cpu: Int) {
+  @cpus[cpu].window_used = 0
+  if @is_spinning(@cpus[cpu]) and @holder_for(@cpus[cpu]) is none { @cpus[cpu].holds_lock = true }
+}
+
+fn Town.put_on_core(edit self, cpu: Int) {
+  @cpus[cpu].is_on_core = true
+  @cpus[cpu].is_candidate = false
+  @try_lock(cpu)
+}
+
+fn Town.give(edit self, cpu: Int, job: Int?) {
+  @cpus[cpu].job = job
+  @cpus[cpu].quantum_left = @guest.quantum
+}
+
+// Does what the guest's kernel would do now on a processor that's on a core.
+fn Town.schedule(edit self, cpu: Int) {
+  job = @cpus[cpu].job else panic("a halted processor is on a core")
+  is_finished = @jobs[job].left == 0
+  is_expired = @cpus[cpu].quantum_left <= 0
+  if not is_finished and (not is_expired or @lock_of(@cpus[cpu]) is not none) { return }
+
+  if @lock_of(@cpus[cpu]) is some(lock) {
+    spinners = @cpus.map(other => @is_spinning(other) and @lock_of(other) == lock)
+    @cpus[cpu].holds_lock = false
+    if @pick("lock {lock}", spinners) is some(heir) { @cpus[heir].holds_lock = true }
+  }
+
+  if is_finished { @jobs[job].begin_step() }
+  if is_expired and not @jobs[job].is_asleep() { @queue.push(job) }
+  if is_expired or @jobs[job].is_asleep() {
+    next: Int? = if @queue.is_empty() { none } else { @queue.remove(0) }
+    @give(cpu, next)
+  }
+
+  @try_lock(cpu)
+}
+
+fn Town.tick(edit self) {
+  for edit job in @jobs {
+    if job.is_asleep() { job.left -= 1 }
+  }
+
+  for at in 0..@cpus.size {
+    cpu = @cpus[at]
+    if cpu.job is not some(_) {
+      @cpus[at].totals.halted += 1
+    } else if not cpu.is_on_core {
+      @cpus[at].totals.waiting += 1
+    } else {
+      @cpus[at].totals.running += 1
+      @cpus[at].quantum_left -= 1
+      if @is_spinning(cpu) {
+        holder = @holder_for(cpu) else panic("a processor spins on a free lock")
+        if not @cpus[holder].is_on_core { @stalled += 1 }
+        @cpus[at].totals.spun += 1
+        @cpus[at].window_used += 1
+      } else if cpu.job is some(job) {
+        @jobs[job].left -= 1
+      }
+    }
+  }
+}
+
+fn Model.wake_jobs(edit self, number: Int) {
+  for job in 0..@towns[number].jobs.size {
+    edit town = @towns[number]
+    if not town.jobs[job].is_asleep() or town.jobs[job].left > 0 { continue }
+    town.jobs[job].begin_step()
+    if town.jobs[job].is_asleep() { continue }
+    if town.pick("halted", town.cpus.map(cpu => cpu.job is none)) is some(cpu) {
+      town.give(cpu, job)
+      @limit_savings(number)
+    } else {
+      town.queue.push(job)
+    }
+  }
+}
+
+fn Model.limit_savings(edit self, town: Int) {
+  guests = @workload.guests[..]
+  Guest { vcpus, weight, .. } = guests[town]
+  lightest = guests.map(guest => guest.weight).sorted()[0]
+  turns = min(vcpus + weight.ceil_div(lightest), vcpus * guests.size)
+  limit = (turns * @workload.slice * credits_per_microsecond).round_up(weight)
+  @towns[town].balance = min(@towns[town].balance, limit)
+}
+
+fn Model.serve(edit self, core: Int, now: Int, donates: Bool) {
+  turn = @cores[core] else return
+  edit town = @towns[turn.town]
+  town.schedule(turn.cpu)
+  cpu = town.cpus[turn.cpu]
+  if cpu.job is none or now == turn.ends {
+    town.cpus[turn.cpu].is_on_core = false
+    town.balance += (turn.ends - now) * credits_per_microsecond
+    @cores[core] = none
+    job = cpu.job else return @log(now, core, turn, :halts)
+    @towns[turn.town].cpus[turn.cpu].is_candidate =
+      @towns[turn.town].jobs[job].step().action is not :compute
+    @limit_savings(turn.town)
+    @log(now, core, turn, :is_preempted)
+  } else if donates and town.is_spinning(cpu) and cpu.window_used == @workload.spin_window {
+    town.exits += 1
+    town.cpus[turn.cpu].window_used = 0
+    sibling = town.pick("candidate", town.cpus.map(other => other.is_candidate)) else return
+    is_hit = town.holder_for(cpu) == sibling
+    town.cpus[turn.cpu].is_on_core = false
+    town.put_on_core(sibling)
+    @cores[core] = Core { ..turn, cpu: sibling }
+    @log(now, core, turn, :donates(sibling, is_hit))
+  }
+}
+
+fn Town.awards_in_hand(self) -> Int { -((-@balance).floor_div(@guest.weight)) }
+
+fn Model.fill_core(edit self, now: Int) -> Bool {
+  core = next_after(@last_core, @cores.map(turn => turn is none)) else return false
+  wanting = List
+    .filled_by(@towns.size, town => town)
+    .filter(town => @towns[town].cpus.any(cpu => cpu.is_waiting()))
+  richest = wanting.min_by(town => (-@towns[town].awards_in_hand(), town)) else return false
+  awards = max(0, 1 - @towns[richest].awards_in_hand())
+  for edit town in @towns { town.balance += awards * town.guest.weight }
+
+  edit town = @towns[richest]
+  cpu = town.pick("waiting", town.cpus.map(cpu => cpu.is_waiting())) else panic("none is waiting")
+  town.put_on_core(cpu)
+  town.balance -= @workload.slice * credits_per_microsecond
+  turn = Core { town: richest, cpu, ends: now + @workload.slice }
+  @cores[core] = turn
+  @last_core = core
+  @log(now, core, turn, :starts)
+  true
+}
+
+fn Model.log(edit self, time: Int, core: Int, turn: Core, change: Change) {
+  @events.push(Event { time, core, guest: turn.town, vcpu: turn.cpu, change })
+}
+
+fn Model.check_rules(self) {
+  busy = @cores.count(turn => turn is not none)
+  expect busy == @towns.sum(town => town.cpus.count(cpu => cpu.is_on_core))
+  for town in @towns {
+    expect town.queue.is_empty() or town.cpus.all(cpu => cpu.job is not none)
+    for at, cpu in town.cpus {
+      if cpu.is_waiting() { expect busy == @workload.cores }
+      if cpu.holds_lock { expect town.holder_for(cpu) == at }
+      if cpu.holds_lock and not cpu.is_on_core { expect cpu.is_candidate }
+    }
+  }
+}
