@@ -15,6 +15,7 @@ data Options {
   file: cli.FileOrDash?,  // the workload, or standard input if it's left out
   vcpus: Bool,            // add a row for each virtual processor
   no_donations: Bool,     // let processors spin until their turns end
+  compare: Bool,          // also run it the other way, and show what donations change
   trace: Bool,            // first list each change in what a core is running
 }
 
@@ -31,6 +32,11 @@ fn run(workload: Workload, options: Options, print: fn([u8]) fails io.Error) {
   if options.trace { print("\n") }
   print(report.summary(workload, results))
   if options.vcpus { print("\n{report.processors(workload, results)}") }
+  if options.compare {
+    other = machine.simulate(workload, donates: not donates)
+    (plain, donated) = if donates { (other, results) } else { (results, other) }
+    print("\n{report.comparison(workload, plain, donated)}")
+  }
 }
 
 // Prints the message on standard error, with any control characters escaped, and returns the code.

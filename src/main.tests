@@ -57,6 +57,20 @@ test "turns are donated unless that's turned off" with scenarios {
   })
 }
 
+test "a comparison comes after the report, whichever way that was run" with scenarios {
+  comparison = """
+    Without and with donated turns:
+
+    guest  spun without  spun with  rounds without  rounds with  change
+    a             0.090      0.020               0            0       -
+    """
+  arguments = each("locks", "locks --no-donations")
+  with_tool(() => {
+    expect run_command("{arguments} --compare").stdout
+      == "{run_command(arguments).stdout}\n{comparison}\n"
+  })
+}
+
 test "a trace comes before the same report" with scenarios {
   lines = """
     0.000 core 0 a/0 starts

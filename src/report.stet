@@ -55,6 +55,27 @@ fn spinning(workload: Workload, results: [Results]) -> Text {
   tabulate(rows)
 }
 
+// How each guest's waste and work change when turns are donated.
+pub fn comparison(workload: Workload, plain: [Results], donated: [Results]) -> Text {
+  var rows: List<List<Text>> = [
+    ["guest", "spun without", "spun with", "rounds without", "rounds with", "change"],
+  ]
+  for number, guest in workload.guests {
+    gain = donated[number].rounds - plain[number].rounds
+    sign = if gain == 0 or plain[number].rounds == 0 { "" } else if gain > 0 { "+" } else { "-" }
+    rows.push([
+      guest.name,
+      milliseconds(plain[number].spun.sum()),
+      milliseconds(donated[number].spun.sum()),
+      "{plain[number].rounds}",
+      "{donated[number].rounds}",
+      "{sign}{percent(gain.abs(), plain[number].rounds)}",
+    ])
+  }
+
+  "Without and with donated turns:\n\n{tabulate(rows)}"
+}
+
 // A row for each virtual processor.
 pub fn processors(workload: Workload, results: [Results]) -> Text {
   var rows: List<List<Text>> = [
