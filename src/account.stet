@@ -18,7 +18,7 @@ pub type Account {
 } where remainder < weight
 
 // The guest may save up for this many microseconds, rounded up to a whole award.
-pub fn Account.new(weight: Count, most_saved: Size) -> Account {
+pub fn Account.new(weight: Count, most_saved: Int) -> Account {
   Account { weight, savings_limit: (i128(most_saved) * microsecond_price + weight - 1) / weight }
 }
 

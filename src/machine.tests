@@ -98,6 +98,18 @@ test "a guest with no tasks is halted all its life" {
   expect run("cores 1\nduration 1000000s\nguest a")[0].times() == [(0, 0, 1_000_000_000_000)]
 }
 
+test "the most that a guest can save is within range" {
+  results = run("""
+    cores 1
+    duration 1000000s
+    slice 1000000s
+    guest heavy vcpus 65536 weight 65536 quantum 1000000s
+      tasks 1: compute 1000000s
+    guest light weight 1
+    """)
+  expect results[0].charged == 1_000_000_000_000 and results[0].rounds == 1
+}
+
 // A workload whose times are so short that events often fall in the same microsecond. Now and then
 // a guest has more processors than one word of a mask holds.
 fn crowded_workload(seed: u64) -> Text {

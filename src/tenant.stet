@@ -13,7 +13,7 @@ pub type Tenant {
   pub readonly candidates: Mask = Mask.new(),
 }
 
-pub fn Tenant.new(vcpus: Count, weight: Count, most_saved: Size) -> Tenant {
+pub fn Tenant.new(vcpus: Count, weight: Count, most_saved: Int) -> Tenant {
   Tenant { sheets: List.filled(vcpus, Timesheet.new()), account: Account.new(weight, most_saved) }
 }
 
