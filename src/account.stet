@@ -24,11 +24,17 @@ pub fn Account.new(weight: Count, most_saved: Int) -> Account {
 
 // A negative charge is a refund.
 pub fn Account.charge(edit self, microseconds: Int) {
+  claim @charged == old @charged + microseconds
+  claim @credits_gone() == (old self).credits_gone() + microseconds * microsecond_price
+
   spent = @remainder + microseconds * microsecond_price
   @awards_used += spent.floor_div(@weight)
   @remainder = spent.floor_mod(@weight)
   @charged += microseconds
 }
+
+// The credits that have been spent or given up.
+spec fn Account.credits_gone(self) -> Int { @awards_used * @weight + @remainder }
 
 // Gives up what's over the limit, given how many awards there have been.
 pub fn Account.limit_savings(edit self, awards: i128) {

@@ -76,6 +76,29 @@ pub fn Host.preempt(edit self, core: Size, is_in_kernel_mode: Bool) {
 // The processor on this core has spun too long. If a paused sibling may hold the lock, that one
 // takes over the turn, and is returned. Otherwise the holder must be running, and nothing changes.
 pub fn Host.donate(edit self, core: Size, now: Size) -> Size? {
+  // The turn stays with its guest and ends when it would have, and no other core is touched.
+  claim if result is some(sibling) {
+    (old @turns)[core] is some(turn)
+      and @turns == (old @turns).with_item_at(core, Turn { ..turn, vcpu: sibling })
+  }
+
+  claim if result is none { @turns == old @turns }
+
+  // It goes to one of that guest's own candidates, and is refused only if there are none.
+  claim if (old @turns)[core] is some(turn) {
+    match result {
+      some(sibling) => (old @tenants)[turn.guest].candidates.has(sibling)
+        and @tenants[turn.guest].sheets[sibling].state is :running(_)
+      none => every vcpu: Int { not (old @tenants)[turn.guest].candidates.has(vcpu) }
+    }
+  }
+
+  // Nobody's credits change, and no other guest is affected at all.
+  claim every guest, before in old @tenants {
+    @tenants[guest].account == before.account
+      and ((old @turns)[core]?.guest == guest or identical(@tenants[guest], before))
+  }
+
   turn = @turn_on(core)
   sibling = try @tenants[turn.guest].donate(turn.vcpu, now)
   @turns[core] = Turn { ..turn, vcpu: sibling }
@@ -91,8 +114,10 @@ pub fn Host.halt(edit self, core: Size, now: Size) {
 
 // Ends the run, and returns the final books.
 pub fn Host.shut_down(take self, now: Size) -> List<Tenant> {
+  claim every books in result { tenant.is_settled(books.sheets, books.account.charged, now) }
+
   var tenants = take @tenants
-  for edit tenant in tenants { tenant.shut_down(now) }
+  for edit books in tenants { books.shut_down(now) }
   tenants
 }
 

@@ -3,6 +3,7 @@
 // order, and then the free cores are filled.
 import ./host { Host, Lease, Turn }
 import ./kernel { Kernel, Outcome }
+import ./tenant
 import ./timesheet { Timesheet }
 import ./tournament { Tournament }
 import ./units { Span }
@@ -43,6 +44,10 @@ type Machine {
 }
 
 pub fn simulate(workload: Workload, donates: Bool) -> List<Results> {
+  claim every guest in result {
+    tenant.is_settled(guest.sheets, guest.charged, workload.duration)
+  }
+
   simulate_with(workload, donates, _ => {})
 }
 
@@ -52,6 +57,12 @@ pub fn simulate_with<E>(
   donates: Bool,
   observe: fn(Event) fails E,
 ) -> List<Results> {
+  claim if succeeds {
+    every guest in result {
+      tenant.is_settled(guest.sheets, guest.charged, workload.duration)
+    }
+  }
+
   var machine = Machine.new(workload, donates)
   while machine.next_event() is some(time) and time <= workload.duration {
     machine.now = Size(time)
@@ -168,17 +179,19 @@ fn Machine.deadline(self, core: Size) -> Size? {
 }
 
 fn Machine.shut_down(take self, end: Size) -> List<Results> {
+  claim every guest in result { tenant.is_settled(guest.sheets, guest.charged, end) }
+
   var kernels = take @kernels, results = List<Results>()
   for turn in @host.turns {
     if turn is some(last) { kernels[last.guest].pause(last.vcpu, end) }
   }
 
-  for guest, tenant in @host.shut_down(end) {
+  for guest, books in @host.shut_down(end) {
     results.push(Results {
-      sheets: tenant.sheets,
+      sheets: books.sheets,
       spun: kernels[guest].spun(),
       stalled: kernels[guest].stalled(),
-      charged: tenant.account.charged,
+      charged: books.account.charged,
       rounds: kernels[guest].rounds(),
       guesses: @guesses[guest],
     })

@@ -12,6 +12,26 @@ pub type Tenant {
   // was woken from a halt, paused in user mode or caught spinning can't hold one.
   pub readonly candidates: Mask = Mask.new(),
 }
+  // A guest has paid for all that its processors have run, and for the rest of their turns.
+  claim @account.charged == @sheets.sum(sheet => paid_time(sheet))
+
+  // The masks are never stale.
+  claim every vcpu: Int {
+    @waiting.has(vcpu) == (0 <= vcpu < @sheets.size and @sheets[vcpu].state is :waiting)
+  }
+  claim every vcpu: Int {
+    if @candidates.has(vcpu) { @waiting.has(vcpu) }
+  }
+
+spec fn paid_time(sheet: Timesheet) -> Int {
+  sheet.running + if sheet.state is :running(turn_ends) { turn_ends - sheet.age } else { 0 }
+}
+
+// The books of a guest whose processors have all lived for this long.
+pub spec fn is_settled(sheets: [Timesheet], charged: Int, lifetime: Int) -> Bool {
+  charged == sheets.sum(sheet => sheet.running)
+    and every sheet in sheets { sheet.running + sheet.waiting + sheet.halted == lifetime }
+}
 
 pub fn Tenant.new(vcpus: Count, weight: Count, most_saved: Int) -> Tenant {
   Tenant { sheets: List.filled(vcpus, Timesheet.new()), account: Account.new(weight, most_saved) }
@@ -42,6 +62,7 @@ pub fn Tenant.start_turn(edit self, now: Size, slice: Span) -> Size {
 // A processor has used all of its turn, and still has work.
 pub fn Tenant.preempt(edit self, vcpu: Size, is_in_kernel_mode: Bool, now: Size, awards: i128) {
   require @sheets[vcpu].state == :running(now)
+  claim @candidates.has(vcpu) == is_in_kernel_mode
 
   @line_up(vcpu, now, awards)
   if is_in_kernel_mode { @candidates.add(vcpu) }
@@ -51,6 +72,14 @@ pub fn Tenant.preempt(edit self, vcpu: Size, is_in_kernel_mode: Bool, now: Size,
 // The guest has already paid for the turn.
 pub fn Tenant.donate(edit self, spinner: Size, now: Size) -> Size? {
   require @sheets[spinner].state is :running(_)
+  claim @account == old @account
+  claim (result is none) == every vcpu: Int { not (old @candidates).has(vcpu) }
+  claim if result is some(sibling) {
+    (old @candidates).has(sibling)
+      and (old @sheets)[sibling].state is :waiting
+      and @sheets[sibling].state == (old @sheets)[spinner].state
+      and @sheets[spinner].state is :waiting
+  }
 
   sibling = try @candidates.take_next()
   turn = @sheets[spinner].state
@@ -71,10 +100,19 @@ pub fn Tenant.halt(edit self, vcpu: Size, now: Size) {
 
 // Ends every processor's life.
 pub fn Tenant.shut_down(edit self, now: Size) {
-  for vcpu in 0..@sheets.size { @halt(vcpu, now) }
+  claim is_settled(@sheets, @account.charged, now)
+
+  for vcpu in 0..@sheets.size {
+    invariant every sheet in @sheets[..vcpu] { sheet.state is :halted and sheet.age == now }
+
+    @halt(vcpu, now)
+  }
 }
 
 fn Tenant.line_up(edit self, vcpu: Size, now: Size, awards: i128) {
+  proved require @sheets.get(vcpu) is some(sheet)
+    and (sheet.state is :halted or sheet.state == :running(now))
+
   @sheets[vcpu].enter(:waiting, now)
   @waiting.add(vcpu)
   @account.limit_savings(awards)
