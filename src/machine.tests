@@ -177,3 +177,30 @@ test "a guest can't win time from its neighbor by spinning" {
   expect results[1].guesses.donations > 100
   expect results.map(result => result.running()) == [1_500_000, 1_500_000]
 }
+
+test "a guest that halts all the time gets its share, and no more" {
+  results = run("""
+    cores 2
+    duration 2s
+    guest steady vcpus 2 weight 100
+      tasks 2: compute 1s
+    guest restless vcpus 4 weight 200
+      tasks 4: compute 50us..150us, sleep 1us
+    """)
+  two_turns = 20_000
+  expect (results[0].running() - 4_000_000 / 3).abs() <= two_turns
+}
+
+const office: [u8] = embed "../examples/office.txt"
+
+test "in the example, donations end nearly all stalls, and cost the other towns nothing" {
+  workload = parser.parse(office)
+  plain = simulate(workload, donates: false)
+  donated = simulate(workload, donates: true)
+  for town in [0, 1] {
+    expect donated[town].stalled * 100 < plain[town].stalled
+    expect donated[town].rounds > plain[town].rounds
+  }
+
+  for town in [2, 3] { expect donated[town].times() == plain[town].times() }
+}
