@@ -18,7 +18,28 @@ SPEC.md is a brief, so these were decided here.
    the time that its own processors ran.
 3. The host never reads a guest's private lock state to choose.
 4. A core runs one processor at a time, and never stands idle while one is waiting.
-5. Busy towns share the cores by weight. None gains by spinning, or by sleeping to save up credit.
+5. Busy towns share the cores by weight. None gains by spinning, and none can save up enough credit
+   to shut the others out.
 6. A paused lock holder is never overlooked: it's always among the host's candidates, and they're
    tried in turn.
 7. The same workload always gives the same report.
+
+## Other rules
+- Switching processors or tasks takes no time, so a shorter slice or spin window has no cost here,
+  as it would on real hardware.
+- A processor that wakes never cuts another's turn short. It waits for a free core.
+- A guest can save up one turn for each of its processors, plus its weight over the lightest guest's,
+  rounded up. That's capped at its processors times the number of guests. It loses any more when one
+  of its processors starts to wait.
+- Guests start with no credit. Of two with the same credit for their weights, the first in the file
+  goes first. A guest's waiting processors go in turn.
+- A guest has one queue of tasks. A task that wakes goes straight to a halted processor if there is
+  one, and a task on a paused processor isn't moved.
+- A task keeps its processor past its quantum while it spins or holds a lock. It holds one lock at
+  most, and never sleeps with it.
+- A released lock goes to the spinners that are on cores, in turn. A paused spinner asks again when
+  it's resumed.
+- A task's step lengths depend only on the seed and on its own and its guest's positions in the
+  file, so `--compare` runs the same work both ways.
+- A round that ends in the run's last microsecond counts.
+- A setting or a guest's name that's given twice is a mistake. A guest may have no tasks.
