@@ -45,7 +45,7 @@ prints
 
 `--vcpus` adds a row for each processor, `--trace` lists each change on a core, and `--no-donations`
 leaves spinners to spin. With no file, it reads standard input. It exits with 1 for a mistake in the
-workload, and with 2 for a wrong option or a file that can't be read.
+workload, with 2 for a wrong option or a file that can't be read, and with 3 if output was lost.
 
 ## Workloads
 
