@@ -4,7 +4,8 @@ stet 55 sha384:26ddffcae810c9e652173bd82c143449b901fbec22662ef3d37be99e9c436ea6b
 limits src/main.stet
   may read args
   // The host can't reach a guest's private state. Only the simulated hardware calls both.
-  only src/machine may use src/kernel.stet
+  only src/vm may use src/kernel.stet
   only src/kernel may use src/spinlock.stet, src/task.stet
-  only src/machine may use src/host.stet
+  only src/vm may use src/tenant.stet
+  only src/machine may use src/host.stet, src/vm.stet
   only src/main may use src/machine.simulate, src/machine.simulate_with

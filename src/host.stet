@@ -1,10 +1,10 @@
 // The host's scheduler. A free core goes to the waiting guest that has the most credit for its
 // weight. If even that one has none, every guest is awarded more.
 //
-// The host is told only what real hardware would tell it: that a processor woke, halted or has been
-// spinning, and its mode when it's paused. package.stet keeps it from calling the guests' kernels.
+// It only counts each guest's waiting processors. Which of them runs is up to that guest's Tenant,
+// so a donation changes nothing here. package.stet keeps both from calling the guests' kernels.
+import ./account { Account }
 import ./mask { Mask }
-import ./tenant { Tenant }
 import ./tournament { Tournament }
 import ./units { Count, Span }
 
@@ -12,14 +12,16 @@ import ./units { Count, Span }
 pub data Lease { vcpus: Count, weight: Count }
 
 // What a core is running.
-pub data Turn { guest: Size, vcpu: Size, ends: Size }
+pub data Turn { guest: Size, ends: Size }
+
+type Customer { account: Account, waiting: Size = 0 }
 
 pub type Host {
   slice: Span,
-  pub readonly tenants: List<Tenant>,
-  pub readonly turns: List<Turn?>,  // one for each core
+  customers: List<Customer>,
+  turns: List<Turn?>,  // one for each core
   free_cores: Mask,
-  ranking: Tournament,  // Each tenant's rank.
+  ranking: Tournament,  // The awards that each guest has used, if it has a processor waiting.
   awards: i128 = 0,     // How many there have been.
 }
 
@@ -27,13 +29,14 @@ pub fn Host.new(cores: Count, slice: Span, leases: [Lease]) -> Host {
   var free_cores = Mask.new()
   for core in 0..cores { free_cores.add(core) }
   lightest = leases.map(lease => lease.weight).min() else panic("a workload has a guest")
-  tenants = leases.map(lease => {
-    Tenant.new(lease.vcpus, lease.weight, turns_to_save(lease, lightest, leases.size) * slice)
+  customers = leases.map(lease => {
+    most_saved = turns_to_save(lease, lightest, leases.size) * slice
+    Customer { account: Account.new(lease.weight, most_saved) }
   })
 
   Host {
     slice,
-    tenants,
+    customers,
     turns: List.filled_by(cores, _ => none),
     free_cores,
     ranking: Tournament.new(leases.size),
@@ -49,82 +52,55 @@ fn turns_to_save(lease: Lease, lightest: Count, guests: Size) -> Size {
 
 pub fn Host.turn_on(self, core: Size) -> Turn { @turns[core] else panic("the core is free") }
 
-// A guest has work for one of its halted processors.
-pub fn Host.wake(edit self, guest: Size, vcpu: Size, now: Size) {
-  @tenants[guest].wake(vcpu, now, @awards)
+// One more of a guest's processors is waiting for a core.
+pub fn Host.wake(edit self, guest: Size) {
+  edit customer = @customers[guest]
+  customer.waiting += 1
+  customer.account.limit_savings(@awards)
   @rerank(guest)
 }
 
-// Starts a turn and returns its core, if a core is free and a processor is waiting.
+// Starts a turn and returns its core, if a core is free and a processor is waiting. The whole turn
+// is paid for now, so that a guest can't spend the same credits on several cores at once.
 pub fn Host.start_turn(edit self, now: Size) -> Size? {
   (guest, awards_used) = try @ranking.least()
   core = try @free_cores.take_next()
   @awards = max(@awards, awards_used + 1)  // Just enough awards to give this guest some credit.
-  vcpu = @tenants[guest].start_turn(now, @slice)
-  @turns[core] = Turn { guest, vcpu, ends: now + @slice }
+  edit customer = @customers[guest]
+  customer.waiting -= 1
+  customer.account.charge(@slice)
+  @turns[core] = Turn { guest, ends: now + @slice }
   @rerank(guest)
   core
 }
 
-// The turn on this core is over.
-pub fn Host.preempt(edit self, core: Size, is_in_kernel_mode: Bool) {
-  turn = @turn_on(core)
-  @tenants[turn.guest].preempt(turn.vcpu, is_in_kernel_mode, turn.ends, @awards)
-  @free(core, turn.guest)
-}
+// The turn on this core is over, and its processor still has work.
+pub fn Host.preempt(edit self, core: Size) { @wake(@free(core).guest) }
 
-// The processor on this core has spun too long. If a paused sibling may hold the lock, that one
-// takes over the turn, and is returned. Otherwise the holder must be running, and nothing changes.
-pub fn Host.donate(edit self, core: Size, now: Size) -> Size? {
-  // The turn stays with its guest and ends when it would have, and no other core is touched.
-  claim if result is some(sibling) {
-    (old @turns)[core] is some(turn)
-      and @turns == (old @turns).with_item_at(core, Turn { ..turn, vcpu: sibling })
-  }
-
-  claim if result is none { @turns == old @turns }
-
-  // It goes to one of that guest's own candidates, and is refused only if there are none.
-  claim if (old @turns)[core] is some(turn) {
-    match result {
-      some(sibling) => (old @tenants)[turn.guest].candidates.has(sibling)
-        and @tenants[turn.guest].sheets[sibling].state is :running(_)
-      none => every vcpu: Int { not (old @tenants)[turn.guest].candidates.has(vcpu) }
-    }
-  }
-
-  // Nobody's credits change, and no other guest is affected at all.
-  claim every guest, before in old @tenants {
-    @tenants[guest].account == before.account
-      and ((old @turns)[core]?.guest == guest or identical(@tenants[guest], before))
-  }
-
-  turn = @turn_on(core)
-  sibling = try @tenants[turn.guest].donate(turn.vcpu, now)
-  @turns[core] = Turn { ..turn, vcpu: sibling }
-  sibling
-}
-
-// The processor on this core has no more work.
+// The processor on this core has no more work. The rest of its turn is refunded.
 pub fn Host.halt(edit self, core: Size, now: Size) {
+  turn = @free(core)
+  @customers[turn.guest].account.charge(now - turn.ends)
+  @rerank(turn.guest)
+}
+
+// Ends the run, and returns the microseconds that each guest has paid for.
+pub fn Host.shut_down(edit self, now: Size) -> List<Int> {
+  for core in 0..@turns.size {
+    if @turns[core] is not none { @halt(core, now) }
+  }
+
+  @customers.map(customer => customer.account.charged)
+}
+
+fn Host.free(edit self, core: Size) -> Turn {
   turn = @turn_on(core)
-  @tenants[turn.guest].halt(turn.vcpu, now)
-  @free(core, turn.guest)
-}
-
-// Ends the run, and returns the final books.
-pub fn Host.shut_down(take self, now: Size) -> List<Tenant> {
-  claim every books in result { tenant.is_settled(books.sheets, books.account.charged, now) }
-
-  var tenants = take @tenants
-  for edit books in tenants { books.shut_down(now) }
-  tenants
-}
-
-fn Host.free(edit self, core: Size, guest: Size) {
   @turns[core] = none
   @free_cores.add(core)
-  @rerank(guest)
+  turn
 }
 
-fn Host.rerank(edit self, guest: Size) { @ranking.set(guest, @tenants[guest].rank()) }
+fn Host.rerank(edit self, guest: Size) {
+  customer = @customers[guest]
+  @ranking.set(guest, if customer.waiting > 0 { customer.account.awards_used } else { none })
+}

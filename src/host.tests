@@ -1,19 +1,19 @@
 const slice = 1000
 
-fn Host.wake_all(edit self, guest: Size, now: Size) {
-  for vcpu in 0..@tenants[guest].sheets.size { @wake(guest, vcpu, now) }
+fn Host.wake_all(edit self, guest: Size, vcpus: Count) {
+  for _ in 0..vcpus { @wake(guest) }
 }
 
 // Runs processors that never halt, between two times that are counted in slices. Returns how many
 // turns each guest got.
 fn Host.run_flat_out(edit self, from: Size, to: Size) -> List<Int> {
-  var turns = List.filled(@tenants.size, 0)
+  var turns = List.filled(@customers.size, 0)
   for round in from..to {
     var busy = List<Size>()
     while @start_turn(round * slice) is some(core) { busy.push(core) }
     for core in busy {
       turns[@turn_on(core).guest] += 1
-      @preempt(core, is_in_kernel_mode: false)
+      @preempt(core)
     }
   }
 
@@ -23,52 +23,15 @@ fn Host.run_flat_out(edit self, from: Size, to: Size) -> List<Int> {
 test "a turn is paid for at its start, and what's unused is refunded" {
   var host = Host.new(1, slice, [Lease { vcpus: 2, weight: 7 }])
   expect host.start_turn(0) is none
-  host.wake_all(0, 5)
+  host.wake_all(0, 2)
   expect host.start_turn(5) == 0 and host.start_turn(5) is none
-  expect host.turns[0] == Turn { guest: 0, vcpu: 0, ends: 1005 }
-  expect host.tenants[0].account.charged == 1000
+  expect host.turns[0] == Turn { guest: 0, ends: 1005 }
+  expect host.customers[0].account.charged == 1000
   host.halt(0, 105)
-  expect host.tenants[0].account.charged == 100
+  expect host.customers[0].account.charged == 100
 
-  expect host.start_turn(105) == 0 and host.turn_on(0).vcpu == 1
-  tenants = host.shut_down(300)
-  expect tenants[0].account.charged == 295
-  expect tenants[0].sheets.map(sheet => (sheet.running, sheet.waiting, sheet.halted))
-    == [(100, 0, 200), (195, 100, 5)]
-}
-
-// Gives the only core to each of these processors for a whole turn, which ends in the given mode.
-fn Host.run_turns(edit self, turns: [(Size, Size, Bool)]) {
-  for round, (guest, vcpu, is_in_kernel_mode) in turns {
-    expect @start_turn(round * slice) == 0
-    expect @turn_on(0).guest == guest and @turn_on(0).vcpu == vcpu
-    @preempt(0, is_in_kernel_mode)
-  }
-}
-
-test "a turn is donated to each sibling that was paused in kernel mode, and to no others" {
-  var host = Host.new(1, slice, [Lease { vcpus: 130, weight: 1 }])
-  host.wake_all(0, 0)
-  host.run_turns(List.filled_by(128, vcpu => (Size(0), Size(vcpu), [5, 64, 127].has(vcpu))))
-  now = 128 * slice
-  expect host.start_turn(now) == 0
-  for at, sibling in [5, 64, 127] {
-    expect host.donate(0, now + at) == sibling
-    expect host.turns[0] == Turn { guest: 0, vcpu: sibling, ends: now + slice }
-  }
-
-  // The others were paused in user mode, haven't run since they woke, or were caught spinning.
-  expect host.donate(0, now + 3) is none and host.turn_on(0).vcpu == 127
-  expect host.tenants[0].account.charged == 129 * slice
-}
-
-test "a turn isn't donated to another guest's processor" {
-  var host = Host.new(1, slice, [Lease { vcpus: 2, weight: 1 }; 2])
-  host.wake_all(0, 0)
-  host.wake_all(1, 0)
-  host.run_turns([(0, 0, false), (1, 0, true)])
-  expect host.start_turn(2 * slice) == 0 and host.donate(0, 2 * slice + 1) is none
-  expect host.turns[0] == Turn { guest: 0, vcpu: 1, ends: 3 * slice }
+  expect host.start_turn(105) == 0
+  expect host.shut_down(300) == [295]
 }
 
 // Shares the cores by weight, but gives no guest more than it has processors, by a binary search
@@ -90,7 +53,7 @@ type Weight = Int where 1 <= it <= 1000
 test "busy guests share the cores by weight" (cores: Few, drawn: [(Few, Weight); 5], guests: Few) {
   leases = drawn.first_items(guests).map(((vcpus, weight)) => Lease { vcpus, weight })
   var host = Host.new(cores, slice, leases)
-  for guest in 0..leases.size { host.wake_all(guest, 0) }
+  for guest in 0..leases.size { host.wake_all(guest, leases[guest].vcpus) }
   turns = host.run_flat_out(0, 1000)
   for guest, share in fair_cores(cores, leases) {
     expect (F64(turns[guest]) - 1000.0 * share).abs() <= 10.0
@@ -101,7 +64,7 @@ test "a heavy guest with one processor keeps a core among many light ones" {
   var leases = List.filled(20, Lease { vcpus: 1, weight: 1 })
   leases.push(Lease { vcpus: 1, weight: 100 })
   var host = Host.new(2, slice, leases)
-  for guest in 0..leases.size { host.wake_all(guest, 0) }
+  for guest in 0..leases.size { host.wake_all(guest, leases[guest].vcpus) }
   _ = host.run_flat_out(0, 20)  // They all start with no credit, so each light one gets a turn.
   expect host.run_flat_out(20, 1020)[20] == 1000
 }
@@ -109,9 +72,9 @@ test "a heavy guest with one processor keeps a core among many light ones" {
 test "a guest that was idle can't shut the others out, whatever the weights" {
   lease = Lease { vcpus: 1, weight: 60_000 }
   var host = Host.new(1, slice, [lease, lease, Lease { vcpus: 1, weight: 1 }])
-  host.wake_all(0, 0)
+  host.wake(0)
   _ = host.run_flat_out(0, 10_000)
-  host.wake_all(1, 10_000 * slice)
+  host.wake(1)
 
   // It has saved up for three turns, and after those they alternate.
   expect host.run_flat_out(10_000, 10_005) == [1, 4, 0]
@@ -125,10 +88,10 @@ test "a guest that had more credit than it could spend doesn't keep the rest for
     Lease { vcpus: 4, weight: 400 },
   ]
   var host = Host.new(4, slice, leases)
-  host.wake_all(0, 0)
-  host.wake_all(1, 0)
+  host.wake_all(0, 2)
+  host.wake_all(1, 4)
   expect host.run_flat_out(0, 1000) == [2000, 2000, 0]
-  host.wake_all(2, 1000 * slice)
+  host.wake_all(2, 4)
   turns = host.run_flat_out(1000, 2000)
   for guest, share in [1500, 500, 2000] { expect (turns[guest] - share).abs() <= 10 }
 }

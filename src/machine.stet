@@ -1,50 +1,22 @@
-// The simulated hardware, which joins the host to the guests' kernels. It jumps from each event to
-// the next. Within one microsecond, the guests' alarms ring in order, then the cores are served in
-// order, and then the free cores are filled.
-import ./host { Host, Lease, Turn }
-import ./kernel { Kernel, Outcome }
+// The simulated server, which joins the host's scheduler to the guests' virtual machines. It jumps
+// from each event to the next. Within one microsecond, the guests' alarms ring, then the cores are
+// served in order, and then the free cores are filled.
+import ./agenda { Agenda }
+import ./host { Host, Lease }
+import ./instant
+import ./results { Event, Results }
 import ./tenant
-import ./timesheet { Timesheet }
-import ./tournament { Tournament }
-import ./units { Span }
+import ./vm { Vm }
 import ./workload { Workload }
-
-// How one guest fared.
-pub data Results {
-  sheets: List<Timesheet>,  // one for each processor
-  spun: List<Size>,         // The part of each processor's running time that it spent spinning.
-  stalled: Int,             // The part of that spinning in which the lock's holder was paused.
-  charged: Int,
-  rounds: Int,
-  guesses: Guesses,
-}
-
-pub data Guesses {
-  exits: Size = 0,      // How often the host heard that a processor had spun for a whole window.
-  donations: Size = 0,  // How many of those turns it gave to a sibling.
-  hits: Size = 0,       // How many of those siblings held the lock.
-}
-
-pub fn Results.running(self) -> Int { @sheets.sum(sheet => sheet.running) }
-
-// A change in what a core is running.
-pub data Event { time: Size, core: Size, guest: Size, vcpu: Size, change: Change }
-
-pub type Change = starts | is_preempted | halts | donates(sibling: Size, is_hit: Bool)
 
 type Machine {
   host: Host,
-  kernels: List<Kernel>,
-  alarms: Tournament,            // When each guest's next task wakes.
-  deadlines: Tournament,         // When each busy core next needs attention.
-  last_cores: List<List<Size>>,  // Where each processor of each guest last ran.
-  spin_window: Span?,            // It's none if the host isn't told about spinning.
-  guesses: List<Guesses>,        // for each guest
-  now: Size = 0,
+  vms: List<Vm>,
+  agenda: Agenda,  // When each guest's next event is.
 }
 
 pub fn simulate(workload: Workload, donates: Bool) -> List<Results> {
-  claim every guest in result {
+  tested claim every guest in result {
     tenant.is_settled(guest.sheets, guest.charged, workload.duration)
   }
 
@@ -57,145 +29,69 @@ pub fn simulate_with<E>(
   donates: Bool,
   observe: fn(Event) fails E,
 ) -> List<Results> {
-  claim if succeeds {
+  tested claim if succeeds {
     every guest in result {
       tenant.is_settled(guest.sheets, guest.charged, workload.duration)
     }
   }
 
   var machine = Machine.new(workload, donates)
-  while machine.next_event() is some(time) and time <= workload.duration {
-    machine.now = Size(time)
-    while machine.alarms.least() is some((guest, due)) and due == time { machine.ring_alarm(guest) }
-    while machine.deadlines.least() is some((core, due)) and due == time {
-      if machine.serve(core) is some(event) { observe(event) }
+  loop {
+    now = instant.time(machine.agenda.first().due)
+    if now > workload.duration { break }
+    while machine.agenda.first().due < instant.end_of(now) {
+      if machine.step() is some(event) { observe(event) }
     }
 
-    if time == workload.duration { break }
-    while machine.fill_core() is some(event) { observe(event) }
+    if now == workload.duration { break }
+    while machine.fill_core(now) is some(event) { observe(event) }
   }
 
   machine.shut_down(workload.duration)
 }
 
 fn Machine.new(workload: Workload, donates: Bool) -> Machine {
-  guests = workload.guests[..]
-  leases = guests.map(guest => Lease { vcpus: guest.vcpus, weight: guest.weight })
-  kernels = List.filled_by(guests.size, number => Kernel.new(guests[number], number, workload.seed))
-  var alarms = Tournament.new(guests.size)
-  for guest, kernel in kernels { alarms.set(guest, kernel.alarm()) }
-  Machine {
-    host: Host.new(workload.cores, workload.slice, leases),
-    kernels,
-    alarms,
-    last_cores: guests.map(guest => List.filled(guest.vcpus, Size(0))),
-    deadlines: Tournament.new(workload.cores),
-    spin_window: if donates { workload.spin_window } else { none },
-    guesses: List.filled(guests.size, Guesses {}),
-  }
-}
-
-fn Machine.next_event(self) -> i128? {
-  (_, alarm) = @alarms.least() else return @deadlines.least()?.1
-  (_, deadline) = @deadlines.least() else return alarm
-  min(alarm, deadline)
-}
-
-fn Machine.ring_alarm(edit self, guest: Size) {
-  if @kernels[guest].ring_alarm() is some(vcpu) { @host.wake(guest, vcpu, @now) }
-  @alarms.set(guest, @kernels[guest].alarm())
-}
-
-// A core's deadline has come: its processor has reached the end of a step, a quantum, its turn or a
-// window of spinning.
-fn Machine.serve(edit self, core: Size) -> Event? {
-  turn = @host.turn_on(core)
-  deadline = @kernels[turn.guest].deadline(turn.vcpu)
-  var change: Change? = none
-  if deadline == @now and @run_guest(turn).halts {
-    @host.halt(core, @now)
-    change = :halts
-  } else if turn.ends == @now {
-    @kernels[turn.guest].pause(turn.vcpu, @now)
-    @host.preempt(core, @kernels[turn.guest].is_in_kernel_mode(turn.vcpu))
-    change = :is_preempted
-  } else if deadline is none {
-    change = @exit_on_spin(core, turn)
+  leases = workload.guests.map(guest => Lease { vcpus: guest.vcpus, weight: guest.weight })
+  vms = List.filled_by(leases.size, number => Vm.new(workload, number, donates))
+  var agenda = Agenda.new(vms.size)
+  for guest, vm in vms {
+    agenda.add(guest)
+    agenda.set(guest, vm.next_event())
   }
 
-  @set_deadline(core)
-  @event(core, turn, try change)
+  Machine { host: Host.new(workload.cores, workload.slice, leases), vms, agenda }
 }
 
-fn Machine.exit_on_spin(edit self, core: Size, turn: Turn) -> Change? {
-  @guesses[turn.guest].exits += 1
-  sibling = try @host.donate(core, @now)
+// Handles the next event.
+fn Machine.step(edit self) -> Event? {
+  first = @agenda.first()
+  (guest, time, core) = (first.member, instant.time(first.due), instant.core(first.due))
+  notice = @vms[guest].step()
+  @agenda.set(guest, @vms[guest].next_event())
+  :changes(vcpu, change) = (try notice) else {
+    @host.wake(guest)
+    return none
+  }
 
-  // The choice has been made. The score goes to the report, and the host never learns it.
-  is_hit = @kernels[turn.guest].lock_holder(turn.vcpu) == sibling
-  @guesses[turn.guest].donations += 1
-  @guesses[turn.guest].hits += Int(is_hit)
-  @kernels[turn.guest].pause(turn.vcpu, @now)
-  @resume(core)
-  :donates(sibling, is_hit)
-}
-
-fn Machine.run_guest(edit self, turn: Turn) -> Outcome {
-  edit kernel = @kernels[turn.guest]
-  alarm = kernel.alarm()
-  outcome = kernel.run(turn.vcpu, @now)
-  if kernel.alarm() != alarm { @alarms.set(turn.guest, kernel.alarm()) }
-  if outcome.unblocked is some(sibling) { @set_deadline(@last_cores[turn.guest][sibling]) }
-  outcome
+  if change is :halts { @host.halt(core, time) }
+  if change is :is_preempted { @host.preempt(core) }
+  Event { time, core, guest, vcpu, change }
 }
 
 // Starts one turn, if a core is free and a processor is waiting.
-fn Machine.fill_core(edit self) -> Event? {
-  core = try @host.start_turn(@now)
-  @resume(core)
-  @set_deadline(core)
-  @event(core, @host.turn_on(core), :starts)
-}
-
-fn Machine.event(self, core: Size, turn: Turn, change: Change) -> Event {
-  Event { time: @now, core, guest: turn.guest, vcpu: turn.vcpu, change }
-}
-
-// Loads the processor that the host has put on this core.
-fn Machine.resume(edit self, core: Size) {
-  turn = @host.turn_on(core)
-  @last_cores[turn.guest][turn.vcpu] = core
-  @kernels[turn.guest].resume(turn.vcpu, @now)
-}
-
-fn Machine.set_deadline(edit self, core: Size) { @deadlines.set(core, @deadline(core)) }
-
-// This is only asked when the core's processor has just changed what it's doing or been through an
-// exit, so if it's spinning, its window starts now.
-fn Machine.deadline(self, core: Size) -> Size? {
-  turn = try @host.turns[core]
-  if @kernels[turn.guest].deadline(turn.vcpu) is some(due) { return min(due, turn.ends) }
-  if @spin_window is some(window) { min(@now + window, turn.ends) } else { turn.ends }
+fn Machine.fill_core(edit self, now: Size) -> Event? {
+  core = try @host.start_turn(now)
+  guest = @host.turn_on(core).guest
+  vcpu = @vms[guest].start_turn(core, now)
+  @agenda.set(guest, @vms[guest].next_event())
+  Event { time: now, core, guest, vcpu, change: :starts }
 }
 
 fn Machine.shut_down(take self, end: Size) -> List<Results> {
-  claim every guest in result { tenant.is_settled(guest.sheets, guest.charged, end) }
+  tested claim every guest in result { tenant.is_settled(guest.sheets, guest.charged, end) }
 
-  var kernels = take @kernels, results = List<Results>()
-  for turn in @host.turns {
-    if turn is some(last) { kernels[last.guest].pause(last.vcpu, end) }
-  }
-
-  for guest, books in @host.shut_down(end) {
-    results.push(Results {
-      sheets: books.sheets,
-      spun: kernels[guest].spun(),
-      stalled: kernels[guest].stalled(),
-      charged: books.account.charged,
-      rounds: kernels[guest].rounds(),
-      guesses: @guesses[guest],
-    })
-  }
-
+  charges = @host.shut_down(end)
+  var results = List<Results>()
+  for guest, vm in take @vms { results.push(vm.shut_down(end, charges[guest])) }
   results
 }

@@ -1,6 +1,8 @@
 import random
 import ./model { Totals }
 import ./parser
+import ./results { Guesses }
+import ./timesheet { Timesheet }
 
 fn run(text: Str, donates: Bool = true) -> List<Results> { simulate(parser.parse(text), donates) }
 
@@ -86,6 +88,21 @@ test "the host makes the same guess whichever sibling holds the lock" {
   expect right.times() == wrong.times() and right.times()[0] == (160, 130, 0)
   expect right.guesses == Guesses { exits: 1, donations: 1, hits: 1 }
   expect wrong.guesses == Guesses { exits: 1, donations: 1, hits: 0 }
+}
+
+test "a turn isn't donated to another guest's processor" {
+  // The first guest is paused in kernel mode at 100, and the second then has both cores.
+  results = run("""
+    cores 2
+    duration 190us
+    slice 100us
+    guest a weight 1
+      tasks 1: lock x 1s
+    guest b vcpus 2
+      tasks 2: lock x 1s
+    """)
+  expect results[0].times() == [(100, 90, 0)]
+  expect results[1].spun == [0, 90] and results[1].guesses == Guesses { exits: 4 }
 }
 
 test "spinning behind a holder that's running isn't a stall" {

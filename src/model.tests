@@ -2,7 +2,7 @@
 // steps through every microsecond, stores real balances, and finds everything by scanning. It also
 // checks the rules in NOTES.md at each step.
 import random
-import ./machine { Change, Event }
+import ./results { Change, Event }
 import ./workload { Guest, Step, Workload }
 
 const credits_per_microsecond = 65_536

@@ -1,7 +1,7 @@
 // The tables that the command prints. Times are exact, in milliseconds, and percentages are
 // rounded.
 import unicode
-import ./machine { Event, Results }
+import ./results { Event, Results }
 import ./workload { Workload }
 
 // A line about the host, and two tables with a row for each guest.

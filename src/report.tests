@@ -1,4 +1,4 @@
-import ./machine { Guesses }
+import ./results { Guesses }
 import ./parser
 
 fn with_rounds(rounds: Int) -> List<Results> {

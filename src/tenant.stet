@@ -1,19 +1,19 @@
-// All that the host knows about one guest: its processors' states, and its credits.
-import ./account { Account }
+// All that the host knows about one guest's processors. It chooses which of them gets each of the
+// guest's turns.
 import ./mask { Mask }
 import ./timesheet { Timesheet }
 import ./units { Count, Span }
 
 pub type Tenant {
   pub readonly sheets: List<Timesheet>,  // one for each processor
-  pub readonly account: Account,
+  pub readonly paid: Int = 0,  // The microseconds of their turns, less what they gave back.
   pub readonly waiting: Mask = Mask.new(),
   // The waiting processors that may hold a lock: those whose turns ran out in kernel mode. One that
   // was woken from a halt, paused in user mode or caught spinning can't hold one.
   pub readonly candidates: Mask = Mask.new(),
 }
   // A guest has paid for all that its processors have run, and for the rest of their turns.
-  claim @account.charged == @sheets.sum(sheet => paid_time(sheet))
+  claim @paid == @sheets.sum(sheet => paid_time(sheet))
 
   // The masks are never stale.
   claim every vcpu: Int {
@@ -33,38 +33,35 @@ pub spec fn is_settled(sheets: [Timesheet], charged: Int, lifetime: Int) -> Bool
     and every sheet in sheets { sheet.running + sheet.waiting + sheet.halted == lifetime }
 }
 
-pub fn Tenant.new(vcpus: Count, weight: Count, most_saved: Int) -> Tenant {
-  Tenant { sheets: List.filled(vcpus, Timesheet.new()), account: Account.new(weight, most_saved) }
-}
+pub fn Tenant.new(vcpus: Count) -> Tenant { Tenant { sheets: List.filled(vcpus, Timesheet.new()) } }
 
-// The guest's place in the line for a core, where less is earlier, or none if it doesn't want one.
-pub fn Tenant.rank(self) -> i128? {
-  if @waiting.size > 0 { @account.awards_used } else { none }
+pub fn Tenant.turn_ends(self, vcpu: Size) -> Size {
+  :running(turn_ends) = @sheets[vcpu].state else panic("the processor isn't on a core")
+  turn_ends
 }
 
 // A halted processor has work again.
-pub fn Tenant.wake(edit self, vcpu: Size, now: Size, awards: i128) {
+pub fn Tenant.wake(edit self, vcpu: Size, now: Size) {
   require @sheets[vcpu].state is :halted
 
-  @line_up(vcpu, now, awards)
+  @line_up(vcpu, now)
 }
 
-// Starts a turn for the next waiting processor, and returns that processor. The whole turn is paid
-// for now, so that a guest can't spend the same credits on several cores at once.
+// Starts a turn for the next waiting processor, and returns that processor.
 pub fn Tenant.start_turn(edit self, now: Size, slice: Span) -> Size {
   vcpu = @waiting.take_next() else panic("only a guest with a waiting processor has a rank")
   @candidates.remove(vcpu)
   @sheets[vcpu].enter(:running(now + slice), now)
-  @account.charge(slice)
+  @paid += slice
   vcpu
 }
 
 // A processor has used all of its turn, and still has work.
-pub fn Tenant.preempt(edit self, vcpu: Size, is_in_kernel_mode: Bool, now: Size, awards: i128) {
+pub fn Tenant.preempt(edit self, vcpu: Size, is_in_kernel_mode: Bool, now: Size) {
   require @sheets[vcpu].state == :running(now)
   claim @candidates.has(vcpu) == is_in_kernel_mode
 
-  @line_up(vcpu, now, awards)
+  @line_up(vcpu, now)
   if is_in_kernel_mode { @candidates.add(vcpu) }
 }
 
@@ -72,7 +69,7 @@ pub fn Tenant.preempt(edit self, vcpu: Size, is_in_kernel_mode: Bool, now: Size,
 // The guest has already paid for the turn.
 pub fn Tenant.donate(edit self, spinner: Size, now: Size) -> Size? {
   require @sheets[spinner].state is :running(_)
-  claim @account == old @account
+  claim @paid == old @paid
   claim (result is none) == every vcpu: Int { not (old @candidates).has(vcpu) }
   claim if result is some(sibling) {
     (old @candidates).has(sibling)
@@ -92,7 +89,7 @@ pub fn Tenant.donate(edit self, spinner: Size, now: Size) -> Size? {
 
 // A processor has no more work. The rest of its turn is refunded.
 pub fn Tenant.halt(edit self, vcpu: Size, now: Size) {
-  if @sheets[vcpu].state is :running(turn_ends) { @account.charge(now - turn_ends) }
+  if @sheets[vcpu].state is :running(turn_ends) { @paid -= turn_ends - now }
   @sheets[vcpu].enter(:halted, now)
   @waiting.remove(vcpu)
   @candidates.remove(vcpu)
@@ -100,7 +97,7 @@ pub fn Tenant.halt(edit self, vcpu: Size, now: Size) {
 
 // Ends every processor's life.
 pub fn Tenant.shut_down(edit self, now: Size) {
-  claim is_settled(@sheets, @account.charged, now)
+  claim is_settled(@sheets, @paid, now)
 
   for vcpu in 0..@sheets.size {
     invariant every sheet in @sheets[..vcpu] { sheet.state is :halted and sheet.age == now }
@@ -109,11 +106,10 @@ pub fn Tenant.shut_down(edit self, now: Size) {
   }
 }
 
-fn Tenant.line_up(edit self, vcpu: Size, now: Size, awards: i128) {
+fn Tenant.line_up(edit self, vcpu: Size, now: Size) {
   proved require @sheets.get(vcpu) is some(sheet)
     and (sheet.state is :halted or sheet.state == :running(now))
 
   @sheets[vcpu].enter(:waiting, now)
   @waiting.add(vcpu)
-  @account.limit_savings(awards)
 }

@@ -1,0 +1,56 @@
+// Finds whose event comes first. Like a Tournament, it's a complete binary tree in which each node
+// has the least entry below it. But only its current members have leaves, so a guest with many
+// processors and few of them on cores has a shallow one.
+import ./instant { Instant, no_event }
+
+pub data Entry { due: Instant = no_event, member: Size = 0 }
+
+pub type Agenda {
+  // Node 1 is the root, node n's children are 2n and 2n + 1, and the leaves are the second half.
+  nodes: List<Entry> = [Entry {}, Entry {}],
+  leaves: List<u32>,  // Each member's node.
+  free_leaves: List<u32> = [1],
+} where nodes.size >= 2
+
+// It starts empty, and any number below `members` may join it.
+pub fn Agenda.new(members: Size) -> Agenda { Agenda { leaves: List.filled(members, u32(0)) } }
+
+// Either of two members that are due together may be first.
+pub fn Agenda.first(self) -> Entry { @nodes[1] }
+
+// The new member has no event yet.
+pub fn Agenda.add(edit self, member: Size) {
+  if @free_leaves.is_empty() { @grow() }
+  @leaves[member] = @free_leaves.pop() else panic("growing adds leaves")
+  @nodes[@leaves[member]].member = member
+}
+
+pub fn Agenda.remove(edit self, member: Size) {
+  @set(member, no_event)
+  @free_leaves.push(@leaves[member])
+}
+
+pub inline fn Agenda.set(edit self, member: Size, due: Instant) {
+  edit nodes = @nodes[..]
+  var node = Int(@leaves[member]), least = due, owner = member
+  nodes[node] = Entry { due, member }
+  while node > 1 {
+    other = nodes[node ^ 1]
+    owner = if other.due < least { other.member } else { owner }
+    least = min(least, other.due)
+    node >>= 1
+    nodes[node] = Entry { due: least, member: owner }
+  }
+}
+
+// Doubles the leaves, all of which are in use.
+fn Agenda.grow(edit self) {
+  size = @nodes.size
+  before = replace(edit @nodes, List.filled(2 * size, Entry {}))
+  for at, entry in before[size / 2..] {
+    @leaves[entry.member] = u32(size + at)
+    @set(entry.member, entry.due)
+  }
+
+  for leaf in size + size / 2..2 * size { @free_leaves.push(u32(leaf)) }
+}

@@ -1,0 +1,25 @@
+// What a simulation finds.
+import ./timesheet { Timesheet }
+
+// How one guest fared.
+pub data Results {
+  sheets: List<Timesheet>,  // one for each processor
+  spun: List<Size>,         // The part of each processor's running time that it spent spinning.
+  stalled: Int,             // The part of that spinning in which the lock's holder was paused.
+  charged: Int,
+  rounds: Int,
+  guesses: Guesses,
+}
+
+pub data Guesses {
+  exits: Size = 0,      // How often the host heard that a processor had spun for a whole window.
+  donations: Size = 0,  // How many of those turns it gave to a sibling.
+  hits: Size = 0,       // How many of those siblings held the lock.
+}
+
+pub fn Results.running(self) -> Int { @sheets.sum(sheet => sheet.running) }
+
+// A change in what a core is running.
+pub data Event { time: Size, core: Size, guest: Size, vcpu: Size, change: Change }
+
+pub type Change = starts | is_preempted | halts | donates(sibling: Size, is_hit: Bool)
