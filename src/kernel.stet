@@ -2,190 +2,237 @@
 // doesn't choose when its processors are on cores: it's told when each is paused and resumed.
 //
 // A task keeps its processor while it spins on a lock or holds one, even past its quantum.
+//
+// Nothing disturbs a processor that isn't spinning until its turn ends. So it's run ahead to the
+// next thing that a sibling could see: a request for a lock, a sleep, or the end of its quantum or
+// its turn. That's its deadline.
 import random
+import ./agenda { Agenda }
+import ./instant { Instant, microsecond, no_event }
 import ./mask { Mask }
 import ./spinlock { Spinlock }
-import ./task { Task }
-import ./units { Span }
-import ./workload { Action, Guest, Program }
+import ./task { Line, Task, add_lines }
+import ./workload { Action, Workload }
 
+// While it's on a core, these instants are that core's.
 type Processor {
-  task: Size? = none,  // It's halted if it has none.
-  quantum_left: Int = 0,
-  is_spinning: Bool = false,
-  spun: Size = 0,
-  counted_to: Size = 0,  // While it runs, its task's work and quantum are as of this time.
+  task: Size = 0,  // unless it's halted
+  turn_ends: Instant = 0,
+  quantum_ends: Instant = 0,  // While it's off its core, this is the length that's left.
 }
 
-data Sleeper { wakes: Size, task: Size }
+data Sleeper { wakes: Instant, task: Size }
 
 pub type Kernel {
-  programs: List<Program>,
-  quantum: Span,
+  // When a task next wakes or a lock is next handed over.
+  pub readonly next_event: Instant,
+  lines: List<Line>,
+  quantum: Int,
+  run_ends: Instant,
   tasks: List<Task>,
   processors: List<Processor>,
+  locks: List<Spinlock>,
+  handovers: Agenda,  // of the locks
   halted: Mask,
   ready: Deque<Size> = Deque(),  // It's empty whenever a processor is halted.
   sleepers: Heap<Sleeper>,
-  locks: List<Spinlock>,
 }
 
-// What came of running a processor up to its deadline.
-pub data Outcome {
-  halts: Bool = false,
-  unblocked: Size? = none,  // A sibling that it passed a lock to, whose deadline has changed.
-}
+// What a processor that's on a core does next.
+pub type Outcome = works(deadline: Instant) | spins | halts
 
 // Every processor starts halted, and every task wakes at time 0. `number` is the guest's position.
-pub fn Kernel.new(guest: Guest, number: Size, seed: u64) -> Kernel {
-  var tasks = List<Task>(), halted = Mask.new()
-  for index, program in guest.programs {
+pub fn Kernel.new(workload: Workload, number: Size) -> Kernel {
+  guest = workload.guests[number]
+  var lines = List<Line>(), tasks = List<Task>()
+  tasks.reserve(guest.programs.sum(program => program.tasks))
+  for program in guest.programs {
     for _ in 0..program.tasks {
-      tasks.push(Task.new(index, random.stream(seed, (number << 32) + tasks.size)))
+      tasks.push(Task.new(lines.size, random.stream(workload.seed, (number << 32) + tasks.size)))
     }
+
+    add_lines(edit lines, program)
   }
 
+  var halted = Mask.new(), handovers = Agenda.new(guest.locks)
   for vcpu in 0..guest.vcpus { halted.add(vcpu) }
+  for lock in 0..guest.locks { handovers.add(lock) }
+
+  // With a processor for each task, none is ever in the queue, so a quantum's end changes nothing.
+  quantum = if tasks.size > guest.vcpus { guest.quantum } else { workload.duration + 1 }
   sleepers = Heap.of(List.filled_by(tasks.size, task => Sleeper { wakes: 0, task }), wakes_earlier)
   Kernel {
-    programs: guest.programs,
-    quantum: guest.quantum,
+    next_event: if tasks.is_empty() { no_event } else { 0 },
+    lines,
+    quantum: quantum * microsecond,
+    run_ends: instant.end_of(workload.duration),
     tasks,
     processors: List.filled(guest.vcpus, Processor {}),
+    locks: List.filled(guest.locks, Spinlock.new()),
+    handovers,
     halted,
     sleepers,
-    locks: List.filled(guest.locks, Spinlock.new()),
   }
 }
 
 // How many times the tasks have finished their programs.
 pub fn Kernel.rounds(self) -> Int { @tasks.sum(task => task.rounds) }
 
-// The time that each processor has spent spinning, up to its last deadline or pause.
-pub fn Kernel.spun(self) -> List<Size> { @processors.map(processor => processor.spun) }
-
-// The part of all that spinning that was on a lock whose holder was paused.
+// The time that processors have spent spinning on a lock whose holder was paused.
 pub fn Kernel.stalled(self) -> Int { @locks.sum(lock => lock.stalled) }
-
-// When the next sleeping task wakes.
-pub fn Kernel.alarm(self) -> Size? { @sleepers.peek()?.wakes }
-
-// Wakes the task whose alarm is next. Returns the halted processor that was given it, if any was.
-pub fn Kernel.ring_alarm(edit self) -> Size? {
-  sleeper = @sleepers.pop(wakes_earlier) else panic("no alarm is set")
-  if not @begin_next_step(sleeper.task, sleeper.wakes) { return none }
-  if @halted.take_next() is some(vcpu) {
-    @assign(vcpu, sleeper.task)
-    return vcpu
-  }
-
-  @ready.push_back(sleeper.task)
-  none
-}
-
-// The processor has been put on a core.
-pub fn Kernel.resume(edit self, vcpu: Size, now: Size) {
-  @processors[vcpu].counted_to = now
-  @request_lock(vcpu, now)
-}
-
-// The processor has been taken off its core, at or before its deadline.
-pub fn Kernel.pause(edit self, vcpu: Size, now: Size) {
-  @count_time(vcpu, now)
-  if @action(vcpu) is :lock(lock) { @locks[lock].pause(vcpu, now) }
-}
 
 // Whether a processor that has a task is in kernel mode, which the hardware can see.
 pub fn Kernel.is_in_kernel_mode(self, vcpu: Size) -> Bool { @action(vcpu) is :syscall | :lock(_) }
 
-// Who holds the lock that a processor's step needs. This is for scoring the host's guesses.
-pub fn Kernel.lock_holder(self, vcpu: Size) -> Size? {
-  if @action(vcpu) is :lock(lock) { @locks[lock].holder } else { none }
+// The paused sibling that holds a spinner's lock. This is for scoring the host's guesses.
+pub fn Kernel.paused_holder(self, vcpu: Size) -> Size? {
+  if @action(vcpu) is :lock(lock) { @locks[lock].paused_holder } else { none }
 }
 
-// When a running processor's step or quantum will end, if it stays on its core. It has no deadline
-// while it spins.
-pub fn Kernel.deadline(self, vcpu: Size) -> Size? {
-  processor = @processors[vcpu]
-  if processor.is_spinning { return none }
-  task = @tasks[processor.current()]
-  if task.action is :lock(_) { return processor.counted_to + task.work_left }
-  processor.counted_to + min(task.work_left, processor.quantum_left)
+// Wakes the task whose alarm is next. Returns the halted processor that was given it, if any was.
+pub fn Kernel.ring_alarm(edit self) -> Size? {
+  Sleeper { wakes, task } = @sleepers.pop(wakes_earlier) else panic("no alarm is set")
+  @find_next_event()
+  if @lines[@tasks[task].line].action is :sleep {
+    @sleep(task, wakes)
+  } else if @halted.take_next() is some(vcpu) {
+    @processors[vcpu] = Processor { task, quantum_ends: @quantum }
+    return vcpu
+  } else {
+    @ready.push_back(task)
+  }
+
+  none
+}
+
+// Makes the next handover. Returns the spinner that got the lock, and its deadline.
+pub fn Kernel.hand_over(edit self) -> (Size, Instant) {
+  first = @handovers.first()
+  vcpu = @locks[first.member].hand_over()
+  now = instant.on_core_of(first.due, @processors[vcpu].turn_ends)
+  deadline = @take_lock(vcpu, first.member, now)
+  @plan_handover(first.member)
+  (vcpu, deadline)
+}
+
+// The processor has been put on a core at the instant `loaded`, and will be there until its turn
+// ends, unless it halts or spins.
+pub fn Kernel.resume(edit self, vcpu: Size, loaded: Instant, turn_ends: Instant) -> Outcome {
+  now = instant.on_core_of(loaded, turn_ends)
+  edit processor = @processors[vcpu]
+  processor.turn_ends = turn_ends
+  processor.quantum_ends += now
+  @continue_task(vcpu, now, loaded)
+}
+
+// The processor has been taken off its core, while spinning or after running to the end of its
+// turn.
+pub fn Kernel.pause(edit self, vcpu: Size, now: Instant) {
+  @processors[vcpu].quantum_ends -= now
+  :lock(lock) = @action(vcpu) else return
+  if @tasks[@processors[vcpu].task].is_interrupted() {
+    @locks[lock].pause_holder(vcpu, now)
+  } else {
+    @locks[lock].pause_spinner(vcpu, now)
+  }
+
+  @plan_handover(lock)
+}
+
+// A short cut for `run`, in the commonest case: the processor has come to a lock that's free, with
+// time to spare. Returns its next deadline if so, and otherwise does nothing.
+pub inline fn Kernel.try_lock(edit self, vcpu: Size, now: Instant) -> Instant? {
+  if now >= @processors[vcpu].interruption() { return none }
+  :lock(lock) = @action(vcpu) else return none
+  if @locks[lock].is_free(now) { @take_lock(vcpu, lock, now) } else { none }
 }
 
 // Handles a running processor's deadline, which is now.
-pub fn Kernel.run(edit self, vcpu: Size, now: Size) -> Outcome {
-  @count_time(vcpu, now)
-  task = @processors[vcpu].current()
-  var outcome = Outcome {}, is_awake = true
-  if @tasks[task].work_left == 0 {
-    outcome.unblocked = @release_lock(vcpu, now)
-    is_awake = @begin_next_step(task, now)
-  }
-
-  if not is_awake or @processors[vcpu].quantum_left <= 0 {
-    if is_awake { @ready.push_back(task) }
-    outcome.halts = not @switch_task(vcpu)
-  }
-
-  if not outcome.halts { @request_lock(vcpu, now) }
-  outcome
-}
-
-// If a running processor's step needs a lock, it takes that lock or starts to spin.
-fn Kernel.request_lock(edit self, vcpu: Size, now: Size) {
-  :lock(lock) = @action(vcpu) else return
-  @processors[vcpu].is_spinning = not @locks[lock].request(vcpu, now)
-}
-
-// If the step that's ending held a lock, this releases it, and returns the spinner that got it.
-fn Kernel.release_lock(edit self, vcpu: Size, now: Size) -> Size? {
-  :lock(lock) = @action(vcpu) else return none
-  sibling = try @locks[lock].release(vcpu)
-  @count_time(sibling, now)
-  @processors[sibling].is_spinning = false
-  sibling
-}
-
-// Returns false if that step is a sleep, which the task has then begun.
-fn Kernel.begin_next_step(edit self, task: Size, now: Size) -> Bool {
-  @tasks[task].advance(@programs)
-  if @tasks[task].action is not :sleep { return true }
-  @sleepers.push(Sleeper { wakes: now + @tasks[task].work_left, task }, wakes_earlier)
-  false
-}
-
-// Returns false if no task was ready, and the processor has halted.
-fn Kernel.switch_task(edit self, vcpu: Size) -> Bool {
-  if @ready.pop_front() is some(task) {
-    @assign(vcpu, task)
-    return true
-  }
-
-  @processors[vcpu].task = none
-  @halted.add(vcpu)
-  false
-}
-
-fn Kernel.assign(edit self, vcpu: Size, task: Size) {
-  @processors[vcpu].task = task
-  @processors[vcpu].quantum_left = @quantum
-}
-
-fn Kernel.count_time(edit self, vcpu: Size, now: Size) {
-  edit processor = @processors[vcpu]
-  elapsed = now - processor.counted_to
-  processor.counted_to = now
-  processor.quantum_left -= elapsed
-  if processor.is_spinning {
-    processor.spun += elapsed
+pub fn Kernel.run(edit self, vcpu: Size, now: Instant) -> Outcome {
+  task = @processors[vcpu].task
+  if @action(vcpu) is :sleep {
+    @sleep(task, now)
+  } else if now < @processors[vcpu].quantum_ends {
+    // If it was interrupted, that can only have been by the end of its turn.
+    return if @tasks[task].is_interrupted() { :works(now) } else { @continue_task(vcpu, now, now) }
   } else {
-    @tasks[processor.current()].work_left -= elapsed
+    @ready.push_back(task)
   }
+
+  next = @ready.pop_front() else {
+    @halted.add(vcpu)
+    return :halts
+  }
+
+  @processors[vcpu].task = next
+  @processors[vcpu].quantum_ends = now + @quantum
+  @continue_task(vcpu, now, now)
 }
 
-fn Kernel.action(self, vcpu: Size) -> Action { @tasks[@processors[vcpu].current()].action }
+// It finds a lock as it is at the instant `asked`, which is in the same microsecond as `now`.
+fn Kernel.continue_task(edit self, vcpu: Size, now: Instant, asked: Instant) -> Outcome {
+  task = @processors[vcpu].task
+  :lock(lock) = @action(vcpu) else {
+    step_ends = now + @tasks[task].continue_step(@lines)
+    return :works(@run_ahead(vcpu, step_ends))
+  }
 
-fn Processor.current(self) -> Size { @task else panic("a halted processor doesn't run") }
+  if @tasks[task].is_interrupted() {
+    @locks[lock].resume_holder(now)
+  } else if not @locks[lock].is_free(asked) {
+    @locks[lock].add_spinner(vcpu, now)
+    @plan_handover(lock)
+    return :spins
+  }
+
+  release = now + @tasks[task].continue_step(@lines)
+  deadline = @hold_lock(vcpu, lock, release)
+  @plan_handover(lock)
+  :works(deadline)
+}
+
+// Returns the processor's deadline, as the next two do.
+inline fn Kernel.take_lock(edit self, vcpu: Size, lock: Size, now: Instant) -> Instant {
+  release = now + @tasks[@processors[vcpu].task].begin_step(@lines)
+  @hold_lock(vcpu, lock, release)
+}
+
+inline fn Kernel.hold_lock(edit self, vcpu: Size, lock: Size, release: Instant) -> Instant {
+  @locks[lock].hold_until(release)
+
+  // A quantum that would end while the lock is held ends with it instead.
+  edit processor = @processors[vcpu]
+  processor.quantum_ends = max(processor.quantum_ends, release)
+  @run_ahead(vcpu, release)
+}
+
+inline fn Kernel.run_ahead(edit self, vcpu: Size, step_ends: Instant) -> Instant {
+  interruption = @processors[vcpu].interruption()
+  horizon = min(interruption, @run_ends)
+  @tasks[@processors[vcpu].task].run_ahead(@lines, step_ends, horizon, interruption)
+}
+
+fn Kernel.sleep(edit self, task: Size, now: Instant) {
+  wakes = instant.of_alarm(instant.time(now)) + @tasks[task].begin_step(@lines)
+  if wakes > @run_ends { return }
+  @tasks[task].finish_step(@lines)
+  @sleepers.push(Sleeper { wakes, task }, wakes_earlier)
+  @next_event = min(@next_event, wakes)
+}
+
+fn Kernel.plan_handover(edit self, lock: Size) {
+  @handovers.set(lock, @locks[lock].next_handover())
+  @find_next_event()
+}
+
+fn Kernel.find_next_event(edit self) {
+  @next_event = min(@handovers.first().due, @sleepers.peek()?.wakes else no_event)
+}
+
+inline fn Kernel.action(self, vcpu: Size) -> Action {
+  @lines[@tasks[@processors[vcpu].task].line].action
+}
+
+fn Processor.interruption(self) -> Instant { min(@quantum_ends, @turn_ends) }
 
 fn wakes_earlier(a: Sleeper, b: Sleeper) -> Bool { (a.wakes, a.task) < (b.wakes, b.task) }

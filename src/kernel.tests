@@ -1,67 +1,78 @@
 import ./parser
 
-// Boots a guest, from its lines in a workload, and resumes each processor that gets a task.
-fn boot(lines: Str) -> Kernel {
-  var kernel = Kernel.new(parser.parse("cores 1\nduration 1s\nguest a {lines}").guests[0], 0, 1)
-  while kernel.alarm() == 0 {
-    if kernel.ring_alarm() is some(vcpu) { kernel.resume(vcpu, 0) }
-  }
+// In these tests, each processor runs on the core with its own number.
+fn at(time: Int, vcpu: Int = 0) -> Instant { instant.on_core(time, vcpu) }
 
+// Boots a guest, from its lines in a workload, and leaves its processors paused.
+fn boot(lines: Str) -> Kernel {
+  var kernel = Kernel.new(parser.parse("cores 2\nduration 1s\nguest a {lines}"), 0)
+  while kernel.next_event == 0 { _ = kernel.ring_alarm() }
   kernel
+}
+
+fn Kernel.start(edit self, vcpu: Size, now: Int = 0, until: Int = 1000) -> Outcome {
+  @resume(vcpu, instant.end_of(now), at(until, vcpu))
 }
 
 test "tasks take turns on a processor, a quantum at a time" {
   var kernel = boot("quantum 10us\ntasks 2: compute 15us")
-  for (task, deadline) in [(0, 10), (1, 20), (0, 25), (0, 30), (1, 35)] {
-    expect kernel.processors[0].task == task and kernel.deadline(0) == deadline
-    expect kernel.run(0, deadline) == Outcome {}
+  expect kernel.start(0) == :works(at(10)) and kernel.processors[0].task == 0
+  for (now, task, rounds) in [(10, 1, 0), (20, 0, 1), (30, 1, 2)] {
+    expect kernel.run(0, at(now)) == :works(at(now + 10))
+    expect kernel.processors[0].task == task and kernel.rounds() == rounds
   }
-
-  expect kernel.rounds() == 2
 }
 
 test "a paused processor makes no progress, and uses none of its quantum" {
-  var kernel = boot("quantum 10us\ntasks 1: compute 15us")
-  kernel.pause(0, 4)
-  kernel.resume(0, 100)
-  expect kernel.deadline(0) == 106
-  expect kernel.run(0, 106) == Outcome {} and kernel.deadline(0) == 111
+  var kernel = boot("quantum 10us\ntasks 1: compute 15us, sleep 1s\ntasks 1: sleep 1s")
+  expect kernel.start(0, until: 4) == :works(at(4)) and kernel.run(0, at(4)) == :works(at(4))
+  kernel.pause(0, at(4))
+  expect kernel.start(0, 100) == :works(at(106))
+  expect kernel.run(0, at(106)) == :works(at(111))
 }
 
 test "a processor halts when its task sleeps, until the task wakes" {
   var kernel = boot("\ntasks 1: syscall 5us, sleep 20us, sleep 3us")
-  expect kernel.run(0, 5) == Outcome { halts: true } and kernel.alarm() == 25
-  expect kernel.ring_alarm() is none and kernel.alarm() == 28 and kernel.rounds() == 0
-  expect kernel.ring_alarm() == 0 and kernel.alarm() is none and kernel.rounds() == 1
+  expect kernel.start(0) == :works(at(5)) and kernel.run(0, at(5)) == :halts
+  expect kernel.next_event == instant.of_alarm(25) and kernel.rounds() == 0
+  expect kernel.ring_alarm() is none and kernel.next_event == instant.of_alarm(28)
+  expect kernel.ring_alarm() == 0 and kernel.next_event == no_event and kernel.rounds() == 1
 }
 
 test "a lock's holder and its spinner keep their processors past the quantum" {
   var kernel = boot("vcpus 2 quantum 5us\ntasks 3: lock x 20us")
-  expect kernel.deadline(0) == 20 and kernel.deadline(1) is none
-  expect kernel.run(0, 20) == Outcome { unblocked: 1 }
-  expect kernel.processors.map(processor => processor.current()) == [2, 1]
-  expect kernel.deadline(0) is none and kernel.deadline(1) == 40 and kernel.spun() == [0, 20]
+  expect kernel.start(0) == :works(at(20)) and kernel.start(1) == :spins
+  expect kernel.next_event == at(20) and kernel.hand_over() == (1, at(40, 1))
+  expect kernel.run(0, at(20)) == :spins
+  expect kernel.processors.map(processor => processor.task) == [2, 1]
+}
+
+test "a processor isn't run ahead past the end of the run" {
+  var kernel = boot("\ntasks 1: compute 250ms")
+  _ = kernel.start(0, until: 5_000_000)
+  expect kernel.rounds() == 4
 }
 
 test "a step's length can be either end of its range, and nothing outside it" {
-  var kernel = boot("quantum 1s\ntasks 1: compute 3us..5us"), now = 0, lengths = Set<Int>()
+  var kernel = boot("\ntasks 1: lock x 3us..5us"), now = 0, lengths = Set<Int>()
+  var outcome = kernel.start(0)
   for _ in 0..100 {
-    deadline = kernel.deadline(0) else panic("it has no lock to spin on")
-    lengths.add(deadline - now)
-    now = deadline
-    _ = kernel.run(0, now)
+    :works(deadline) = outcome else panic("nobody else wants the lock")
+    lengths.add(instant.time(deadline) - now)
+    now = instant.time(deadline)
+    outcome = kernel.run(0, deadline)
   }
 
   expect lengths == Set.of([3, 4, 5])
 }
 
 test "each task of each guest draws its own lengths" {
-  guest = parser.parse("cores 1\nduration 1s\nguest a\ntasks 2: compute 1us..1000s").guests[0]
+  guests = ["a", "b", "c"].map(name => "guest {name}\ntasks 2: compute 1us..1000s\n").join("")
+  workload = parser.parse("cores 1\nduration 1s\n{guests}")
   var lengths = Set<Int>()
   for number in 0..3 {
-    var kernel = Kernel.new(guest, number, 1)
-    for _ in 0..2 { _ = kernel.ring_alarm() }
-    for task in kernel.tasks { lengths.add(task.work_left) }
+    var kernel = Kernel.new(workload, number)
+    for task in 0..2 { lengths.add(kernel.tasks[task].begin_step(kernel.lines)) }
   }
 
   expect lengths.size == 6

@@ -1,63 +1,59 @@
 // One of a guest's spinlocks. When it's released, it goes to a spinner that's on a core, and they
 // take turns. A paused spinner has no place in line, and asks again when it's resumed.
+//
+// A holder says in advance when it will be done, so a release is only an event if there's a
+// spinner.
+import ./instant { Instant, no_event }
 import ./mask { Mask }
 
 pub type Spinlock {
-  pub readonly holder: Size? = none,
-  is_holder_paused: Bool = false,
+  held_until: Instant = 0,
+  pub readonly paused_holder: Size? = none,
   spinners: Mask = Mask.new(),
-  counted_to: Size = 0,
-  pub readonly stalled: Size = 0,  // The time that was spent spinning while the holder was paused.
+  counted_to: Int = 0,            // While the holder is paused, `stalled` goes up to this time.
+  pub readonly stalled: Int = 0,  // The time that was spent spinning while the holder was paused.
 }
 
 pub fn Spinlock.new() -> Spinlock { Spinlock {} }
 
-// A processor that's on a core wants the lock, or has been resumed with it. Returns false if it has
-// to spin.
-pub fn Spinlock.request(edit self, vcpu: Size, now: Size) -> Bool {
+pub fn Spinlock.is_free(self, now: Instant) -> Bool { @held_until <= now }
+
+// A processor has taken the lock, or has been resumed with it.
+pub fn Spinlock.hold_until(edit self, release: Instant) { @held_until = release }
+
+// When the lock will go to a spinner, if nobody is paused first.
+pub fn Spinlock.next_handover(self) -> Instant {
+  if @spinners.size > 0 { @held_until } else { no_event }
+}
+
+// Returns the spinner that gets the lock.
+pub fn Spinlock.hand_over(edit self) -> Size {
+  @spinners.take_next() else panic("only a lock with a spinner is handed over")
+}
+
+pub fn Spinlock.add_spinner(edit self, vcpu: Size, now: Instant) {
   @count_time(now)
-  if @holder is some(holder) and holder != vcpu {
-    @spinners.add(vcpu)
-    return false
-  }
-
-  @holder = vcpu
-  @is_holder_paused = false
-  true
+  @spinners.add(vcpu)
 }
 
-// The holder or a spinner has been taken off its core.
-pub fn Spinlock.pause(edit self, vcpu: Size, now: Size) {
+pub fn Spinlock.pause_spinner(edit self, vcpu: Size, now: Instant) {
   @count_time(now)
-  if @holder == vcpu { @is_holder_paused = true } else { @spinners.remove(vcpu) }
+  @spinners.remove(vcpu)
 }
 
-// Returns the spinner that now holds the lock, if there was one.
-pub fn Spinlock.release(edit self, vcpu: Size) -> Size? {
-  require @holder == vcpu, not @is_holder_paused
-
-  @holder = @spinners.take_next()
-  @holder
+pub fn Spinlock.pause_holder(edit self, vcpu: Size, now: Instant) {
+  @held_until = no_event
+  @paused_holder = vcpu
+  @counted_to = instant.time(now)
 }
 
-fn Spinlock.count_time(edit self, now: Size) {
-  if @is_holder_paused { @stalled += @spinners.size * (now - @counted_to) }
-  @counted_to = now
+pub fn Spinlock.resume_holder(edit self, now: Instant) {
+  @count_time(now)
+  @paused_holder = none
 }
 
-test "a released lock passes over a paused spinner" {
-  var lock = Spinlock.new()
-  expect lock.request(0, 0) and not lock.request(1, 1) and not lock.request(2, 2)
-  lock.pause(1, 3)
-  expect lock.release(0) == 2 and lock.release(2) is none
-  expect lock.request(1, 9) and lock.stalled == 0
-}
-
-test "each spinner stalls for as long as it's on a core and the holder isn't" {
-  var lock = Spinlock.new()
-  expect lock.request(0, 0) and not lock.request(1, 5)
-  lock.pause(0, 10)
-  expect not lock.request(2, 20)
-  lock.pause(1, 50)
-  expect lock.request(0, 100) and lock.stalled == 40 + 80
+fn Spinlock.count_time(edit self, now: Instant) {
+  if @paused_holder is none { return }
+  @stalled += @spinners.size * (instant.time(now) - @counted_to)
+  @counted_to = instant.time(now)
 }

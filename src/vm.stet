@@ -1,20 +1,23 @@
 // One guest's virtual machine: the simulated hardware that joins its kernel to the host's record of
 // its processors. It needs to know nothing about the other guests but when its own turns start.
 import ./agenda { Agenda }
-import ./instant { Instant, no_event }
-import ./kernel { Kernel }
+import ./instant { Instant, microsecond }
+import ./kernel { Kernel, Outcome }
 import ./results { Change, Guesses, Results }
 import ./tenant { Tenant }
 import ./units { Span }
 import ./workload { Workload }
 
+// The hardware's side of a processor.
+type Cpu { turn_ends: Instant = 0, spinning_since: Instant? = none, spun: Int = 0 }
+
 pub type Vm {
   kernel: Kernel,
   tenant: Tenant,
   deadlines: Agenda,  // When each processor that's on a core next needs attention.
-  cores: List<Size>,  // Where each processor last ran.
+  cpus: List<Cpu>,
   slice: Span,
-  spin_window: Span?,  // It's none if the host isn't told about spinning.
+  spin_window: Int?,  // It's none if the host isn't told about spinning.
   guesses: Guesses = Guesses {},
 }
 
@@ -25,105 +28,132 @@ pub type Notice = wakes | changes(vcpu: Size, change: Change)
 pub fn Vm.new(workload: Workload, number: Size, donates: Bool) -> Vm {
   guest = workload.guests[number]
   Vm {
-    kernel: Kernel.new(guest, number, workload.seed),
+    kernel: Kernel.new(workload, number),
     tenant: Tenant.new(guest.vcpus),
     deadlines: Agenda.new(guest.vcpus),
-    cores: List.filled(guest.vcpus, Size(0)),
+    cpus: List.filled(guest.vcpus, Cpu {}),
     slice: workload.slice,
-    spin_window: if donates { workload.spin_window } else { none },
+    spin_window: if donates { workload.spin_window * microsecond } else { none },
   }
 }
 
-pub fn Vm.next_event(self) -> Instant { min(@alarm(), @deadlines.first().due) }
-
-fn Vm.alarm(self) -> Instant {
-  if @kernel.alarm() is some(time) { instant.of_alarm(time) } else { no_event }
-}
+pub fn Vm.next_event(self) -> Instant { min(@kernel.next_event, @deadlines.first().due) }
 
 // Handles the next event.
-pub fn Vm.step(edit self) -> Notice? {
+pub inline fn Vm.step(edit self) -> Notice? {
   first = @deadlines.first()
-  if @alarm() < first.due {
-    now = instant.time(@alarm())
-    @tenant.wake(try @kernel.ring_alarm(), now)
-    return :wakes
-  }
+  (vcpu, now) = (first.member, first.due)
 
-  :changes(first.member, try @serve(first.member, instant.time(first.due)))
+  // A lock is handed over before its holder does anything else at that instant.
+  if @kernel.next_event <= now { return @serve_kernel(@kernel.next_event) }
+  deadline = @kernel.try_lock(vcpu, now) else return :changes(vcpu, try @serve(vcpu, now))
+  @deadlines.set(vcpu, deadline)
+  none
 }
 
 // The host has given the guest this core. Returns the processor that's put on it.
 pub fn Vm.start_turn(edit self, core: Size, now: Size) -> Size {
   vcpu = @tenant.start_turn(now, @slice)
-  @resume(vcpu, core, now)
+  @resume(vcpu, instant.end_of(now), instant.on_core(now + @slice, core))
   vcpu
 }
 
-// A processor has reached the end of a step, a quantum, its turn or a window of spinning.
-fn Vm.serve(edit self, vcpu: Size, now: Size) -> Change? {
-  deadline = @kernel.deadline(vcpu)
-  if deadline == now {
-    outcome = @kernel.run(vcpu, now)
-    if outcome.unblocked is some(sibling) { @set_deadline(sibling, now) }
-    if outcome.halts {
-      @deadlines.remove(vcpu)
-      @tenant.halt(vcpu, now)
-      return :halts
-    }
+fn Vm.serve_kernel(edit self, now: Instant) -> Notice? {
+  if instant.is_alarm(now) {
+    @tenant.wake(try @kernel.ring_alarm(), instant.time(now))
+    return :wakes
   }
 
-  if @tenant.turn_ends(vcpu) == now {
-    @pause(vcpu, now)
-    @tenant.preempt(vcpu, @kernel.is_in_kernel_mode(vcpu), now)
-    return :is_preempted
-  }
-
-  @set_deadline(vcpu, now)
-  if deadline is none { @exit_on_spin(vcpu, now) } else { none }
+  (vcpu, deadline) = @kernel.hand_over()
+  @stop_spinning(vcpu, now)
+  @deadlines.set(vcpu, deadline)
+  none
 }
 
-fn Vm.exit_on_spin(edit self, vcpu: Size, now: Size) -> Change? {
+// A processor has reached its kernel's deadline, or the end of its turn or of a window of spinning.
+fn Vm.serve(edit self, vcpu: Size, now: Instant) -> Change? {
+  turn_ends = @cpus[vcpu].turn_ends
+  if @cpus[vcpu].spinning_since is none {
+    outcome = @kernel.run(vcpu, now)
+    if now < turn_ends or outcome is :halts {
+      @follow(vcpu, now, outcome)
+      return if outcome is :halts { :halts } else { none }
+    }
+  } else if now < turn_ends {
+    return @exit_on_spin(vcpu, now)
+  }
+
+  @pause(vcpu, now)
+  @tenant.preempt(vcpu, @kernel.is_in_kernel_mode(vcpu), instant.time(now))
+  :is_preempted
+}
+
+inline fn Vm.follow(edit self, vcpu: Size, now: Instant, outcome: Outcome) {
+  match outcome {
+    :works(deadline) => @deadlines.set(vcpu, deadline)
+    :spins => {
+      @cpus[vcpu].spinning_since = now
+      @watch(vcpu, now)
+    }
+    :halts => {
+      @deadlines.remove(vcpu)
+      @tenant.halt(vcpu, instant.time(now))
+    }
+  }
+}
+
+// Sets a spinner's deadline.
+fn Vm.watch(edit self, vcpu: Size, now: Instant) {
+  turn_ends = @cpus[vcpu].turn_ends
+  due = if @spin_window is some(window) { min(now + window, turn_ends) } else { turn_ends }
+  @deadlines.set(vcpu, due)
+}
+
+fn Vm.exit_on_spin(edit self, vcpu: Size, now: Instant) -> Change? {
   @guesses.exits += 1
-  sibling = try @tenant.donate(vcpu, now)
+  sibling = @tenant.donate(vcpu, instant.time(now)) else {
+    @watch(vcpu, now)
+    return none
+  }
 
   // The choice has been made. The score goes to the report, and the host never learns it.
-  is_hit = @kernel.lock_holder(vcpu) == sibling
+  is_hit = @kernel.paused_holder(vcpu) == sibling
   @guesses.donations += 1
   @guesses.hits += Int(is_hit)
   @pause(vcpu, now)
-  @resume(sibling, @cores[vcpu], now)
+  @resume(sibling, now, @cpus[vcpu].turn_ends)
   :donates(sibling, is_hit)
 }
 
-fn Vm.pause(edit self, vcpu: Size, now: Size) {
+fn Vm.stop_spinning(edit self, vcpu: Size, now: Instant) {
+  edit cpu = @cpus[vcpu]
+  since = cpu.spinning_since.take() else return
+  cpu.spun += instant.time(now) - instant.time(since)
+}
+
+fn Vm.pause(edit self, vcpu: Size, now: Instant) {
+  @stop_spinning(vcpu, now)
   @kernel.pause(vcpu, now)
   @deadlines.remove(vcpu)
 }
 
-fn Vm.resume(edit self, vcpu: Size, core: Size, now: Size) {
-  @cores[vcpu] = core
-  @kernel.resume(vcpu, now)
+// Puts the processor on the core of `turn_ends`.
+fn Vm.resume(edit self, vcpu: Size, loaded: Instant, turn_ends: Instant) {
+  @cpus[vcpu].turn_ends = turn_ends
   @deadlines.add(vcpu)
-  @set_deadline(vcpu, now)
-}
-
-// The processor has just changed what it's doing or been through an exit, so if it's spinning, its
-// window starts now.
-fn Vm.set_deadline(edit self, vcpu: Size, now: Size) {
-  turn_ends = @tenant.turn_ends(vcpu)
-  due = @kernel.deadline(vcpu) else @spin_window.map(window => Size(now + window)) else turn_ends
-  @deadlines.set(vcpu, instant.on_core(min(due, turn_ends), @cores[vcpu]))
+  outcome = @kernel.resume(vcpu, loaded, turn_ends)
+  @follow(vcpu, instant.on_core_of(loaded, turn_ends), outcome)
 }
 
 // Ends the run. `charged` is what the host took from the guest's account.
 pub fn Vm.shut_down(take self, end: Size, charged: Int) -> Results {
   tested claim tenant.is_settled(result.sheets, result.charged, end)
 
-  var kernel = take @kernel, books = take @tenant
-  for vcpu, sheet in books.sheets {
-    if sheet.state is :running(_) { kernel.pause(vcpu, end) }
+  for vcpu in 0..@cpus.size {
+    if @cpus[vcpu].spinning_since is not none { @pause(vcpu, instant.end_of(end)) }
   }
 
+  var books = take @tenant
   books.shut_down(end)
   if charged != books.paid {
     panic("a guest's account doesn't match its processors' turns")
@@ -131,10 +161,10 @@ pub fn Vm.shut_down(take self, end: Size, charged: Int) -> Results {
 
   Results {
     sheets: books.sheets,
-    spun: kernel.spun(),
-    stalled: kernel.stalled(),
+    spun: @cpus.map(cpu => Size(cpu.spun)),
+    stalled: @kernel.stalled(),
     charged,
-    rounds: kernel.rounds(),
+    rounds: @kernel.rounds(),
     guesses: @guesses,
   }
 }
