@@ -111,6 +111,22 @@ test "spinning behind a holder that's running isn't a stall" {
   expect result.guesses == Guesses { exits: 3 }
 }
 
+test "a spinner's windows keep their rhythm when its holder is paused later" {
+  // The second task spins from 33, so its first exit after the holder's turn ends is at 113.
+  result = run("""
+    cores 2
+    duration 130us
+    slice 100us
+    guest a vcpus 2 weight 1
+      tasks 1: lock x 1s
+      tasks 1: sleep 33us, lock x 1s
+    guest b
+      tasks 1: sleep 50us, compute 1s
+    """)[0]
+  expect result.spun == [0, 80] and result.stalled == 13
+  expect result.guesses == Guesses { exits: 4, donations: 1, hits: 1 }
+}
+
 test "a guest with no tasks is halted all its life" {
   expect run("cores 1\nduration 1000000s\nguest a")[0].times() == [(0, 0, 1_000_000_000_000)]
 }

@@ -3,6 +3,7 @@
 import ./agenda { Agenda }
 import ./instant { Instant, microsecond }
 import ./kernel { Kernel, Outcome }
+import ./mask { Mask }
 import ./results { Change, Guesses, Results }
 import ./tenant { Tenant }
 import ./units { Span }
@@ -18,6 +19,9 @@ pub type Vm {
   cpus: List<Cpu>,
   slice: Span,
   spin_window: Int?,  // It's none if the host isn't told about spinning.
+  // The spinners whose exits aren't events, since the host has no candidate to give their turns to.
+  // Those exits are just counted, when the spinning stops.
+  unwatched: Mask = Mask.new(),
   guesses: Guesses = Guesses {},
 }
 
@@ -85,6 +89,10 @@ fn Vm.serve(edit self, vcpu: Size, now: Instant) -> Change? {
 
   @pause(vcpu, now)
   @tenant.preempt(vcpu, @kernel.is_in_kernel_mode(vcpu), instant.time(now))
+  while @unwatched.size > 0 and @tenant.candidates.size > 0 {
+    @watch(@unwatched.take_next() else panic("the mask has a member"), now)
+  }
+
   :is_preempted
 }
 
@@ -102,15 +110,22 @@ inline fn Vm.follow(edit self, vcpu: Size, now: Instant, outcome: Outcome) {
   }
 }
 
-// Sets a spinner's deadline.
+// Sets a spinner's deadline, which is its first exit after now if that could lead to a donation.
 fn Vm.watch(edit self, vcpu: Size, now: Instant) {
-  turn_ends = @cpus[vcpu].turn_ends
-  due = if @spin_window is some(window) { min(now + window, turn_ends) } else { turn_ends }
+  var due = @cpus[vcpu].turn_ends
+  if @spin_window is some(window) {
+    if @tenant.candidates.size == 0 {
+      @unwatched.add(vcpu)
+    } else {
+      since = @cpus[vcpu].spinning_since else panic("only a spinner is watched")
+      due = min(due, now + window - (now - since) % window)
+    }
+  }
+
   @deadlines.set(vcpu, due)
 }
 
 fn Vm.exit_on_spin(edit self, vcpu: Size, now: Instant) -> Change? {
-  @guesses.exits += 1
   sibling = @tenant.donate(vcpu, instant.time(now)) else {
     @watch(vcpu, now)
     return none
@@ -118,6 +133,7 @@ fn Vm.exit_on_spin(edit self, vcpu: Size, now: Instant) -> Change? {
 
   // The choice has been made. The score goes to the report, and the host never learns it.
   is_hit = @kernel.paused_holder(vcpu) == sibling
+  @guesses.exits += 1
   @guesses.donations += 1
   @guesses.hits += Int(is_hit)
   @pause(vcpu, now)
@@ -125,10 +141,15 @@ fn Vm.exit_on_spin(edit self, vcpu: Size, now: Instant) -> Change? {
   :donates(sibling, is_hit)
 }
 
+// If the processor was spinning, this counts that time, and its exits before now.
 fn Vm.stop_spinning(edit self, vcpu: Size, now: Instant) {
   edit cpu = @cpus[vcpu]
   since = cpu.spinning_since.take() else return
   cpu.spun += instant.time(now) - instant.time(since)
+  if @spin_window is some(window) {
+    if now > since { @guesses.exits += (now - since - 1) / window }
+    @unwatched.remove(vcpu)
+  }
 }
 
 fn Vm.pause(edit self, vcpu: Size, now: Instant) {
