@@ -7,5 +7,9 @@ limits src/main.stet
   only src/vm may use src/kernel.stet
   only src/kernel may use src/spinlock.stet, src/task.stet
   only src/vm may use src/tenant.stet
-  only src/machine may use src/host.stet, src/vm.stet
-  only src/main may use src/machine.simulate, src/machine.simulate_with
+  only src/machine may use src/host.stet
+  only src/machine, src/simulation may use src/vm.stet
+  only src/simulation may use src/machine.stet
+  only src/main may use src/simulation.stet
+  // A guest's virtual machine, where turns are donated, can't reach anyone's credits.
+  only src/host may use src/account.stet

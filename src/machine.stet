@@ -1,73 +1,112 @@
 // The simulated server, which joins the host's scheduler to the guests' virtual machines. It jumps
 // from each event to the next. Within one microsecond, the guests' alarms ring, then the cores are
 // served in order, and then the free cores are filled.
+//
+// A steady guest may be detached. Its turns are then only written in a schedule, and always run to
+// their ends.
 import ./agenda { Agenda }
 import ./host { Host, Lease }
-import ./instant
+import ./instant { Instant, no_event }
 import ./results { Event, Results }
 import ./tenant
+import ./units { Span }
 import ./vm { Vm }
 import ./workload { Workload }
 
-type Machine {
+pub type Machine {
   host: Host,
-  vms: List<Vm>,
-  agenda: Agenda,  // When each guest's next event is.
+  vms: List<Box<Vm>?>,  // It's none for a guest that's detached.
+  agenda: Agenda,       // When each attached guest's next event is.
+  // When the detached guests' turns end. All turns are equally long, so the times are in order.
+  turn_ends: Deque<Instant> = Deque(),
+  slice: Span,
+  duration: Span,
+  next_time: Size = 0,  // The next microsecond in which anything happens.
 }
 
-pub fn simulate(workload: Workload, donates: Bool) -> List<Results> {
-  tested claim every guest in result {
-    tenant.is_settled(guest.sheets, guest.charged, workload.duration)
-  }
-
-  simulate_with(workload, donates, _ => {})
+// The turns that detached guests start in a stretch of time.
+pub data Schedule {
+  starts: List<List<Instant>>,  // For each guest, the times and the cores, in order.
+  until: Int = 0,               // The stretch's last microsecond.
 }
 
-// Also passes each event to `observe`, as it happens.
-pub fn simulate_with<E>(
-  workload: Workload,
-  donates: Bool,
-  observe: fn(Event) fails E,
-) -> List<Results> {
-  tested claim if succeeds {
-    every guest in result {
-      tenant.is_settled(guest.sheets, guest.charged, workload.duration)
-    }
-  }
-
-  var machine = Machine.new(workload, donates)
-  loop {
-    now = instant.time(machine.agenda.first().due)
-    if now > workload.duration { break }
-    while machine.agenda.first().due < instant.end_of(now) {
-      if machine.step() is some(event) { observe(event) }
-    }
-
-    if now == workload.duration { break }
-    while machine.fill_core(now) is some(event) { observe(event) }
-  }
-
-  machine.shut_down(workload.duration)
+pub fn Schedule.new(guests: Size) -> Schedule {
+  Schedule { starts: List.filled_by(guests, _ => List<Instant>()) }
 }
 
-fn Machine.new(workload: Workload, donates: Bool) -> Machine {
+pub fn Machine.new(workload: Workload, donates: Bool, is_detached: [Bool]) -> Machine {
   leases = workload.guests.map(guest => Lease { vcpus: guest.vcpus, weight: guest.weight })
-  vms = List.filled_by(leases.size, number => Vm.new(workload, number, donates))
-  var agenda = Agenda.new(vms.size)
-  for guest, vm in vms {
-    agenda.add(guest)
-    agenda.set(guest, vm.next_event())
+  var machine = Machine {
+    host: Host.new(workload.cores, workload.slice, leases),
+    vms: List.filled_by(leases.size, _ => none),
+    agenda: Agenda.new(leases.size),
+    slice: workload.slice,
+    duration: workload.duration,
   }
 
-  Machine { host: Host.new(workload.cores, workload.slice, leases), vms, agenda }
+  for number, guest in workload.guests {
+    if is_detached[number] {
+      for _ in 0..guest.most_busy_vcpus() { machine.host.wake(number) }
+    } else {
+      vm = Vm.new(workload, number, donates)
+      machine.agenda.add(number)
+      machine.agenda.set(number, vm.next_event())
+      machine.attach(number, vm)
+    }
+  }
+
+  machine
 }
 
-// Handles the next event.
+// A detached guest has to come back when the run is over, to be shut down.
+pub fn Machine.attach(edit self, guest: Size, take vm: Vm) { @vms[guest] = Box.of(vm) }
+
+// Carries on until the run is over, or it has filled the schedule afresh with about this many
+// turns. It passes the attached guests' events to `observe`.
+pub fn Machine.run<E>(edit self, edit schedule: Schedule, turns: Size, observe: fn(Event) fails E) {
+  require turns > 0
+
+  for edit starts in schedule.starts { starts.clear() }
+  var written = 0
+  while written < turns {
+    now = @next_time
+    schedule.until = now
+    while @agenda.first().due < instant.end_of(now) {
+      if @step() is some(event) { observe(event) }
+    }
+
+    while @next_turn_end() < instant.end_of(now) {
+      @host.preempt(instant.core(@next_turn_end()))
+      @turn_ends.pop_front()
+    }
+
+    if now == @duration { return }
+    while @host.start_turn(now) is some(core) {
+      guest = @host.turn_on(core).guest
+      if edit @vms[guest] is some(vm) {
+        vcpu = vm.start_turn(core, now)
+        @agenda.set(guest, vm.next_event())
+        observe(Event { time: now, core, guest, vcpu, change: :starts })
+      } else {
+        schedule.starts[guest].push(instant.on_core(now, core))
+        @turn_ends.push_back(instant.on_core(now + @slice, core))
+        written += 1
+      }
+    }
+
+    @next_time = min(instant.time(min(@agenda.first().due, @next_turn_end())), @duration)
+  }
+}
+
+fn Machine.next_turn_end(self) -> Instant { @turn_ends.first() else no_event }
+
+// Handles the attached guests' next event.
 fn Machine.step(edit self) -> Event? {
   first = @agenda.first()
   (guest, time, core) = (first.member, instant.time(first.due), instant.core(first.due))
-  notice = @vms[guest].step()
-  @agenda.set(guest, @vms[guest].next_event())
+  edit vm = @vms[guest] else panic("a detached guest has no events here")
+  notice = vm.step()
+  @agenda.set(guest, vm.next_event())
   :changes(vcpu, change) = (try notice) else {
     @host.wake(guest)
     return none
@@ -78,20 +117,14 @@ fn Machine.step(edit self) -> Event? {
   Event { time, core, guest, vcpu, change }
 }
 
-// Starts one turn, if a core is free and a processor is waiting.
-fn Machine.fill_core(edit self, now: Size) -> Event? {
-  core = try @host.start_turn(now)
-  guest = @host.turn_on(core).guest
-  vcpu = @vms[guest].start_turn(core, now)
-  @agenda.set(guest, @vms[guest].next_event())
-  Event { time: now, core, guest, vcpu, change: :starts }
-}
-
-fn Machine.shut_down(take self, end: Size) -> List<Results> {
+pub fn Machine.shut_down(take self, end: Size) -> List<Results> {
   tested claim every guest in result { tenant.is_settled(guest.sheets, guest.charged, end) }
 
-  charges = @host.shut_down(end)
   var results = List<Results>()
-  for guest, vm in take @vms { results.push(vm.shut_down(end, charges[guest])) }
+  for guest, charged in @host.shut_down(end) {
+    var vm = @vms[guest].take() else panic("a guest is still detached")
+    results.push(vm.shut_down(end, charged))
+  }
+
   results
 }

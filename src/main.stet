@@ -5,9 +5,9 @@
 import cli
 import io
 import system
-import ./machine
 import ./parser
 import ./report
+import ./simulation
 import ./workload { Workload }
 
 // Simulates guests' virtual processors on a host's shared cores.
@@ -24,16 +24,16 @@ Options is cli.Cli { file as "FILE" }
 fn run(workload: Workload, options: Options, print: fn([u8]) fails io.Error) {
   donates = not options.no_donations
   results = if options.trace {
-    machine.simulate_with(workload, donates, event => print(report.trace_line(workload, event)))
+    simulation.simulate_with(workload, donates, event => print(report.trace_line(workload, event)))
   } else {
-    machine.simulate(workload, donates)
+    simulation.simulate(workload, donates)
   }
 
   if options.trace { print("\n") }
   print(report.summary(workload, results))
   if options.vcpus { print("\n{report.processors(workload, results)}") }
   if options.compare {
-    other = machine.simulate(workload, donates: not donates)
+    other = simulation.simulate(workload, donates: not donates)
     (plain, donated) = if donates { (other, results) } else { (results, other) }
     print("\n{report.comparison(workload, plain, donated)}")
   }

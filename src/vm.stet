@@ -62,6 +62,22 @@ pub fn Vm.start_turn(edit self, core: Size, now: Size) -> Size {
   vcpu
 }
 
+// Runs a steady guest to the end of the given microsecond, with the turns that start by then. Its
+// notices would tell the host nothing new.
+pub fn Vm.follow(edit self, starts: [Instant], until: Int) {
+  for start in starts {
+    @run_until(instant.time(start))
+    _ = @start_turn(instant.core(start), instant.time(start))
+  }
+
+  @run_until(until)
+}
+
+fn Vm.run_until(edit self, time: Int) {
+  end = instant.end_of(time)
+  while @next_event() < end { _ = @step() }
+}
+
 fn Vm.serve_kernel(edit self, now: Instant) -> Notice? {
   if instant.is_alarm(now) {
     @tenant.wake(try @kernel.ring_alarm(), instant.time(now))
@@ -80,7 +96,7 @@ fn Vm.serve(edit self, vcpu: Size, now: Instant) -> Change? {
   if @cpus[vcpu].spinning_since is none {
     outcome = @kernel.run(vcpu, now)
     if now < turn_ends or outcome is :halts {
-      @follow(vcpu, now, outcome)
+      @carry_out(vcpu, now, outcome)
       return if outcome is :halts { :halts } else { none }
     }
   } else if now < turn_ends {
@@ -96,7 +112,7 @@ fn Vm.serve(edit self, vcpu: Size, now: Instant) -> Change? {
   :is_preempted
 }
 
-inline fn Vm.follow(edit self, vcpu: Size, now: Instant, outcome: Outcome) {
+inline fn Vm.carry_out(edit self, vcpu: Size, now: Instant, outcome: Outcome) {
   match outcome {
     :works(deadline) => @deadlines.set(vcpu, deadline)
     :spins => {
@@ -163,25 +179,24 @@ fn Vm.resume(edit self, vcpu: Size, loaded: Instant, turn_ends: Instant) {
   @cpus[vcpu].turn_ends = turn_ends
   @deadlines.add(vcpu)
   outcome = @kernel.resume(vcpu, loaded, turn_ends)
-  @follow(vcpu, instant.on_core_of(loaded, turn_ends), outcome)
+  @carry_out(vcpu, instant.on_core_of(loaded, turn_ends), outcome)
 }
 
 // Ends the run. `charged` is what the host took from the guest's account.
-pub fn Vm.shut_down(take self, end: Size, charged: Int) -> Results {
+pub fn Vm.shut_down(edit self, end: Size, charged: Int) -> Results {
   tested claim tenant.is_settled(result.sheets, result.charged, end)
 
   for vcpu in 0..@cpus.size {
     if @cpus[vcpu].spinning_since is not none { @pause(vcpu, instant.end_of(end)) }
   }
 
-  var books = take @tenant
-  books.shut_down(end)
-  if charged != books.paid {
+  @tenant.shut_down(end)
+  if charged != @tenant.paid {
     panic("a guest's account doesn't match its processors' turns")
   }
 
   Results {
-    sheets: books.sheets,
+    sheets: @tenant.sheets,
     spun: @cpus.map(cpu => Size(cpu.spun)),
     stalled: @kernel.stalled(),
     charged,

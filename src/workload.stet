@@ -19,8 +19,19 @@ pub data Guest {
   locks: Size = 0,  // How many different ones its programs name.
 }
 
+// The most processors that its tasks can keep busy.
+pub fn Guest.most_busy_vcpus(self) -> Int { min(@vcpus, @programs.sum(program => program.tasks)) }
+
+// Whether it keeps that many busy from start to end, because it has as many tasks that never sleep.
+pub fn Guest.is_steady(self) -> Bool {
+  @programs.sum(program => if program.sleeps() { 0 } else { Int(program.tasks) })
+    >= @most_busy_vcpus()
+}
+
 // Some identical tasks, each of which repeats the steps for the whole run.
 pub data Program { tasks: Count, steps: List<Step> } where steps.size > 0
+
+pub fn Program.sleeps(self) -> Bool { @steps.any(step => step.action is :sleep) }
 
 // Each time that a task takes a step, its length is drawn from this range.
 pub data Step { action: Action, shortest: Span, longest: Span } where shortest <= longest

@@ -169,13 +169,24 @@ fn crowded_workload(seed: u64) -> Text {
   text
 }
 
-test "it agrees with the plain model, event for event" (seed: u64, donates: Bool) {
+type Batch = Int where 1 <= it <= 20
+
+test "it agrees with the plain model, event for event" (seed: u64, donates: Bool, batch: Batch) {
   set_time_limit(120s)
-  workload = parser.parse(crowded_workload(seed))
+  check_against_model(parser.parse(crowded_workload(seed)), donates, batch)
+}
+
+test "so does the start of the example" {
+  set_time_limit(120s)
+  check_against_model(Workload { ..parser.parse(office), duration: 60_000 }, each(false, true), 8)
+}
+
+fn check_against_model(workload: Workload, donates: Bool, batch: Batch) {
   var events = List<Event>()
   results = simulate_with(workload, donates, event => events.push(event))
   expected = model.run(workload, donates)
   expect events == expected.events
+  expect simulate(workload, donates, batch) == results
   for guest, town in expected.towns {
     result = results[guest]
     for vcpu, totals in town.totals() {
@@ -202,6 +213,16 @@ test "those workloads are full of hits, misses and exits with no candidate" {
   expect guesses.count(guest => guest.hits > 0) >= 30
   expect guesses.count(guest => guest.donations > guest.hits) >= 30
   expect guesses.count(guest => guest.exits > guest.donations) >= 30
+}
+
+test "they have guests that halt, and steady ones with and without tasks that sleep" {
+  guests = List
+    .filled_by(100, seed => parser.parse(crowded_workload(u64(seed))))
+    .flat_map(workload => workload.guests)
+  steady = guests.filter(guest => guest.is_steady() and not guest.programs.is_empty())
+  sleepy = steady.count(guest => guest.programs.any(program => program.sleeps()))
+  expect guests.count(guest => not guest.is_steady()) >= 30
+  expect sleepy >= 15 and steady.size - sleepy >= 30
 }
 
 test "a guest can't win time from its neighbor by spinning" {
