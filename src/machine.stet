@@ -7,8 +7,7 @@
 import ./agenda { Agenda }
 import ./host { Host, Lease }
 import ./instant { Instant, no_event }
-import ./results { Event, Results }
-import ./tenant
+import ./results { Event, Results, are_settled }
 import ./units { Span }
 import ./vm { Vm }
 import ./workload { Workload }
@@ -21,7 +20,8 @@ pub type Machine {
   turn_ends: Deque<Instant> = Deque(),
   slice: Span,
   duration: Span,
-  next_time: Size = 0,  // The next microsecond in which anything happens.
+  next_time: Size = 0,                     // The next microsecond in which anything happens.
+  pub readonly has_donated: Bool = false,  // Whether any attached guest has.
 }
 
 // The turns that detached guests start in a stretch of time.
@@ -114,11 +114,12 @@ fn Machine.step(edit self) -> Event? {
 
   if change is :halts { @host.halt(core, time) }
   if change is :is_preempted { @host.preempt(core) }
+  if change is :donates(_, _) { @has_donated = true }
   Event { time, core, guest, vcpu, change }
 }
 
-pub fn Machine.shut_down(take self, end: Size) -> List<Results> {
-  tested claim every guest in result { tenant.is_settled(guest.sheets, guest.charged, end) }
+pub fn Machine.shut_down(edit self, end: Size) -> List<Results> {
+  tested claim are_settled(result, end)
 
   var results = List<Results>()
   for guest, charged in @host.shut_down(end) {

@@ -7,6 +7,7 @@ import io
 import system
 import ./parser
 import ./report
+import ./results { Results }
 import ./simulation
 import ./workload { Workload }
 
@@ -23,20 +24,35 @@ Options is cli.Cli { file as "FILE" }
 
 fn run(workload: Workload, options: Options, print: fn([u8]) fails io.Error) {
   donates = not options.no_donations
-  results = if options.trace {
-    simulation.simulate_with(workload, donates, event => print(report.trace_line(workload, event)))
-  } else {
-    simulation.simulate(workload, donates)
-  }
-
-  if options.trace { print("\n") }
-  print(report.summary(workload, results))
-  if options.vcpus { print("\n{report.processors(workload, results)}") }
-  if options.compare {
+  if options.trace {
+    results = simulation.simulate_with(
+      workload,
+      donates,
+      event => print(report.trace_line(workload, event)),
+    )
+    print("\n")
+    print_report(workload, results, options, print)
+    if not options.compare { return }
     other = simulation.simulate(workload, donates: not donates)
     (plain, donated) = if donates { (other, results) } else { (results, other) }
     print("\n{report.comparison(workload, plain, donated)}")
+  } else if options.compare {
+    (plain, donated) = simulation.compare(workload)
+    print_report(workload, if donates { donated } else { plain }, options, print)
+    print("\n{report.comparison(workload, plain, donated)}")
+  } else {
+    print_report(workload, simulation.simulate(workload, donates), options, print)
   }
+}
+
+fn print_report(
+  workload: Workload,
+  results: [Results],
+  options: Options,
+  print: fn([u8]) fails io.Error,
+) {
+  print(report.summary(workload, results))
+  if options.vcpus { print("\n{report.processors(workload, results)}") }
 }
 
 // Prints the message on standard error, with any control characters escaped, and returns the code.

@@ -1,4 +1,5 @@
 // What a simulation finds.
+import ./tenant
 import ./timesheet { Timesheet }
 
 // How one guest fared.
@@ -18,6 +19,11 @@ pub data Guesses {
 }
 
 pub fn Results.running(self) -> Int { @sheets.sum(sheet => sheet.running) }
+
+// Every guest's times add up, and it was charged for what it ran.
+pub spec fn are_settled(guests: [Results], duration: Int) -> Bool {
+  every guest in guests { tenant.is_settled(guest.sheets, guest.charged, duration) }
+}
 
 // A change in what a core is running.
 pub data Event { time: Size, core: Size, guest: Size, vcpu: Size, change: Change }

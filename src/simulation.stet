@@ -6,8 +6,8 @@
 // and each of them follows its own part of one batch while the next is being made.
 import parallel
 import ./machine { Machine, Schedule }
-import ./results { Event, Results }
-import ./tenant
+import ./results { Event, Guesses, Results, are_settled }
+import ./units { Span }
 import ./vm { Vm }
 import ./workload { Workload }
 
@@ -17,35 +17,52 @@ const turns_per_batch = 16_384
 // A steady guest, and its position.
 type Follower { guest: Size, vm: Vm }
 
+type Simulation {
+  machine: Machine,
+  followers: List<Follower> = [],
+  ready: Schedule,  // The followers' next batch.
+  spare: Schedule,
+  duration: Span,
+  is_over: Bool = false,
+}
+
 pub fn simulate(workload: Workload, donates: Bool, batch: Size = turns_per_batch) -> List<Results> {
-  tested claim every guest in result {
-    tenant.is_settled(guest.sheets, guest.charged, workload.duration)
+  tested claim are_settled(result, workload.duration)
+
+  Simulation.new(workload, donates, batch).finish(batch)
+}
+
+// Returns the results without donations, and with them.
+//
+// The two runs have the same schedule until a guest that isn't steady donates a turn, which guests
+// that mostly sleep seldom do. So they share one Machine, and the plain run only starts again with
+// its own if that happens.
+pub fn compare(
+  workload: Workload,
+  batch: Size = turns_per_batch,
+) -> (List<Results>, List<Results>) {
+  tested claim are_settled(result.0, workload.duration) and are_settled(result.1, workload.duration)
+
+  var both = Simulation.new(workload, true, batch)
+  both.add_followers(workload, false)
+  while not both.is_over and not both.machine.has_donated { both.run_batch(batch) }
+
+  var plain_followers = both.followers.split_off(both.followers.size / 2)
+  if both.machine.has_donated {
+    plain_followers = []
+    return parallel.both_complete(() => simulate(workload, false, batch), () => both.finish(batch))
   }
 
-  is_steady = workload.guests.map(guest => guest.is_steady())
-  var machine = Machine.new(workload, donates, is_steady), followers = List<Follower>()
-  for guest in 0..is_steady.size {
-    if is_steady[guest] {
-      followers.push(Follower { guest, vm: Vm.new(workload, guest, donates) })
-    }
+  // The guests that aren't steady did the same both ways, except that the host heard of their
+  // exits.
+  donated = both.finish(batch)
+  var plain = donated.map(result => Results { ..result, guesses: Guesses {} })
+  for edit follower in plain_followers {
+    plain[follower.guest] =
+      follower.vm.shut_down(workload.duration, donated[follower.guest].charged)
   }
 
-  var ready = Schedule.new(is_steady.size), next = Schedule.new(is_steady.size)
-  machine.run(edit ready, batch, _ => {})
-  loop {
-    _ = parallel.both_complete(
-      () => machine.run(edit next, batch, _ => {}),
-      () => followers.parallel_each((_, edit follower) => {
-        follower.vm.follow(ready.starts[follower.guest], ready.until)
-      }),
-    )
-
-    if ready.until == workload.duration { break }
-    swap(edit ready, edit next)
-  }
-
-  for follower in take followers { machine.attach(follower.guest, take follower.vm) }
-  machine.shut_down(workload.duration)
+  (plain, donated)
 }
 
 // Passes each event to `observe` as it happens, so all the guests run together on one thread.
@@ -54,14 +71,53 @@ pub fn simulate_with<E>(
   donates: Bool,
   observe: fn(Event) fails E,
 ) -> List<Results> {
-  tested claim if succeeds {
-    every guest in result {
-      tenant.is_settled(guest.sheets, guest.charged, workload.duration)
-    }
-  }
+  tested claim if succeeds { are_settled(result, workload.duration) }
 
   var machine = Machine.new(workload, donates, workload.guests.map(_ => false))
   var unused = Schedule.new(0)
   machine.run(edit unused, turns_per_batch, observe)
   machine.shut_down(workload.duration)
+}
+
+fn Simulation.new(workload: Workload, donates: Bool, batch: Size) -> Simulation {
+  var simulation = Simulation {
+    machine: Machine.new(workload, donates, workload.guests.map(guest => guest.is_steady())),
+    ready: Schedule.new(workload.guests.size),
+    spare: Schedule.new(workload.guests.size),
+    duration: workload.duration,
+  }
+
+  simulation.add_followers(workload, donates)
+  simulation.machine.run(edit simulation.ready, batch, _ => {})
+  simulation
+}
+
+fn Simulation.add_followers(edit self, workload: Workload, donates: Bool) {
+  for number, guest in workload.guests {
+    if guest.is_steady() {
+      @followers.push(Follower { guest: number, vm: Vm.new(workload, number, donates) })
+    }
+  }
+}
+
+fn Simulation.run_batch(edit self, batch: Size) {
+  edit machine = @machine
+  edit followers = @followers[..]
+  edit spare = @spare
+  ready = @ready
+  _ = parallel.both_complete(
+    () => machine.run(edit spare, batch, _ => {}),
+    () => followers.parallel_each((_, edit follower) => {
+      follower.vm.follow(ready.starts[follower.guest], ready.until)
+    }),
+  )
+
+  @is_over = @ready.until == @duration
+  swap(edit @ready, edit @spare)
+}
+
+fn Simulation.finish(edit self, batch: Size) -> List<Results> {
+  while not @is_over { @run_batch(batch) }
+  while @followers.pop() is some(follower) { @machine.attach(follower.guest, follower.vm) }
+  @machine.shut_down(@duration)
 }

@@ -1,7 +1,6 @@
 import random
 import ./model { Totals }
 import ./parser
-import ./results { Guesses }
 import ./timesheet { Timesheet }
 
 fn run(text: Str, donates: Bool = true) -> List<Results> { simulate(parser.parse(text), donates) }
@@ -176,7 +175,30 @@ test "it agrees with the plain model, event for event" (seed: u64, donates: Bool
   check_against_model(parser.parse(crowded_workload(seed)), donates, batch)
 }
 
-test "so does the start of the example" {
+test "a comparison gives the results of two separate runs" (seed: u64, batch: Batch) {
+  set_time_limit(120s)
+  workload = parser.parse(crowded_workload(seed))
+  expect compare(workload, batch)
+    == (simulate_with(workload, false, _ => {}), simulate_with(workload, true, _ => {}))
+}
+
+test "that holds when a donation lets a guest halt sooner, and leave the core to a steady one" {
+  workload = parser.parse("""
+    cores 1
+    duration 2ms
+    slice 100us
+    guest a vcpus 2
+      tasks 1: sleep 500us, compute 90us, lock x 60us, sleep 1s
+      tasks 1: sleep 500us, compute 10us, lock x 5us, sleep 1s
+    guest b
+      tasks 1: compute 10us
+    """)
+  (plain, donated) = compare(workload, each(1, 1000))
+  expect plain == simulate(workload, false) and donated == simulate(workload, true)
+  expect donated[1].running() - plain[1].running() == 70
+}
+
+test "the start of the example agrees with the plain model" {
   set_time_limit(120s)
   check_against_model(Workload { ..parser.parse(office), duration: 60_000 }, each(false, true), 8)
 }
