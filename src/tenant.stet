@@ -35,11 +35,6 @@ pub spec fn is_settled(sheets: [Timesheet], charged: Int, lifetime: Int) -> Bool
 
 pub fn Tenant.new(vcpus: Count) -> Tenant { Tenant { sheets: List.filled(vcpus, Timesheet.new()) } }
 
-pub fn Tenant.turn_ends(self, vcpu: Size) -> Size {
-  :running(turn_ends) = @sheets[vcpu].state else panic("the processor isn't on a core")
-  turn_ends
-}
-
 // A halted processor has work again.
 pub fn Tenant.wake(edit self, vcpu: Size, now: Size) {
   require @sheets[vcpu].state is :halted

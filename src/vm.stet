@@ -1,5 +1,6 @@
 // One guest's virtual machine: the simulated hardware that joins its kernel to the host's record of
 // its processors. It needs to know nothing about the other guests but when its own turns start.
+import hint
 import ./agenda { Agenda }
 import ./instant { Instant, microsecond }
 import ./kernel { Kernel, Outcome }
@@ -49,9 +50,14 @@ pub inline fn Vm.step(edit self) -> Notice? {
   (vcpu, now) = (first.member, first.due)
 
   // A lock is handed over before its holder does anything else at that instant.
-  if @kernel.next_event <= now { return @serve_kernel(@kernel.next_event) }
-  deadline = @kernel.try_lock(vcpu, now) else return :changes(vcpu, try @serve(vcpu, now))
-  @deadlines.set(vcpu, deadline)
+  if @kernel.next_event <= now {
+    if instant.is_alarm(@kernel.next_event) { return @ring_alarm(@kernel.next_event) }
+    @hand_over(@kernel.next_event)
+  } else {
+    outcome = @kernel.try_lock(vcpu, now) else return :changes(vcpu, try @serve(vcpu, now))
+    @carry_out(vcpu, now, outcome)
+  }
+
   none
 }
 
@@ -74,20 +80,20 @@ pub fn Vm.follow(edit self, starts: [Instant], until: Int) {
 }
 
 fn Vm.run_until(edit self, time: Int) {
+  hint.no_inline()
   end = instant.end_of(time)
   while @next_event() < end { _ = @step() }
 }
 
-fn Vm.serve_kernel(edit self, now: Instant) -> Notice? {
-  if instant.is_alarm(now) {
-    @tenant.wake(try @kernel.ring_alarm(), instant.time(now))
-    return :wakes
-  }
+fn Vm.ring_alarm(edit self, now: Instant) -> Notice? {
+  @tenant.wake(try @kernel.ring_alarm(), instant.time(now))
+  :wakes
+}
 
+inline fn Vm.hand_over(edit self, now: Instant) {
   (vcpu, deadline) = @kernel.hand_over()
   @stop_spinning(vcpu, now)
   @deadlines.set(vcpu, deadline)
-  none
 }
 
 // A processor has reached its kernel's deadline, or the end of its turn or of a window of spinning.
@@ -104,7 +110,10 @@ fn Vm.serve(edit self, vcpu: Size, now: Instant) -> Change? {
   }
 
   @pause(vcpu, now)
-  @tenant.preempt(vcpu, @kernel.is_in_kernel_mode(vcpu), instant.time(now))
+
+  // A host that makes no donations has no use for the mode.
+  may_hold_lock = @spin_window is not none and @kernel.is_in_kernel_mode(vcpu)
+  @tenant.preempt(vcpu, may_hold_lock, instant.time(now))
   while @unwatched.size > 0 and @tenant.candidates.size > 0 {
     @watch(@unwatched.take_next() else panic("the mask has a member"), now)
   }
@@ -127,7 +136,7 @@ inline fn Vm.carry_out(edit self, vcpu: Size, now: Instant, outcome: Outcome) {
 }
 
 // Sets a spinner's deadline, which is its first exit after now if that could lead to a donation.
-fn Vm.watch(edit self, vcpu: Size, now: Instant) {
+inline fn Vm.watch(edit self, vcpu: Size, now: Instant) {
   var due = @cpus[vcpu].turn_ends
   if @spin_window is some(window) {
     if @tenant.candidates.size == 0 {
@@ -158,7 +167,7 @@ fn Vm.exit_on_spin(edit self, vcpu: Size, now: Instant) -> Change? {
 }
 
 // If the processor was spinning, this counts that time, and its exits before now.
-fn Vm.stop_spinning(edit self, vcpu: Size, now: Instant) {
+inline fn Vm.stop_spinning(edit self, vcpu: Size, now: Instant) {
   edit cpu = @cpus[vcpu]
   since = cpu.spinning_since.take() else return
   cpu.spun += instant.time(now) - instant.time(since)
@@ -187,7 +196,7 @@ pub fn Vm.shut_down(edit self, end: Size, charged: Int) -> Results {
   tested claim tenant.is_settled(result.sheets, result.charged, end)
 
   for vcpu in 0..@cpus.size {
-    if @cpus[vcpu].spinning_since is not none { @pause(vcpu, instant.end_of(end)) }
+    if @tenant.sheets[vcpu].state is :running(_) { @pause(vcpu, instant.end_of(end)) }
   }
 
   @tenant.shut_down(end)
