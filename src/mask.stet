@@ -1,15 +1,20 @@
 // A set of processors, one bit for each, whose members are chosen in turn. A choice tests 64
 // processors at a time, and takes no search at all if the set is empty.
 import bitset { BitSet }
+import hint
 
 pub type Mask {
-  members: BitSet = BitSet.new(),
-  pub readonly size: Int = 0,
+  first_word: u64 = 0,            // Most masks need no more, and then allocate nothing.
+  others: BitSet = BitSet.new(),  // The members from 64 up.
+  others_size: Int = 0,
   pub readonly cursor: Size = 0,  // Where the next search starts: just after the last choice.
-  counted: ProofOnly<SpecSet<Int>> = proof_only(SpecSet<Int>()),  // Ties the size to the bits.
+  counted: ProofOnly<SpecSet<Int>> = proof_only(SpecSet<Int>()),  // Ties that size to the bits.
 }
-  claim @size == @counted.size()
-  claim every n: Int { @members.has(n) == @counted.has(n) }
+  claim @others_size == @counted.size()
+  claim every n: Int { @others.has(n) == @counted.has(n) }
+  claim every n: Int {
+    if @others.has(n) { n >= 64 }
+  }
 
 pub fn Mask.new() -> Mask {
   claim every n: Int { not result.has(n) }
@@ -17,25 +22,41 @@ pub fn Mask.new() -> Mask {
   Mask {}
 }
 
-pub fn Mask.has(self, member: Int) -> Bool { @members.has(member) }
+pub fn Mask.has(self, member: Int) -> Bool { has_bit(@first_word, member) or @others.has(member) }
 
-pub fn Mask.add(edit self, member: Size) {
+pub fn Mask.size(self) -> Int { @first_word.count_ones() + @others_size }
+
+pub fn Mask.is_empty(self) -> Bool { (@first_word == 0) & (@others_size == 0) }
+
+pub inline fn Mask.add(edit self, member: Size) {
   claim every n: Int { @has(n) == (n == member or (old self).has(n)) }
 
-  if @members.add(member) { @size += 1 }
+  if member < 64 { @first_word |= u64(1) << member } else { @add_other(member) }
+}
+
+// This may allocate, so it's kept out of the callers' loops.
+fn Mask.add_other(edit self, member: Size) {
+  require member >= 64
+
+  hint.no_inline()
+  if @others.add(member) { @others_size += 1 }
   @counted = proof_only(@counted.with_key(member))
 }
 
-pub fn Mask.remove(edit self, member: Size) {
+pub inline fn Mask.remove(edit self, member: Size) {
   claim every n: Int { @has(n) == (n != member and (old self).has(n)) }
 
-  if @members.remove(member) { @size -= 1 }
-  @counted = proof_only(@counted.without(member))
+  if member < 64 {
+    @first_word &= ~(u64(1) << member)
+  } else {
+    if @others.remove(member) { @others_size -= 1 }
+    @counted = proof_only(@counted.without(member))
+  }
 }
 
 // Removes and returns the first member after the one that was taken last, going round to the start
 // if there's none.
-pub fn Mask.take_next(edit self) -> Size? {
+pub inline fn Mask.take_next(edit self) -> Size? {
   claim if result is some(taken) { (old self).has(taken) and @cursor == taken + 1 }
   claim every n: Int { @has(n) == (result != n and (old self).has(n)) }
 
@@ -46,12 +67,32 @@ pub fn Mask.take_next(edit self) -> Size? {
     }
   }
 
-  if @size == 0 { return none }
-  member = @members.first_from(@cursor) else @members.first_from(0) else panic("the size is wrong")
+  if @is_empty() { return none }
+  member = if @others_size == 0 { next_in_word(@first_word, @cursor) } else { @next_in_all() }
   @remove(member)
   @cursor = member + 1
   member
 }
+
+fn Mask.next_in_all(self) -> Size {
+  hint.no_inline()
+  ahead = bits_from(@first_word, @cursor)
+  if ahead != 0 { return ahead.trailing_zeros() }
+  if @others.first_from(@cursor) is some(member) { return member }
+  if @first_word != 0 { return @first_word.trailing_zeros() }
+  @others.first_from(0) else panic("the size is wrong")
+}
+
+inline fn next_in_word(word: u64, cursor: Size) -> Size {
+  ahead = bits_from(word, cursor)
+  (if ahead != 0 { ahead } else { word }).trailing_zeros()
+}
+
+inline fn bits_from(word: u64, first: Size) -> u64 {
+  if first < 64 { (word >> first) <<% first } else { 0 }
+}
+
+fn has_bit(word: u64, n: Int) -> Bool { 0 <= n < 64 and ((word >> n) & 1) == 1 }
 
 // Whether a search that starts at the cursor and goes round reaches a before b.
 pub spec fn is_earlier(a: Int, b: Int, cursor: Int) -> Bool {

@@ -23,15 +23,15 @@ pub fn Spinlock.hold_until(edit self, release: Instant) { @held_until = release 
 
 // When the lock will go to a spinner, if nobody is paused first.
 pub fn Spinlock.next_handover(self) -> Instant {
-  if @spinners.size > 0 { @held_until } else { no_event }
+  if @spinners.is_empty() { no_event } else { @held_until }
 }
 
 // Returns the spinner that gets the lock.
-pub fn Spinlock.hand_over(edit self) -> Size {
+pub inline fn Spinlock.hand_over(edit self) -> Size {
   @spinners.take_next() else panic("only a lock with a spinner is handed over")
 }
 
-pub fn Spinlock.add_spinner(edit self, vcpu: Size, now: Instant) {
+pub inline fn Spinlock.add_spinner(edit self, vcpu: Size, now: Instant) {
   @count_time(now)
   @spinners.add(vcpu)
 }
@@ -54,6 +54,6 @@ pub fn Spinlock.resume_holder(edit self, now: Instant) {
 
 fn Spinlock.count_time(edit self, now: Instant) {
   if @paused_holder is none { return }
-  @stalled += @spinners.size * (instant.time(now) - @counted_to)
+  @stalled += @spinners.size() * (instant.time(now) - @counted_to)
   @counted_to = instant.time(now)
 }

@@ -114,9 +114,7 @@ fn Vm.serve(edit self, vcpu: Size, now: Instant) -> Change? {
   // A host that makes no donations has no use for the mode.
   may_hold_lock = @spin_window is not none and @kernel.is_in_kernel_mode(vcpu)
   @tenant.preempt(vcpu, may_hold_lock, instant.time(now))
-  while @unwatched.size > 0 and @tenant.candidates.size > 0 {
-    @watch(@unwatched.take_next() else panic("the mask has a member"), now)
-  }
+  while may_hold_lock and @unwatched.take_next() is some(spinner) { @watch(spinner, now) }
 
   :is_preempted
 }
@@ -139,7 +137,7 @@ inline fn Vm.carry_out(edit self, vcpu: Size, now: Instant, outcome: Outcome) {
 inline fn Vm.watch(edit self, vcpu: Size, now: Instant) {
   var due = @cpus[vcpu].turn_ends
   if @spin_window is some(window) {
-    if @tenant.candidates.size == 0 {
+    if @tenant.candidates.is_empty() {
       @unwatched.add(vcpu)
     } else {
       since = @cpus[vcpu].spinning_since else panic("only a spinner is watched")
