@@ -30,7 +30,8 @@ pub fn Agenda.remove(edit self, member: Size) {
   @free_leaves.push(@leaves[member])
 }
 
-pub inline fn Agenda.set(edit self, member: Size, due: Instant) {
+// Returns the entry that's now first.
+pub inline fn Agenda.set(edit self, member: Size, due: Instant) -> ignorable Entry {
   edit nodes = @nodes[..]
   var node = Int(@leaves[member]), least = due, owner = member
   nodes[node] = Entry { due, member }
@@ -41,6 +42,8 @@ pub inline fn Agenda.set(edit self, member: Size, due: Instant) {
     node >>= 1
     nodes[node] = Entry { due: least, member: owner }
   }
+
+  Entry { due: least, member: owner }
 }
 
 // Doubles the leaves, all of which are in use.

@@ -14,17 +14,12 @@ fn Kernel.start(edit self, vcpu: Size, now: Int = 0, until: Int = 1000) -> Outco
   @resume(vcpu, instant.end_of(now), at(until, vcpu))
 }
 
-fn Kernel.rounds_at(take self, now: Int) -> Int {
-  @pause(0, at(now))
-  @rounds()
-}
-
 test "tasks take turns on a processor, a quantum at a time" {
   var kernel = boot("quantum 10us\ntasks 2: compute 15us")
-  expect kernel.start(0) == :works(at(10)) and kernel.processors[0].place.task == 0
-  for (now, task, rounds) in [(10, 1, 0), (20, 0, 0), (30, 1, 1), (40, 0, 2)] {
+  expect kernel.start(0) == :works(at(10)) and kernel.processors[0].task_number == 0
+  for (now, task, rounds) in [(10, 1, 0), (20, 0, 1), (30, 1, 2)] {
     expect kernel.run(0, at(now)) == :works(at(now + 10))
-    expect kernel.processors[0].place.task == task and kernel.rounds_at(now) == rounds
+    expect kernel.processors[0].task_number == task and kernel.rounds() == rounds
   }
 }
 
@@ -49,13 +44,13 @@ test "a lock's holder and its spinner keep their processors past the quantum" {
   expect kernel.start(0) == :works(at(20)) and kernel.start(1) == :spins
   expect kernel.next_event == at(20) and kernel.hand_over() == (1, at(40, 1))
   expect kernel.run(0, at(20)) == :spins
-  expect kernel.processors.map(processor => processor.place.task) == [2, 1]
+  expect kernel.processors.map(processor => processor.task_number) == [2, 1]
 }
 
-test "only the rounds that have ended count, however many were drawn" {
-  var kernel = boot("\ntasks 1: compute 250us")
-  _ = kernel.start(0, until: 5000)
-  expect kernel.rounds_at(999) == 3 and kernel.rounds_at(1000) == 4
+test "a processor isn't run ahead past the end of the run" {
+  var kernel = boot("\ntasks 1: compute 250ms")
+  _ = kernel.start(0, until: 5_000_000)
+  expect kernel.rounds() == 4
 }
 
 test "a step's length can be either end of its range, and nothing outside it" {
@@ -77,9 +72,7 @@ test "each task of each guest draws its own lengths" {
   var lengths = Set<Int>()
   for number in 0..3 {
     var kernel = Kernel.new(workload, number)
-    for task in 0..2 {
-      lengths.add(kernel.tasks.begin_leg(edit kernel.parked[task].place).0)
-    }
+    for task in 0..2 { lengths.add(kernel.tasks[task].begin_step(kernel.lines)) }
   }
 
   expect lengths.size == 6

@@ -1,114 +1,85 @@
-// A guest's tasks, and how far each has got through its program. Lengths are in an Instant's units.
+// One task of a guest, and how far it has got through its program. Lengths are in an Instant's
+// units.
 import hint
 import random
 import ./instant { microsecond }
-import ./script { Line, Script }
-import ./workload { Action, Workload }
+import ./units { Span }
+import ./workload { Action, Program }
 
-// A task's bookmark, which is at the end of the last leg that it began.
-pub type Place {
-  pub readonly task: Size,
-  next_leg: Size,
-  cursor: Int,       // Where that leg starts in `ends`.
-  page_end: Int,     // If the cursor is here, the leg hasn't been drawn yet.
-  elapsed: Int = 0,  // The length of the page up to the cursor.
+// A step of a program, linked to the one that follows it. A guest's are all in one list.
+pub data Line {
+  action: Action,
+  shortest: Span,
+  choices: Span,  // How many different lengths it can have.
+  next: Size,
+  ends_round: Bool,
+  stops_after: Bool,  // Whether the next step needs the kernel.
 }
 
-type Task {
+pub fn add_lines(edit lines: List<Line>, program: Program) {
+  first = lines.size
+  for at, step in program.steps {
+    next = (at + 1) % program.steps.size
+    lines.push(Line {
+      action: step.action,
+      shortest: step.shortest,
+      choices: step.longest - step.shortest + 1,
+      next: first + next,
+      ends_round: next == 0,
+      stops_after: program.steps[next].action is :lock(_) | :sleep,
+    })
+  }
+}
+
+pub type Task {
+  pub readonly line: Size,
   // Each task has its own generator, so its steps' lengths don't depend on how it's scheduled.
   lengths: random.Rng,
-  page_start: Size,
-  steps_per_round: Size,
-  steps_drawn: Int = 0,
+  work_left: Int = 0,            // in a step that was interrupted, or 0 if it hasn't begun
+  pub readonly rounds: Int = 0,  // How many times it has finished its program.
 }
 
-pub type Tasks {
-  script: Script = Script.new(),
-  tasks: List<Task> = [],
-  // A page for each task, with the length up to the end of each of its steps.
-  ends: List<Int> = [],
+pub fn Task.new(line: Size, lengths: random.Rng) -> Task { Task { line, lengths } }
+
+pub fn Task.is_interrupted(self) -> Bool { @work_left != 0 }
+
+// Begins the current step, and returns its length.
+pub inline fn Task.begin_step(edit self, lines: [Line]) -> Int {
+  line = lines[@line]
+  extra = if line.choices == 1 { 0 } else { draw(edit @lengths, line.choices) }
+  (line.shortest + extra) * microsecond
 }
 
-// Returns the tasks of the guest in this position, and where each starts.
-pub fn Tasks.boot(workload: Workload, number: Size) -> (Tasks, List<Place>) {
-  programs = workload.guests[number].programs[..]
-  var all = Tasks {}, places = List<Place>(), page_start = 0
-  count = programs.sum(program => program.tasks)
-  all.tasks.reserve(count)
-  places.reserve(count)
-  for program in programs {
-    page = script.page_size(program, workload.slice)
-    next_leg = all.script.add(program, page)
-    for _ in 0..program.tasks {
-      lengths = random.stream(workload.seed, (number << 32) + places.size)
-      all.tasks.push(Task { lengths, page_start, steps_per_round: program.steps.size })
-      places.push(Place { task: places.size, next_leg, cursor: page_start, page_end: page_start })
-      page_start += page
-    }
+// Gives what `Rng.below` does, but has its rare second try out of line, to spare registers.
+inline fn draw(edit rng: random.Rng, choices: Span) -> Int {
+  word = rng.next()
+  if word *% u64(choices) < u64(choices) {
+    hint.cold_path()
+    return redraw_if_biased(edit rng, word, choices)
   }
 
-  all.ends = List.filled(page_start, 0)
-  (all, places)
+  Int(word.mul_high(u64(choices)))
 }
 
-// What a halted processor has in place of a task.
-pub fn Place.unused() -> Place { Place { task: 0, next_leg: 0, cursor: 0, page_end: 0 } }
+fn redraw_if_biased(edit rng: random.Rng, word: u64, choices: Span) -> Int {
+  claim 0 <= result <= choices
 
-pub inline fn Tasks.next_action(self, place: Place) -> Action {
-  @script.legs[place.next_leg].action
-}
-
-// Returns the lengths of the leg's first step, and of the whole leg.
-pub inline fn Tasks.begin_leg(edit self, edit place: Place) -> (Int, Int) {
-  if place.cursor == place.page_end { @turn_page(edit place) }
-  leg = @script.legs[place.next_leg]
-  first_step = @ends[place.cursor] - place.elapsed
-  cursor = place.cursor + leg.steps
-  elapsed = @ends[cursor - 1]
-  length = elapsed - place.elapsed
-  (place.next_leg, place.cursor, place.elapsed) = (leg.next, cursor, elapsed)
-  (first_step, length)
-}
-
-fn Tasks.turn_page(edit self, edit place: Place) {
   hint.no_inline()
-  leg = @script.legs[place.next_leg]
-  edit task = @tasks[place.task]
-  (place.cursor, place.page_end) = (task.page_start, task.page_start + leg.page_steps)
-  place.elapsed = 0
-  task.steps_drawn += leg.page_steps
-  draw(edit task.lengths, @script.lines, leg.first_line, edit @ends[place.cursor..place.page_end])
+  is_biased = word *% u64(choices) < u64((i128(1) << 64) % choices)
+  if is_biased { rng.below(choices) } else { Int(word.mul_high(u64(choices))) }
 }
 
-fn draw(edit lengths: random.Rng, lines: [Line], first_line: Size, edit page: [Int]) {
-  var rng = lengths, at = first_line, elapsed = 0
-  for edit end in page {
-    line = lines[at]
-    extra = if line.choices == 1 { 0 } else { rng.below(line.choices) }
-    elapsed += (line.shortest + extra) * microsecond
-    end = elapsed
-    at = line.next
-  }
-
-  lengths = rng
+// Returns the length of what's left of the current step, which may not have begun.
+pub inline fn Task.continue_step(edit self, lines: [Line]) -> Int {
+  if @is_interrupted() { replace(edit @work_left, 0) } else { @begin_step(lines) }
 }
 
-// Whether a task that has this much of its leg left is in a syscall.
-pub fn Tasks.is_in_syscall(self, place: Place, work_left: Int) -> Bool {
-  var line = @script.legs[place.next_leg].first_line
-  for _ in 0..@unfinished_steps(place, work_left) { line = @script.lines[line].previous }
-  @script.lines[line].is_syscall
-}
+pub fn Task.interrupt_step(edit self, work_left: Int) { @work_left = work_left }
 
-// How many times a task that has this much of its leg left has finished its program.
-pub fn Tasks.rounds(self, place: Place, work_left: Int) -> Int {
-  task = @tasks[place.task]
-  begun = task.steps_drawn - (place.page_end - place.cursor)
-  (begun - @unfinished_steps(place, work_left)) / task.steps_per_round
-}
-
-fn Tasks.unfinished_steps(self, place: Place, work_left: Int) -> Int {
-  begun = @ends[@tasks[place.task].page_start..place.cursor]
-  last_finished = begun.find_last_where(end => end <= place.elapsed - work_left) else -1
-  begun.size - 1 - last_finished
+// Returns whether the next step needs the kernel.
+pub inline fn Task.finish_step(edit self, lines: [Line]) -> ignorable Bool {
+  line = lines[@line]
+  @rounds += Int(line.ends_round)
+  @line = line.next
+  line.stops_after
 }

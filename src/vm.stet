@@ -1,7 +1,6 @@
 // One guest's virtual machine: the simulated hardware that joins its kernel to the host's record of
 // its processors. It needs to know nothing about the other guests but when its own turns start.
-import hint
-import ./agenda { Agenda }
+import ./agenda { Agenda, Entry }
 import ./instant { Instant, microsecond }
 import ./kernel { Kernel, Outcome }
 import ./mask { Mask }
@@ -79,10 +78,26 @@ pub fn Vm.follow(edit self, starts: [Instant], until: Int) {
   @run_until(until)
 }
 
-fn Vm.run_until(edit self, time: Int) {
-  hint.no_inline()
+simd fn Vm.run_until(edit self, time: Int) {
   end = instant.end_of(time)
-  while @next_event() < end { _ = @step() }
+  var first = @deadlines.first()
+  loop {
+    if @kernel.next_event <= first.due {
+      if @kernel.next_event >= end { return }
+      if instant.is_alarm(@kernel.next_event) {
+        _ = @ring_alarm(@kernel.next_event)
+      } else {
+        first = @hand_over(@kernel.next_event)
+      }
+    } else if first.due >= end {
+      return
+    } else if @kernel.try_lock(first.member, first.due) is some(outcome) {
+      first = @carry_out(first.member, first.due, outcome)
+    } else {
+      _ = @serve(first.member, first.due)
+      first = @deadlines.first()
+    }
+  }
 }
 
 fn Vm.ring_alarm(edit self, now: Instant) -> Notice? {
@@ -90,7 +105,7 @@ fn Vm.ring_alarm(edit self, now: Instant) -> Notice? {
   :wakes
 }
 
-inline fn Vm.hand_over(edit self, now: Instant) {
+inline fn Vm.hand_over(edit self, now: Instant) -> ignorable Entry {
   (vcpu, deadline) = @kernel.hand_over()
   @stop_spinning(vcpu, now)
   @deadlines.set(vcpu, deadline)
@@ -119,7 +134,7 @@ fn Vm.serve(edit self, vcpu: Size, now: Instant) -> Change? {
   :is_preempted
 }
 
-inline fn Vm.carry_out(edit self, vcpu: Size, now: Instant, outcome: Outcome) {
+inline fn Vm.carry_out(edit self, vcpu: Size, now: Instant, outcome: Outcome) -> ignorable Entry {
   match outcome {
     :works(deadline) => @deadlines.set(vcpu, deadline)
     :spins => {
@@ -129,12 +144,13 @@ inline fn Vm.carry_out(edit self, vcpu: Size, now: Instant, outcome: Outcome) {
     :halts => {
       @deadlines.remove(vcpu)
       @tenant.halt(vcpu, instant.time(now))
+      @deadlines.first()
     }
   }
 }
 
 // Sets a spinner's deadline, which is its first exit after now if that could lead to a donation.
-inline fn Vm.watch(edit self, vcpu: Size, now: Instant) {
+inline fn Vm.watch(edit self, vcpu: Size, now: Instant) -> ignorable Entry {
   var due = @cpus[vcpu].turn_ends
   if @spin_window is some(window) {
     if @tenant.candidates.is_empty() {
@@ -194,7 +210,7 @@ pub fn Vm.shut_down(edit self, end: Size, charged: Int) -> Results {
   tested claim tenant.is_settled(result.sheets, result.charged, end)
 
   for vcpu in 0..@cpus.size {
-    if @tenant.sheets[vcpu].state is :running(_) { @pause(vcpu, instant.end_of(end)) }
+    if @cpus[vcpu].spinning_since is not none { @pause(vcpu, instant.end_of(end)) }
   }
 
   @tenant.shut_down(end)
