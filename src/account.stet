@@ -28,18 +28,19 @@ pub fn Account.charge(edit self, microseconds: Int) {
   claim @credits_gone() == (old self).credits_gone() + microseconds * microsecond_price
 
   spent = @remainder + microseconds * microsecond_price
-  @awards_used += spent.floor_div(@weight)
-  @remainder = spent.floor_mod(@weight)
+  awards = spent.floor_div(@weight)
+  @awards_used += awards
+  @remainder = spent - awards * @weight
   @charged += microseconds
 }
 
 // The credits that have been spent or given up.
 spec fn Account.credits_gone(self) -> Int { @awards_used * @weight + @remainder }
 
-// Gives up what's over the limit, given how many awards there have been.
-pub fn Account.limit_savings(edit self, awards: i128) {
-  if awards - @awards_used > @savings_limit {
-    @awards_used = awards - @savings_limit
-    @remainder = 0
-  }
+// Gives up what's over the limit, given how many awards there have been. Returns whether any was.
+pub fn Account.limit_savings(edit self, awards: i128) -> ignorable Bool {
+  if awards - @awards_used <= @savings_limit { return false }
+  @awards_used = awards - @savings_limit
+  @remainder = 0
+  true
 }

@@ -53,16 +53,17 @@ fn turns_to_save(lease: Lease, lightest: Count, guests: Size) -> Size {
 pub fn Host.turn_on(self, core: Size) -> Turn { @turns[core] else panic("the core is free") }
 
 // One more of a guest's processors is waiting for a core.
-pub fn Host.wake(edit self, guest: Size) {
+pub inline fn Host.wake(edit self, guest: Size) {
   edit customer = @customers[guest]
   customer.waiting += 1
-  customer.account.limit_savings(@awards)
-  @rerank(guest)
+  has_lost_savings = customer.account.limit_savings(@awards)
+  if has_lost_savings or customer.waiting == 1 { @rerank(guest) }
 }
 
 // Starts a turn and returns its core, if a core is free and a processor is waiting. The whole turn
 // is paid for now, so that a guest can't spend the same credits on several cores at once.
-pub fn Host.start_turn(edit self, now: Size) -> Size? {
+pub inline fn Host.start_turn(edit self, now: Size) -> Size? {
+  if @free_cores.is_empty() { return none }
   (guest, awards_used) = try @ranking.least()
   core = try @free_cores.take_next()
   @awards = max(@awards, awards_used + 1)  // Just enough awards to give this guest some credit.
@@ -81,7 +82,7 @@ pub fn Host.preempt(edit self, core: Size) { @wake(@free(core).guest) }
 pub fn Host.halt(edit self, core: Size, now: Size) {
   turn = @free(core)
   @customers[turn.guest].account.charge(now - turn.ends)
-  @rerank(turn.guest)
+  if @customers[turn.guest].waiting > 0 { @rerank(turn.guest) }
 }
 
 // Ends the run, and returns the microseconds that each guest has paid for.

@@ -85,6 +85,7 @@ pub fn Machine.run<E>(edit self, edit schedule: Schedule, turns: Size, observe: 
       guest = @host.turn_on(core).guest
       if edit @vms[guest] is some(vm) {
         vcpu = vm.start_turn(core, now)
+        vm.run_unnoticed()
         @agenda.set(guest, vm.next_event())
         observe(Event { time: now, core, guest, vcpu, change: :starts })
       } else {

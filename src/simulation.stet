@@ -14,12 +14,17 @@ import ./workload { Workload }
 // A smaller batch saves memory, but the threads have to meet after each one.
 const turns_per_batch = 16_384
 
-// A steady guest, and its position.
-type Follower { guest: Size, vm: Vm }
+// How far apart the largest followers are placed.
+const spacing = 5
+
+// A steady guest's position, and which run of a comparison it's in.
+data Role { guest: Size, donates: Bool }
+
+type Follower { role: Role, vm: Vm }
 
 type Simulation {
   machine: Machine,
-  followers: List<Follower> = [],
+  followers: List<Follower>,
   ready: Schedule,  // The followers' next batch.
   spare: Schedule,
   duration: Span,
@@ -29,7 +34,7 @@ type Simulation {
 pub fn simulate(workload: Workload, donates: Bool, batch: Size = turns_per_batch) -> List<Results> {
   tested claim are_settled(result, workload.duration)
 
-  Simulation.new(workload, donates, batch).finish(batch)
+  Simulation.new(workload, [donates], batch).finish(batch)
 }
 
 // Returns the results without donations, and with them.
@@ -43,23 +48,23 @@ pub fn compare(
 ) -> (List<Results>, List<Results>) {
   tested claim are_settled(result.0, workload.duration) and are_settled(result.1, workload.duration)
 
-  var both = Simulation.new(workload, true, batch)
-  both.add_followers(workload, false)
+  var both = Simulation.new(workload, [true, false], batch)
   while not both.is_over and not both.machine.has_donated { both.run_batch(batch) }
 
-  var plain_followers = both.followers.split_off(both.followers.size / 2)
   if both.machine.has_donated {
-    plain_followers = []
+    both.followers.retain(follower => follower.role.donates)
     return parallel.both_complete(() => simulate(workload, false, batch), () => both.finish(batch))
   }
 
   // The guests that aren't steady did the same both ways, except that the host heard of their
   // exits.
+  both.followers.sort_by(follower => not follower.role.donates)
+  var plain_followers = both.followers.split_off(both.followers.size / 2)
   donated = both.finish(batch)
   var plain = donated.map(result => Results { ..result, guesses: Guesses {} })
   for edit follower in plain_followers {
-    plain[follower.guest] =
-      follower.vm.shut_down(workload.duration, donated[follower.guest].charged)
+    plain[follower.role.guest] =
+      follower.vm.shut_down(workload.duration, donated[follower.role.guest].charged)
   }
 
   (plain, donated)
@@ -79,25 +84,39 @@ pub fn simulate_with<E>(
   machine.shut_down(workload.duration)
 }
 
-fn Simulation.new(workload: Workload, donates: Bool, batch: Size) -> Simulation {
+// `runs` says whether each run donates turns. The machine makes the first.
+fn Simulation.new(workload: Workload, runs: [Bool], batch: Size) -> Simulation {
   var simulation = Simulation {
-    machine: Machine.new(workload, donates, workload.guests.map(guest => guest.is_steady())),
+    machine: Machine.new(workload, runs[0], workload.guests.map(guest => guest.is_steady())),
+    followers: deal_roles(workload, runs)
+      .map(role => Follower { role, vm: Vm.new(workload, role.guest, role.donates) }),
     ready: Schedule.new(workload.guests.size),
     spare: Schedule.new(workload.guests.size),
     duration: workload.duration,
   }
 
-  simulation.add_followers(workload, donates)
   simulation.machine.run(edit simulation.ready, batch, _ => {})
   simulation
 }
 
-fn Simulation.add_followers(edit self, workload: Workload, donates: Bool) {
+// Deals the followers into piles, largest first. So the longest jobs start early, and short ones
+// lie between them in memory, which keeps two threads from fighting over a cache line for long.
+fn deal_roles(workload: Workload, runs: [Bool]) -> List<Role> {
+  var roles = List<Role>()
   for number, guest in workload.guests {
     if guest.is_steady() {
-      @followers.push(Follower { guest: number, vm: Vm.new(workload, number, donates) })
+      roles += runs.map(donates => Role { guest: number, donates })
     }
   }
+
+  roles.sort_by(role => {
+    guest = workload.guests[role.guest]
+    (guest.locks == 0, -guest.most_busy_vcpus())
+  })
+
+  piles = roles.size.ceil_div(spacing)
+  ranks = List.filled_by(roles.size, rank => rank).sorted_by(rank => rank % piles)
+  ranks.map(rank => roles[rank])
 }
 
 fn Simulation.run_batch(edit self, batch: Size) {
@@ -108,7 +127,7 @@ fn Simulation.run_batch(edit self, batch: Size) {
   _ = parallel.both_complete(
     () => machine.run(edit spare, batch, _ => {}),
     () => followers.parallel_each((_, edit follower) => {
-      follower.vm.follow(ready.starts[follower.guest], ready.until)
+      follower.vm.follow(ready.starts[follower.role.guest], ready.until)
     }),
   )
 
@@ -118,6 +137,6 @@ fn Simulation.run_batch(edit self, batch: Size) {
 
 fn Simulation.finish(edit self, batch: Size) -> List<Results> {
   while not @is_over { @run_batch(batch) }
-  while @followers.pop() is some(follower) { @machine.attach(follower.guest, follower.vm) }
+  while @followers.pop() is some(follower) { @machine.attach(follower.role.guest, follower.vm) }
   @machine.shut_down(@duration)
 }

@@ -67,6 +67,16 @@ pub fn Vm.start_turn(edit self, core: Size, now: Size) -> Size {
   vcpu
 }
 
+// Handles the next event early, if it's just a request for a lock, and no turn can start before it
+// because no processor is waiting.
+pub fn Vm.run_unnoticed(edit self) {
+  first = @deadlines.first()
+  if not @tenant.waiting.is_empty() or @kernel.next_event <= first.due { return }
+  if @kernel.try_lock(first.member, first.due) is some(outcome) {
+    @carry_out(first.member, first.due, outcome)
+  }
+}
+
 // Runs a steady guest to the end of the given microsecond, with the turns that start by then. Its
 // notices would tell the host nothing new.
 pub fn Vm.follow(edit self, starts: [Instant], until: Int) {
