@@ -1,6 +1,7 @@
 // Finds whose event comes first. Like a Tournament, it's a complete binary tree in which each node
 // has the least entry below it. But only its current members have leaves, so a guest with many
 // processors and few of them on cores has a shallow one.
+import hint
 import ./instant { Instant, no_event }
 
 pub data Entry { due: Instant = no_event, member: Size = 0 }
@@ -8,8 +9,8 @@ pub data Entry { due: Instant = no_event, member: Size = 0 }
 pub type Agenda {
   // Node 1 is the root, node n's children are 2n and 2n + 1, and the leaves are the second half.
   nodes: List<Entry> = [Entry {}, Entry {}],
-  leaves: List<u32>,  // Each member's node.
-  free_leaves: List<u32> = [1],
+  leaves: List<u32>,     // Each member's node.
+  first_free: Size = 1,  // Each free leaf has the next in place of a member, and the last has 0.
 } where nodes.size >= 2
 
 // It starts empty, and any number below `members` may join it.
@@ -19,15 +20,16 @@ pub fn Agenda.new(members: Size) -> Agenda { Agenda { leaves: List.filled(member
 pub fn Agenda.first(self) -> Entry { @nodes[1] }
 
 // The new member has no event yet.
-pub fn Agenda.add(edit self, member: Size) {
-  if @free_leaves.is_empty() { @grow() }
-  @leaves[member] = @free_leaves.pop() else panic("growing adds leaves")
-  @nodes[@leaves[member]].member = member
+pub inline fn Agenda.add(edit self, member: Size) {
+  if @first_free == 0 { @grow() }
+  @leaves[member] = u32(@first_free)
+  @first_free = replace(edit @nodes[@first_free].member, member)
 }
 
-pub fn Agenda.remove(edit self, member: Size) {
+pub inline fn Agenda.remove(edit self, member: Size) {
   @set(member, no_event)
-  @free_leaves.push(@leaves[member])
+  leaf = @leaves[member]
+  @nodes[leaf].member = replace(edit @first_free, leaf)
 }
 
 // Returns the entry that's now first.
@@ -48,6 +50,7 @@ pub inline fn Agenda.set(edit self, member: Size, due: Instant) -> ignorable Ent
 
 // Doubles the leaves, all of which are in use.
 fn Agenda.grow(edit self) {
+  hint.no_inline()
   size = @nodes.size
   before = replace(edit @nodes, List.filled(2 * size, Entry {}))
   for at, entry in before[size / 2..] {
@@ -55,5 +58,5 @@ fn Agenda.grow(edit self) {
     @set(entry.member, entry.due)
   }
 
-  for leaf in size + size / 2..2 * size { @free_leaves.push(u32(leaf)) }
+  for leaf in size + size / 2..2 * size { @nodes[leaf].member = replace(edit @first_free, leaf) }
 }

@@ -28,6 +28,7 @@ data Sleeper { wakes: Instant, task: Size }
 pub type Kernel {
   // When a task next wakes or a lock is next handed over.
   pub readonly next_event: Instant,
+  next_alarm: Instant,
   lines: List<Line>,
   quantum: Int,
   run_ends: Instant,
@@ -63,8 +64,10 @@ pub fn Kernel.new(workload: Workload, number: Size) -> Kernel {
   // With a processor for each task, none is ever in the queue, so a quantum's end changes nothing.
   quantum = if tasks.size > guest.vcpus { guest.quantum } else { workload.duration + 1 }
   sleepers = Heap.of(List.filled_by(tasks.size, task => Sleeper { wakes: 0, task }), wakes_earlier)
+  next_alarm = if tasks.is_empty() { no_event } else { 0 }
   Kernel {
-    next_event: if tasks.is_empty() { no_event } else { 0 },
+    next_event: next_alarm,
+    next_alarm,
     lines,
     quantum: quantum * microsecond,
     run_ends: instant.end_of(workload.duration),
@@ -101,6 +104,7 @@ pub fn Kernel.paused_holder(self, vcpu: Size) -> Size? {
 // Wakes the task whose alarm is next. Returns the halted processor that was given it, if any was.
 pub fn Kernel.ring_alarm(edit self) -> Size? {
   Sleeper { wakes, task } = @sleepers.pop(wakes_earlier) else panic("no alarm is set")
+  @next_alarm = @sleepers.peek()?.wakes else no_event
   @find_next_event()
   if @lines[@tasks[task].line].action is :sleep {
     @sleep(task, wakes)
@@ -226,16 +230,16 @@ fn Kernel.sleep(edit self, task: Size, now: Instant) {
   if wakes > @run_ends { return }
   @tasks[task].finish_step(@lines)
   @sleepers.push(Sleeper { wakes, task }, wakes_earlier)
-  @next_event = min(@next_event, wakes)
-}
-
-inline fn Kernel.plan_handover(edit self, lock: Size) {
-  @handovers.set(lock, @locks[lock].next_handover())
+  @next_alarm = min(@next_alarm, wakes)
   @find_next_event()
 }
 
+inline fn Kernel.plan_handover(edit self, lock: Size) {
+  @next_event = min(@handovers.set(lock, @locks[lock].next_handover()).due, @next_alarm)
+}
+
 inline fn Kernel.find_next_event(edit self) {
-  @next_event = min(@handovers.first().due, @sleepers.peek()?.wakes else no_event)
+  @next_event = min(@handovers.first().due, @next_alarm)
 }
 
 inline fn Kernel.action(self, vcpu: Size) -> Action { @lines[@processors[vcpu].task.line].action }
@@ -269,4 +273,5 @@ inline fn Processor.run_ahead(
   interruption
 }
 
-fn wakes_earlier(a: Sleeper, b: Sleeper) -> Bool { (a.wakes, a.task) < (b.wakes, b.task) }
+// The task breaks a tie, without a branch.
+fn wakes_earlier(a: Sleeper, b: Sleeper) -> Bool { a.wakes - Int(a.task < b.task) < b.wakes }

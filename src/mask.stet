@@ -24,9 +24,7 @@ pub fn Mask.new() -> Mask {
 
 pub fn Mask.has(self, member: Int) -> Bool { has_bit(@first_word, member) or @others.has(member) }
 
-pub fn Mask.size(self) -> Int { @first_word.count_ones() + @others_size }
-
-pub fn Mask.is_empty(self) -> Bool { (@first_word == 0) & (@others_size == 0) }
+pub fn Mask.is_empty(self) -> Bool { @others_size == 0 and @first_word == 0 }
 
 pub inline fn Mask.add(edit self, member: Size) {
   claim every n: Int { @has(n) == (n == member or (old self).has(n)) }

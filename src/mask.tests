@@ -37,7 +37,6 @@ test "it agrees with a scan of a list of flags" (changes: List<Change>) {
     }
 
     expect mask.is_empty() != flags.has(true)
-    expect mask.size() == flags.count(flag => flag)
     expect places.all(member => mask.has(member) == flags[member])
   }
 }

@@ -13,9 +13,9 @@ pub data Results {
 }
 
 pub data Guesses {
-  exits: Size = 0,      // How often the host heard that a processor had spun for a whole window.
-  donations: Size = 0,  // How many of those turns it gave to a sibling.
-  hits: Size = 0,       // How many of those siblings held the lock.
+  exits: Int = 0,      // How often the host heard that a processor had spun for a whole window.
+  donations: Int = 0,  // How many of those turns it gave to a sibling.
+  hits: Int = 0,       // How many of those siblings held the lock.
 }
 
 pub fn Results.running(self) -> Int { @sheets.sum(sheet => sheet.running) }

@@ -10,6 +10,7 @@ pub type Spinlock {
   held_until: Instant = 0,
   pub readonly paused_holder: Size? = none,
   spinners: Mask = Mask.new(),
+  spinner_count: Int = 0,
   counted_to: Int = 0,            // While the holder is paused, `stalled` goes up to this time.
   pub readonly stalled: Int = 0,  // The time that was spent spinning while the holder was paused.
 }
@@ -23,22 +24,25 @@ pub fn Spinlock.hold_until(edit self, release: Instant) { @held_until = release 
 
 // When the lock will go to a spinner, if nobody is paused first.
 pub fn Spinlock.next_handover(self) -> Instant {
-  if @spinners.is_empty() { no_event } else { @held_until }
+  if @spinner_count == 0 { no_event } else { @held_until }
 }
 
 // Returns the spinner that gets the lock.
 pub inline fn Spinlock.hand_over(edit self) -> Size {
+  @spinner_count -= 1
   @spinners.take_next() else panic("only a lock with a spinner is handed over")
 }
 
 pub inline fn Spinlock.add_spinner(edit self, vcpu: Size, now: Instant) {
   @count_time(now)
   @spinners.add(vcpu)
+  @spinner_count += 1
 }
 
 pub fn Spinlock.pause_spinner(edit self, vcpu: Size, now: Instant) {
   @count_time(now)
   @spinners.remove(vcpu)
+  @spinner_count -= 1
 }
 
 pub fn Spinlock.pause_holder(edit self, vcpu: Size, now: Instant) {
@@ -54,6 +58,6 @@ pub fn Spinlock.resume_holder(edit self, now: Instant) {
 
 fn Spinlock.count_time(edit self, now: Instant) {
   if @paused_holder is none { return }
-  @stalled += @spinners.size() * (instant.time(now) - @counted_to)
+  @stalled += @spinner_count * (instant.time(now) - @counted_to)
   @counted_to = instant.time(now)
 }

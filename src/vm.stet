@@ -201,14 +201,14 @@ inline fn Vm.stop_spinning(edit self, vcpu: Size, now: Instant) {
   }
 }
 
-fn Vm.pause(edit self, vcpu: Size, now: Instant) {
+inline fn Vm.pause(edit self, vcpu: Size, now: Instant) {
   @stop_spinning(vcpu, now)
   @kernel.pause(vcpu, now)
   @deadlines.remove(vcpu)
 }
 
 // Puts the processor on the core of `turn_ends`.
-fn Vm.resume(edit self, vcpu: Size, loaded: Instant, turn_ends: Instant) {
+inline fn Vm.resume(edit self, vcpu: Size, loaded: Instant, turn_ends: Instant) {
   @cpus[vcpu].turn_ends = turn_ends
   @deadlines.add(vcpu)
   outcome = @kernel.resume(vcpu, loaded, turn_ends)
