@@ -29,6 +29,11 @@ pub type Kernel {
   // When a task next wakes or a lock is next handed over.
   pub readonly next_event: Instant,
   next_alarm: Instant,
+  // The processors that are on cores or hold locks. If there's just one, it finds every lock free
+  // and nobody sees it hold one, up to `alone_until`.
+  contenders: Int = 0,
+  next_turn: Instant = 0,  // No turn starts before this.
+  alone_until: Instant = 0,
   lines: List<Line>,
   quantum: Int,
   run_ends: Instant,
@@ -121,14 +126,23 @@ pub fn Kernel.ring_alarm(edit self) -> Size? {
 // Makes the next handover. Returns the spinner that got the lock, and its deadline.
 pub inline fn Kernel.hand_over(edit self) -> (Size, Instant) {
   first = @handovers.first()
-  edit lock = @locks[first.member]
-  vcpu = lock.hand_over()
-  edit processor = @processors[vcpu]
-  processor.set_horizon(@run_ends)
-  release = instant.on_core_of(first.due, processor.turn_ends) + processor.task.begin_step(@lines)
-  lock.hold_until(release)
+  vcpu = @locks[first.member].hand_over()
+  @processors[vcpu].set_horizon(@run_ends)
+  (release, deadline) = @run_ahead(vcpu, instant.on_core_of(first.due, @processors[vcpu].turn_ends))
+  @locks[first.member].hold_until(release)
   @plan_handover(first.member)
-  (vcpu, @processors[vcpu].run_ahead(@lines, release, @run_ends))
+  (vcpu, deadline)
+}
+
+// No turn will start before this instant, apart from one that's about to.
+pub fn Kernel.expect_turn(edit self, starts: Instant) {
+  @next_turn = starts
+  @add_contenders(0)
+}
+
+inline fn Kernel.add_contenders(edit self, change: Int) {
+  @contenders += change
+  @alone_until = if @contenders == 1 { @next_turn } else { 0 }
 }
 
 // The processor has been put on a core at the instant `loaded`, and will be there until its turn
@@ -138,6 +152,12 @@ pub inline fn Kernel.resume(edit self, vcpu: Size, loaded: Instant, turn_ends: I
   edit processor = @processors[vcpu]
   processor.turn_ends = turn_ends
   processor.quantum_ends += now
+  if processor.task.is_interrupted() and @action(vcpu) is :lock(lock) {
+    @locks[lock].resume_holder(now)
+  } else {
+    @add_contenders(1)
+  }
+
   @continue_task(vcpu, now, loaded)
 }
 
@@ -145,11 +165,12 @@ pub inline fn Kernel.resume(edit self, vcpu: Size, loaded: Instant, turn_ends: I
 // turn.
 pub inline fn Kernel.pause(edit self, vcpu: Size, now: Instant) {
   @processors[vcpu].quantum_ends -= now
-  :lock(lock) = @action(vcpu) else return
+  :lock(lock) = @action(vcpu) else return @add_contenders(-1)
   if @processors[vcpu].task.is_interrupted() {
     @locks[lock].pause_holder(vcpu, now)
   } else {
     @locks[lock].pause_spinner(vcpu, now)
+    @add_contenders(-1)
   }
 
   @plan_handover(lock)
@@ -158,14 +179,12 @@ pub inline fn Kernel.pause(edit self, vcpu: Size, now: Instant) {
 // A short cut for `run`, in the commonest case: the processor has come to a lock, with time to
 // spare. In any other, it does nothing.
 pub inline fn Kernel.try_lock(edit self, vcpu: Size, now: Instant) -> Outcome? {
-  edit processor = @processors[vcpu]
-  if now >= processor.horizon { return none }
-  :lock(number) = @lines[processor.task.line].action else return none
-  edit lock = @locks[number]
-  if not lock.is_free(now) { return @spin(vcpu, number, now) }
-  release = now + processor.task.begin_step(@lines)
-  lock.hold_until(release)
-  :works(processor.run_ahead(@lines, release, @run_ends))
+  if now >= @processors[vcpu].horizon { return none }
+  :lock(lock) = @action(vcpu) else return none
+  if not @locks[lock].is_free(now) { return @spin(vcpu, lock, now) }
+  (release, deadline) = @run_ahead(vcpu, now)
+  @locks[lock].hold_until(release)
+  :works(deadline)
 }
 
 // Handles a running processor's deadline, which is now.
@@ -187,6 +206,7 @@ pub inline fn Kernel.run(edit self, vcpu: Size, now: Instant) -> Outcome {
 inline fn Kernel.switch_task(edit self, vcpu: Size, now: Instant) -> Bool {
   task = @ready.pop_front() else {
     @halted.add(vcpu)
+    @add_contenders(-1)
     return false
   }
 
@@ -201,21 +221,37 @@ inline fn Kernel.switch_task(edit self, vcpu: Size, now: Instant) -> Bool {
 inline fn Kernel.continue_task(edit self, vcpu: Size, now: Instant, asked: Instant) -> Outcome {
   @processors[vcpu].set_horizon(@run_ends)
   action = @action(vcpu)
-  if action is :lock(lock) {
-    if @processors[vcpu].task.is_interrupted() {
-      @locks[lock].resume_holder(now)
-    } else if not @locks[lock].is_free(asked) {
-      return @spin(vcpu, lock, now)
-    }
+  if not @processors[vcpu].task.is_interrupted()
+      and action is :lock(lock)
+      and not @locks[lock].is_free(asked) {
+    return @spin(vcpu, lock, now)
   }
 
-  step_ends = now + @processors[vcpu].task.continue_step(@lines)
+  (step_ends, deadline) = @run_ahead(vcpu, now)
   if action is :lock(lock) {
     @locks[lock].hold_until(step_ends)
     @plan_handover(lock)
   }
 
-  :works(@processors[vcpu].run_ahead(@lines, step_ends, @run_ends))
+  :works(deadline)
+}
+
+// Returns when the task's current step ends, and the processor's deadline.
+inline fn Kernel.run_ahead(edit self, vcpu: Size, now: Instant) -> (Instant, Instant) {
+  edit processor = @processors[vcpu]
+  (first_ends, ends) =
+    processor.task.run_ahead(@lines, now, processor.horizon, min(@alone_until, processor.horizon))
+  if ends <= processor.horizon { return (first_ends, ends) }
+
+  // A quantum that would end while a lock is held ends with the release instead.
+  if @lines[processor.task.line].action is :lock(_) {
+    processor.quantum_ends = max(processor.quantum_ends, ends)
+    if ends <= min(processor.turn_ends, @run_ends) { processor.task.finish_step(@lines) }
+  }
+
+  interruption = min(processor.quantum_ends, processor.turn_ends)
+  processor.task.interrupt_step(ends - interruption)
+  (first_ends, interruption)
 }
 
 inline fn Kernel.spin(edit self, vcpu: Size, lock: Size, now: Instant) -> Outcome {
@@ -246,31 +282,6 @@ inline fn Kernel.action(self, vcpu: Size) -> Action { @lines[@processors[vcpu].t
 
 fn Processor.set_horizon(edit self, run_ends: Instant) {
   @horizon = min(min(@quantum_ends, @turn_ends), run_ends)
-}
-
-// Finishes the current step, which ends at the given instant, and those after it that no other task
-// can see, as far as the horizon. Returns the processor's deadline.
-inline fn Processor.run_ahead(
-  edit self,
-  lines: [Line],
-  step_ends: Instant,
-  run_ends: Instant,
-) -> Instant {
-  var ends = step_ends
-  while ends <= @horizon {
-    if @task.finish_step(lines) { return ends }
-    ends += @task.begin_step(lines)
-  }
-
-  // A quantum that would end while a lock is held ends with the release instead.
-  if lines[@task.line].action is :lock(_) {
-    @quantum_ends = max(@quantum_ends, ends)
-    if ends <= min(@turn_ends, run_ends) { @task.finish_step(lines) }
-  }
-
-  interruption = min(@quantum_ends, @turn_ends)
-  @task.interrupt_step(ends - interruption)
-  interruption
 }
 
 // The task breaks a tie, without a branch.

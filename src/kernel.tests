@@ -47,6 +47,21 @@ test "a lock's holder and its spinner keep their processors past the quantum" {
   expect kernel.processors.map(processor => processor.task_number) == [2, 1]
 }
 
+test "a processor that's alone runs through its locks, until it might hold one as a turn starts" {
+  var kernel = boot("vcpus 2\ntasks 2: compute 10us, lock x 5us")
+  kernel.expect_turn(instant.end_of(44))
+  expect kernel.start(0) == :works(at(40)) and kernel.rounds() == 2
+}
+
+test "it isn't alone while a paused sibling holds a lock" {
+  var kernel = boot("vcpus 2\ntasks 2: compute 10us, lock x 5us")
+  kernel.expect_turn(instant.end_of(20))
+  expect kernel.start(0, until: 12) == :works(at(10)) and kernel.run(0, at(10)) == :works(at(12))
+  kernel.pause(0, at(12))
+  kernel.expect_turn(instant.end_of(500))
+  expect kernel.start(1, 20) == :works(at(30, 1)) and kernel.run(1, at(30, 1)) == :spins
+}
+
 test "a processor isn't run ahead past the end of the run" {
   var kernel = boot("\ntasks 1: compute 250ms")
   _ = kernel.start(0, until: 5_000_000)

@@ -2,7 +2,7 @@
 // units.
 import hint
 import random
-import ./instant { microsecond }
+import ./instant { Instant, microsecond, no_event }
 import ./units { Span }
 import ./workload { Action, Program }
 
@@ -13,7 +13,9 @@ pub data Line {
   choices: Span,  // How many different lengths it can have.
   next: Size,
   ends_round: Bool,
-  stops_after: Bool,  // Whether the next step needs the kernel.
+  // How long the task has to be alone for the next step to need no kernel. That's the longest hold
+  // for a lock, forever for a sleep, and less than nothing for work that no sibling can see.
+  solitude_needed: Int where -no_event <= it <= no_event,
 }
 
 pub fn add_lines(edit lines: List<Line>, program: Program) {
@@ -26,7 +28,11 @@ pub fn add_lines(edit lines: List<Line>, program: Program) {
       choices: step.longest - step.shortest + 1,
       next: first + next,
       ends_round: next == 0,
-      stops_after: program.steps[next].action is :lock(_) | :sleep,
+      solitude_needed: match program.steps[next].action {
+        :lock(_) => program.steps[next].longest * microsecond
+        :sleep => no_event
+        :compute | :syscall => -no_event
+      },
     })
   }
 }
@@ -45,8 +51,11 @@ pub fn Task.is_interrupted(self) -> Bool { @work_left != 0 }
 
 // Begins the current step, and returns its length.
 pub inline fn Task.begin_step(edit self, lines: [Line]) -> Int {
-  line = lines[@line]
-  extra = if line.choices == 1 { 0 } else { draw(edit @lengths, line.choices) }
+  draw_length(edit @lengths, lines[@line])
+}
+
+inline fn draw_length(edit rng: random.Rng, line: Line) -> Int {
+  extra = if line.choices == 1 { 0 } else { draw(edit rng, line.choices) }
   (line.shortest + extra) * microsecond
 }
 
@@ -69,17 +78,35 @@ fn redraw_if_biased(edit rng: random.Rng, word: u64, choices: Span) -> Int {
   if is_biased { rng.below(choices) } else { Int(word.mul_high(u64(choices))) }
 }
 
-// Returns the length of what's left of the current step, which may not have begun.
-pub inline fn Task.continue_step(edit self, lines: [Line]) -> Int {
-  if @is_interrupted() { replace(edit @work_left, 0) } else { @begin_step(lines) }
-}
-
 pub fn Task.interrupt_step(edit self, work_left: Int) { @work_left = work_left }
 
-// Returns whether the next step needs the kernel.
-pub inline fn Task.finish_step(edit self, lines: [Line]) -> ignorable Bool {
+pub fn Task.finish_step(edit self, lines: [Line]) {
   line = lines[@line]
   @rounds += Int(line.ends_round)
   @line = line.next
-  line.stops_after
+}
+
+// Works from now until the task needs its kernel, or is in a step that ends after the horizon.
+// Returns when its first step ends, and when its last does.
+pub inline fn Task.run_ahead(
+  edit self,
+  lines: [Line],
+  now: Instant,
+  horizon: Instant,
+  alone_until: Instant,
+) -> (Instant, Instant) {
+  var rng = @lengths, at = @line, rounds = @rounds
+  first_ends = now
+    + if @is_interrupted() { replace(edit @work_left, 0) } else { draw_length(edit rng, lines[at]) }
+  var ends = first_ends
+  while ends <= horizon {
+    line = lines[at]
+    rounds += Int(line.ends_round)
+    at = line.next
+    if alone_until - ends < line.solitude_needed { break }
+    ends += draw_length(edit rng, lines[at])
+  }
+
+  (@lengths, @line, @rounds) = (rng, at, rounds)
+  (first_ends, ends)
 }

@@ -80,16 +80,20 @@ pub fn Vm.run_unnoticed(edit self) {
 // Runs a steady guest to the end of the given microsecond, with the turns that start by then. Its
 // notices would tell the host nothing new.
 pub fn Vm.follow(edit self, starts: [Instant], until: Int) {
-  for start in starts {
-    @run_until(instant.time(start))
-    _ = @start_turn(instant.core(start), instant.time(start))
-  }
+  for at in 0..=starts.size {
+    end = instant.end_of(if at < starts.size { instant.time(starts[at]) } else { until })
+    @kernel.expect_turn(end)
+    if at > 0 {
+      _ = @start_turn(instant.core(starts[at - 1]), instant.time(starts[at - 1]))
+    }
 
-  @run_until(until)
+    @run_until(end)
+  }
 }
 
-simd fn Vm.run_until(edit self, time: Int) {
-  end = instant.end_of(time)
+// This is `step` in a loop, with the next deadline kept in registers. It has no vectors, but `simd`
+// gives it a version that uses newer instructions for bits.
+simd fn Vm.run_until(edit self, end: Instant) {
   var first = @deadlines.first()
   loop {
     if @kernel.next_event <= first.due {
