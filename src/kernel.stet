@@ -42,7 +42,7 @@ pub type Kernel {
   locks: List<Spinlock>,
   handovers: Agenda,  // of the locks
   halted: Mask,
-  ready: Deque<Size> = Deque(),  // It's empty whenever a processor is halted.
+  ready: Deque<Size>,  // It's empty whenever a processor is halted.
   sleepers: Heap<Sleeper>,
 }
 
@@ -53,7 +53,8 @@ pub type Outcome = works(deadline: Instant) | spins | halts
 pub fn Kernel.new(workload: Workload, number: Size) -> Kernel {
   guest = workload.guests[number]
   var lines = List<Line>(), tasks = List<Task>()
-  tasks.reserve(guest.programs.sum(program => program.tasks))
+  lines.reserve_exact(guest.programs.sum(program => program.steps.size))
+  tasks.reserve_exact(guest.programs.sum(program => program.tasks))
   for program in guest.programs {
     for _ in 0..program.tasks {
       tasks.push(Task.new(lines.size, random.stream(workload.seed, (number << 32) + tasks.size)))
@@ -69,6 +70,8 @@ pub fn Kernel.new(workload: Workload, number: Size) -> Kernel {
   // With a processor for each task, none is ever in the queue, so a quantum's end changes nothing.
   quantum = if tasks.size > guest.vcpus { guest.quantum } else { workload.duration + 1 }
   sleepers = Heap.of(List.filled_by(tasks.size, task => Sleeper { wakes: 0, task }), wakes_earlier)
+  var ready = Deque<Size>()
+  if tasks.size > guest.vcpus { ready.reserve(tasks.size - guest.vcpus + 1) }
   next_alarm = if tasks.is_empty() { no_event } else { 0 }
   Kernel {
     next_event: next_alarm,
@@ -81,6 +84,7 @@ pub fn Kernel.new(workload: Workload, number: Size) -> Kernel {
     locks: List.filled(guest.locks, Spinlock.new()),
     handovers,
     halted,
+    ready,
     sleepers,
   }
 }

@@ -51,7 +51,7 @@ pub fn Machine.new(workload: Workload, donates: Bool, is_detached: [Bool]) -> Ma
       vm = Vm.new(workload, number, donates)
       machine.agenda.add(number)
       machine.agenda.set(number, vm.next_event())
-      machine.attach(number, vm)
+      machine.attach(number, Box.of(vm))
     }
   }
 
@@ -59,7 +59,7 @@ pub fn Machine.new(workload: Workload, donates: Bool, is_detached: [Bool]) -> Ma
 }
 
 // A detached guest has to come back when the run is over, to be shut down.
-pub fn Machine.attach(edit self, guest: Size, take vm: Vm) { @vms[guest] = Box.of(vm) }
+pub fn Machine.attach(edit self, guest: Size, take vm: Box<Vm>) { @vms[guest] = vm }
 
 // Carries on until the run is over, or it has filled the schedule afresh with about this many
 // turns. It passes the attached guests' events to `observe`.

@@ -12,7 +12,7 @@ import ./vm { Vm }
 import ./workload { Workload }
 
 // A smaller batch saves memory, but the threads have to meet after each one.
-const turns_per_batch = 16_384
+const turns_per_batch = 8192
 
 // How far apart the largest followers are placed.
 const spacing = 5
@@ -20,7 +20,7 @@ const spacing = 5
 // A steady guest's position, and which run of a comparison it's in.
 data Role { guest: Size, donates: Bool }
 
-type Follower { role: Role, vm: Vm }
+type Follower { role: Role, vm: Box<Vm> }
 
 type Simulation {
   machine: Machine,
@@ -89,7 +89,7 @@ fn Simulation.new(workload: Workload, runs: [Bool], batch: Size) -> Simulation {
   var simulation = Simulation {
     machine: Machine.new(workload, runs[0], workload.guests.map(guest => guest.is_steady())),
     followers: deal_roles(workload, runs)
-      .map(role => Follower { role, vm: Vm.new(workload, role.guest, role.donates) }),
+      .map(role => Follower { role, vm: Box.of(Vm.new(workload, role.guest, role.donates)) }),
     ready: Schedule.new(workload.guests.size),
     spare: Schedule.new(workload.guests.size),
     duration: workload.duration,
