@@ -61,14 +61,14 @@ pub fn Machine.new(workload: Workload, donates: Bool, is_detached: [Bool]) -> Ma
 // A detached guest has to come back when the run is over, to be shut down.
 pub fn Machine.attach(edit self, guest: Size, take vm: Box<Vm>) { @vms[guest] = vm }
 
-// Carries on until the run is over, or it has filled the schedule afresh with about this many
-// turns. It passes the attached guests' events to `observe`.
+// Carries on until the run is over or about this many turns have started, and fills the schedule
+// afresh. It passes the attached guests' events to `observe`.
 pub fn Machine.run<E>(edit self, edit schedule: Schedule, turns: Size, observe: fn(Event) fails E) {
   require turns > 0
 
   for edit starts in schedule.starts { starts.clear() }
-  var written = 0
-  while written < turns {
+  var started = 0
+  while started < turns {
     now = @next_time
     schedule.until = now
     while @agenda.first().due < instant.end_of(now) {
@@ -91,8 +91,9 @@ pub fn Machine.run<E>(edit self, edit schedule: Schedule, turns: Size, observe: 
       } else {
         schedule.starts[guest].push(instant.on_core(now, core))
         @turn_ends.push_back(instant.on_core(now + @slice, core))
-        written += 1
       }
+
+      started += 1
     }
 
     @next_time = min(instant.time(min(@agenda.first().due, @next_turn_end())), @duration)

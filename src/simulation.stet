@@ -12,7 +12,10 @@ import ./vm { Vm }
 import ./workload { Workload }
 
 // A smaller batch saves memory, but the threads have to meet after each one.
-const turns_per_batch = 8192
+const turns_per_batch = 12_000
+
+// Every guest is visited in each batch, so with more guests than this the batches are longer.
+const guests_per_batch = 1000
 
 // How far apart the largest followers are placed.
 const spacing = 5
@@ -27,6 +30,7 @@ type Simulation {
   followers: List<Follower>,
   ready: Schedule,  // The followers' next batch.
   spare: Schedule,
+  batch: Size,
   duration: Span,
   is_over: Bool = false,
 }
@@ -34,7 +38,7 @@ type Simulation {
 pub fn simulate(workload: Workload, donates: Bool, batch: Size = turns_per_batch) -> List<Results> {
   tested claim are_settled(result, workload.duration)
 
-  Simulation.new(workload, [donates], batch).finish(batch)
+  Simulation.new(workload, [donates], batch).finish()
 }
 
 // Returns the results without donations, and with them.
@@ -49,18 +53,18 @@ pub fn compare(
   tested claim are_settled(result.0, workload.duration) and are_settled(result.1, workload.duration)
 
   var both = Simulation.new(workload, [true, false], batch)
-  while not both.is_over and not both.machine.has_donated { both.run_batch(batch) }
+  while not both.is_over and not both.machine.has_donated { both.run_batch() }
 
   if both.machine.has_donated {
     both.followers.retain(follower => follower.role.donates)
-    return parallel.both_complete(() => simulate(workload, false, batch), () => both.finish(batch))
+    return parallel.both_complete(() => simulate(workload, false, batch), () => both.finish())
   }
 
   // The guests that aren't steady did the same both ways, except that the host heard of their
   // exits.
   both.followers.sort_by(follower => not follower.role.donates)
   var plain_followers = both.followers.split_off(both.followers.size / 2)
-  donated = both.finish(batch)
+  donated = both.finish()
   var plain = donated.map(result => Results { ..result, guesses: Guesses {} })
   for edit follower in plain_followers {
     plain[follower.role.guest] =
@@ -79,8 +83,8 @@ pub fn simulate_with<E>(
   tested claim if succeeds { are_settled(result, workload.duration) }
 
   var machine = Machine.new(workload, donates, workload.guests.map(_ => false))
-  var unused = Schedule.new(0)
-  machine.run(edit unused, turns_per_batch, observe)
+  var schedule = Schedule.new(0)
+  while schedule.until < workload.duration { machine.run(edit schedule, turns_per_batch, observe) }
   machine.shut_down(workload.duration)
 }
 
@@ -92,10 +96,11 @@ fn Simulation.new(workload: Workload, runs: [Bool], batch: Size) -> Simulation {
       .map(role => Follower { role, vm: Box.of(Vm.new(workload, role.guest, role.donates)) }),
     ready: Schedule.new(workload.guests.size),
     spare: Schedule.new(workload.guests.size),
+    batch: batch * workload.guests.size.ceil_div(guests_per_batch),
     duration: workload.duration,
   }
 
-  simulation.machine.run(edit simulation.ready, batch, _ => {})
+  simulation.machine.run(edit simulation.ready, simulation.batch, _ => {})
   simulation
 }
 
@@ -119,11 +124,12 @@ fn deal_roles(workload: Workload, runs: [Bool]) -> List<Role> {
   ranks.map(rank => roles[rank])
 }
 
-fn Simulation.run_batch(edit self, batch: Size) {
+fn Simulation.run_batch(edit self) {
   edit machine = @machine
   edit followers = @followers[..]
   edit spare = @spare
   ready = @ready
+  batch = @batch
   _ = parallel.both_complete(
     () => machine.run(edit spare, batch, _ => {}),
     () => followers.parallel_each((_, edit follower) => {
@@ -135,8 +141,8 @@ fn Simulation.run_batch(edit self, batch: Size) {
   swap(edit @ready, edit @spare)
 }
 
-fn Simulation.finish(edit self, batch: Size) -> List<Results> {
-  while not @is_over { @run_batch(batch) }
+fn Simulation.finish(edit self) -> List<Results> {
+  while not @is_over { @run_batch() }
   while @followers.pop() is some(follower) { @machine.attach(follower.role.guest, follower.vm) }
   @machine.shut_down(@duration)
 }
