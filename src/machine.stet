@@ -121,7 +121,7 @@ fn Machine.step(edit self) -> Event? {
 }
 
 pub fn Machine.shut_down(edit self, end: Size) -> List<Results> {
-  tested claim are_settled(result, end)
+  claim are_settled(result, end)
 
   var results = List<Results>()
   for guest, charged in @host.shut_down(end) {

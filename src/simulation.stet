@@ -36,7 +36,7 @@ type Simulation {
 }
 
 pub fn simulate(workload: Workload, donates: Bool, batch: Size = turns_per_batch) -> List<Results> {
-  tested claim are_settled(result, workload.duration)
+  claim are_settled(result, workload.duration)
 
   Simulation.new(workload, [donates], batch).finish()
 }
@@ -50,7 +50,7 @@ pub fn compare(
   workload: Workload,
   batch: Size = turns_per_batch,
 ) -> (List<Results>, List<Results>) {
-  tested claim are_settled(result.0, workload.duration) and are_settled(result.1, workload.duration)
+  claim are_settled(result.0, workload.duration) and are_settled(result.1, workload.duration)
 
   var both = Simulation.new(workload, [true, false], batch)
   while not both.is_over and not both.machine.has_donated { both.run_batch() }
@@ -80,7 +80,7 @@ pub fn simulate_with<E>(
   donates: Bool,
   observe: fn(Event) fails E,
 ) -> List<Results> {
-  tested claim if succeeds { are_settled(result, workload.duration) }
+  claim if succeeds { are_settled(result, workload.duration) }
 
   var machine = Machine.new(workload, donates, workload.guests.map(_ => false))
   var schedule = Schedule.new(0)

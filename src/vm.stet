@@ -179,6 +179,19 @@ inline fn Vm.watch(edit self, vcpu: Size, now: Instant) -> ignorable Entry {
 }
 
 fn Vm.exit_on_spin(edit self, vcpu: Size, now: Instant) -> Change? {
+  // The sibling's turn is on the spinner's core and ends when that would have, at no further cost.
+  claim if result is some(:donates(sibling, _)) {
+    @cpus[sibling].turn_ends == (old @cpus)[vcpu].turn_ends
+  }
+
+  claim @tenant.paid == old @tenant.paid
+
+  // It goes to one of this guest's candidates, and is refused only if there are none.
+  claim match result {
+    some(change) => change is :donates(sibling, _) and (old @tenant).candidates.has(sibling)
+    none => every sibling: Int { not (old @tenant).candidates.has(sibling) }
+  }
+
   sibling = @tenant.donate(vcpu, instant.time(now)) else {
     @watch(vcpu, now)
     return none
@@ -221,7 +234,7 @@ inline fn Vm.resume(edit self, vcpu: Size, loaded: Instant, turn_ends: Instant) 
 
 // Ends the run. `charged` is what the host took from the guest's account.
 pub fn Vm.shut_down(edit self, end: Size, charged: Int) -> Results {
-  tested claim tenant.is_settled(result.sheets, result.charged, end)
+  claim tenant.is_settled(result.sheets, result.charged, end)
 
   for vcpu in 0..@cpus.size {
     if @cpus[vcpu].spinning_since is not none { @pause(vcpu, instant.end_of(end)) }
