@@ -78,8 +78,16 @@ mode, and that haven't run since. A spinner's turn goes to the next one round th
 spinner doesn't become a candidate. If the mask is empty, the holder is running, and the spinner
 carries on.
 
-The simulation jumps from event to event. Ten seconds of 200 busy guests, with 3,200 processors on
-128 cores, take about a second and a half.
+## Speed
+
+    examples/large-office.py | ./vcredit --compare
+
+simulates a minute of 100 towns, with 900 processors on 128 cores, both ways. It takes about 0.3 s on
+four cores or 1 s on one (`STET_CORES=1`), and 3.3 MB, of which 1.9 MB is the program's own file.
+
+The simulation jumps from event to event, and runs each processor ahead to the next thing that a
+sibling could see. A guest whose processors never halt can't affect the others' turns, so such guests
+are simulated in parallel. Those that halt run on one thread with the host, as all do under `--trace`.
 
 ## What's proved, and what's tested
 
@@ -87,23 +95,27 @@ Proved, for every run that finishes:
 
 - In a simulation's results, each processor's running, waiting and halted times add up exactly to
   the run's duration, and each guest is charged exactly its processors' running time, donated turns
-  included. That each moment goes to the right one of the three, and into the right cell of the
-  printed report, is only tested.
+  included. That the host's account took that same amount is checked at the end of every run. That
+  each moment goes to the right one of the three, and into the right cell of the printed report, is
+  only tested.
 - When the host donates a turn, it goes to a waiting candidate of the same guest, on the same core,
-  and ends when it would have. Nobody's credits change, and the host's records of other guests are
-  untouched. The host declines only if that guest has no candidate.
+  and ends when it would have, at no further charge. Asked about a spinner, the host declines only if
+  that guest has no candidate. That it's asked at the right moments is only tested.
 - A mask gives its next member in turn, and overlooks none.
 - The workload reader's own indexes and conversions are in range, whatever the file holds.
 
-Checked by the compiler: the host's code can't call a guest's kernel, locks or tasks (package.stet).
-Only src/machine.stet calls both sides. That it tells the host nothing about locks is tested, by
-moving a lock between two siblings and getting the same guess.
+Checked by the compiler (package.stet): the host's code can't call a guest's kernel, locks or tasks,
+and the code that donates a turn can't call the code that keeps credits. Only src/vm.stet calls both
+sides. That it tells the host nothing about locks is tested, by moving a lock between two siblings and
+getting the same guess.
 
 Only tested:
 
 - Everything else in the simulation. On generated workloads it has to agree, event for event, with a
   plain model that steps through every microsecond. The model also checks that no core is idle while
   a processor waits, that a lock has one holder, and that a paused holder is always a candidate.
+- Running guests in parallel, or both ways at once for `--compare`, gives the same results. The large
+  office's output is pinned to the byte, on one thread and on several.
 - Busy guests get their shares by weight, and gain nothing by spinning or halting. What an idle
   guest can save up is limited.
 - The largest numbers that a workload allows, and that two runs print the same report.
