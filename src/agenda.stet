@@ -1,7 +1,6 @@
 // Finds whose event comes first. Like a Tournament, it's a complete binary tree in which each node
 // has the least entry below it. But only its current members have leaves, so a guest with many
 // processors and few of them on cores has a shallow one.
-import hint
 import ./instant { Instant, no_event }
 
 pub data Entry { due: Instant = no_event, member: Size = 0 }
@@ -50,7 +49,6 @@ pub inline fn Agenda.set(edit self, member: Size, due: Instant) -> ignorable Ent
 
 // Doubles the leaves, all of which are in use.
 fn Agenda.grow(edit self) {
-  hint.no_inline()
   size = @nodes.size
   before = replace(edit @nodes, List.filled(2 * size, Entry {}))
   for at, entry in before[size / 2..] {

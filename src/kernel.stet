@@ -288,5 +288,5 @@ fn Processor.set_horizon(edit self, run_ends: Instant) {
   @horizon = min(min(@quantum_ends, @turn_ends), run_ends)
 }
 
-// The task breaks a tie, without a branch.
+// The task breaks a tie, without a branch. Alarms that differ are a whole microsecond apart.
 fn wakes_earlier(a: Sleeper, b: Sleeper) -> Bool { a.wakes - Int(a.task < b.task) < b.wakes }

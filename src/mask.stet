@@ -1,7 +1,6 @@
 // A set of processors, one bit for each, whose members are chosen in turn. A choice tests 64
 // processors at a time, and takes no search at all if the set is empty.
 import bitset { BitSet }
-import hint
 
 pub type Mask {
   first_word: u64 = 0,            // Most masks need no more, and then allocate nothing.
@@ -32,11 +31,9 @@ pub inline fn Mask.add(edit self, member: Size) {
   if member < 64 { @first_word |= u64(1) << member } else { @add_other(member) }
 }
 
-// This may allocate, so it's kept out of the callers' loops.
 fn Mask.add_other(edit self, member: Size) {
   require member >= 64
 
-  hint.no_inline()
   if @others.add(member) { @others_size += 1 }
   @counted = proof_only(@counted.with_key(member))
 }
@@ -73,7 +70,6 @@ pub inline fn Mask.take_next(edit self) -> Size? {
 }
 
 fn Mask.next_in_all(self) -> Size {
-  hint.no_inline()
   ahead = bits_from(@first_word, @cursor)
   if ahead != 0 { return ahead.trailing_zeros() }
   if @others.first_from(@cursor) is some(member) { return member }

@@ -1,6 +1,5 @@
 // One task of a guest, and how far it has got through its program. Lengths are in an Instant's
 // units.
-import hint
 import random
 import ./instant { Instant, microsecond, no_event }
 import ./units { Span }
@@ -55,27 +54,8 @@ pub inline fn Task.begin_step(edit self, lines: [Line]) -> Int {
 }
 
 inline fn draw_length(edit rng: random.Rng, line: Line) -> Int {
-  extra = if line.choices == 1 { 0 } else { draw(edit rng, line.choices) }
+  extra = if line.choices == 1 { 0 } else { rng.below(line.choices) }
   (line.shortest + extra) * microsecond
-}
-
-// Gives what `Rng.below` does, but has its rare second try out of line, to spare registers.
-inline fn draw(edit rng: random.Rng, choices: Span) -> Int {
-  word = rng.next()
-  if word *% u64(choices) < u64(choices) {
-    hint.cold_path()
-    return redraw_if_biased(edit rng, word, choices)
-  }
-
-  Int(word.mul_high(u64(choices)))
-}
-
-fn redraw_if_biased(edit rng: random.Rng, word: u64, choices: Span) -> Int {
-  claim 0 <= result <= choices
-
-  hint.no_inline()
-  is_biased = word *% u64(choices) < u64((i128(1) << 64) % choices)
-  if is_biased { rng.below(choices) } else { Int(word.mul_high(u64(choices))) }
 }
 
 pub fn Task.interrupt_step(edit self, work_left: Int) { @work_left = work_left }
