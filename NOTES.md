@@ -3,6 +3,11 @@
 ## Open questions
 SPEC.md is a brief, so these were decided here.
 
+- **Should a guest save up for more processors than there are cores?** Today it does, so the wait in
+  rule 5 grows with the other guests' sizes. On 2 cores, a guest with 64 processors that has been
+  asleep keeps a busy neighbor of equal weight waiting for 330 ms, and one with 1,024 for 5.1 s.
+  Counting no more processors than cores would cut both to a few turns. That would change the
+  reports of such workloads, so it's left for the owner.
 - **May the host see a processor's privilege mode?** Taken as yes. Real hardware shows a host whether
   a paused processor was in user or kernel mode, and that isn't lock state. The host sees that and
   the spin alarm, and nothing about tasks or locks.
@@ -19,7 +24,13 @@ SPEC.md is a brief, so these were decided here.
 3. The host never reads a guest's private lock state to choose.
 4. A core runs one processor at a time, and never stands idle while one is waiting.
 5. Busy towns share the cores by weight. None gains by spinning, and none can save up enough credit
-   to shut the others out.
+   to shut the others out: a town with a waiting processor starts a turn within one slice, plus the
+   sum of the other towns' leads divided by the number of cores. A town's lead is 2 microseconds for
+   rounding, and a slice for each of these:
+   - each turn that it can save up (see below)
+   - each core that it can be on at once, since those turns may be refunded
+   - its weight over the waiting town's, rounded up, which it earns while that one pays off a turn
+   - one more, since any credit at all buys a whole turn
 6. A paused lock holder is never overlooked: it's always among the host's candidates, and they're
    tried in turn.
 7. The same workload always gives the same report.

@@ -154,14 +154,38 @@ fn crowded_workload(seed: u64) -> Text {
     weight = if rng.below(8) == 0 { [1, 65_536][rng.below(2)] } else { rng.between(100, 300) }
     text += "guest g{guest} vcpus {vcpus} weight {weight} quantum {rng.between(1, 40)}us\n"
     for _ in 0..rng.between(0, 4) {
-      var steps = List<Text>()
-      for _ in 0..rng.between(1, 4) {
-        action = ["compute", "syscall", "lock x", "lock x", "lock y", "sleep"][rng.below(6)]
-        shortest = rng.between(1, 12)
-        steps.push("{action} {shortest}us..{shortest * rng.between(1, 3)}us")
-      }
+      steps = short_steps(edit rng)
+      text += "tasks {if is_wide { 35 } else { rng.between(1, 3) }}: {steps}\n"
+    }
+  }
 
-      text += "tasks {if is_wide { 35 } else { rng.between(1, 3) }}: {steps.join(", ")}\n"
+  text
+}
+
+fn short_steps(edit rng: random.Rng) -> Text {
+  var steps = List<Text>()
+  for _ in 0..rng.between(1, 4) {
+    action = ["compute", "syscall", "lock x", "lock x", "lock y", "sleep"][rng.below(6)]
+    shortest = rng.between(1, 12)
+    steps.push("{action} {shortest}us..{shortest * rng.between(1, 3)}us")
+  }
+
+  steps.join(", ")
+}
+
+// A few turns on a large host, whose cores often fill more than one word of a mask. Its guests have
+// somewhat more processors, so that some wait, and at other times cores are left free.
+fn many_cores_workload(seed: u64) -> Text {
+  var rng = random.new(seed)
+  cores = [rng.between(6, 40), rng.between(63, 66), rng.between(127, 130)][rng.below(3)]
+  guests = [1, 2, 4, 12][rng.below(4)]
+  var text = "cores {cores}\nduration {rng.between(60, 120)}us\nseed {seed}\n"
+  text += "slice {rng.between(3, 20)}us\nspin-window {rng.between(1, 4)}us\n"
+  for guest in 0..guests {
+    vcpus = if guest == 0 { rng.between(cores / 2, cores + 20) } else { rng.between(1, cores / 4) }
+    text += "guest g{guest} vcpus {vcpus} weight {rng.between(1, 300)} quantum 15us\n"
+    for _ in 0..2 {
+      text += "tasks {vcpus / 2 + rng.between(1, 3)}: {short_steps(edit rng)}\n"
     }
   }
 
@@ -173,6 +197,26 @@ type Batch = Int where 1 <= it <= 20
 test "it agrees with the plain model, event for event" (seed: u64, donates: Bool, batch: Batch) {
   set_time_limit(120s)
   check_against_model(parser.parse(crowded_workload(seed)), donates, batch)
+}
+
+test "it agrees with the model on many cores too" (seed: u64, donates: Bool, batch: Batch) {
+  set_time_limit(120s)
+  check_against_model(parser.parse(many_cores_workload(seed)), donates, batch)
+}
+
+test "large hosts have donations and halts past a mask's first word, and are full or not" {
+  var donations = 0, halts = 0, full = 0
+  for seed in 0..30 {
+    workload = parser.parse(many_cores_workload(u64(seed)))
+    results = simulate_with(workload, true, event => {
+      if event.change is :donates(sibling, _) and sibling >= 64 { donations += 1 }
+      if event.change is :halts and event.core >= 64 { halts += 1 }
+    })
+
+    if results.sum(result => result.running()) == workload.cores * workload.duration { full += 1 }
+  }
+
+  expect donations >= 100 and halts >= 100 and 5 <= full <= 25
 }
 
 test "a comparison gives the results of two separate runs" (seed: u64, batch: Batch) {
@@ -265,6 +309,72 @@ test "a guest that halts all the time gets its share, and no more" {
     """)
   two_turns = 20_000
   expect (results[0].running() - 4_000_000 / 3).abs() <= two_turns
+}
+
+// The limit in rule 5 of NOTES.md: how long a guest can wait for a core without starting a turn.
+fn wait_limit(workload: Workload, waiter: Size) -> Int {
+  guests = workload.guests[..]
+  lightest = guests.map(guest => guest.weight).sorted()[0]
+  var leads = 0
+  for number, other in guests {
+    if number == waiter { continue }
+    saved = min(other.vcpus + other.weight.ceil_div(lightest), other.vcpus * guests.size)
+    prepaid = min(other.vcpus, workload.cores)
+    earned = other.weight.ceil_div(guests[waiter].weight)
+    leads += (saved + prepaid + earned + 1) * workload.slice + 2
+  }
+
+  workload.slice + leads / workload.cores
+}
+
+// The longest that the first guest, which always has work, went with no processor on a core.
+fn longest_wait(workload: Workload) -> Int {
+  var longest = 0, running = 0, since = 0
+  _ = simulate_with(workload, true, event => if event.guest == 0 {
+    if running == 0 { longest = max(longest, event.time - since) }
+    running += if event.change is :starts { 1 } else { -1 }
+    since = event.time
+  })
+
+  if running == 0 { max(longest, workload.duration - since) } else { longest }
+}
+
+test "a large guest that has slept keeps a small one waiting for most of the limit" {
+  (vcpus, wait, limit) = each((64, 330_000, 355_001), (1024, 5_130_000, 5_155_001))
+  workload = parser.parse("""
+    cores 2
+    duration 40s
+    guest small
+      tasks 1: compute 1s
+    guest big vcpus {vcpus}
+      tasks {vcpus}: sleep 20s, compute 20s
+    """)
+  expect longest_wait(workload) == wait and wait_limit(workload, 0) == limit
+}
+
+// A busy guest, and others that save up while they sleep, and then wake at about the same time.
+// Some go on to halt in each turn, for the refunds.
+fn savers_workload(seed: u64) -> Text {
+  var rng = random.new(seed)
+  weights = [1, 3, 100, 100, 100, 250, 65_536]
+  slice = rng.between(1, 10)
+  var text = "cores {rng.between(1, 8)}\nduration {800 * slice}us\nslice {slice}us\nseed {seed}\n"
+  text += "guest busy vcpus {rng.between(1, 3)} weight {weights[rng.below(7)]}\n"
+  text += "tasks 3: compute 1s\n"
+  for guest in 0..rng.between(1, 4) {
+    vcpus = [1, 2, 8, 64, 150][rng.below(5)]
+    nap = ["", ", sleep 1us, compute 1us..9us".repeat(20), ", lock x 1s"][rng.below(3)]
+    text += "guest g{guest} vcpus {vcpus} weight {weights[rng.below(7)]}\n"
+    text += "tasks {vcpus}: sleep {300 * slice}us..{300 * slice + rng.below(20)}us{nap}, compute 1s\n"
+  }
+
+  text
+}
+
+test "whatever the others have saved, no guest waits for longer than its limit" (seed: u64) {
+  set_time_limit(120s)
+  workload = parser.parse(savers_workload(seed))
+  expect longest_wait(workload) <= wait_limit(workload, 0)
 }
 
 const office: [u8] = embed "../examples/office.txt"
