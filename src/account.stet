@@ -7,11 +7,11 @@ import ./units { Count }
 
 // In credits. No award buys more than a microsecond, so even the heaviest guest moves back in the
 // line with each turn that it takes.
-const microsecond_price = units.max_count
+pub const microsecond_price = units.max_count
 
 pub type Account {
-  weight: Count,
-  savings_limit: i128,  // in awards
+  pub readonly weight: Count,
+  pub readonly savings_limit: i128,  // in awards
   pub readonly awards_used: i128 = 0,
   remainder: Size = 0,            // The credits that have been spent out of the next award.
   pub readonly charged: Int = 0,  // The microseconds that have been paid for, less refunds.
@@ -19,6 +19,11 @@ pub type Account {
 
 // The guest may save up for this many microseconds, rounded up to a whole award.
 pub fn Account.new(weight: Count, most_saved: Int) -> Account {
+  claim result.weight == weight and result.charged == 0 and result.credits_gone() == 0
+  claim if most_saved >= 0 {
+    0 <= result.savings_limit * weight - most_saved * microsecond_price < weight
+  }
+
   Account { weight, savings_limit: (i128(most_saved) * microsecond_price + weight - 1) / weight }
 }
 
@@ -35,10 +40,13 @@ pub fn Account.charge(edit self, microseconds: Int) {
 }
 
 // The credits that have been spent or given up.
-spec fn Account.credits_gone(self) -> Int { @awards_used * @weight + @remainder }
+pub spec fn Account.credits_gone(self) -> Int { @awards_used * @weight + @remainder }
 
 // Gives up what's over the limit, given how many awards there have been. Returns whether any was.
 pub fn Account.limit_savings(edit self, awards: i128) -> ignorable Bool {
+  claim @awards_used == max(old @awards_used, awards - @savings_limit)
+  claim result == (@awards_used != old @awards_used)
+
   if awards - @awards_used <= @savings_limit { return false }
   @awards_used = awards - @savings_limit
   @remainder = 0

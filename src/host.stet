@@ -17,17 +17,58 @@ pub data Turn { guest: Size, ends: Size }
 type Customer { account: Account, waiting: Size = 0 }
 
 pub type Host {
-  slice: Span,
+  pub readonly slice: Span,
   customers: List<Customer>,
-  turns: List<Turn?>,  // one for each core
+  pub readonly turns: List<Turn?>,  // one for each core
   free_cores: Mask,
   ranking: Tournament,  // The awards that each guest has used, if it has a processor waiting.
   awards: i128 = 0,     // How many there have been.
 }
+  claim every turn in @turns {
+    if turn is some(Turn { guest, .. }) { guest < @customers.size }
+  }
+
+  // The mask and the ranking are never stale.
+  claim every core: Int {
+    @free_cores.has(core) == (0 <= core < @turns.size and @turns[core] is none)
+  }
+  claim every guest: Int {
+    @ranking.key(guest)
+      == if @customers.get(guest) is some(customer) { customer.rank() } else { none }
+  }
+
+fn Customer.rank(self) -> i128? {
+  if @waiting > 0 { @account.awards_used } else { none }
+}
+
+pub spec fn Host.guests(self) -> Int { @customers.size }
+
+pub spec fn Host.waiting(self, guest: Int) -> Int { @customers.get(guest)?.waiting else 0 }
+
+// Whether a core stands idle while a processor is waiting.
+pub spec fn Host.wastes_a_core(self) -> Bool {
+  (any turn in @turns { turn is none }) and any guest in 0..@guests() { @waiting(guest) > 0 }
+}
+
+// One guest has this many more processors waiting than before, and the others have the same.
+pub spec fn Host.has_lined_up(self, before: Host, guest: Int, more: Int) -> Bool {
+  @guests() == before.guests() and every other in 0..@guests() {
+    @waiting(other) == before.waiting(other) + if other == guest { more } else { 0 }
+  }
+}
 
 pub fn Host.new(cores: Count, slice: Span, leases: [Lease]) -> Host {
+  claim result.slice == slice and result.guests() == leases.size
+  claim result.turns.size == cores and every turn in result.turns { turn is none }
+  claim every guest in 0..leases.size { result.waiting(guest) == 0 }
+
   var free_cores = Mask.new()
-  for core in 0..cores { free_cores.add(core) }
+  for core in 0..cores {
+    invariant every other: Int { free_cores.has(other) == (0 <= other < core) }
+
+    free_cores.add(core)
+  }
+
   lightest = leases.map(lease => lease.weight).min() else panic("a workload has a guest")
   customers = leases.map(lease => {
     most_saved = turns_to_save(lease, lightest, leases.size) * slice
@@ -54,15 +95,43 @@ pub fn Host.turn_on(self, core: Size) -> Turn { @turns[core] else panic("the cor
 
 // One more of a guest's processors is waiting for a core.
 pub inline fn Host.wake(edit self, guest: Size) {
+  claim @has_lined_up(old self, guest, 1)
+
+  // It joins the line with no more savings than its limit.
+  claim @awards - @customers[guest].account.awards_used
+    <= (old @customers)[guest].account.savings_limit
+
   edit customer = @customers[guest]
   customer.waiting += 1
   has_lost_savings = customer.account.limit_savings(@awards)
-  if has_lost_savings or customer.waiting == 1 { @rerank(guest) }
+  if has_lost_savings or customer.waiting == 1 { @ranking.set(guest, customer.rank()) }
 }
 
 // Starts a turn and returns its core, if a core is free and a processor is waiting. The whole turn
 // is paid for now, so that a guest can't spend the same credits on several cores at once.
 pub inline fn Host.start_turn(edit self, now: Size) -> Size? {
+  claim (result is not none) == (old self).wastes_a_core()
+  claim if result is none { @turns == old @turns and @has_lined_up(old self, 0, 0) }
+  claim if result is some(core) {
+    (old @turns)[core] is none
+      and @turns[core] is some(turn)
+      and turn.ends == now + @slice
+      and @turns == (old @turns).with_item_at(core, turn)
+      and @has_lined_up(old self, turn.guest, -1)
+  }
+
+  // It goes to the waiting guest with the most credit for its weight, and costs a whole slice.
+  claim if result is some(core) and @turns[core] is some(turn) {
+    (old self).is_first_in_line(turn.guest)
+      and @customers[turn.guest].account.credits_gone()
+        == (old @customers)[turn.guest].account.credits_gone() + @slice * account.microsecond_price
+  }
+
+  // Awards are only made if no waiting guest has credit, and give none of those more than one.
+  claim @awards == old @awards or every customer in old @customers {
+    if customer.rank() is some(used) { old @awards < @awards <= used + 1 }
+  }
+
   if @free_cores.is_empty() { return none }
   (guest, awards_used) = try @ranking.least()
   core = try @free_cores.take_next()
@@ -71,18 +140,33 @@ pub inline fn Host.start_turn(edit self, now: Size) -> Size? {
   customer.waiting -= 1
   customer.account.charge(@slice)
   @turns[core] = Turn { guest, ends: now + @slice }
-  @rerank(guest)
+  @ranking.set(guest, customer.rank())
   core
 }
 
+spec fn Host.is_first_in_line(self, guest: Int) -> Bool {
+  @customers[guest].rank() is some(used) and every other, customer in @customers {
+    if customer.rank() is some(rival) { used < rival or (used == rival and guest <= other) }
+  }
+}
+
 // The turn on this core is over, and its processor still has work.
-pub fn Host.preempt(edit self, core: Size) { @wake(@free(core).guest) }
+pub fn Host.preempt(edit self, core: Size) {
+  claim @turns == (old @turns).with_item_at(core, none)
+  claim (old @turns)[core] is some(turn) and @has_lined_up(old self, turn.guest, 1)
+
+  @wake(@free(core).guest)
+}
 
 // The processor on this core has no more work. The rest of its turn is refunded.
 pub fn Host.halt(edit self, core: Size, now: Size) {
+  claim @turns == (old @turns).with_item_at(core, none)
+  claim (old @turns)[core] is some(turn) and @has_lined_up(old self, turn.guest, 0)
+
   turn = @free(core)
-  @customers[turn.guest].account.charge(now - turn.ends)
-  if @customers[turn.guest].waiting > 0 { @rerank(turn.guest) }
+  edit customer = @customers[turn.guest]
+  customer.account.charge(now - turn.ends)
+  if customer.waiting > 0 { @ranking.set(turn.guest, customer.rank()) }
 }
 
 // Ends the run, and returns the microseconds that each guest has paid for.
@@ -99,9 +183,4 @@ fn Host.free(edit self, core: Size) -> Turn {
   @turns[core] = none
   @free_cores.add(core)
   turn
-}
-
-fn Host.rerank(edit self, guest: Size) {
-  customer = @customers[guest]
-  @ranking.set(guest, if customer.waiting > 0 { customer.account.awards_used } else { none })
 }

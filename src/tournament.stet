@@ -12,18 +12,49 @@ const absent = i128.max_value() >> slot_bits
 
 // Node 1 is the root, node n's children are 2n and 2n + 1, and the leaves are the second half.
 pub type Tournament { nodes: List<Entry> } where nodes.size >= 2
+  claim @nodes.size % 2 == 0
+  claim every node in 1..@nodes.size / 2 { has_least_child(@nodes, node) }
+  claim every leaf in @nodes.size / 2..@nodes.size {
+    key_in(@nodes[leaf]) == absent or slot_in(@nodes[leaf]) == leaf - @nodes.size / 2
+  }
+
+spec fn has_least_child(nodes: [Entry], node: Int) -> Bool {
+  nodes[node] == min(nodes[2 * node], nodes[2 * node + 1])
+}
+
+pub spec fn Tournament.slots(self) -> Int { @nodes.size / 2 }
+
+pub spec fn Tournament.key(self, slot: Int) -> i128? {
+  if not 0 <= slot < @slots() { return none }
+  key = key_in(@nodes[@slots() + slot])
+  if key == absent { none } else { key }
+}
 
 // Every slot starts with no key.
 pub fn Tournament.new(slots: Size) -> Tournament {
+  claim every slot: Int { result.key(slot) is none }
+
   var leaves = 1
   while leaves < slots { leaves *= 2 }
   Tournament { nodes: List.filled(2 * leaves, entry(absent, 0)) }
 }
 
 pub fn Tournament.set(edit self, slot: Size, key: i128?) {
+  require key != absent
+  claim @key(slot) == key
+  claim every other: Int { other == slot or @key(other) == (old self).key(other) }
+
   var node = @nodes.size / 2 + slot, least = entry(key else absent, slot)
   @nodes[node] = least
+  spec leaves = @nodes
   while node > 1 {
+    invariant @nodes.size == leaves.size and 1 <= node < @nodes.size and @nodes[node] == least
+    invariant every leaf in @nodes.size / 2..@nodes.size { @nodes[leaf] == leaves[leaf] }
+    invariant every other in 1..@nodes.size / 2 {
+      other == node / 2 or has_least_child(@nodes, other)
+    }
+
+    prove (node ^ 1) == if node % 2 == 0 { node + 1 } else { node - 1 }
     least = min(least, @nodes[node ^ 1])
     node /= 2
     @nodes[node] = least
@@ -32,8 +63,49 @@ pub fn Tournament.set(edit self, slot: Size, key: i128?) {
 
 // Returns the slot with the least key, and that key. The lowest slot wins a tie.
 pub fn Tournament.least(self) -> (Size, i128)? {
-  key = @nodes[1] >> slot_bits
-  if key == absent { none } else { (Size(u32.wrap(@nodes[1])), key) }
+  claim if result is some((slot, key)) { @key(slot) == key }
+  claim every other: Int {
+    if @key(other) is some(rival) {
+      result is some((slot, key)) and (key < rival or (key == rival and slot <= other))
+    }
+  }
+
+  prove every node in 1..@nodes.size { @nodes[1] <= @nodes[node] } by { root_is_least(self, node) }
+  proof is_a_leaf(self, 1)
+
+  key = key_in(@nodes[1])
+  if key == absent { none } else { (slot_in(@nodes[1]), key) }
 }
 
-fn entry(key: i128, slot: Size) -> Entry { (key << slot_bits) | u32(slot) }
+fn entry(key: i128, slot: Size) -> Entry {
+  claim key_in(result) == key and slot_in(result) == slot
+
+  (key << slot_bits) | u32(slot)
+}
+
+fn key_in(entry: Entry) -> i128 { entry >> slot_bits }
+
+fn slot_in(entry: Entry) -> Size { u32.wrap(entry) }
+
+proof fn root_is_least(tournament: Tournament, node: Int) {
+  require 1 <= node < tournament.nodes.size
+  claim tournament.nodes[1] <= tournament.nodes[node]
+
+  if node > 1 {
+    root_is_least(tournament, node / 2)
+    prove has_least_child(tournament.nodes, node / 2)
+  }
+}
+
+proof fn is_a_leaf(tournament: Tournament, node: Int) {
+  require 1 <= node < tournament.nodes.size
+  decreases tournament.nodes.size - node
+  claim key_in(tournament.nodes[node]) == absent
+    or tournament.key(slot_in(tournament.nodes[node])) == key_in(tournament.nodes[node])
+
+  if node < tournament.slots() {
+    prove has_least_child(tournament.nodes, node)
+    is_a_leaf(tournament, 2 * node)
+    is_a_leaf(tournament, 2 * node + 1)
+  }
+}
