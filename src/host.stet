@@ -62,13 +62,6 @@ pub fn Host.new(cores: Count, slice: Span, leases: [Lease]) -> Host {
   claim result.turns.size == cores and every turn in result.turns { turn is none }
   claim every guest in 0..leases.size { result.waiting(guest) == 0 }
 
-  var free_cores = Mask.new()
-  for core in 0..cores {
-    invariant every other: Int { free_cores.has(other) == (0 <= other < core) }
-
-    free_cores.add(core)
-  }
-
   lightest = leases.map(lease => lease.weight).min() else panic("a workload has a guest")
   customers = leases.map(lease => {
     most_saved = turns_to_save(lease, lightest, leases.size) * slice
@@ -79,7 +72,7 @@ pub fn Host.new(cores: Count, slice: Span, leases: [Lease]) -> Host {
     slice,
     customers,
     turns: List.filled_by(cores, _ => none),
-    free_cores,
+    free_cores: Mask.full(cores),
     ranking: Tournament.new(leases.size),
   }
 }

@@ -6,6 +6,8 @@
 // Nothing disturbs a processor that isn't spinning until its turn ends. So it's run ahead to the
 // next thing that a sibling could see: a request for a lock, a sleep, or the end of its quantum or
 // its turn. That's its deadline.
+part proofs/kernel
+
 import random
 import ./agenda { Agenda }
 import ./instant { Instant, microsecond, no_event }
@@ -36,7 +38,7 @@ pub type Kernel {
   alone_until: Instant = 0,
   lines: List<Line>,
   quantum: Int,
-  run_ends: Instant,
+  pub readonly run_ends: Instant,
   tasks: List<Task>,  // One that's on a processor is out of date here.
   processors: List<Processor>,
   locks: List<Spinlock>,
@@ -44,13 +46,79 @@ pub type Kernel {
   halted: Mask,
   ready: Deque<Size>,  // It's empty whenever a processor is halted.
   sleepers: Heap<Sleeper>,
+  on_cores: ProofOnly<SpecSet<Int>> = proof_only(SpecSet<Int>()),
 }
 
 // What a processor that's on a core does next.
 pub type Outcome = works(deadline: Instant) | spins | halts
 
+// What a processor is doing. One that has been run ahead to its horizon is busy until
+// then.
+pub spec type Status =
+  | halted
+  | paused(holds_lock: Bool)
+  | works(turn_ends: Instant, busy_until: Instant?)
+  | spins(turn_ends: Instant, since: Instant)
+
+pub spec fn Status.turn_ends(self) -> Instant? {
+  match self {
+    :works(ends, _) | :spins(ends, _) => ends
+    :halted | :paused(_) => none
+  }
+}
+
+// Whether the processor is on a core at this instant, and has got that far.
+pub spec fn Status.may_be_due(self, at: Instant) -> Bool {
+  match self {
+    :works(ends, busy_until) => (busy_until else at) <= at <= ends
+    :spins(ends, since) => since <= at <= ends
+    :halted | :paused(_) => false
+  }
+}
+
+pub spec fn Status.fits(self, outcome: Outcome, now: Instant, turn_ends: Instant?) -> Bool {
+  match outcome {
+    :works(deadline) => self is :works(ends, _) and ends == turn_ends and @may_be_due(deadline)
+    :spins => self is :spins(ends, since) and ends == turn_ends and since == now
+    :halts => self is :halted
+  }
+}
+
+pub spec fn Kernel.vcpus(self) -> Int { @processors.size }
+
+pub spec fn Kernel.status(self, vcpu: Int) -> Status {
+  processor = @processors.get(vcpu) else return :halted
+  if @halted.has(vcpu) { return :halted }
+  if not @on_cores.has(vcpu) { return :paused(holds_lock(processor.task, @lines)) }
+  if lock_of(processor.task, @lines) is some(number)
+      and @locks.get(number) is some(lock)
+      and lock.spinners.has(vcpu) {
+    return :spins(processor.turn_ends, processor.horizon)
+  }
+
+  :works(processor.turn_ends, if processor.is_busy(@run_ends) { processor.horizon } else { none })
+}
+
+pub spec fn Kernel.has_changed_only(self, before: Kernel, vcpu: Int?) -> Bool {
+  @vcpus() == before.vcpus()
+    and every other in 0..@vcpus() { other == vcpu or @status(other) == before.status(other) }
+}
+
+// The lock that the task's current step needs.
+spec fn lock_of(task: Task, lines: [Line]) -> Int? {
+  if (try lines.get(task.line)).action is :lock(lock) { lock } else { none }
+}
+
+spec fn holds_lock(task: Task, lines: [Line]) -> Bool {
+  task.is_interrupted() and lock_of(task, lines) is not none
+}
+
 // Every processor starts halted, and every task wakes at time 0. `number` is the guest's position.
 pub fn Kernel.new(workload: Workload, number: Size) -> Kernel {
+  claim result.is_sound() and result.vcpus() == workload.guests[number].vcpus
+  claim result.run_ends == instant.end_of(workload.duration)
+  claim every vcpu in 0..result.vcpus() { result.status(vcpu) is :halted }
+
   guest = workload.guests[number]
   var lines = List<Line>(), tasks = List<Task>()
   lines.reserve_exact(guest.programs.sum(program => program.steps.size))
@@ -63,9 +131,12 @@ pub fn Kernel.new(workload: Workload, number: Size) -> Kernel {
     add_lines(edit lines, program)
   }
 
-  var halted = Mask.new(), handovers = Agenda.new(guest.locks)
-  for vcpu in 0..guest.vcpus { halted.add(vcpu) }
-  for lock in 0..guest.locks { handovers.add(lock) }
+  var handovers = Agenda.new(guest.locks)
+  for lock in 0..guest.locks {
+    invariant every other: Int { (handovers.due(other) is not none) == (0 <= other < lock) }
+
+    handovers.add(lock)
+  }
 
   // With a processor for each task, none is ever in the queue, so a quantum's end changes nothing.
   quantum = if tasks.size > guest.vcpus { guest.quantum } else { workload.duration + 1 }
@@ -83,7 +154,7 @@ pub fn Kernel.new(workload: Workload, number: Size) -> Kernel {
     processors: List.filled(guest.vcpus, Processor { task: Task.new(0, random.new(0)) }),
     locks: List.filled(guest.locks, Spinlock.new()),
     handovers,
-    halted,
+    halted: Mask.full(guest.vcpus),
     ready,
     sleepers,
   }
@@ -103,7 +174,11 @@ pub fn Kernel.rounds(self) -> Int {
 pub fn Kernel.stalled(self) -> Int { @locks.sum(lock => lock.stalled) }
 
 // Whether a processor that has a task is in kernel mode, which the hardware can see.
-pub fn Kernel.is_in_kernel_mode(self, vcpu: Size) -> Bool { @action(vcpu) is :syscall | :lock(_) }
+pub fn Kernel.is_in_kernel_mode(self, vcpu: Size) -> Bool {
+  claim if @status(vcpu) is :paused(true) { result }
+
+  @action(vcpu) is :syscall | :lock(_)
+}
 
 // The paused sibling that holds a spinner's lock. This is for scoring the host's guesses.
 pub fn Kernel.paused_holder(self, vcpu: Size) -> Size? {
@@ -112,6 +187,12 @@ pub fn Kernel.paused_holder(self, vcpu: Size) -> Size? {
 
 // Wakes the task whose alarm is next. Returns the halted processor that was given it, if any was.
 pub fn Kernel.ring_alarm(edit self) -> Size? {
+  proved require @is_sound()
+  claim @is_sound() and @has_changed_only(old self, result)
+  claim if result is some(vcpu) {
+    vcpu < @vcpus() and (old self).status(vcpu) is :halted and @status(vcpu) is :paused(false)
+  }
+
   Sleeper { wakes, task } = @sleepers.pop(wakes_earlier) else panic("no alarm is set")
   @next_alarm = @sleepers.peek()?.wakes else no_event
   @find_next_event()
@@ -129,6 +210,11 @@ pub fn Kernel.ring_alarm(edit self) -> Size? {
 
 // Makes the next handover. Returns the spinner that got the lock, and its deadline.
 pub inline fn Kernel.hand_over(edit self) -> (Size, Instant) {
+  proved require @is_sound()
+  claim @is_sound() and @has_changed_only(old self, result.0)
+  claim (old self).status(result.0) is :spins(turn_ends, since)
+    and @status(result.0).fits(:works(result.1), since, turn_ends)
+
   first = @handovers.first()
   vcpu = @locks[first.member].hand_over()
   @processors[vcpu].set_horizon(@run_ends)
@@ -140,6 +226,9 @@ pub inline fn Kernel.hand_over(edit self) -> (Size, Instant) {
 
 // No turn will start before this instant, apart from one that's about to.
 pub fn Kernel.expect_turn(edit self, starts: Instant) {
+  proved require @is_sound()
+  claim @is_sound() and @has_changed_only(old self, none)
+
   @next_turn = starts
   @add_contenders(0)
 }
@@ -152,7 +241,13 @@ inline fn Kernel.add_contenders(edit self, change: Int) {
 // The processor has been put on a core at the instant `loaded`, and will be there until its turn
 // ends, unless it halts or spins.
 pub inline fn Kernel.resume(edit self, vcpu: Size, loaded: Instant, turn_ends: Instant) -> Outcome {
+  proved require @is_sound() and @status(vcpu) is :paused(_)
+  claim @is_sound() and @has_changed_only(old self, vcpu)
+  claim result is not :halts
+    and @status(vcpu).fits(result, instant.on_core_of(loaded, turn_ends), turn_ends)
+
   now = instant.on_core_of(loaded, turn_ends)
+  @on_cores = proof_only(@on_cores.with_key(vcpu))
   edit processor = @processors[vcpu]
   processor.turn_ends = turn_ends
   processor.quantum_ends += now
@@ -168,6 +263,11 @@ pub inline fn Kernel.resume(edit self, vcpu: Size, loaded: Instant, turn_ends: I
 // The processor has been taken off its core, while spinning or after running to the end of its
 // turn.
 pub inline fn Kernel.pause(edit self, vcpu: Size, now: Instant) {
+  proved require @is_sound() and @status(vcpu).turn_ends() is not none
+  claim @is_sound() and @has_changed_only(old self, vcpu)
+  claim @status(vcpu) is :paused(holds) and not (holds and (old self).status(vcpu) is :spins(_, _))
+
+  @on_cores = proof_only(@on_cores.without(vcpu))
   @processors[vcpu].quantum_ends -= now
   :lock(lock) = @action(vcpu) else return @add_contenders(-1)
   if @processors[vcpu].task.is_interrupted() {
@@ -183,6 +283,15 @@ pub inline fn Kernel.pause(edit self, vcpu: Size, now: Instant) {
 // A short cut for `run`, in the commonest case: the processor has come to a lock, with time to
 // spare. In any other, it does nothing.
 pub inline fn Kernel.try_lock(edit self, vcpu: Size, now: Instant) -> Outcome? {
+  proved require @is_sound() and @status(vcpu).may_be_due(now)
+  claim @is_sound() and @has_changed_only(old self, vcpu)
+  claim match result {
+    some(outcome) => outcome is not :halts
+      and (old self).status(vcpu) is :works(turn_ends, _)
+      and @status(vcpu).fits(outcome, now, turn_ends)
+    none => identical(self, old self)
+  }
+
   if now >= @processors[vcpu].horizon { return none }
   :lock(lock) = @action(vcpu) else return none
   if not @locks[lock].is_free(now) { return @spin(vcpu, lock, now) }
@@ -193,6 +302,11 @@ pub inline fn Kernel.try_lock(edit self, vcpu: Size, now: Instant) -> Outcome? {
 
 // Handles a running processor's deadline, which is now.
 pub inline fn Kernel.run(edit self, vcpu: Size, now: Instant) -> Outcome {
+  proved require @is_sound() and now <= @run_ends
+  proved require @status(vcpu) is :works(_, _) and @status(vcpu).may_be_due(now)
+  claim @is_sound() and @has_changed_only(old self, vcpu)
+  claim @status(vcpu).fits(result, now, (old self).status(vcpu).turn_ends())
+
   sleeps = @action(vcpu) is :sleep
   if sleeps or now >= @processors[vcpu].quantum_ends {
     task = @processors[vcpu].task_number
@@ -210,6 +324,7 @@ pub inline fn Kernel.run(edit self, vcpu: Size, now: Instant) -> Outcome {
 inline fn Kernel.switch_task(edit self, vcpu: Size, now: Instant) -> Bool {
   task = @ready.pop_front() else {
     @halted.add(vcpu)
+    @on_cores = proof_only(@on_cores.without(vcpu))
     @add_contenders(-1)
     return false
   }
@@ -223,6 +338,11 @@ inline fn Kernel.switch_task(edit self, vcpu: Size, now: Instant) -> Bool {
 
 // It finds a lock as it is at the instant `asked`, which is in the same microsecond as `now`.
 inline fn Kernel.continue_task(edit self, vcpu: Size, now: Instant, asked: Instant) -> Outcome {
+  proved require @is_sound_except(vcpu) and @status(vcpu) is :works(_, _)
+  claim @is_sound() and @has_changed_only(old self, vcpu)
+  claim result is not :halts
+    and @status(vcpu).fits(result, now, (old self).status(vcpu).turn_ends())
+
   @processors[vcpu].set_horizon(@run_ends)
   action = @action(vcpu)
   if not @processors[vcpu].task.is_interrupted()
@@ -242,19 +362,36 @@ inline fn Kernel.continue_task(edit self, vcpu: Size, now: Instant, asked: Insta
 
 // Returns when the task's current step ends, and the processor's deadline.
 inline fn Kernel.run_ahead(edit self, vcpu: Size, now: Instant) -> (Instant, Instant) {
-  edit processor = @processors[vcpu]
-  (first_ends, ends) =
-    processor.task.run_ahead(@lines, now, processor.horizon, min(@alone_until, processor.horizon))
-  if ends <= processor.horizon { return (first_ends, ends) }
+  proved require @is_sound_except(vcpu) and @status(vcpu) is :works(_, _)
+  proved require @processors[vcpu].has_horizon(@run_ends)
+  claim @is_sound() and @has_changed_only(old self, vcpu)
+  claim @status(vcpu).fits(:works(result.1), now, (old self).status(vcpu).turn_ends())
+
+  @processors[vcpu].run_ahead(@lines, now, @alone_until, @run_ends)
+}
+
+inline fn Processor.run_ahead(
+  edit self,
+  lines: [Line],
+  now: Instant,
+  alone_until: Instant,
+  run_ends: Instant,
+) -> (Instant, Instant) {
+  proved require @has_horizon(run_ends)
+  claim @is_planned(lines, run_ends) and result.1 <= @turn_ends
+  claim if @is_busy(run_ends) { @horizon <= result.1 }
+
+  (first_ends, ends) = @task.run_ahead(lines, now, @horizon, min(alone_until, @horizon))
+  if ends <= @horizon { return (first_ends, ends) }
 
   // A quantum that would end while a lock is held ends with the release instead.
-  if @lines[processor.task.line].action is :lock(_) {
-    processor.quantum_ends = max(processor.quantum_ends, ends)
-    if ends <= min(processor.turn_ends, @run_ends) { processor.task.finish_step(@lines) }
+  if lines[@task.line].action is :lock(_) {
+    @quantum_ends = max(@quantum_ends, ends)
+    if ends <= min(@turn_ends, run_ends) { @task.finish_step(lines) }
   }
 
-  interruption = min(processor.quantum_ends, processor.turn_ends)
-  processor.task.interrupt_step(ends - interruption)
+  interruption = min(@quantum_ends, @turn_ends)
+  @task.interrupt_step(ends - interruption)
   (first_ends, interruption)
 }
 
@@ -266,6 +403,9 @@ inline fn Kernel.spin(edit self, vcpu: Size, lock: Size, now: Instant) -> Outcom
 }
 
 fn Kernel.sleep(edit self, task: Size, now: Instant) {
+  proved require @is_sound()
+  claim @is_sound() and @has_changed_only(old self, none)
+
   wakes = instant.of_alarm(instant.time(now)) + @tasks[task].begin_step(@lines)
   if wakes > @run_ends { return }
   @tasks[task].finish_step(@lines)

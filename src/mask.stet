@@ -21,9 +21,26 @@ pub fn Mask.new() -> Mask {
   Mask {}
 }
 
+pub fn Mask.full(size: Size) -> Mask {
+  claim every n: Int { result.has(n) == (0 <= n < size) }
+
+  var mask = Mask.new()
+  for member in 0..size {
+    invariant every n: Int { mask.has(n) == (0 <= n < member) }
+
+    mask.add(member)
+  }
+
+  mask
+}
+
 pub fn Mask.has(self, member: Int) -> Bool { has_bit(@first_word, member) or @others.has(member) }
 
-pub fn Mask.is_empty(self) -> Bool { @others_size == 0 and @first_word == 0 }
+pub fn Mask.is_empty(self) -> Bool {
+  claim result == every n: Int { not @has(n) }
+
+  @others_size == 0 and @first_word == 0
+}
 
 pub inline fn Mask.add(edit self, member: Size) {
   claim every n: Int { @has(n) == (n == member or (old self).has(n)) }

@@ -9,7 +9,7 @@ import ./mask { Mask }
 pub type Spinlock {
   held_until: Instant = 0,
   pub readonly paused_holder: Size? = none,
-  spinners: Mask = Mask.new(),
+  pub readonly spinners: Mask = Mask.new(),
   spinner_count: Int = 0,
   counted_to: Int = 0,            // While the holder is paused, `stalled` goes up to this time.
   pub readonly stalled: Int = 0,  // The time that was spent spinning while the holder was paused.

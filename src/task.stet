@@ -64,6 +64,7 @@ pub fn Task.finish_step(edit self, lines: [Line]) {
   line = lines[@line]
   @rounds += Int(line.ends_round)
   @line = line.next
+  @work_left = 0
 }
 
 // Works from now until the task needs its kernel, or is in a step that ends after the horizon.
@@ -75,6 +76,8 @@ pub inline fn Task.run_ahead(
   horizon: Instant,
   alone_until: Instant,
 ) -> (Instant, Instant) {
+  claim not @is_interrupted()
+
   var rng = @lengths, at = @line, rounds = @rounds
   first_ends = now
     + if @is_interrupted() { replace(edit @work_left, 0) } else { draw_length(edit rng, lines[at]) }
