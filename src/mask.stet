@@ -105,6 +105,13 @@ inline fn bits_from(word: u64, first: Size) -> u64 {
 
 fn has_bit(word: u64, n: Int) -> Bool { 0 <= n < 64 and ((word >> n) & 1) == 1 }
 
+// Whether this is the member whose turn it is.
+pub spec fn Mask.is_next(self, member: Int) -> Bool {
+  @has(member) and every n: Int {
+    if @has(n) { not is_earlier(n, member, @cursor) }
+  }
+}
+
 // Whether a search that starts at the cursor and goes round reaches a before b.
 pub spec fn is_earlier(a: Int, b: Int, cursor: Int) -> Bool {
   if (a >= cursor) == (b >= cursor) { a < b } else { a >= cursor }

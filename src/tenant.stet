@@ -33,17 +33,67 @@ pub spec fn is_settled(sheets: [Timesheet], charged: Int, lifetime: Int) -> Bool
     and every sheet in sheets { sheet.running + sheet.waiting + sheet.halted == lifetime }
 }
 
+pub spec fn Tenant.waiting_count(self) -> Int { @sheets.count(sheet => sheet.state is :waiting) }
+
+// One processor has changed its state at this time, and the others carry on as they were.
+pub spec fn Tenant.has_moved(self, before: Tenant, vcpu: Int, now: Int) -> Bool {
+  @continues(before, now)
+    and every other in 0..@sheets.size { other == vcpu or @sheets[other] == before.sheets[other] }
+}
+
+// All of the time up to now is booked as it would have been with no change.
+pub spec fn Tenant.continues(self, before: Tenant, now: Int) -> Bool {
+  @sheets.size == before.sheets.size
+    and every vcpu, sheet in @sheets { sheet.totals_at(now) == before.sheets[vcpu].totals_at(now) }
+}
+
+// The other candidates are as they were, and so is their order.
+pub spec fn Tenant.has_marked(self, before: Tenant, vcpu: Int, is_candidate: Bool) -> Bool {
+  @candidates.cursor == before.candidates.cursor and every other: Int {
+    @candidates.has(other)
+      == if other == vcpu { is_candidate } else { before.candidates.has(other) }
+  }
+}
+
+// The next candidate has taken over the spinner's turn, and no other processor is affected.
+pub spec fn Tenant.has_donated(self, before: Tenant, spinner: Int, sibling: Int) -> Bool {
+  before.candidates.is_next(sibling)
+    and @candidates.cursor == sibling + 1
+    and (every vcpu: Int {
+      @candidates.has(vcpu) == (vcpu != sibling and before.candidates.has(vcpu))
+    })
+    and 0 <= spinner < @sheets.size
+    and @sheets.size == before.sheets.size
+    and every vcpu, sheet in @sheets {
+      if vcpu == spinner {
+        sheet.state is :waiting
+      } else if vcpu == sibling {
+        sheet.state == before.sheets[spinner].state
+      } else {
+        sheet == before.sheets[vcpu]
+      }
+    }
+}
+
 pub fn Tenant.new(vcpus: Count) -> Tenant { Tenant { sheets: List.filled(vcpus, Timesheet.new()) } }
 
 // A halted processor has work again.
 pub fn Tenant.wake(edit self, vcpu: Size, now: Size) {
   require @sheets[vcpu].state is :halted
+  claim @has_moved(old self, vcpu, now) and @sheets[vcpu].state is :waiting
+  claim @waiting_count() == (old self).waiting_count() + 1
 
   @line_up(vcpu, now)
 }
 
 // Starts a turn for the next waiting processor, and returns that processor.
 pub fn Tenant.start_turn(edit self, now: Size, slice: Span) -> Size {
+  claim (old @waiting).is_next(result) and @has_marked(old self, result, false)
+  claim @has_moved(old self, result, now)
+    and @sheets[result].state is :running(ends)
+    and ends == now + slice
+  claim @waiting_count() == (old self).waiting_count() - 1
+
   vcpu = @waiting.take_next() else panic("only a guest with a waiting processor has a rank")
   @candidates.remove(vcpu)
   @sheets[vcpu].enter(:running(now + slice), now)
@@ -54,7 +104,9 @@ pub fn Tenant.start_turn(edit self, now: Size, slice: Span) -> Size {
 // A processor has used all of its turn, and still has work.
 pub fn Tenant.preempt(edit self, vcpu: Size, is_in_kernel_mode: Bool, now: Size) {
   require @sheets[vcpu].state == :running(now)
-  claim @candidates.has(vcpu) == is_in_kernel_mode
+  claim @has_marked(old self, vcpu, is_in_kernel_mode)
+  claim @has_moved(old self, vcpu, now) and @sheets[vcpu].state is :waiting
+  claim @waiting_count() == (old self).waiting_count() + 1
 
   @line_up(vcpu, now)
   if is_in_kernel_mode { @candidates.add(vcpu) }
@@ -66,12 +118,13 @@ pub fn Tenant.donate(edit self, spinner: Size, now: Size) -> Size? {
   require @sheets[spinner].state is :running(_)
   claim @paid == old @paid
   claim (result is none) == every vcpu: Int { not (old @candidates).has(vcpu) }
-  claim if result is some(sibling) {
-    (old @candidates).has(sibling)
-      and (old @sheets)[sibling].state is :waiting
-      and @sheets[sibling].state == (old @sheets)[spinner].state
-      and @sheets[spinner].state is :waiting
+  claim match result {
+    some(sibling) =>
+      (old @sheets)[sibling].state is :waiting and @has_donated(old self, spinner, sibling)
+    none => @sheets == old @sheets and @has_marked(old self, spinner, false)
   }
+
+  claim @continues(old self, now) and @waiting_count() == (old self).waiting_count()
 
   sibling = try @candidates.take_next()
   turn = @sheets[spinner].state
@@ -84,6 +137,10 @@ pub fn Tenant.donate(edit self, spinner: Size, now: Size) -> Size? {
 
 // A processor has no more work. The rest of its turn is refunded.
 pub fn Tenant.halt(edit self, vcpu: Size, now: Size) {
+  claim @has_moved(old self, vcpu, now) and @sheets[vcpu].state is :halted
+  claim @has_marked(old self, vcpu, false)
+  claim (old @waiting).has(vcpu) or @waiting_count() == (old self).waiting_count()
+
   if @sheets[vcpu].state is :running(turn_ends) { @paid -= turn_ends - now }
   @sheets[vcpu].enter(:halted, now)
   @waiting.remove(vcpu)
@@ -92,10 +149,11 @@ pub fn Tenant.halt(edit self, vcpu: Size, now: Size) {
 
 // Ends every processor's life.
 pub fn Tenant.shut_down(edit self, now: Size) {
-  claim is_settled(@sheets, @paid, now)
+  claim is_settled(@sheets, @paid, now) and @continues(old self, now)
 
   for vcpu in 0..@sheets.size {
     invariant every sheet in @sheets[..vcpu] { sheet.state is :halted and sheet.age == now }
+    invariant @continues(old self, now)
 
     @halt(vcpu, now)
   }

@@ -16,9 +16,20 @@ pub type Timesheet {
 
 pub fn Timesheet.new() -> Timesheet { Timesheet {} }
 
+// The running, waiting and halted times that it will have at this time, if its state doesn't
+// change.
+pub spec fn Timesheet.totals_at(self, time: Int) -> (Int, Int, Int) {
+  match @state {
+    :running(_) => (time - @waiting - @halted, @waiting, @halted)
+    :waiting => (@running, time - @running - @halted, @halted)
+    :halted => (@running, @waiting, time - @running - @waiting)
+  }
+}
+
 // Books the time since the last change to the state that's ending.
 pub fn Timesheet.enter(edit self, state: State, now: Size) {
   require now >= @age
+  claim @state == state and @age == now and @totals_at(now) == (old self).totals_at(now)
 
   elapsed = now - @age
   match @state {
