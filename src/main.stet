@@ -5,11 +5,16 @@
 import cli
 import io
 import system
+import ./kernel
 import ./parser
 import ./report
 import ./results { Results }
 import ./simulation
+import ./vm
 import ./workload { Workload }
+
+// A lock's holder is only ever asked for to score a guess that has been made.
+claim never uses kernel.Kernel.paused_holder except [vm.score_guess]
 
 // Simulates guests' virtual processors on a host's shared cores.
 data Options {

@@ -70,6 +70,7 @@ pub inline fn Mask.remove(edit self, member: Size) {
 // if there's none.
 pub inline fn Mask.take_next(edit self) -> Size? {
   claim if result is some(taken) { (old self).has(taken) and @cursor == taken + 1 }
+  claim if result is none { identical(self, old self) }
   claim every n: Int { @has(n) == (result != n and (old self).has(n)) }
 
   // No member is overlooked, or passed over for one that's further round from the cursor.

@@ -121,7 +121,7 @@ pub fn Tenant.donate(edit self, spinner: Size, now: Size) -> Size? {
   claim match result {
     some(sibling) =>
       (old @sheets)[sibling].state is :waiting and @has_donated(old self, spinner, sibling)
-    none => @sheets == old @sheets and @has_marked(old self, spinner, false)
+    none => identical(self, old self)
   }
 
   claim @continues(old self, now) and @waiting_count() == (old self).waiting_count()

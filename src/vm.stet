@@ -1,5 +1,7 @@
 // One guest's virtual machine: the simulated hardware that joins its kernel to the host's record of
 // its processors. It needs to know nothing about the other guests but when its own turns start.
+part proofs/vm
+
 import ./agenda { Agenda, Entry }
 import ./instant { Instant, microsecond }
 import ./kernel { Kernel, Outcome }
@@ -14,10 +16,11 @@ type Cpu { turn_ends: Instant = 0, spinning_since: Instant? = none, spun: Int = 
 
 pub type Vm {
   kernel: Kernel,
-  tenant: Tenant,
+  pub readonly tenant: Tenant,
   deadlines: Agenda,  // When each processor that's on a core next needs attention.
   cpus: List<Cpu>,
-  slice: Span,
+  pub readonly slice: Span,
+  pub readonly duration: Span,
   spin_window: Int?,  // It's none if the host isn't told about spinning.
   // The spinners whose exits aren't events, since the host has no candidate to give their turns to.
   // Those exits are just counted, when the spinning stops.
@@ -28,8 +31,75 @@ pub type Vm {
 // What the host hears of an event.
 pub type Notice = wakes | changes(vcpu: Size, change: Change)
 
+// When the processor's turn ends, and on which core. It's none if the processor isn't running.
+pub spec fn Vm.turn(self, vcpu: Int) -> Instant? {
+  if (try @tenant.sheets.get(vcpu)).state is :running(_) {
+    @cpus.get(vcpu)?.turn_ends
+  } else {
+    none
+  }
+}
+
+// Only this processor's turn has changed, and this many more processors are waiting.
+pub spec fn Vm.has_changed(
+  self,
+  before: Vm,
+  vcpu: Int?,
+  turn: Instant?,
+  more_waiting: Int,
+) -> Bool {
+  @tenant.waiting_count() == before.tenant.waiting_count() + more_waiting and every other: Int {
+    @turn(other) == if other == vcpu { turn } else { before.turn(other) }
+  }
+}
+
+// The notice tells all that has happened to the guest's turns.
+pub spec fn Vm.has_done(self, before: Vm, notice: Notice?, now: Instant) -> Bool {
+  match notice {
+    none => @has_changed(before, none, none, 0)
+    some(:wakes) => @has_changed(before, none, none, 1)
+    some(:changes(_, :starts)) => false
+    some(:changes(vcpu, :halts)) =>
+      before.turn(vcpu) is not none and @has_changed(before, vcpu, none, 0)
+    some(:changes(vcpu, :is_preempted)) =>
+      before.turn(vcpu) == now and @has_changed(before, vcpu, none, 1)
+    some(:changes(vcpu, :donates(sibling, _))) => @has_donated(before, vcpu, sibling)
+  }
+}
+
+// The sibling is on the spinner's core until the same time, and every other core is left alone.
+pub spec fn Vm.has_donated(self, before: Vm, spinner: Int, sibling: Int) -> Bool {
+  before.turn(spinner) is not none
+    and before.turn(sibling) is none
+    and @turn(sibling) == before.turn(spinner)
+    and @turn(spinner) is none
+    and @tenant.waiting_count() == before.tenant.waiting_count()
+    and every other: Int {
+      other == spinner or other == sibling or @turn(other) == before.turn(other)
+    }
+}
+
+// The candidates, and so each guess, follow from the notices and the processors' modes alone.
+spec fn Vm.has_guessed_blindly(self, before: Vm, notice: Notice?) -> Bool {
+  match notice {
+    some(:changes(vcpu, :donates(sibling, _))) => @tenant.has_donated(before.tenant, vcpu, sibling)
+    some(:changes(vcpu, :is_preempted)) => @tenant.has_marked(
+      before.tenant,
+      vcpu,
+      @spin_window is not none and @kernel.is_in_kernel_mode(vcpu),
+    )
+    some(:changes(vcpu, _)) => @tenant.has_marked(before.tenant, vcpu, false)
+    else => identical(@tenant.candidates, before.tenant.candidates)
+  }
+}
+
 // `number` is the guest's position.
 pub fn Vm.new(workload: Workload, number: Size, donates: Bool) -> Vm {
+  claim result.is_sound()
+    and result.slice == workload.slice
+    and result.duration == workload.duration
+  claim result.tenant.waiting_count() == 0 and every vcpu: Int { result.turn(vcpu) is none }
+
   guest = workload.guests[number]
   Vm {
     kernel: Kernel.new(workload, number),
@@ -37,14 +107,34 @@ pub fn Vm.new(workload: Workload, number: Size, donates: Bool) -> Vm {
     deadlines: Agenda.new(guest.vcpus),
     cpus: List.filled(guest.vcpus, Cpu {}),
     slice: workload.slice,
+    duration: workload.duration,
     spin_window: if donates { workload.spin_window * microsecond } else { none },
   }
 }
 
-pub fn Vm.next_event(self) -> Instant { min(@kernel.next_event, @deadlines.first().due) }
+pub fn Vm.next_event(self) -> Instant {
+  // No turn is overrun.
+  claim if @is_sound() {
+    every vcpu: Int {
+      if @turn(vcpu) is some(ends) { result <= ends }
+    }
+  }
+
+  min(@kernel.next_event, @deadlines.first().due)
+}
 
 // Handles the next event.
 pub inline fn Vm.step(edit self) -> Notice? {
+  proved require @is_sound() and @next_event() <= instant.end_of(@duration)
+  claim @is_sound()
+    and @keeps_turn_ends(
+      old self,
+      if result is some(:changes(_, :donates(sibling, _))) { sibling } else { none },
+    )
+  claim @has_done(old self, result, (old self).next_event())
+  claim @has_guessed_blindly(old self, result)
+  claim @tenant.continues(old @tenant, instant.time((old self).next_event()))
+
   first = @deadlines.first()
   (vcpu, now) = (first.member, first.due)
 
@@ -53,7 +143,7 @@ pub inline fn Vm.step(edit self) -> Notice? {
     if instant.is_alarm(@kernel.next_event) { return @ring_alarm(@kernel.next_event) }
     @hand_over(@kernel.next_event)
   } else {
-    outcome = @kernel.try_lock(vcpu, now) else return :changes(vcpu, try @serve(vcpu, now))
+    outcome = @kernel.try_lock(vcpu, now) else return @serve(vcpu, now)
     @carry_out(vcpu, now, outcome)
   }
 
@@ -62,6 +152,12 @@ pub inline fn Vm.step(edit self) -> Notice? {
 
 // The host has given the guest this core. Returns the processor that's put on it.
 pub fn Vm.start_turn(edit self, core: Size, now: Size) -> Size {
+  proved require @is_sound() and core < units.max_count
+  claim @is_sound() and (old self).turn(result) is none
+  claim @has_changed(old self, result, instant.on_core(now + @slice, core), -1)
+  claim (old @tenant).waiting.is_next(result) and @tenant.has_marked(old @tenant, result, false)
+  claim @tenant.continues(old @tenant, now)
+
   vcpu = @tenant.start_turn(now, @slice)
   @resume(vcpu, instant.end_of(now), instant.on_core(now + @slice, core))
   vcpu
@@ -70,6 +166,9 @@ pub fn Vm.start_turn(edit self, core: Size, now: Size) -> Size {
 // Handles the next event early, if it's just a request for a lock, and no turn can start before it
 // because no processor is waiting.
 pub fn Vm.run_unnoticed(edit self) {
+  proved require @is_sound()
+  claim @is_sound() and @looks_like(old self)
+
   first = @deadlines.first()
   if not @tenant.waiting.is_empty() or @kernel.next_event <= first.due { return }
   if @kernel.try_lock(first.member, first.due) is some(outcome) {
@@ -80,7 +179,16 @@ pub fn Vm.run_unnoticed(edit self) {
 // Runs a steady guest to the end of the given microsecond, with the turns that start by then. Its
 // notices would tell the host nothing new.
 pub fn Vm.follow(edit self, starts: [Instant], until: Int) {
+  proved require @is_sound() and until <= @duration
+  proved require every start in starts {
+    instant.time(start) <= @duration and instant.core(start) < units.max_count
+  }
+
+  claim @is_sound()
+
   for at in 0..=starts.size {
+    invariant @is_sound()
+
     end = instant.end_of(if at < starts.size { instant.time(starts[at]) } else { until })
     @kernel.expect_turn(end)
     if at > 0 {
@@ -94,8 +202,13 @@ pub fn Vm.follow(edit self, starts: [Instant], until: Int) {
 // This is `step` in a loop, with the next deadline kept in registers. It has no vectors, but `simd`
 // gives it a version that uses newer instructions for bits.
 simd fn Vm.run_until(edit self, end: Instant) {
+  proved require @is_sound() and end <= instant.end_of(@duration)
+  claim @is_sound() and @next_event() >= end
+
   var first = @deadlines.first()
   loop {
+    invariant @is_sound() and first == @deadlines.first()
+
     if @kernel.next_event <= first.due {
       if @kernel.next_event >= end { return }
       if instant.is_alarm(@kernel.next_event) {
@@ -115,40 +228,82 @@ simd fn Vm.run_until(edit self, end: Instant) {
 }
 
 fn Vm.ring_alarm(edit self, now: Instant) -> Notice? {
+  proved require @is_sound()
+  claim @is_sound() and result is none | some(:wakes)
+  claim @has_done(old self, result, now) and @has_guessed_blindly(old self, result)
+  claim @tenant.continues(old @tenant, instant.time(now))
+
   @tenant.wake(try @kernel.ring_alarm(), instant.time(now))
   :wakes
 }
 
 inline fn Vm.hand_over(edit self, now: Instant) -> ignorable Entry {
+  proved require @is_sound()
+  claim @is_sound() and @looks_like(old self) and result == @deadlines.first()
+
   (vcpu, deadline) = @kernel.hand_over()
   @stop_spinning(vcpu, now)
   @deadlines.set(vcpu, deadline)
 }
 
 // A processor has reached its kernel's deadline, or the end of its turn or of a window of spinning.
-fn Vm.serve(edit self, vcpu: Size, now: Instant) -> Change? {
+fn Vm.serve(edit self, vcpu: Size, now: Instant) -> Notice? {
+  proved require @is_sound() and @deadlines.due(vcpu) == now and now <= instant.end_of(@duration)
+  claim @is_sound()
+    and @keeps_turn_ends(
+      old self,
+      if result is some(:changes(_, :donates(sibling, _))) { sibling } else { none },
+    )
+  claim @has_done(old self, result, now)
+  claim @has_guessed_blindly(old self, result)
+  claim @tenant.continues(old @tenant, instant.time(now))
+
   turn_ends = @cpus[vcpu].turn_ends
   if @cpus[vcpu].spinning_since is none {
     outcome = @kernel.run(vcpu, now)
     if now < turn_ends or outcome is :halts {
       @carry_out(vcpu, now, outcome)
-      return if outcome is :halts { :halts } else { none }
+      return if outcome is :halts { :changes(vcpu, :halts) } else { none }
     }
   } else if now < turn_ends {
-    return @exit_on_spin(vcpu, now)
+    return :changes(vcpu, try @exit_on_spin(vcpu, now))
   }
+
+  @preempt(vcpu, now)
+  :changes(vcpu, :is_preempted)
+}
+
+inline fn Vm.preempt(edit self, vcpu: Size, now: Instant) {
+  proved require @is_sound_except(vcpu) and @misses_no_exit() and @is_on_core(vcpu)
+  proved require @kernel.status(vcpu).turn_ends() is not none
+  proved require @cpus[vcpu].spinning_since is not none or @is_still(vcpu)
+  claim @is_sound() and @keeps_turn_ends(old self, none) and @has_changed(old self, vcpu, none, 1)
+  claim @has_guessed_blindly(old self, :changes(vcpu, :is_preempted))
+  claim @tenant.continues(old @tenant, instant.time(now))
 
   @pause(vcpu, now)
 
   // A host that makes no donations has no use for the mode.
   may_hold_lock = @spin_window is not none and @kernel.is_in_kernel_mode(vcpu)
   @tenant.preempt(vcpu, may_hold_lock, instant.time(now))
-  while may_hold_lock and @unwatched.take_next() is some(spinner) { @watch(spinner, now) }
-
-  :is_preempted
+  if may_hold_lock { @watch_all(now) }
 }
 
 inline fn Vm.carry_out(edit self, vcpu: Size, now: Instant, outcome: Outcome) -> ignorable Entry {
+  proved require @is_sound_except(vcpu)
+    and @misses_no_exit()
+    and @is_on_core(vcpu)
+    and @is_still(vcpu)
+  proved require now <= @cpus[vcpu].turn_ends
+    and @kernel.status(vcpu).fits(outcome, now, @cpus[vcpu].turn_ends)
+  claim @is_sound() and @keeps_turn_ends(old self, none) and result == @deadlines.first()
+  claim outcome is :halts or @looks_like(old self)
+  claim if outcome is :halts {
+    @has_changed(old self, vcpu, none, 0)
+      and @tenant.has_marked(old @tenant, vcpu, false)
+      and @tenant.continues(old @tenant, instant.time(now))
+  }
+
   match outcome {
     :works(deadline) => @deadlines.set(vcpu, deadline)
     :spins => {
@@ -165,31 +320,64 @@ inline fn Vm.carry_out(edit self, vcpu: Size, now: Instant, outcome: Outcome) ->
 
 // Sets a spinner's deadline, which is its first exit after now if that could lead to a donation.
 inline fn Vm.watch(edit self, vcpu: Size, now: Instant) -> ignorable Entry {
+  proved require @is_sound_except(vcpu) and @is_on_core(vcpu)
+  proved require @cpus[vcpu].spinning_since is some(since)
+    and since <= @cpus[vcpu].turn_ends
+    and @kernel.status(vcpu).fits(:spins, since, @cpus[vcpu].turn_ends)
+  claim @is_sound_except(none) and result == @deadlines.first()
+  claim @tenant.candidates.is_empty() or identical(@unwatched, old @unwatched)
+  claim @is_watched(vcpu, now) and @deadlines.has_set(old @deadlines, vcpu, @deadlines.due(vcpu))
+
   var due = @cpus[vcpu].turn_ends
   if @spin_window is some(window) {
     if @tenant.candidates.is_empty() {
       @unwatched.add(vcpu)
     } else {
       since = @cpus[vcpu].spinning_since else panic("only a spinner is watched")
-      due = min(due, now + window - (now - since) % window)
+      due = min(due, next_exit(since, now, window))
     }
   }
 
   @deadlines.set(vcpu, due)
 }
 
-fn Vm.exit_on_spin(edit self, vcpu: Size, now: Instant) -> Change? {
-  // The sibling's turn is on the spinner's core and ends when that would have, at no further cost.
-  claim if result is some(:donates(sibling, _)) {
-    @cpus[sibling].turn_ends == (old @cpus)[vcpu].turn_ends
+// There's now a candidate, so every spinner's exits matter.
+inline fn Vm.watch_all(edit self, now: Instant) {
+  proved require @is_sound_except(none) and not @tenant.candidates.is_empty()
+  claim @is_sound()
+  claim every vcpu: Int {
+    if (old @unwatched).has(vcpu) { @is_watched(vcpu, now) }
   }
 
+  while @unwatched.take_next() is some(spinner) {
+    invariant @is_sound_except(none)
+    invariant every vcpu: Int {
+      if (old @unwatched).has(vcpu) { @unwatched.has(vcpu) or @is_watched(vcpu, now) }
+    }
+
+    @watch(spinner, now)
+  }
+}
+
+inline fn next_exit(since: Instant, now: Instant, window: Int) -> Instant {
+  require since <= now, window > 0
+  claim now < result <= now + window and (result - since) % window == 0
+
+  now + window - (now - since) % window
+}
+
+fn Vm.exit_on_spin(edit self, vcpu: Size, now: Instant) -> Change? {
+  proved require @is_sound() and @kernel.status(vcpu) is :spins(turn_ends, _) and now < turn_ends
+  claim @is_sound() and @tenant.continues(old @tenant, instant.time(now))
   claim @tenant.paid == old @tenant.paid
 
-  // It goes to one of this guest's candidates, and is refused only if there are none.
+  // The turn goes to this guest's next candidate, and is refused only if there are none.
   claim match result {
-    some(change) => change is :donates(sibling, _) and (old @tenant).candidates.has(sibling)
-    none => every sibling: Int { not (old @tenant).candidates.has(sibling) }
+    some(change) => change is :donates(sibling, _)
+      and @tenant.has_donated(old @tenant, vcpu, sibling)
+      and @has_donated(old self, vcpu, sibling)
+      and @keeps_turn_ends(old self, sibling)
+    none => (old @tenant).candidates.is_empty() and @looks_like(old self)
   }
 
   sibling = @tenant.donate(vcpu, instant.time(now)) else {
@@ -197,14 +385,20 @@ fn Vm.exit_on_spin(edit self, vcpu: Size, now: Instant) -> Change? {
     return none
   }
 
-  // The choice has been made. The score goes to the report, and the host never learns it.
-  is_hit = @kernel.paused_holder(vcpu) == sibling
-  @guesses.exits += 1
-  @guesses.donations += 1
-  @guesses.hits += Int(is_hit)
+  is_hit = score_guess(edit @guesses, @kernel, vcpu, sibling)
   @pause(vcpu, now)
   @resume(sibling, now, @cpus[vcpu].turn_ends)
   :donates(sibling, is_hit)
+}
+
+// Returns whether the sibling holds the spinner's lock. That's for the report, and the host never
+// learns it. Nothing else may ask a kernel who holds a lock (see src/main.stet).
+inline fn score_guess(edit guesses: Guesses, kernel: Kernel, spinner: Size, sibling: Size) -> Bool {
+  is_hit = kernel.paused_holder(spinner) == sibling
+  guesses.exits += 1
+  guesses.donations += 1
+  guesses.hits += Int(is_hit)
+  is_hit
 }
 
 // If the processor was spinning, this counts that time, and its exits before now.
@@ -219,6 +413,10 @@ inline fn Vm.stop_spinning(edit self, vcpu: Size, now: Instant) {
 }
 
 inline fn Vm.pause(edit self, vcpu: Size, now: Instant) {
+  proved require @kernel.is_sound()
+    and @kernel.status(vcpu).turn_ends() is not none
+    and @deadlines.due(vcpu) is not none
+
   @stop_spinning(vcpu, now)
   @kernel.pause(vcpu, now)
   @deadlines.remove(vcpu)
@@ -226,6 +424,14 @@ inline fn Vm.pause(edit self, vcpu: Size, now: Instant) {
 
 // Puts the processor on the core of `turn_ends`.
 inline fn Vm.resume(edit self, vcpu: Size, loaded: Instant, turn_ends: Instant) {
+  proved require @is_sound_except(vcpu) and @misses_no_exit() and @kernel.status(vcpu) is :paused(_)
+  proved require @is_still(vcpu) and @deadlines.due(vcpu) is none
+  proved require @tenant.sheets[vcpu].state is :running(ends)
+    and instant.time(loaded) <= ends
+    and ends == instant.time(turn_ends)
+  claim @is_sound() and identical(@tenant, old @tenant)
+  claim @keeps_turn_ends(old self, vcpu) and @cpus[vcpu].turn_ends == turn_ends
+
   @cpus[vcpu].turn_ends = turn_ends
   @deadlines.add(vcpu)
   outcome = @kernel.resume(vcpu, loaded, turn_ends)
@@ -234,9 +440,16 @@ inline fn Vm.resume(edit self, vcpu: Size, loaded: Instant, turn_ends: Instant) 
 
 // Ends the run. `charged` is what the host took from the guest's account.
 pub fn Vm.shut_down(edit self, end: Size, charged: Int) -> Results {
+  proved require @is_sound()
   claim tenant.is_settled(result.sheets, result.charged, end)
 
   for vcpu in 0..@cpus.size {
+    invariant @kernel.is_sound() and @kernel.vcpus() == @cpus.size and @cpus.size == old @cpus.size
+    invariant every other, cpu in @cpus {
+      cpu.spinning_since is none
+        or (@kernel.status(other) is :spins(_, _) and @deadlines.due(other) is not none)
+    }
+
     if @cpus[vcpu].spinning_since is not none { @pause(vcpu, instant.end_of(end)) }
   }
 
