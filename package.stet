@@ -5,7 +5,7 @@ limits src/main.stet
   may read args
   // The host can't reach a guest's private state. Only the simulated hardware calls both.
   only src/vm may use src/kernel.stet
-  only src/kernel may use src/spinlock.stet, src/task.stet
+  only src/kernel may use src/alarms.stet, src/spinlock.stet, src/task.stet
   only src/vm may use src/tenant.stet
   only src/machine may use src/host.stet
   only src/machine, src/simulation may use src/vm.stet

@@ -6,31 +6,29 @@
 // Nothing disturbs a processor that isn't spinning until its turn ends. So it's run ahead to the
 // next thing that a sibling could see: a request for a lock, a sleep, or the end of its quantum or
 // its turn. That's its deadline.
-part proofs/kernel
+part proofs/kernel, proofs/roster
 
 import random
 import ./agenda { Agenda }
+import ./alarms { Alarms, Sleeper }
 import ./instant { Instant, microsecond, no_event }
 import ./mask { Mask }
 import ./spinlock { Spinlock }
-import ./task { Line, Task, add_lines }
-import ./workload { Action, Workload }
+import ./task { Line, Task, add_lines, never_sleep }
+import ./workload { Action, Guest, Program, Workload }
 
 // While it's on a core, these instants are that core's.
 type Processor {
   task: Task,  // unless it's halted
-  task_number: Size = 0,
+  task_number: Size,
   turn_ends: Instant = 0,
   quantum_ends: Instant = 0,  // While it's off its core, this is the length that's left.
   horizon: Instant = 0,  // The earliest of those two and the run's end, or when it began to spin.
 }
 
-data Sleeper { wakes: Instant, task: Size }
-
 pub type Kernel {
   // When a task next wakes or a lock is next handed over.
   pub readonly next_event: Instant,
-  next_alarm: Instant,
   // The processors that are on cores or hold locks. If there's just one, it finds every lock free
   // and nobody sees it hold one, up to `alone_until`.
   contenders: Int = 0,
@@ -45,7 +43,8 @@ pub type Kernel {
   handovers: Agenda,  // of the locks
   halted: Mask,
   ready: Deque<Size>,  // It's empty whenever a processor is halted.
-  sleepers: Heap<Sleeper>,
+  alarms: Alarms,
+  roster: ProofOnly<Roster>,
   on_cores: ProofOnly<SpecSet<Int>> = proof_only(SpecSet<Int>()),
 }
 
@@ -116,21 +115,12 @@ spec fn holds_lock(task: Task, lines: [Line]) -> Bool {
 // Every processor starts halted, and every task wakes at time 0. `number` is the guest's position.
 pub fn Kernel.new(workload: Workload, number: Size) -> Kernel {
   claim result.is_sound() and result.vcpus() == workload.guests[number].vcpus
+  claim result.is_steady() == workload.guests[number].is_steady()
   claim result.run_ends == instant.end_of(workload.duration)
   claim every vcpu in 0..result.vcpus() { result.status(vcpu) is :halted }
 
   guest = workload.guests[number]
-  var lines = List<Line>(), tasks = List<Task>()
-  lines.reserve_exact(guest.programs.sum(program => program.steps.size))
-  tasks.reserve_exact(guest.programs.sum(program => program.tasks))
-  for program in guest.programs {
-    for _ in 0..program.tasks {
-      tasks.push(Task.new(lines.size, random.stream(workload.seed, (number << 32) + tasks.size)))
-    }
-
-    add_lines(edit lines, program)
-  }
-
+  (lines, tasks, roster) = load_programs(guest, workload.seed, number)
   var handovers = Agenda.new(guest.locks)
   for lock in 0..guest.locks {
     invariant every other: Int { (handovers.due(other) is not none) == (0 <= other < lock) }
@@ -140,24 +130,66 @@ pub fn Kernel.new(workload: Workload, number: Size) -> Kernel {
 
   // With a processor for each task, none is ever in the queue, so a quantum's end changes nothing.
   quantum = if tasks.size > guest.vcpus { guest.quantum } else { workload.duration + 1 }
-  sleepers = Heap.of(List.filled_by(tasks.size, task => Sleeper { wakes: 0, task }), wakes_earlier)
+  alarms = Alarms.new(tasks.size)
   var ready = Deque<Size>()
   if tasks.size > guest.vcpus { ready.reserve(tasks.size - guest.vcpus + 1) }
-  next_alarm = if tasks.is_empty() { no_event } else { 0 }
+  no_task = tasks.size
+  proof all_are_asleep(roster, alarms.sleepers())
   Kernel {
-    next_event: next_alarm,
-    next_alarm,
+    next_event: alarms.next,
     lines,
     quantum: quantum * microsecond,
     run_ends: instant.end_of(workload.duration),
     tasks,
-    processors: List.filled(guest.vcpus, Processor { task: Task.new(0, random.new(0)) }),
+    processors: List.filled(guest.vcpus, Processor {
+      task: Task.new(0, random.new(0)),
+      task_number: no_task,
+    }),
     locks: List.filled(guest.locks, Spinlock.new()),
     handovers,
     halted: Mask.full(guest.vcpus),
     ready,
-    sleepers,
+    alarms,
+    roster,
   }
+}
+
+fn load_programs(
+  guest: Guest,
+  seed: u64,
+  number: Size,
+) -> (List<Line>, List<Task>, ProofOnly<Roster>) {
+  claim result.2.is_loaded(guest.programs, result.0, result.1)
+
+  var lines = List<Line>(), tasks = List<Task>()
+  spec var tireless_lines = List<Bool>()
+  spec var tireless_tasks = List<Bool>()
+  lines.reserve_exact(guest.programs.sum(program => program.steps.size))
+  tasks.reserve_exact(guest.programs.sum(program => program.tasks))
+  for at, program in guest.programs {
+    invariant tireless_lines.size == lines.size and tireless_tasks.size == tasks.size
+    invariant Roster { lines: tireless_lines, tasks: tireless_tasks }.is_loaded(
+      guest.programs[..at],
+      lines,
+      tasks,
+    )
+
+    spec earlier = tasks
+    for added in 0..program.tasks {
+      invariant earlier.is_prefix_of(tasks) and tasks.size == earlier.size + added
+      invariant every new in earlier.size..tasks.size {
+        tasks[new].line == lines.size and not tasks[new].is_interrupted()
+      }
+
+      tasks.push(Task.new(lines.size, random.stream(seed, (number << 32) + tasks.size)))
+    }
+
+    add_lines(edit lines, program)
+    spec tireless_lines = tireless_lines + flags(program.steps.size, not program.sleeps())
+    spec tireless_tasks = tireless_tasks + flags(program.tasks, not program.sleeps())
+  }
+
+  (lines, tasks, proof_only(Roster { lines: tireless_lines, tasks: tireless_tasks }))
 }
 
 // How many times the tasks have finished their programs.
@@ -193,8 +225,7 @@ pub fn Kernel.ring_alarm(edit self) -> Size? {
     vcpu < @vcpus() and (old self).status(vcpu) is :halted and @status(vcpu) is :paused(false)
   }
 
-  Sleeper { wakes, task } = @sleepers.pop(wakes_earlier) else panic("no alarm is set")
-  @next_alarm = @sleepers.peek()?.wakes else no_event
+  Sleeper { wakes, task } = @alarms.ring()
   @find_next_event()
   if @lines[@tasks[task].line].action is :sleep {
     @sleep(task, wakes)
@@ -307,9 +338,18 @@ pub inline fn Kernel.run(edit self, vcpu: Size, now: Instant) -> Outcome {
   claim @is_sound() and @has_changed_only(old self, vcpu)
   claim @status(vcpu).fits(result, now, (old self).status(vcpu).turn_ends())
 
+  // A steady guest never halts, once its tasks have woken at time 0.
+  claim if @is_steady() and old @next_event > 0 { result is not :halts }
+
   sleeps = @action(vcpu) is :sleep
   if sleeps or now >= @processors[vcpu].quantum_ends {
     task = @processors[vcpu].task_number
+    prove if sleeps and @is_steady() and @next_event > 0 {
+      @ready.size > 0 or task >= @tasks.size
+    } by {
+      has_a_task_in_hand(self, vcpu)
+    }
+
     @tasks[task] = @processors[vcpu].task
     if sleeps { @sleep(task, now) } else { @ready.push_back(task) }
     if not @switch_task(vcpu, now) { return :halts }
@@ -322,6 +362,20 @@ pub inline fn Kernel.run(edit self, vcpu: Size, now: Instant) -> Outcome {
 
 // Returns false if no task was ready, and the processor has halted.
 inline fn Kernel.switch_task(edit self, vcpu: Size, now: Instant) -> Bool {
+  proved require @is_sound() and @status(vcpu) is :works(_, _)
+  proved require if @roster.has_task(@processors[vcpu].task_number) {
+    @ready.size > 0 and @head_count() > @roster.size()
+  }
+
+  claim result == (old @ready.size > 0) and @has_changed_only(old self, vcpu)
+  claim if result {
+    @is_sound_except(vcpu)
+      and @status(vcpu) is :works(turn_ends, _)
+      and turn_ends == (old self).status(vcpu).turn_ends()
+  } else {
+    @is_sound() and @status(vcpu) is :halted
+  }
+
   task = @ready.pop_front() else {
     @halted.add(vcpu)
     @on_cores = proof_only(@on_cores.without(vcpu))
@@ -380,6 +434,7 @@ inline fn Processor.run_ahead(
   proved require @has_horizon(run_ends)
   claim @is_planned(lines, run_ends) and result.1 <= @turn_ends
   claim if @is_busy(run_ends) { @horizon <= result.1 }
+  claim @task.is_as_tireless(old @task, lines)
 
   (first_ends, ends) = @task.run_ahead(lines, now, @horizon, min(alone_until, @horizon))
   if ends <= @horizon { return (first_ends, ends) }
@@ -403,23 +458,22 @@ inline fn Kernel.spin(edit self, vcpu: Size, lock: Size, now: Instant) -> Outcom
 }
 
 fn Kernel.sleep(edit self, task: Size, now: Instant) {
-  proved require @is_sound()
+  proved require @is_sound() and not @roster.has_task(task)
   claim @is_sound() and @has_changed_only(old self, none)
 
   wakes = instant.of_alarm(instant.time(now)) + @tasks[task].begin_step(@lines)
   if wakes > @run_ends { return }
   @tasks[task].finish_step(@lines)
-  @sleepers.push(Sleeper { wakes, task }, wakes_earlier)
-  @next_alarm = min(@next_alarm, wakes)
+  @alarms.set(Sleeper { wakes, task })
   @find_next_event()
 }
 
 inline fn Kernel.plan_handover(edit self, lock: Size) {
-  @next_event = min(@handovers.set(lock, @locks[lock].next_handover()).due, @next_alarm)
+  @next_event = min(@handovers.set(lock, @locks[lock].next_handover()).due, @alarms.next)
 }
 
 inline fn Kernel.find_next_event(edit self) {
-  @next_event = min(@handovers.first().due, @next_alarm)
+  @next_event = min(@handovers.first().due, @alarms.next)
 }
 
 inline fn Kernel.action(self, vcpu: Size) -> Action { @lines[@processors[vcpu].task.line].action }
@@ -427,6 +481,3 @@ inline fn Kernel.action(self, vcpu: Size) -> Action { @lines[@processors[vcpu].t
 fn Processor.set_horizon(edit self, run_ends: Instant) {
   @horizon = min(min(@quantum_ends, @turn_ends), run_ends)
 }
-
-// The task breaks a tie, without a branch. Alarms that differ are a whole microsecond apart.
-fn wakes_earlier(a: Sleeper, b: Sleeper) -> Bool { a.wakes - Int(a.task < b.task) < b.wakes }

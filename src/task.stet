@@ -17,9 +17,28 @@ pub data Line {
   solitude_needed: Int where -no_event <= it <= no_event,
 }
 
+// A task at one of the marked lines stays among them, and none of them is a sleep.
+pub spec fn never_sleep(lines: [Line], marked: [Bool]) -> Bool {
+  marked.size == lines.size and every at, line in lines {
+    if marked[at] { line.action is not :sleep and marked.get(line.next) == true }
+  }
+}
+
 pub fn add_lines(edit lines: List<Line>, program: Program) {
+  claim (old lines).is_prefix_of(lines) and lines.size == old lines.size + program.steps.size
+  claim every at in old lines.size..lines.size {
+    lines[at].action == program.steps[at - old lines.size].action
+      and old lines.size <= lines[at].next < lines.size
+  }
+
   first = lines.size
   for at, step in program.steps {
+    invariant (old lines).is_prefix_of(lines) and lines.size == first + at
+    invariant every done in first..lines.size {
+      lines[done].action == program.steps[done - first].action
+        and first <= lines[done].next < first + program.steps.size
+    }
+
     next = (at + 1) % program.steps.size
     lines.push(Line {
       action: step.action,
@@ -47,6 +66,13 @@ pub type Task {
 pub fn Task.new(line: Size, lengths: random.Rng) -> Task { Task { line, lengths } }
 
 pub fn Task.is_interrupted(self) -> Bool { @work_left != 0 }
+
+// If it was among some lines that never sleep, it still is.
+pub spec fn Task.is_as_tireless(self, before: Task, lines: [Line]) -> Bool {
+  every marked: List<Bool> {
+    if never_sleep(lines, marked) and marked.get(before.line) == true { marked.get(@line) == true }
+  }
+}
 
 // Begins the current step, and returns its length.
 pub inline fn Task.begin_step(edit self, lines: [Line]) -> Int {
@@ -77,12 +103,17 @@ pub inline fn Task.run_ahead(
   alone_until: Instant,
 ) -> (Instant, Instant) {
   claim not @is_interrupted()
+  claim @is_as_tireless(old self, lines)
 
   var rng = @lengths, at = @line, rounds = @rounds
   first_ends = now
     + if @is_interrupted() { replace(edit @work_left, 0) } else { draw_length(edit rng, lines[at]) }
   var ends = first_ends
   while ends <= horizon {
+    invariant every marked: List<Bool> {
+      if never_sleep(lines, marked) and marked.get(@line) == true { marked.get(at) == true }
+    }
+
     line = lines[at]
     rounds += Int(line.ends_round)
     at = line.next
