@@ -100,6 +100,16 @@ pub inline fn Host.wake(edit self, guest: Size) {
   if has_lost_savings or customer.waiting == 1 { @ranking.set(guest, customer.rank()) }
 }
 
+pub fn Host.wake_all(edit self, guest: Size, vcpus: Size) {
+  claim @has_lined_up(old self, guest, vcpus)
+
+  for woken in 0..vcpus {
+    invariant @has_lined_up(old self, guest, woken)
+
+    @wake(guest)
+  }
+}
+
 // Starts a turn and returns its core, if a core is free and a processor is waiting. The whole turn
 // is paid for now, so that a guest can't spend the same credits on several cores at once.
 pub inline fn Host.start_turn(edit self, now: Size) -> Size? {
@@ -162,13 +172,33 @@ pub fn Host.halt(edit self, core: Size, now: Size) {
   if customer.waiting > 0 { @ranking.set(turn.guest, customer.rank()) }
 }
 
-// Ends the run, and returns the microseconds that each guest has paid for.
-pub fn Host.shut_down(edit self, now: Size) -> List<Int> {
-  for core in 0..@turns.size {
-    if @turns[core] is not none { @halt(core, now) }
+// The microseconds that each guest has paid for, if the run ends now and the rest is refunded.
+pub fn Host.bills(self, now: Size) -> List<Int> {
+  claim result.size == @guests() and every guest, amount in result { amount == @bill(guest, now) }
+
+  var bills = @customers.map(customer => customer.account.charged)
+  for core, slot in @turns {
+    invariant bills.size == @guests() and every guest, amount in bills {
+      amount == @customers[guest].account.charged - prepaid(@turns[..core], guest, now)
+    }
+
+    if slot is some(turn) and turn.ends > now { bills[turn.guest] -= turn.ends - now }
   }
 
-  @customers.map(customer => customer.account.charged)
+  bills
+}
+
+// What a guest has been charged for the time up to `end`.
+pub spec fn Host.bill(self, guest: Int, end: Int) -> Int {
+  (@customers.get(guest)?.account.charged else 0) - prepaid(@turns, guest, end)
+}
+
+spec fn prepaid(turns: [Turn?], guest: Int, end: Int) -> Int {
+  turns.sum(slot => if slot is some(turn) and turn.guest == guest {
+    max(turn.ends - end, 0)
+  } else {
+    0
+  })
 }
 
 fn Host.free(edit self, core: Size) -> Turn {

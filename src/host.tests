@@ -1,9 +1,5 @@
 const slice = 1000
 
-fn Host.wake_all(edit self, guest: Size, vcpus: Count) {
-  for _ in 0..vcpus { @wake(guest) }
-}
-
 // Runs processors that never halt, between two times that are counted in slices. Returns how many
 // turns each guest got.
 fn Host.run_flat_out(edit self, from: Size, to: Size) -> List<Int> {
@@ -31,7 +27,7 @@ test "a turn is paid for at its start, and what's unused is refunded" {
   expect host.customers[0].account.charged == 100
 
   expect host.start_turn(105) == 0
-  expect host.shut_down(300) == [295]
+  expect host.bills(300) == [295]
 }
 
 // Shares the cores by weight, but gives no guest more than it has processors, by a binary search

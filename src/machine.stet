@@ -4,6 +4,8 @@
 //
 // A steady guest may be detached. Its turns are then only written in a schedule, and always run to
 // their ends.
+part proofs/machine
+
 import ./agenda { Agenda }
 import ./host { Host, Lease }
 import ./instant { Instant, no_event }
@@ -20,8 +22,34 @@ pub type Machine {
   turn_ends: Deque<Instant> = Deque(),
   slice: Span,
   duration: Span,
-  next_time: Size = 0,                     // The next microsecond in which anything happens.
+  pub readonly next_time: Size = 0,        // The next microsecond in which anything happens.
   pub readonly has_donated: Bool = false,  // Whether any attached guest has.
+  pub readonly workload: ProofOnly<Workload>,
+  // Each core's last processor.
+  occupants: ProofOnly<SpecMap<Int, Int>> = proof_only(SpecMap<Int, Int>()),
+}
+  claim @slice == @workload.slice
+    and @host.slice == @slice
+    and @next_time <= @duration
+    and @duration == @workload.duration
+  claim @vms.size == @workload.guests.size
+    and @host.guests() == @vms.size
+    and @host.turns.size == @workload.cores
+  claim every guest, slot in @vms {
+    if slot is some(vm) { @agrees_with(guest, vm) }
+  }
+  claim every core, slot in @host.turns {
+    if slot is some(turn) {
+      @is_using(core, turn.guest) and @next_time <= turn.ends <= @next_time + @slice
+    }
+  }
+  claim every ends in @turn_ends.items() { @payer(ends) is some(guest) and @is_detached(guest) }
+  claim are_in_order(@turn_ends.items())
+
+pub spec fn Machine.is_detached(self, guest: Int) -> Bool { @vms.get(guest) is some(none) }
+
+pub spec fn Machine.detaches_like(self, before: Machine) -> Bool {
+  every guest: Int { @is_detached(guest) == before.is_detached(guest) }
 }
 
 // The turns that detached guests start in a stretch of time.
@@ -30,82 +58,171 @@ pub data Schedule {
   until: Int = 0,               // The stretch's last microsecond.
 }
 
+pub spec fn Schedule.fits(self, workload: Workload) -> Bool {
+  @until <= workload.duration and every starts in @starts {
+    every start in starts {
+      instant.time(start) <= workload.duration and instant.core(start) < workload.cores
+    }
+  }
+}
+
 pub fn Schedule.new(guests: Size) -> Schedule {
   Schedule { starts: List.filled_by(guests, _ => List<Instant>()) }
 }
 
-pub fn Machine.new(workload: Workload, donates: Bool, is_detached: [Bool]) -> Machine {
-  leases = workload.guests.map(guest => Lease { vcpus: guest.vcpus, weight: guest.weight })
-  var machine = Machine {
-    host: Host.new(workload.cores, workload.slice, leases),
-    vms: List.filled_by(leases.size, _ => none),
-    agenda: Agenda.new(leases.size),
-    slice: workload.slice,
-    duration: workload.duration,
-  }
+type Start = nothing | scheduled | made(Event)
 
+pub fn Machine.new(workload: Workload, donates: Bool, is_detached: [Bool]) -> Machine {
+  claim identical(result.workload, workload)
+  claim every guest in 0..workload.guests.size { result.is_detached(guest) == is_detached[guest] }
+
+  leases = workload.guests.map(guest => Lease { vcpus: guest.vcpus, weight: guest.weight })
+  var host = Host.new(workload.cores, workload.slice, leases), agenda = Agenda.new(leases.size)
+  var vms = List<Box<Vm>?>()
+  vms.reserve_exact(leases.size)
   for number, guest in workload.guests {
+    invariant vms.size == number and host.guests() == leases.size
+    invariant every later in number..leases.size {
+      host.waiting(later) == 0 and agenda.due(later) is none
+    }
+
+    invariant every done, slot in vms {
+      is_detached.get(done) == (slot is none)
+        and if slot is some(vm) {
+          vm.runs(workload, done)
+            and vm.is_new()
+            and host.waiting(done) == 0
+            and agenda.due(done) == vm.next_event()
+        }
+    }
+
     if is_detached[number] {
-      for _ in 0..guest.most_busy_vcpus() { machine.host.wake(number) }
+      host.wake_all(number, guest.most_busy_vcpus())
+      vms.push(none)
     } else {
       vm = Vm.new(workload, number, donates)
-      machine.agenda.add(number)
-      machine.agenda.set(number, vm.next_event())
-      machine.attach(number, Box.of(vm))
+      agenda.add(number)
+      agenda.set(number, vm.next_event())
+      vms.push(Box.of(vm))
     }
   }
 
-  machine
+  Machine {
+    host,
+    vms,
+    agenda,
+    slice: workload.slice,
+    duration: workload.duration,
+    workload: proof_only(workload),
+  }
 }
-
-// A detached guest has to come back when the run is over, to be shut down.
-pub fn Machine.attach(edit self, guest: Size, take vm: Box<Vm>) { @vms[guest] = vm }
 
 // Carries on until the run is over or about this many turns have started, and fills the schedule
 // afresh. It passes the attached guests' events to `observe`.
 pub fn Machine.run<E>(edit self, edit schedule: Schedule, turns: Size, observe: fn(Event) fails E) {
   require turns > 0
+  claim if succeeds {
+    schedule.fits(@workload) and schedule.until <= @next_time and @detaches_like(old self)
+  }
 
   for edit starts in schedule.starts { starts.clear() }
+  schedule.until = @next_time
   var started = 0
   while started < turns {
+    invariant @detaches_like(old self) and schedule.fits(@workload) and schedule.until <= @next_time
+
     now = @next_time
     schedule.until = now
     while @agenda.first().due < instant.end_of(now) {
+      invariant @detaches_like(old self) and @next_time == now
+
       if @step() is some(event) { observe(event) }
     }
 
     while @next_turn_end() < instant.end_of(now) {
-      @host.preempt(instant.core(@next_turn_end()))
-      @turn_ends.pop_front()
+      invariant @detaches_like(old self) and @next_time == now
+
+      @end_detached_turn()
     }
 
     if now == @duration { return }
-    while @host.start_turn(now) is some(core) {
-      guest = @host.turn_on(core).guest
-      if edit @vms[guest] is some(vm) {
-        vcpu = vm.start_turn(core, now)
-        vm.run_unnoticed()
-        @agenda.set(guest, vm.next_event())
-        observe(Event { time: now, core, guest, vcpu, change: :starts })
-      } else {
-        schedule.starts[guest].push(instant.on_core(now, core))
-        @turn_ends.push_back(instant.on_core(now + @slice, core))
+    loop {
+      invariant @detaches_like(old self)
+        and @next_time == now
+        and schedule.fits(@workload)
+        and schedule.until == now
+
+      match @start_turn(edit schedule) {
+        :nothing => break
+        :scheduled => {}
+        :made(event) => observe(event)
       }
 
       started += 1
     }
 
-    @next_time = min(instant.time(min(@agenda.first().due, @next_turn_end())), @duration)
+    @advance()
   }
 }
 
 fn Machine.next_turn_end(self) -> Instant { @turn_ends.first() else no_event }
 
+// Moves on to the next microsecond in which anything happens.
+inline fn Machine.advance(edit self) {
+  // Time never passes while a core is idle and a processor is waiting.
+  proved require not @host.wastes_a_core()
+  claim @next_time >= old @next_time
+
+  time = min(instant.time(min(@agenda.first().due, @next_turn_end())), @duration)
+  if time < @next_time { panic("an event was missed") }
+  @next_time = time
+}
+
+// Fills a free core, if a processor is waiting for one. That's an event if its guest is attached.
+inline fn Machine.start_turn(edit self, edit schedule: Schedule) -> Start {
+  proved require schedule.fits(@workload)
+  claim schedule.fits(@workload) and @detaches_like(old self)
+  claim if result is :nothing { not @host.wastes_a_core() }
+
+  now = @next_time
+  core = @host.start_turn(now) else return :nothing
+  guest = @host.turn_on(core).guest
+  edit vm = @vms[guest] else {
+    schedule.starts[guest].push(instant.on_core(now, core))
+    @turn_ends.push_back(instant.on_core(now + @slice, core))
+    return :scheduled
+  }
+
+  vcpu = vm.start_turn(core, now)
+  vm.run_unnoticed()
+  @agenda.set(guest, vm.next_event())
+  @occupants = proof_only(@occupants.with_entry(core, vcpu))
+  :made(Event { time: now, core, guest, vcpu, change: :starts })
+}
+
+inline fn Machine.end_detached_turn(edit self) {
+  ends = @turn_ends.pop_front() else panic("no detached guest has a turn")
+  @host.preempt(instant.core(ends))
+}
+
 // Handles the attached guests' next event.
 fn Machine.step(edit self) -> Event? {
+  proved require @agenda.first().due < instant.end_of(@next_time)
+  claim @detaches_like(old self)
+
+  // A donation stays on a core that's the guest's already. It changes nobody's credits or place in
+  // the line, no other guest and no other core.
+  claim if result is some(Event { core, guest, vcpu, change: :donates(sibling, _), .. }) {
+    identical(@host, old @host)
+      and @host.turns[core]?.guest == guest
+      and (every other, slot in @vms { other == guest or identical(slot, (old @vms)[other]) })
+      and @vms[guest] is some(after)
+      and (old @vms)[guest] is some(before)
+      and after.has_donated(before, vcpu, sibling)
+  }
+
   first = @agenda.first()
-  (guest, time, core) = (first.member, instant.time(first.due), instant.core(first.due))
+  (guest, time) = (first.member, instant.time(first.due))
   edit vm = @vms[guest] else panic("a detached guest has no events here")
   notice = vm.step()
   @agenda.set(guest, vm.next_event())
@@ -114,19 +231,44 @@ fn Machine.step(edit self) -> Event? {
     return none
   }
 
+  core = vm.core_of(vcpu)
   if change is :halts { @host.halt(core, time) }
   if change is :is_preempted { @host.preempt(core) }
-  if change is :donates(_, _) { @has_donated = true }
+  if change is :donates(sibling, _) {
+    @has_donated = true
+    @occupants = proof_only(@occupants.with_entry(core, sibling))
+  }
+
   Event { time, core, guest, vcpu, change }
 }
 
-pub fn Machine.shut_down(edit self, end: Size) -> List<Results> {
-  claim are_settled(result, end)
+// The detached guests come back when the run is over, to be shut down with the rest.
+pub fn Machine.shut_down(take self, take detached: List<(Size, Box<Vm>)>) -> List<Results> {
+  proved require every (guest, vm) in detached { vm.runs(@workload, guest) }
+  claim are_settled(result, old @workload)
 
-  var results = List<Results>()
-  for guest, charged in @host.shut_down(end) {
-    var vm = @vms[guest].take() else panic("a guest is still detached")
-    results.push(vm.shut_down(end, charged))
+  spec workload = @workload
+  charges = @host.bills(@duration)
+  var vms = take @vms, results = List<Results>()
+  for (guest, vm) in take detached {
+    invariant vms.size == workload.guests.size and every number, slot in vms {
+      if slot is some(each) { each.runs(workload, number) }
+    }
+
+    vms[guest] = vm
+  }
+
+  for guest, charged in charges {
+    invariant vms.size == workload.guests.size and every number, slot in vms {
+      if slot is some(each) { each.runs(workload, number) }
+    }
+
+    invariant results.size == guest and every number, done in results {
+      done.is_settled(workload.guests[number].vcpus, workload.duration)
+    }
+
+    var vm = vms[guest].take() else panic("a guest is still detached")
+    results.push(vm.shut_down(charged))
   }
 
   results

@@ -1,6 +1,7 @@
 // What a simulation finds.
 import ./tenant
 import ./timesheet { Timesheet }
+import ./workload { Workload }
 
 // How one guest fared.
 pub data Results {
@@ -20,9 +21,16 @@ pub data Guesses {
 
 pub fn Results.running(self) -> Int { @sheets.sum(sheet => sheet.running) }
 
-// Every guest's times add up, and it was charged for what it ran.
-pub spec fn are_settled(guests: [Results], duration: Int) -> Bool {
-  every guest in guests { tenant.is_settled(guest.sheets, guest.charged, duration) }
+// Each of a guest's processors has times that add up, and the guest was charged for what they ran.
+pub spec fn Results.is_settled(self, vcpus: Int, duration: Int) -> Bool {
+  @sheets.size == vcpus and @spun.size == vcpus and tenant.is_settled(@sheets, @charged, duration)
+}
+
+// That's so for every guest of the workload.
+pub spec fn are_settled(results: [Results], workload: Workload) -> Bool {
+  results.size == workload.guests.size and every number, guest in workload.guests {
+    results[number].is_settled(guest.vcpus, workload.duration)
+  }
 }
 
 // A change in what a core is running.

@@ -34,9 +34,11 @@ type Simulation {
   duration: Span,
   is_over: Bool = false,
 }
+  claim @duration == @machine.workload.duration and @ready.fits(@machine.workload)
+  claim every follower in @followers { follower.vm.runs(@machine.workload, follower.role.guest) }
 
 pub fn simulate(workload: Workload, donates: Bool, batch: Size = turns_per_batch) -> List<Results> {
-  claim are_settled(result, workload.duration)
+  claim are_settled(result, workload)
 
   Simulation.new(workload, [donates], batch).finish()
 }
@@ -50,14 +52,16 @@ pub fn compare(
   workload: Workload,
   batch: Size = turns_per_batch,
 ) -> (List<Results>, List<Results>) {
-  claim are_settled(result.0, workload.duration) and are_settled(result.1, workload.duration)
+  claim are_settled(result.0, workload) and are_settled(result.1, workload)
 
   var both = Simulation.new(workload, [true, false], batch)
   while not both.is_over and not both.machine.has_donated { both.run_batch() }
 
   if both.machine.has_donated {
     both.followers.retain(follower => follower.role.donates)
-    return parallel.both_complete(() => simulate(workload, false, batch), () => both.finish())
+    (plain, _) =
+      parallel.both_complete(() => simulate(workload, false, batch), () => both.run_to_end())
+    return (plain, both.finish())
   }
 
   // The guests that aren't steady did the same both ways, except that the host heard of their
@@ -67,8 +71,7 @@ pub fn compare(
   donated = both.finish()
   var plain = donated.map(result => Results { ..result, guesses: Guesses {} })
   for edit follower in plain_followers {
-    plain[follower.role.guest] =
-      follower.vm.shut_down(workload.duration, donated[follower.role.guest].charged)
+    plain[follower.role.guest] = follower.vm.shut_down(donated[follower.role.guest].charged)
   }
 
   (plain, donated)
@@ -80,28 +83,26 @@ pub fn simulate_with<E>(
   donates: Bool,
   observe: fn(Event) fails E,
 ) -> List<Results> {
-  claim if succeeds { are_settled(result, workload.duration) }
+  claim if succeeds { are_settled(result, workload) }
 
   var machine = Machine.new(workload, donates, workload.guests.map(_ => false))
   var schedule = Schedule.new(0)
   while schedule.until < workload.duration { machine.run(edit schedule, turns_per_batch, observe) }
-  machine.shut_down(workload.duration)
+  machine.shut_down([])
 }
 
 // `runs` says whether each run donates turns. The machine makes the first.
 fn Simulation.new(workload: Workload, runs: [Bool], batch: Size) -> Simulation {
-  var simulation = Simulation {
-    machine: Machine.new(workload, runs[0], workload.guests.map(guest => guest.is_steady())),
-    followers: deal_roles(workload, runs)
-      .map(role => Follower { role, vm: Box.of(Vm.new(workload, role.guest, role.donates)) }),
-    ready: Schedule.new(workload.guests.size),
-    spare: Schedule.new(workload.guests.size),
-    batch: batch * workload.guests.size.ceil_div(guests_per_batch),
-    duration: workload.duration,
-  }
+  claim identical(result.machine.workload, workload)
 
-  simulation.machine.run(edit simulation.ready, simulation.batch, _ => {})
-  simulation
+  var machine = Machine.new(workload, runs[0], workload.guests.map(guest => guest.is_steady()))
+  followers = deal_roles(workload, runs)
+    .map(role => Follower { role, vm: Box.of(Vm.new(workload, role.guest, role.donates)) })
+  var ready = Schedule.new(workload.guests.size)
+  turns = batch * workload.guests.size.ceil_div(guests_per_batch)
+  machine.run(edit ready, turns, _ => {})
+  spare = Schedule.new(workload.guests.size)
+  Simulation { machine, followers, ready, spare, batch: turns, duration: workload.duration }
 }
 
 // Deals the followers into piles, largest first. So the longest jobs start early, and short ones
@@ -141,8 +142,16 @@ fn Simulation.run_batch(edit self) {
   swap(edit @ready, edit @spare)
 }
 
-fn Simulation.finish(edit self) -> List<Results> {
+fn Simulation.run_to_end(edit self) {
   while not @is_over { @run_batch() }
-  while @followers.pop() is some(follower) { @machine.attach(follower.role.guest, follower.vm) }
-  @machine.shut_down(@duration)
+}
+
+fn Simulation.finish(take self) -> List<Results> {
+  claim are_settled(result, old @machine.workload)
+
+  @run_to_end()
+  Simulation { machine, followers, .. } = take self
+  var detached = List<(Size, Box<Vm>)>()
+  for follower in take followers { detached.push((follower.role.guest, follower.vm)) }
+  machine.shut_down(detached)
 }

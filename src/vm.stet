@@ -31,6 +31,18 @@ pub type Vm {
 // What the host hears of an event.
 pub type Notice = wakes | changes(vcpu: Size, change: Change)
 
+pub spec fn Vm.runs(self, workload: Workload, guest: Int) -> Bool {
+  @is_sound()
+    and @slice == workload.slice
+    and @duration == workload.duration
+    and workload.guests.get(guest) is some(own)
+    and own.vcpus == @tenant.sheets.size
+}
+
+pub spec fn Vm.is_new(self) -> Bool {
+  @tenant.waiting_count() == 0 and every vcpu: Int { @turn(vcpu) is none }
+}
+
 // When the processor's turn ends, and on which core. It's none if the processor isn't running.
 pub spec fn Vm.turn(self, vcpu: Int) -> Instant? {
   if (try @tenant.sheets.get(vcpu)).state is :running(_) {
@@ -95,10 +107,7 @@ spec fn Vm.has_guessed_blindly(self, before: Vm, notice: Notice?) -> Bool {
 
 // `number` is the guest's position.
 pub fn Vm.new(workload: Workload, number: Size, donates: Bool) -> Vm {
-  claim result.is_sound()
-    and result.slice == workload.slice
-    and result.duration == workload.duration
-  claim result.tenant.waiting_count() == 0 and every vcpu: Int { result.turn(vcpu) is none }
+  claim result.runs(workload, number) and result.is_new()
 
   guest = workload.guests[number]
   Vm {
@@ -121,6 +130,13 @@ pub fn Vm.next_event(self) -> Instant {
   }
 
   min(@kernel.next_event, @deadlines.first().due)
+}
+
+// The core that the processor is on, or has just left.
+pub fn Vm.core_of(self, vcpu: Size) -> Int {
+  claim if @turn(vcpu) is some(ends) { result == instant.core(ends) }
+
+  instant.core(@cpus[vcpu].turn_ends)
 }
 
 // Handles the next event.
@@ -439,9 +455,9 @@ inline fn Vm.resume(edit self, vcpu: Size, loaded: Instant, turn_ends: Instant) 
 }
 
 // Ends the run. `charged` is what the host took from the guest's account.
-pub fn Vm.shut_down(edit self, end: Size, charged: Int) -> Results {
+pub fn Vm.shut_down(edit self, charged: Int) -> Results {
   proved require @is_sound()
-  claim tenant.is_settled(result.sheets, result.charged, end)
+  claim result.is_settled(old @tenant.sheets.size, @duration) and result.charged == charged
 
   for vcpu in 0..@cpus.size {
     invariant @kernel.is_sound() and @kernel.vcpus() == @cpus.size and @cpus.size == old @cpus.size
@@ -450,10 +466,10 @@ pub fn Vm.shut_down(edit self, end: Size, charged: Int) -> Results {
         or (@kernel.status(other) is :spins(_, _) and @deadlines.due(other) is not none)
     }
 
-    if @cpus[vcpu].spinning_since is not none { @pause(vcpu, instant.end_of(end)) }
+    if @cpus[vcpu].spinning_since is not none { @pause(vcpu, instant.end_of(@duration)) }
   }
 
-  @tenant.shut_down(end)
+  @tenant.shut_down(@duration)
   if charged != @tenant.paid {
     panic("a guest's account doesn't match its processors' turns")
   }

@@ -76,4 +76,10 @@ proof fn all_are_asleep(roster: Roster, sleepers: [Sleeper]) {
     range_list(0, roster.tasks.size),
   )
   claim roster.asleep(sleepers) == roster.size()
+
+  numbers = range_list(0, roster.tasks.size)
+  prove roster.asleep(sleepers)
+    == sleepers.map(sleeper => Int(sleeper.task)).count(number => roster.has_task(number))
+  prove roster.asleep(sleepers) == numbers.count(number => roster.has_task(number))
+  prove numbers.map(number => roster.has_task(number)) == roster.tasks
 }
