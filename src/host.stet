@@ -60,7 +60,9 @@ pub spec fn Host.has_lined_up(self, before: Host, guest: Int, more: Int) -> Bool
 pub fn Host.new(cores: Count, slice: Span, leases: [Lease]) -> Host {
   claim result.slice == slice and result.guests() == leases.size
   claim result.turns.size == cores and every turn in result.turns { turn is none }
-  claim every guest in 0..leases.size { result.waiting(guest) == 0 }
+  claim every guest in 0..leases.size {
+    result.waiting(guest) == 0 and every end: Size { result.bill(guest, end) == 0 }
+  }
 
   lightest = leases.map(lease => lease.weight).min() else panic("a workload has a guest")
   customers = leases.map(lease => {
@@ -88,7 +90,7 @@ pub fn Host.turn_on(self, core: Size) -> Turn { @turns[core] else panic("the cor
 
 // One more of a guest's processors is waiting for a core.
 pub inline fn Host.wake(edit self, guest: Size) {
-  claim @has_lined_up(old self, guest, 1)
+  claim @has_lined_up(old self, guest, 1) and @has_billed(old self, guest, 0, 0)
 
   // It joins the line with no more savings than its limit.
   claim @awards - @customers[guest].account.awards_used
@@ -101,10 +103,10 @@ pub inline fn Host.wake(edit self, guest: Size) {
 }
 
 pub fn Host.wake_all(edit self, guest: Size, vcpus: Size) {
-  claim @has_lined_up(old self, guest, vcpus)
+  claim @has_lined_up(old self, guest, vcpus) and @has_billed(old self, guest, 0, 0)
 
   for woken in 0..vcpus {
-    invariant @has_lined_up(old self, guest, woken)
+    invariant @has_lined_up(old self, guest, woken) and @has_billed(old self, guest, 0, 0)
 
     @wake(guest)
   }
@@ -114,13 +116,17 @@ pub fn Host.wake_all(edit self, guest: Size, vcpus: Size) {
 // is paid for now, so that a guest can't spend the same credits on several cores at once.
 pub inline fn Host.start_turn(edit self, now: Size) -> Size? {
   claim (result is not none) == (old self).wastes_a_core()
-  claim if result is none { @turns == old @turns and @has_lined_up(old self, 0, 0) }
+  claim if result is none { identical(self, old self) }
   claim if result is some(core) {
     (old @turns)[core] is none
       and @turns[core] is some(turn)
       and turn.ends == now + @slice
       and @turns == (old @turns).with_item_at(core, turn)
       and @has_lined_up(old self, turn.guest, -1)
+  }
+
+  claim if result is some(core) and @turns[core] is some(turn) {
+    @has_billed(old self, turn.guest, now, turn.ends)
   }
 
   // It goes to the waiting guest with the most credit for its weight, and costs a whole slice.
@@ -157,14 +163,17 @@ spec fn Host.is_first_in_line(self, guest: Int) -> Bool {
 pub fn Host.preempt(edit self, core: Size) {
   claim @turns == (old @turns).with_item_at(core, none)
   claim (old @turns)[core] is some(turn) and @has_lined_up(old self, turn.guest, 1)
+  claim (old @turns)[core] is some(turn) and @has_billed(old self, turn.guest, turn.ends, turn.ends)
 
   @wake(@free(core).guest)
 }
 
 // The processor on this core has no more work. The rest of its turn is refunded.
 pub fn Host.halt(edit self, core: Size, now: Size) {
+  proved require @turns.get(core) is some(some(turn)) and now <= turn.ends
   claim @turns == (old @turns).with_item_at(core, none)
   claim (old @turns)[core] is some(turn) and @has_lined_up(old self, turn.guest, 0)
+  claim (old @turns)[core] is some(turn) and @has_billed(old self, turn.guest, turn.ends, now)
 
   turn = @free(core)
   edit customer = @customers[turn.guest]
@@ -191,6 +200,19 @@ pub fn Host.bills(self, now: Size) -> List<Int> {
 // What a guest has been charged for the time up to `end`.
 pub spec fn Host.bill(self, guest: Int, end: Int) -> Int {
   (@customers.get(guest)?.account.charged else 0) - prepaid(@turns, guest, end)
+}
+
+// This guest had a core until `from`, and now has it until `to`. No other's bill has changed.
+pub spec fn Host.has_billed(self, before: Host, guest: Int, from: Int, to: Int) -> Bool {
+  every other in 0..@guests() {
+    every end: Size {
+      if end >= min(from, to) {
+        @bill(other, end)
+          == before.bill(other, end)
+            + if other == guest { min(to, end) - min(from, end) } else { 0 }
+      }
+    }
+  }
 }
 
 spec fn prepaid(turns: [Turn?], guest: Int, end: Int) -> Int {

@@ -11,7 +11,7 @@ import ./host { Host, Lease }
 import ./instant { Instant, no_event }
 import ./results { Event, Results, are_settled }
 import ./units { Span }
-import ./vm { Vm }
+import ./vm { Vm, cost_of }
 import ./workload { Workload }
 
 pub type Machine {
@@ -36,7 +36,22 @@ pub type Machine {
     and @host.guests() == @vms.size
     and @host.turns.size == @workload.cores
   claim every guest, slot in @vms {
-    if slot is some(vm) { @agrees_with(guest, vm) }
+    if slot is some(vm) {
+      vm.runs(@workload, guest) and @agenda.due(guest) == vm.next_event()
+    }
+  }
+
+  // An attached guest has been charged what it owes, and its waiting processors are all in line.
+  claim every guest, slot in @vms {
+    if slot is some(vm) { @bill(guest) == vm.bill() }
+  }
+  claim every guest, slot in @vms {
+    if slot is some(vm) { @host.waiting(guest) == vm.tenant.waiting_count() }
+  }
+
+  // The host's turns are those that the guests are running.
+  claim every guest, slot in @vms {
+    if slot is some(vm) { @seats(guest, vm) }
   }
   claim every core, slot in @host.turns {
     if slot is some(turn) {
@@ -48,6 +63,29 @@ pub type Machine {
 
 pub spec fn Machine.is_detached(self, guest: Int) -> Bool { @vms.get(guest) is some(none) }
 
+// What has been taken from a guest's account, leaving out any time after the run's end.
+pub spec fn Machine.bill(self, guest: Int) -> Int { @host.bill(guest, @duration) }
+
+// Whether this guest's run is over, and it owes just what it has been charged.
+pub spec fn Machine.is_square_with(self, guest: Int, vm: Vm) -> Bool {
+  vm.runs(@workload, guest) and vm.is_finished() and vm.bill() == @bill(guest)
+}
+
+// The detached guests have been charged for just the turns in this schedule.
+pub spec fn Machine.has_scheduled(self, before: Machine, schedule: Schedule) -> Bool {
+  @detaches_like(before) and schedule.fits(@workload) and every guest: Int {
+    if @is_detached(guest) {
+      @bill(guest) == before.bill(guest) + schedule.cost(guest, @workload)
+    }
+  }
+}
+
+spec fn Machine.spares_detached(self, before: Machine) -> Bool {
+  @detaches_like(before) and every guest: Int {
+    if @is_detached(guest) { @bill(guest) == before.bill(guest) }
+  }
+}
+
 pub spec fn Machine.detaches_like(self, before: Machine) -> Bool {
   every guest: Int { @is_detached(guest) == before.is_detached(guest) }
 }
@@ -55,7 +93,7 @@ pub spec fn Machine.detaches_like(self, before: Machine) -> Bool {
 // The turns that detached guests start in a stretch of time.
 pub data Schedule {
   starts: List<List<Instant>>,  // For each guest, the times and the cores, in order.
-  until: Int = 0,               // The stretch's last microsecond.
+  until: Size = 0,              // The stretch's last microsecond.
 }
 
 pub spec fn Schedule.fits(self, workload: Workload) -> Bool {
@@ -66,6 +104,18 @@ pub spec fn Schedule.fits(self, workload: Workload) -> Bool {
   }
 }
 
+pub spec fn Schedule.cost(self, guest: Int, workload: Workload) -> Int {
+  if @starts.get(guest) is some(starts) {
+    cost_of(starts, workload.slice, workload.duration)
+  } else {
+    0
+  }
+}
+
+pub spec fn Schedule.is_empty(self) -> Bool {
+  every starts in @starts { starts.is_empty() }
+}
+
 pub fn Schedule.new(guests: Size) -> Schedule {
   Schedule { starts: List.filled_by(guests, _ => List<Instant>()) }
 }
@@ -74,7 +124,9 @@ type Start = nothing | scheduled | made(Event)
 
 pub fn Machine.new(workload: Workload, donates: Bool, is_detached: [Bool]) -> Machine {
   claim identical(result.workload, workload)
-  claim every guest in 0..workload.guests.size { result.is_detached(guest) == is_detached[guest] }
+  claim every guest in 0..workload.guests.size {
+    result.is_detached(guest) == is_detached[guest] and result.bill(guest) == 0
+  }
 
   leases = workload.guests.map(guest => Lease { vcpus: guest.vcpus, weight: guest.weight })
   var host = Host.new(workload.cores, workload.slice, leases), agenda = Agenda.new(leases.size)
@@ -82,6 +134,7 @@ pub fn Machine.new(workload: Workload, donates: Bool, is_detached: [Bool]) -> Ma
   vms.reserve_exact(leases.size)
   for number, guest in workload.guests {
     invariant vms.size == number and host.guests() == leases.size
+    invariant every each in 0..leases.size { host.bill(each, workload.duration) == 0 }
     invariant every later in number..leases.size {
       host.waiting(later) == 0 and agenda.due(later) is none
     }
@@ -122,35 +175,37 @@ pub fn Machine.new(workload: Workload, donates: Bool, is_detached: [Bool]) -> Ma
 pub fn Machine.run<E>(edit self, edit schedule: Schedule, turns: Size, observe: fn(Event) fails E) {
   require turns > 0
   claim if succeeds {
-    schedule.fits(@workload) and schedule.until <= @next_time and @detaches_like(old self)
+    @has_scheduled(old self, schedule) and schedule.until <= @next_time
+  }
+
+  claim if succeeds and old @next_time == @duration {
+    schedule.is_empty() and schedule.until == @duration
   }
 
   for edit starts in schedule.starts { starts.clear() }
   schedule.until = @next_time
   var started = 0
   while started < turns {
-    invariant @detaches_like(old self) and schedule.fits(@workload) and schedule.until <= @next_time
+    invariant @has_scheduled(old self, schedule) and old @next_time <= schedule.until <= @next_time
+    invariant old @next_time < @duration or schedule.is_empty()
 
     now = @next_time
     schedule.until = now
     while @agenda.first().due < instant.end_of(now) {
-      invariant @detaches_like(old self) and @next_time == now
+      invariant @has_scheduled(old self, schedule) and @next_time == now
 
       if @step() is some(event) { observe(event) }
     }
 
     while @next_turn_end() < instant.end_of(now) {
-      invariant @detaches_like(old self) and @next_time == now
+      invariant @has_scheduled(old self, schedule) and @next_time == now
 
       @end_detached_turn()
     }
 
     if now == @duration { return }
     loop {
-      invariant @detaches_like(old self)
-        and @next_time == now
-        and schedule.fits(@workload)
-        and schedule.until == now
+      invariant @has_scheduled(old self, schedule) and @next_time == now and schedule.until == now
 
       match @start_turn(edit schedule) {
         :nothing => break
@@ -182,6 +237,13 @@ inline fn Machine.advance(edit self) {
 inline fn Machine.start_turn(edit self, edit schedule: Schedule) -> Start {
   proved require schedule.fits(@workload)
   claim schedule.fits(@workload) and @detaches_like(old self)
+  claim every guest: Int {
+    if @is_detached(guest) {
+      @bill(guest) - (old self).bill(guest)
+        == schedule.cost(guest, @workload) - (old schedule).cost(guest, @workload)
+    }
+  }
+
   claim if result is :nothing { not @host.wastes_a_core() }
 
   now = @next_time
@@ -201,6 +263,9 @@ inline fn Machine.start_turn(edit self, edit schedule: Schedule) -> Start {
 }
 
 inline fn Machine.end_detached_turn(edit self) {
+  proved require @next_turn_end() < instant.end_of(@next_time)
+  claim @spares_detached(old self)
+
   ends = @turn_ends.pop_front() else panic("no detached guest has a turn")
   @host.preempt(instant.core(ends))
 }
@@ -208,7 +273,7 @@ inline fn Machine.end_detached_turn(edit self) {
 // Handles the attached guests' next event.
 fn Machine.step(edit self) -> Event? {
   proved require @agenda.first().due < instant.end_of(@next_time)
-  claim @detaches_like(old self)
+  claim @spares_detached(old self)
 
   // A donation stays on a core that's the guest's already. It changes nobody's credits or place in
   // the line, no other guest and no other core.
@@ -244,15 +309,17 @@ fn Machine.step(edit self) -> Event? {
 
 // The detached guests come back when the run is over, to be shut down with the rest.
 pub fn Machine.shut_down(take self, take detached: List<(Size, Box<Vm>)>) -> List<Results> {
-  proved require every (guest, vm) in detached { vm.runs(@workload, guest) }
+  proved require @next_time == @duration
+  proved require every (guest, vm) in detached { @is_square_with(guest, vm.value) }
   claim are_settled(result, old @workload)
+  claim every guest, settled in result { settled.charged == (old self).bill(guest) }
 
   spec workload = @workload
   charges = @host.bills(@duration)
   var vms = take @vms, results = List<Results>()
   for (guest, vm) in take detached {
     invariant vms.size == workload.guests.size and every number, slot in vms {
-      if slot is some(each) { each.runs(workload, number) }
+      if slot is some(each) { (old self).is_square_with(number, each.value) }
     }
 
     vms[guest] = vm
@@ -260,7 +327,7 @@ pub fn Machine.shut_down(take self, take detached: List<(Size, Box<Vm>)>) -> Lis
 
   for guest, charged in charges {
     invariant vms.size == workload.guests.size and every number, slot in vms {
-      if slot is some(each) { each.runs(workload, number) }
+      if slot is some(each) { (old self).is_square_with(number, each.value) }
     }
 
     invariant results.size == guest and every number, done in results {

@@ -35,7 +35,20 @@ type Simulation {
   is_over: Bool = false,
 }
   claim @duration == @machine.workload.duration and @ready.fits(@machine.workload)
-  claim every follower in @followers { follower.vm.runs(@machine.workload, follower.role.guest) }
+  claim @ready.until <= @machine.next_time
+  claim if @is_over { @ready.until == @duration and @ready.is_empty() }
+  claim every follower in @followers {
+    follower.keeps_up(@machine, @ready) and (not @is_over or follower.vm.is_finished())
+  }
+
+// Its account has been charged what it will owe when it has followed this schedule.
+spec fn Follower.keeps_up(self, machine: Machine, schedule: Schedule) -> Bool {
+  guest = @role.guest
+  @vm.runs(machine.workload, guest)
+    and @vm.is_steady()
+    and machine.is_detached(guest)
+    and machine.bill(guest) == @vm.bill() + schedule.cost(guest, machine.workload)
+}
 
 pub fn simulate(workload: Workload, donates: Bool, batch: Size = turns_per_batch) -> List<Results> {
   claim are_settled(result, workload)
@@ -108,6 +121,10 @@ fn Simulation.new(workload: Workload, runs: [Bool], batch: Size) -> Simulation {
 // Deals the followers into piles, largest first. So the longest jobs start early, and short ones
 // lie between them in memory, which keeps two threads from fighting over a cache line for long.
 fn deal_roles(workload: Workload, runs: [Bool]) -> List<Role> {
+  claim every role in result {
+    workload.guests.get(role.guest) is some(guest) and guest.is_steady()
+  }
+
   var roles = List<Role>()
   for number, guest in workload.guests {
     if guest.is_steady() {
@@ -143,11 +160,20 @@ fn Simulation.run_batch(edit self) {
 }
 
 fn Simulation.run_to_end(edit self) {
-  while not @is_over { @run_batch() }
+  claim @is_over and if old @is_over { identical(self, old self) }
+
+  while not @is_over {
+    invariant if old @is_over { identical(self, old self) }
+
+    @run_batch()
+  }
 }
 
 fn Simulation.finish(take self) -> List<Results> {
   claim are_settled(result, old @machine.workload)
+  claim if old @is_over {
+    every guest, settled in result { settled.charged == (old @machine).bill(guest) }
+  }
 
   @run_to_end()
   Simulation { machine, followers, .. } = take self

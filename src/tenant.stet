@@ -6,15 +6,11 @@ import ./units { Count, Span }
 
 pub type Tenant {
   pub readonly sheets: List<Timesheet>,  // one for each processor
-  pub readonly paid: Int = 0,  // The microseconds of their turns, less what they gave back.
   pub readonly waiting: Mask = Mask.new(),
   // The waiting processors that may hold a lock: those whose turns ran out in kernel mode. One that
   // was woken from a halt, paused in user mode or caught spinning can't hold one.
   pub readonly candidates: Mask = Mask.new(),
 }
-  // A guest has paid for all that its processors have run, and for the rest of their turns.
-  claim @paid == @sheets.sum(sheet => paid_time(sheet))
-
   // The masks are never stale.
   claim every vcpu: Int {
     @waiting.has(vcpu) == (0 <= vcpu < @sheets.size and @sheets[vcpu].state is :waiting)
@@ -23,8 +19,22 @@ pub type Tenant {
     if @candidates.has(vcpu) { @waiting.has(vcpu) }
   }
 
-spec fn paid_time(sheet: Timesheet) -> Int {
-  sheet.running + if sheet.state is :running(turn_ends) { turn_ends - sheet.age } else { 0 }
+// What the guest owes for the time up to `end`: all that its processors have run, and the rest of
+// their turns.
+pub spec fn Tenant.bill(self, end: Int) -> Int { @sheets.sum(sheet => paid_time(sheet, end)) }
+
+spec fn paid_time(sheet: Timesheet, end: Int) -> Int {
+  sheet.running
+    + if sheet.state is :running(turn_ends) { min(turn_ends, end) - sheet.age } else { 0 }
+}
+
+// The guest had a core until `from`, and now has it until `to`.
+pub spec fn Tenant.has_billed(self, before: Tenant, from: Int, to: Int) -> Bool {
+  every end: Size {
+    if end >= min(from, to) {
+      @bill(end) == before.bill(end) + min(to, end) - min(from, end)
+    }
+  }
 }
 
 // The books of a guest whose processors have all lived for this long.
@@ -75,11 +85,16 @@ pub spec fn Tenant.has_donated(self, before: Tenant, spinner: Int, sibling: Int)
     }
 }
 
-pub fn Tenant.new(vcpus: Count) -> Tenant { Tenant { sheets: List.filled(vcpus, Timesheet.new()) } }
+pub fn Tenant.new(vcpus: Count) -> Tenant {
+  claim every end: Size { result.bill(end) == 0 }
+
+  Tenant { sheets: List.filled(vcpus, Timesheet.new()) }
+}
 
 // A halted processor has work again.
 pub fn Tenant.wake(edit self, vcpu: Size, now: Size) {
   require @sheets[vcpu].state is :halted
+  claim @has_billed(old self, 0, 0)
   claim @has_moved(old self, vcpu, now) and @sheets[vcpu].state is :waiting
   claim @waiting_count() == (old self).waiting_count() + 1
 
@@ -88,6 +103,7 @@ pub fn Tenant.wake(edit self, vcpu: Size, now: Size) {
 
 // Starts a turn for the next waiting processor, and returns that processor.
 pub fn Tenant.start_turn(edit self, now: Size, slice: Span) -> Size {
+  claim @has_billed(old self, now, now + slice)
   claim (old @waiting).is_next(result) and @has_marked(old self, result, false)
   claim @has_moved(old self, result, now)
     and @sheets[result].state is :running(ends)
@@ -97,13 +113,13 @@ pub fn Tenant.start_turn(edit self, now: Size, slice: Span) -> Size {
   vcpu = @waiting.take_next() else panic("only a guest with a waiting processor has a rank")
   @candidates.remove(vcpu)
   @sheets[vcpu].enter(:running(now + slice), now)
-  @paid += slice
   vcpu
 }
 
 // A processor has used all of its turn, and still has work.
 pub fn Tenant.preempt(edit self, vcpu: Size, is_in_kernel_mode: Bool, now: Size) {
   require @sheets[vcpu].state == :running(now)
+  claim @has_billed(old self, now, now)
   claim @has_marked(old self, vcpu, is_in_kernel_mode)
   claim @has_moved(old self, vcpu, now) and @sheets[vcpu].state is :waiting
   claim @waiting_count() == (old self).waiting_count() + 1
@@ -116,7 +132,7 @@ pub fn Tenant.preempt(edit self, vcpu: Size, is_in_kernel_mode: Bool, now: Size)
 // The guest has already paid for the turn.
 pub fn Tenant.donate(edit self, spinner: Size, now: Size) -> Size? {
   require @sheets[spinner].state is :running(_)
-  claim @paid == old @paid
+  claim @has_billed(old self, 0, 0)
   claim (result is none) == every vcpu: Int { not (old @candidates).has(vcpu) }
   claim match result {
     some(sibling) =>
@@ -137,11 +153,14 @@ pub fn Tenant.donate(edit self, spinner: Size, now: Size) -> Size? {
 
 // A processor has no more work. The rest of its turn is refunded.
 pub fn Tenant.halt(edit self, vcpu: Size, now: Size) {
+  claim if (old @sheets)[vcpu].state is :running(ends) and now <= ends {
+    @has_billed(old self, ends, now)
+  }
+
   claim @has_moved(old self, vcpu, now) and @sheets[vcpu].state is :halted
   claim @has_marked(old self, vcpu, false)
   claim (old @waiting).has(vcpu) or @waiting_count() == (old self).waiting_count()
 
-  if @sheets[vcpu].state is :running(turn_ends) { @paid -= turn_ends - now }
   @sheets[vcpu].enter(:halted, now)
   @waiting.remove(vcpu)
   @candidates.remove(vcpu)
@@ -149,13 +168,21 @@ pub fn Tenant.halt(edit self, vcpu: Size, now: Size) {
 
 // Ends every processor's life.
 pub fn Tenant.shut_down(edit self, now: Size) {
-  claim is_settled(@sheets, @paid, now) and @continues(old self, now)
+  proved require @has_no_turn_ending_before(now)
+  claim is_settled(@sheets, (old self).bill(now), now) and @continues(old self, now)
 
   for vcpu in 0..@sheets.size {
     invariant every sheet in @sheets[..vcpu] { sheet.state is :halted and sheet.age == now }
     invariant @continues(old self, now)
+    invariant @has_no_turn_ending_before(now) and @bill(now) == (old self).bill(now)
 
     @halt(vcpu, now)
+  }
+}
+
+spec fn Tenant.has_no_turn_ending_before(self, now: Int) -> Bool {
+  every sheet in @sheets {
+    if sheet.state is :running(ends) { now <= ends }
   }
 }
 

@@ -39,8 +39,13 @@ pub spec fn Vm.runs(self, workload: Workload, guest: Int) -> Bool {
     and own.vcpus == @tenant.sheets.size
 }
 
+pub spec fn Vm.is_steady(self) -> Bool { @kernel.is_steady() }
+
+// What the guest owes for the turns that it has started.
+pub spec fn Vm.bill(self) -> Int { @tenant.bill(@duration) }
+
 pub spec fn Vm.is_new(self) -> Bool {
-  @tenant.waiting_count() == 0 and every vcpu: Int { @turn(vcpu) is none }
+  @bill() == 0 and @tenant.waiting_count() == 0 and every vcpu: Int { @turn(vcpu) is none }
 }
 
 // When the processor's turn ends, and on which core. It's none if the processor isn't running.
@@ -79,6 +84,13 @@ pub spec fn Vm.has_done(self, before: Vm, notice: Notice?, now: Instant) -> Bool
   }
 }
 
+// Only a halt changes the bill, by the rest of that processor's turn.
+pub spec fn Vm.refund(self, notice: Notice?, now: Instant) -> Int {
+  some(:changes(vcpu, :halts)) = notice else return 0
+  ends = @turn(vcpu) else return 0
+  min(instant.time(ends), @duration) - instant.time(now)
+}
+
 // The sibling is on the spinner's core until the same time, and every other core is left alone.
 pub spec fn Vm.has_donated(self, before: Vm, spinner: Int, sibling: Int) -> Bool {
   before.turn(spinner) is not none
@@ -108,6 +120,7 @@ spec fn Vm.has_guessed_blindly(self, before: Vm, notice: Notice?) -> Bool {
 // `number` is the guest's position.
 pub fn Vm.new(workload: Workload, number: Size, donates: Bool) -> Vm {
   claim result.runs(workload, number) and result.is_new()
+  claim result.is_steady() == workload.guests[number].is_steady()
 
   guest = workload.guests[number]
   Vm {
@@ -148,6 +161,7 @@ pub inline fn Vm.step(edit self) -> Notice? {
       if result is some(:changes(_, :donates(sibling, _))) { sibling } else { none },
     )
   claim @has_done(old self, result, (old self).next_event())
+  claim @bill() == (old self).bill() - (old self).refund(result, (old self).next_event())
   claim @has_guessed_blindly(old self, result)
   claim @tenant.continues(old @tenant, instant.time((old self).next_event()))
 
@@ -168,9 +182,10 @@ pub inline fn Vm.step(edit self) -> Notice? {
 
 // The host has given the guest this core. Returns the processor that's put on it.
 pub fn Vm.start_turn(edit self, core: Size, now: Size) -> Size {
-  proved require @is_sound() and core < units.max_count
+  proved require @is_sound() and core < units.max_count and now <= @duration
   claim @is_sound() and (old self).turn(result) is none
   claim @has_changed(old self, result, instant.on_core(now + @slice, core), -1)
+  claim @bill() == (old self).bill() + min(@slice, @duration - now)
   claim (old @tenant).waiting.is_next(result) and @tenant.has_marked(old @tenant, result, false)
   claim @tenant.continues(old @tenant, now)
 
@@ -192,18 +207,25 @@ pub fn Vm.run_unnoticed(edit self) {
   }
 }
 
+// What some turns cost, if each lasts to its own end or the run's.
+pub spec fn cost_of(starts: [Instant], slice: Int, duration: Int) -> Int {
+  starts.sum(start => min(slice, duration - instant.time(start)))
+}
+
 // Runs a steady guest to the end of the given microsecond, with the turns that start by then. Its
 // notices would tell the host nothing new.
-pub fn Vm.follow(edit self, starts: [Instant], until: Int) {
-  proved require @is_sound() and until <= @duration
+pub fn Vm.follow(edit self, starts: [Instant], until: Size) {
+  proved require @is_sound() and @is_steady() and until <= @duration
   proved require every start in starts {
     instant.time(start) <= @duration and instant.core(start) < units.max_count
   }
 
-  claim @is_sound()
+  claim @is_sound() and @next_event() >= instant.end_of(until)
+  claim @bill() == (old self).bill() + cost_of(starts, @slice, @duration)
 
-  for at in 0..=starts.size {
-    invariant @is_sound()
+  for at in 0..starts.size + 1 {
+    invariant @is_sound() and (at <= starts.size or @next_event() >= instant.end_of(until))
+    invariant @bill() == (old self).bill() + cost_of(starts[..max(at - 1, 0)], @slice, @duration)
 
     end = instant.end_of(if at < starts.size { instant.time(starts[at]) } else { until })
     @kernel.expect_turn(end)
@@ -218,12 +240,12 @@ pub fn Vm.follow(edit self, starts: [Instant], until: Int) {
 // This is `step` in a loop, with the next deadline kept in registers. It has no vectors, but `simd`
 // gives it a version that uses newer instructions for bits.
 simd fn Vm.run_until(edit self, end: Instant) {
-  proved require @is_sound() and end <= instant.end_of(@duration)
-  claim @is_sound() and @next_event() >= end
+  proved require @is_sound() and @is_steady() and end <= instant.end_of(@duration)
+  claim @is_sound() and @next_event() >= end and @bill() == (old self).bill()
 
   var first = @deadlines.first()
   loop {
-    invariant @is_sound() and first == @deadlines.first()
+    invariant @is_sound() and first == @deadlines.first() and @bill() == (old self).bill()
 
     if @kernel.next_event <= first.due {
       if @kernel.next_event >= end { return }
@@ -245,7 +267,7 @@ simd fn Vm.run_until(edit self, end: Instant) {
 
 fn Vm.ring_alarm(edit self, now: Instant) -> Notice? {
   proved require @is_sound()
-  claim @is_sound() and result is none | some(:wakes)
+  claim @is_sound() and result is none | some(:wakes) and @bill() == (old self).bill()
   claim @has_done(old self, result, now) and @has_guessed_blindly(old self, result)
   claim @tenant.continues(old @tenant, instant.time(now))
 
@@ -264,13 +286,16 @@ inline fn Vm.hand_over(edit self, now: Instant) -> ignorable Entry {
 
 // A processor has reached its kernel's deadline, or the end of its turn or of a window of spinning.
 fn Vm.serve(edit self, vcpu: Size, now: Instant) -> Notice? {
-  proved require @is_sound() and @deadlines.due(vcpu) == now and now <= instant.end_of(@duration)
+  proved require @is_sound() and @deadlines.due(vcpu) == now
+  proved require now < @kernel.next_event and now <= instant.end_of(@duration)
   claim @is_sound()
     and @keeps_turn_ends(
       old self,
       if result is some(:changes(_, :donates(sibling, _))) { sibling } else { none },
     )
   claim @has_done(old self, result, now)
+  claim @bill() == (old self).bill() - (old self).refund(result, now)
+  claim if @is_steady() { result is not some(:changes(_, :halts)) }
   claim @has_guessed_blindly(old self, result)
   claim @tenant.continues(old @tenant, instant.time(now))
 
@@ -295,6 +320,7 @@ inline fn Vm.preempt(edit self, vcpu: Size, now: Instant) {
   proved require @cpus[vcpu].spinning_since is not none or @is_still(vcpu)
   claim @is_sound() and @keeps_turn_ends(old self, none) and @has_changed(old self, vcpu, none, 1)
   claim @has_guessed_blindly(old self, :changes(vcpu, :is_preempted))
+  claim if instant.time(now) <= @duration { @bill() == (old self).bill() }
   claim @tenant.continues(old @tenant, instant.time(now))
 
   @pause(vcpu, now)
@@ -314,6 +340,10 @@ inline fn Vm.carry_out(edit self, vcpu: Size, now: Instant, outcome: Outcome) ->
     and @kernel.status(vcpu).fits(outcome, now, @cpus[vcpu].turn_ends)
   claim @is_sound() and @keeps_turn_ends(old self, none) and result == @deadlines.first()
   claim outcome is :halts or @looks_like(old self)
+  claim if outcome is :halts and instant.time(now) <= @duration {
+    @bill() == (old self).bill() - (old self).refund(:changes(vcpu, :halts), now)
+  }
+
   claim if outcome is :halts {
     @has_changed(old self, vcpu, none, 0)
       and @tenant.has_marked(old @tenant, vcpu, false)
@@ -385,7 +415,7 @@ inline fn next_exit(since: Instant, now: Instant, window: Int) -> Instant {
 fn Vm.exit_on_spin(edit self, vcpu: Size, now: Instant) -> Change? {
   proved require @is_sound() and @kernel.status(vcpu) is :spins(turn_ends, _) and now < turn_ends
   claim @is_sound() and @tenant.continues(old @tenant, instant.time(now))
-  claim @tenant.paid == old @tenant.paid
+  claim @bill() == (old self).bill()
 
   // The turn goes to this guest's next candidate, and is refused only if there are none.
   claim match result {
@@ -454,9 +484,16 @@ inline fn Vm.resume(edit self, vcpu: Size, loaded: Instant, turn_ends: Instant) 
   @carry_out(vcpu, instant.on_core_of(loaded, turn_ends), outcome)
 }
 
+// Every turn that was due to end during the run has ended.
+pub spec fn Vm.is_finished(self) -> Bool {
+  every vcpu: Int {
+    if @turn(vcpu) is some(ends) { instant.time(ends) >= @duration }
+  }
+}
+
 // Ends the run. `charged` is what the host took from the guest's account.
 pub fn Vm.shut_down(edit self, charged: Int) -> Results {
-  proved require @is_sound()
+  proved require @is_sound() and @is_finished() and charged == @bill()
   claim result.is_settled(old @tenant.sheets.size, @duration) and result.charged == charged
 
   for vcpu in 0..@cpus.size {
@@ -470,10 +507,6 @@ pub fn Vm.shut_down(edit self, charged: Int) -> Results {
   }
 
   @tenant.shut_down(@duration)
-  if charged != @tenant.paid {
-    panic("a guest's account doesn't match its processors' turns")
-  }
-
   Results {
     sheets: @tenant.sheets,
     spun: @cpus.map(cpu => Size(cpu.spun)),
