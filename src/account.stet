@@ -42,6 +42,8 @@ pub fn Account.charge(edit self, microseconds: Int) {
 // The credits that have been spent or given up.
 pub spec fn Account.credits_gone(self) -> Int { @awards_used * @weight + @remainder }
 
+pub spec fn Account.balance(self, awards: Int) -> Int { awards * @weight - @credits_gone() }
+
 // Gives up what's over the limit, given how many awards there have been. Returns whether any was.
 pub fn Account.limit_savings(edit self, awards: i128) -> ignorable Bool {
   claim @awards_used == max(old @awards_used, awards - @savings_limit)
