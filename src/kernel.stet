@@ -209,6 +209,9 @@ pub fn Kernel.stalled(self) -> Int { @locks.sum(lock => lock.stalled) }
 pub fn Kernel.is_in_kernel_mode(self, vcpu: Size) -> Bool {
   claim if @status(vcpu) is :paused(true) { result }
 
+  // A holder looks just like a spinner, or a processor that's in a system call.
+  claim result != (@action(vcpu) is :compute | :sleep)
+
   @action(vcpu) is :syscall | :lock(_)
 }
 

@@ -89,6 +89,35 @@ test "the host makes the same guess whichever sibling holds the lock" {
   expect wrong.guesses == Guesses { exits: 1, donations: 1, hits: 0 }
 }
 
+// All of the siblings but the last two stay in kernel mode, and one of them holds the lock that
+// those two want. Returns the events without their scores, and the guesses with them.
+fn run_with_holder(seed: u64, siblings: Int, holder: Int) -> (List<Event>, Guesses) {
+  var rng = random.new(seed)
+  var text = "cores {rng.between(1, 2)}\nduration {400 * siblings}us\nslice 100us\nseed {seed}\n"
+  text += "spin-window {rng.between(1, 30)}us\nguest a vcpus {siblings}\n"
+  for sibling in 0..siblings - 2 {
+    other = ["syscall", "lock own{sibling}"][rng.below(2)]
+    text += "tasks 1: {if sibling == holder { "lock x" } else { other }} 1s\n"
+  }
+
+  var events = List<Event>()
+  workload = parser.parse("{text}tasks 2: compute 1us..50us, lock x 1us")
+  results = simulate_with(workload, true, event => events.push(match event.change {
+    :donates(sibling, _) => Event { ..event, change: :donates(sibling, false) }
+    else => event
+  }))
+
+  (events, results[0].guesses)
+}
+
+type Siblings = Int where 4 <= it <= 140
+
+test "moving a lock changes none of the host's choices" (seed: u64, siblings: Siblings, moved: u8) {
+  (events, guesses) = run_with_holder(seed, siblings, 0)
+  expect guesses.donations > 0
+  expect run_with_holder(seed, siblings, 1 + Int(moved) % (siblings - 3)).0 == events
+}
+
 test "a turn isn't donated to another guest's processor" {
   // The first guest is paused in kernel mode at 100, and the second then has both cores.
   results = run("""

@@ -27,6 +27,7 @@ pub type Vm {
   unwatched: Mask = Mask.new(),
   guesses: Guesses = Guesses {},
 }
+  claim every method { @spin_window == old @spin_window }
 
 // What the host hears of an event.
 pub type Notice = wakes | changes(vcpu: Size, change: Change)
@@ -38,6 +39,8 @@ pub spec fn Vm.runs(self, workload: Workload, guest: Int) -> Bool {
     and workload.guests.get(guest) is some(own)
     and own.vcpus == @tenant.sheets.size
 }
+
+pub spec fn Vm.donates(self) -> Bool { @spin_window is not none }
 
 pub spec fn Vm.is_steady(self) -> Bool { @kernel.is_steady() }
 
@@ -117,9 +120,25 @@ spec fn Vm.has_guessed_blindly(self, before: Vm, notice: Notice?) -> Bool {
   }
 }
 
+// The rules that a sound Vm keeps. A new one is sound, and every event and turn leaves it so.
+pub proof fn keeps_the_rules(vm: Vm, vcpu: Size) {
+  require vm.is_sound(), vcpu < vm.tenant.sheets.size
+
+  // A timesheet says halted just when there's no task, and waiting when there's one but no core.
+  claim (vm.tenant.sheets[vcpu].state is :halted) == (vm.kernel.status(vcpu) is :halted)
+  claim (vm.tenant.sheets[vcpu].state is :waiting) == (vm.kernel.status(vcpu) is :paused(_))
+
+  // A paused lock holder is a candidate, and while there's one, no spinner is unwatched.
+  claim if vm.donates() and vm.kernel.status(vcpu) is :paused(true) {
+    vm.tenant.candidates.has(vcpu)
+  }
+
+  claim if vm.tenant.candidates.has(vcpu) { vm.unwatched.is_empty() }
+}
+
 // `number` is the guest's position.
 pub fn Vm.new(workload: Workload, number: Size, donates: Bool) -> Vm {
-  claim result.runs(workload, number) and result.is_new()
+  claim result.runs(workload, number) and result.is_new() and result.donates() == donates
   claim result.is_steady() == workload.guests[number].is_steady()
 
   guest = workload.guests[number]
@@ -495,6 +514,9 @@ pub spec fn Vm.is_finished(self) -> Bool {
 pub fn Vm.shut_down(edit self, charged: Int) -> Results {
   proved require @is_sound() and @is_finished() and charged == @bill()
   claim result.is_settled(old @tenant.sheets.size, @duration) and result.charged == charged
+  claim every vcpu, sheet in result.sheets {
+    sheet.totals_at(@duration) == (old @tenant).sheets[vcpu].totals_at(@duration)
+  }
 
   for vcpu in 0..@cpus.size {
     invariant @kernel.is_sound() and @kernel.vcpus() == @cpus.size and @cpus.size == old @cpus.size

@@ -4,13 +4,14 @@
 set -eu
 
 # Takes a workload and its number of processors. Each one's times have to add up to its lifetime,
-# and each guest has to be charged what its processors ran.
+# and each guest has to be charged what its processors ran. There's always work for every core, so
+# none may be idle for a microsecond.
 check_books() {
   "$PROGRAM" --vcpus "$1" > report
   python3 - "$2" <<'PYTHON'
 import collections, sys
 
-_, guests, _, processors = open("report").read().replace(".", "").split("\n\n")
+heading, guests, _, processors = open("report").read().replace(".", "").split("\n\n")
 rows = [line.split() for line in processors.splitlines()[1:]]
 assert len(rows) == int(sys.argv[1])
 ran = collections.Counter()
@@ -19,6 +20,7 @@ for guest, _, running, stolen, halted, lifetime, spun in rows:
     assert int(spun) <= int(running)
     ran[guest] += int(running)
 assert ran == {row[0]: int(row[4]) for row in map(str.split, guests.splitlines()[1:])}
+assert sum(ran.values()) == int(heading.replace(",", "").split()[0]) * int(rows[0][5])
 PYTHON
 }
 
