@@ -58,37 +58,10 @@ pub type Machine {
       @is_using(core, turn.guest) and @next_time <= turn.ends <= @next_time + @slice
     }
   }
+
+  // The detached guests' turns are queued once each, in the order that they end.
   claim every ends in @turn_ends.items() { @payer(ends) is some(guest) and @is_detached(guest) }
   claim are_in_order(@turn_ends.items())
-
-pub spec fn Machine.is_detached(self, guest: Int) -> Bool { @vms.get(guest) is some(none) }
-
-// What has been taken from a guest's account, leaving out any time after the run's end.
-pub spec fn Machine.bill(self, guest: Int) -> Int { @host.bill(guest, @duration) }
-
-// Whether this guest's run is over, and it owes just what it has been charged.
-pub spec fn Machine.is_square_with(self, guest: Int, vm: Vm) -> Bool {
-  vm.runs(@workload, guest) and vm.is_finished() and vm.bill() == @bill(guest)
-}
-
-// The detached guests have been charged for just the turns in this schedule.
-pub spec fn Machine.has_scheduled(self, before: Machine, schedule: Schedule) -> Bool {
-  @detaches_like(before) and schedule.fits(@workload) and every guest: Int {
-    if @is_detached(guest) {
-      @bill(guest) == before.bill(guest) + schedule.cost(guest, @workload)
-    }
-  }
-}
-
-spec fn Machine.spares_detached(self, before: Machine) -> Bool {
-  @detaches_like(before) and every guest: Int {
-    if @is_detached(guest) { @bill(guest) == before.bill(guest) }
-  }
-}
-
-pub spec fn Machine.detaches_like(self, before: Machine) -> Bool {
-  every guest: Int { @is_detached(guest) == before.is_detached(guest) }
-}
 
 // The turns that detached guests start in a stretch of time.
 pub data Schedule {
@@ -96,31 +69,9 @@ pub data Schedule {
   until: Size = 0,              // The stretch's last microsecond.
 }
 
-pub spec fn Schedule.fits(self, workload: Workload) -> Bool {
-  @until <= workload.duration and every starts in @starts {
-    every start in starts {
-      instant.time(start) <= workload.duration and instant.core(start) < workload.cores
-    }
-  }
-}
-
-pub spec fn Schedule.cost(self, guest: Int, workload: Workload) -> Int {
-  if @starts.get(guest) is some(starts) {
-    cost_of(starts, workload.slice, workload.duration)
-  } else {
-    0
-  }
-}
-
-pub spec fn Schedule.is_empty(self) -> Bool {
-  every starts in @starts { starts.is_empty() }
-}
-
 pub fn Schedule.new(guests: Size) -> Schedule {
   Schedule { starts: List.filled_by(guests, _ => List<Instant>()) }
 }
-
-type Start = nothing | scheduled | made(Event)
 
 pub fn Machine.new(workload: Workload, donates: Bool, is_detached: [Bool]) -> Machine {
   claim identical(result.workload, workload)
@@ -233,6 +184,8 @@ inline fn Machine.advance(edit self) {
   @next_time = time
 }
 
+type Start = nothing | scheduled | made(Event)
+
 // Fills a free core, if a processor is waiting for one. That's an event if its guest is attached.
 inline fn Machine.start_turn(edit self, edit schedule: Schedule) -> Start {
   proved require schedule.fits(@workload)
@@ -339,4 +292,55 @@ pub fn Machine.shut_down(take self, take detached: List<(Size, Box<Vm>)>) -> Lis
   }
 
   results
+}
+
+// The rest of this file has the terms that the claims use.
+
+pub spec fn Machine.is_detached(self, guest: Int) -> Bool { @vms.get(guest) is some(none) }
+
+// What has been taken from a guest's account, leaving out any time after the run's end.
+pub spec fn Machine.bill(self, guest: Int) -> Int { @host.bill(guest, @duration) }
+
+// Whether this guest's run is over, and it owes just what it has been charged.
+pub spec fn Machine.is_square_with(self, guest: Int, vm: Vm) -> Bool {
+  vm.runs(@workload, guest) and vm.is_finished() and vm.bill() == @bill(guest)
+}
+
+// The detached guests have been charged for just the turns in this schedule.
+pub spec fn Machine.has_scheduled(self, before: Machine, schedule: Schedule) -> Bool {
+  @detaches_like(before) and schedule.fits(@workload) and every guest: Int {
+    if @is_detached(guest) {
+      @bill(guest) == before.bill(guest) + schedule.cost(guest, @workload)
+    }
+  }
+}
+
+spec fn Machine.spares_detached(self, before: Machine) -> Bool {
+  @detaches_like(before) and every guest: Int {
+    if @is_detached(guest) { @bill(guest) == before.bill(guest) }
+  }
+}
+
+pub spec fn Machine.detaches_like(self, before: Machine) -> Bool {
+  every guest: Int { @is_detached(guest) == before.is_detached(guest) }
+}
+
+pub spec fn Schedule.fits(self, workload: Workload) -> Bool {
+  @until <= workload.duration and every starts in @starts {
+    every start in starts {
+      instant.time(start) <= workload.duration and instant.core(start) < workload.cores
+    }
+  }
+}
+
+pub spec fn Schedule.cost(self, guest: Int, workload: Workload) -> Int {
+  if @starts.get(guest) is some(starts) {
+    cost_of(starts, workload.slice, workload.duration)
+  } else {
+    0
+  }
+}
+
+pub spec fn Schedule.is_empty(self) -> Bool {
+  every starts in @starts { starts.is_empty() }
 }

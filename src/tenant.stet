@@ -19,72 +19,6 @@ pub type Tenant {
     if @candidates.has(vcpu) { @waiting.has(vcpu) }
   }
 
-// What the guest owes for the time up to `end`: all that its processors have run, and the rest of
-// their turns.
-pub spec fn Tenant.bill(self, end: Int) -> Int { @sheets.sum(sheet => paid_time(sheet, end)) }
-
-spec fn paid_time(sheet: Timesheet, end: Int) -> Int {
-  sheet.running
-    + if sheet.state is :running(turn_ends) { min(turn_ends, end) - sheet.age } else { 0 }
-}
-
-// The guest had a core until `from`, and now has it until `to`.
-pub spec fn Tenant.has_billed(self, before: Tenant, from: Int, to: Int) -> Bool {
-  every end: Size {
-    if end >= min(from, to) {
-      @bill(end) == before.bill(end) + min(to, end) - min(from, end)
-    }
-  }
-}
-
-// The books of a guest whose processors have all lived for this long.
-pub spec fn is_settled(sheets: [Timesheet], charged: Int, lifetime: Int) -> Bool {
-  charged == sheets.sum(sheet => sheet.running)
-    and every sheet in sheets { sheet.running + sheet.waiting + sheet.halted == lifetime }
-}
-
-pub spec fn Tenant.waiting_count(self) -> Int { @sheets.count(sheet => sheet.state is :waiting) }
-
-// One processor has changed its state at this time, and the others carry on as they were.
-pub spec fn Tenant.has_moved(self, before: Tenant, vcpu: Int, now: Int) -> Bool {
-  @continues(before, now)
-    and every other in 0..@sheets.size { other == vcpu or @sheets[other] == before.sheets[other] }
-}
-
-// All of the time up to now is booked as it would have been with no change.
-pub spec fn Tenant.continues(self, before: Tenant, now: Int) -> Bool {
-  @sheets.size == before.sheets.size
-    and every vcpu, sheet in @sheets { sheet.totals_at(now) == before.sheets[vcpu].totals_at(now) }
-}
-
-// The other candidates are as they were, and so is their order.
-pub spec fn Tenant.has_marked(self, before: Tenant, vcpu: Int, is_candidate: Bool) -> Bool {
-  @candidates.cursor == before.candidates.cursor and every other: Int {
-    @candidates.has(other)
-      == if other == vcpu { is_candidate } else { before.candidates.has(other) }
-  }
-}
-
-// The next candidate has taken over the spinner's turn, and no other processor is affected.
-pub spec fn Tenant.has_donated(self, before: Tenant, spinner: Int, sibling: Int) -> Bool {
-  before.candidates.is_next(sibling)
-    and @candidates.cursor == sibling + 1
-    and (every vcpu: Int {
-      @candidates.has(vcpu) == (vcpu != sibling and before.candidates.has(vcpu))
-    })
-    and 0 <= spinner < @sheets.size
-    and @sheets.size == before.sheets.size
-    and every vcpu, sheet in @sheets {
-      if vcpu == spinner {
-        sheet.state is :waiting
-      } else if vcpu == sibling {
-        sheet.state == before.sheets[spinner].state
-      } else {
-        sheet == before.sheets[vcpu]
-      }
-    }
-}
-
 pub fn Tenant.new(vcpus: Count) -> Tenant {
   claim every end: Size { result.bill(end) == 0 }
 
@@ -180,16 +114,84 @@ pub fn Tenant.shut_down(edit self, now: Size) {
   }
 }
 
-spec fn Tenant.has_no_turn_ending_before(self, now: Int) -> Bool {
-  every sheet in @sheets {
-    if sheet.state is :running(ends) { now <= ends }
-  }
-}
-
 fn Tenant.line_up(edit self, vcpu: Size, now: Size) {
   proved require @sheets.get(vcpu) is some(sheet)
     and (sheet.state is :halted or sheet.state == :running(now))
 
   @sheets[vcpu].enter(:waiting, now)
   @waiting.add(vcpu)
+}
+
+// The rest of this file has the terms that the claims use.
+
+// What the guest owes for the time up to `end`: all that its processors have run, and the rest of
+// their turns.
+pub spec fn Tenant.bill(self, end: Int) -> Int { @sheets.sum(sheet => paid_time(sheet, end)) }
+
+spec fn paid_time(sheet: Timesheet, end: Int) -> Int {
+  sheet.running
+    + if sheet.state is :running(turn_ends) { min(turn_ends, end) - sheet.age } else { 0 }
+}
+
+// The guest had a core until `from`, and now has it until `to`.
+pub spec fn Tenant.has_billed(self, before: Tenant, from: Int, to: Int) -> Bool {
+  every end: Size {
+    if end >= min(from, to) {
+      @bill(end) == before.bill(end) + min(to, end) - min(from, end)
+    }
+  }
+}
+
+// The books of a guest whose processors have all lived for this long.
+pub spec fn is_settled(sheets: [Timesheet], charged: Int, lifetime: Int) -> Bool {
+  charged == sheets.sum(sheet => sheet.running)
+    and every sheet in sheets { sheet.running + sheet.waiting + sheet.halted == lifetime }
+}
+
+pub spec fn Tenant.waiting_count(self) -> Int { @sheets.count(sheet => sheet.state is :waiting) }
+
+// One processor has changed its state at this time, and the others carry on as they were.
+pub spec fn Tenant.has_moved(self, before: Tenant, vcpu: Int, now: Int) -> Bool {
+  @continues(before, now)
+    and every other in 0..@sheets.size { other == vcpu or @sheets[other] == before.sheets[other] }
+}
+
+// All of the time up to now is booked as it would have been with no change.
+pub spec fn Tenant.continues(self, before: Tenant, now: Int) -> Bool {
+  @sheets.size == before.sheets.size
+    and every vcpu, sheet in @sheets { sheet.totals_at(now) == before.sheets[vcpu].totals_at(now) }
+}
+
+// The other candidates are as they were, and so is their order.
+pub spec fn Tenant.has_marked(self, before: Tenant, vcpu: Int, is_candidate: Bool) -> Bool {
+  @candidates.cursor == before.candidates.cursor and every other: Int {
+    @candidates.has(other)
+      == if other == vcpu { is_candidate } else { before.candidates.has(other) }
+  }
+}
+
+// The next candidate has taken over the spinner's turn, and no other processor is affected.
+pub spec fn Tenant.has_donated(self, before: Tenant, spinner: Int, sibling: Int) -> Bool {
+  before.candidates.is_next(sibling)
+    and @candidates.cursor == sibling + 1
+    and (every vcpu: Int {
+      @candidates.has(vcpu) == (vcpu != sibling and before.candidates.has(vcpu))
+    })
+    and 0 <= spinner < @sheets.size
+    and @sheets.size == before.sheets.size
+    and every vcpu, sheet in @sheets {
+      if vcpu == spinner {
+        sheet.state is :waiting
+      } else if vcpu == sibling {
+        sheet.state == before.sheets[spinner].state
+      } else {
+        sheet == before.sheets[vcpu]
+      }
+    }
+}
+
+spec fn Tenant.has_no_turn_ending_before(self, now: Int) -> Bool {
+  every sheet in @sheets {
+    if sheet.state is :running(ends) { now <= ends }
+  }
 }

@@ -32,94 +32,6 @@ pub type Vm {
 // What the host hears of an event.
 pub type Notice = wakes | changes(vcpu: Size, change: Change)
 
-pub spec fn Vm.runs(self, workload: Workload, guest: Int) -> Bool {
-  @is_sound()
-    and @slice == workload.slice
-    and @duration == workload.duration
-    and workload.guests.get(guest) is some(own)
-    and own.vcpus == @tenant.sheets.size
-}
-
-pub spec fn Vm.donates(self) -> Bool { @spin_window is not none }
-
-pub spec fn Vm.is_steady(self) -> Bool { @kernel.is_steady() }
-
-// What the guest owes for the turns that it has started.
-pub spec fn Vm.bill(self) -> Int { @tenant.bill(@duration) }
-
-pub spec fn Vm.is_new(self) -> Bool {
-  @bill() == 0 and @tenant.waiting_count() == 0 and every vcpu: Int { @turn(vcpu) is none }
-}
-
-// When the processor's turn ends, and on which core. It's none if the processor isn't running.
-pub spec fn Vm.turn(self, vcpu: Int) -> Instant? {
-  if (try @tenant.sheets.get(vcpu)).state is :running(_) {
-    @cpus.get(vcpu)?.turn_ends
-  } else {
-    none
-  }
-}
-
-// Only this processor's turn has changed, and this many more processors are waiting.
-pub spec fn Vm.has_changed(
-  self,
-  before: Vm,
-  vcpu: Int?,
-  turn: Instant?,
-  more_waiting: Int,
-) -> Bool {
-  @tenant.waiting_count() == before.tenant.waiting_count() + more_waiting and every other: Int {
-    @turn(other) == if other == vcpu { turn } else { before.turn(other) }
-  }
-}
-
-// The notice tells all that has happened to the guest's turns.
-pub spec fn Vm.has_done(self, before: Vm, notice: Notice?, now: Instant) -> Bool {
-  match notice {
-    none => @has_changed(before, none, none, 0)
-    some(:wakes) => @has_changed(before, none, none, 1)
-    some(:changes(_, :starts)) => false
-    some(:changes(vcpu, :halts)) =>
-      before.turn(vcpu) is not none and @has_changed(before, vcpu, none, 0)
-    some(:changes(vcpu, :is_preempted)) =>
-      before.turn(vcpu) == now and @has_changed(before, vcpu, none, 1)
-    some(:changes(vcpu, :donates(sibling, _))) => @has_donated(before, vcpu, sibling)
-  }
-}
-
-// Only a halt changes the bill, by the rest of that processor's turn.
-pub spec fn Vm.refund(self, notice: Notice?, now: Instant) -> Int {
-  some(:changes(vcpu, :halts)) = notice else return 0
-  ends = @turn(vcpu) else return 0
-  min(instant.time(ends), @duration) - instant.time(now)
-}
-
-// The sibling is on the spinner's core until the same time, and every other core is left alone.
-pub spec fn Vm.has_donated(self, before: Vm, spinner: Int, sibling: Int) -> Bool {
-  before.turn(spinner) is not none
-    and before.turn(sibling) is none
-    and @turn(sibling) == before.turn(spinner)
-    and @turn(spinner) is none
-    and @tenant.waiting_count() == before.tenant.waiting_count()
-    and every other: Int {
-      other == spinner or other == sibling or @turn(other) == before.turn(other)
-    }
-}
-
-// The candidates, and so each guess, follow from the notices and the processors' modes alone.
-spec fn Vm.has_guessed_blindly(self, before: Vm, notice: Notice?) -> Bool {
-  match notice {
-    some(:changes(vcpu, :donates(sibling, _))) => @tenant.has_donated(before.tenant, vcpu, sibling)
-    some(:changes(vcpu, :is_preempted)) => @tenant.has_marked(
-      before.tenant,
-      vcpu,
-      @spin_window is not none and @kernel.is_in_kernel_mode(vcpu),
-    )
-    some(:changes(vcpu, _)) => @tenant.has_marked(before.tenant, vcpu, false)
-    else => identical(@tenant.candidates, before.tenant.candidates)
-  }
-}
-
 // The rules that a sound Vm keeps. A new one is sound, and every event and turn leaves it so.
 pub proof fn keeps_the_rules(vm: Vm, vcpu: Size) {
   require vm.is_sound(), vcpu < vm.tenant.sheets.size
@@ -452,6 +364,8 @@ fn Vm.exit_on_spin(edit self, vcpu: Size, now: Instant) -> Change? {
 
   is_hit = score_guess(edit @guesses, @kernel, vcpu, sibling)
   @pause(vcpu, now)
+  prove @agrees_on(vcpu)
+  prove every other in 0..@cpus.size { other == vcpu or other == sibling or @agrees_on(other) }
   @resume(sibling, now, @cpus[vcpu].turn_ends)
   :donates(sibling, is_hit)
 }
@@ -481,6 +395,19 @@ inline fn Vm.pause(edit self, vcpu: Size, now: Instant) {
   proved require @kernel.is_sound()
     and @kernel.status(vcpu).turn_ends() is not none
     and @deadlines.due(vcpu) is not none
+  claim @kernel.is_sound() and @kernel.has_changed_only(old @kernel, vcpu)
+  claim @kernel.status(vcpu) is :paused(holds)
+    and not (holds and (old @kernel).status(vcpu) is :spins(_, _))
+  claim @deadlines.has_set(old @deadlines, vcpu, none) and @keeps_turn_ends(old self, none)
+  claim every other, cpu in @cpus {
+    cpu.spinning_since == if other == vcpu { none } else { (old @cpus)[other].spinning_since }
+  }
+
+  claim every other: Int {
+    if @unwatched.has(other) { (old @unwatched).has(other) }
+  }
+
+  claim if @donates() and (old @cpus)[vcpu].spinning_since is not none { @is_still(vcpu) }
 
   @stop_spinning(vcpu, now)
   @kernel.pause(vcpu, now)
@@ -536,5 +463,95 @@ pub fn Vm.shut_down(edit self, charged: Int) -> Results {
     charged,
     rounds: @kernel.rounds(),
     guesses: @guesses,
+  }
+}
+
+// The rest of this file has the terms that the claims use.
+
+pub spec fn Vm.runs(self, workload: Workload, guest: Int) -> Bool {
+  @is_sound()
+    and @slice == workload.slice
+    and @duration == workload.duration
+    and workload.guests.get(guest) is some(own)
+    and own.vcpus == @tenant.sheets.size
+}
+
+pub spec fn Vm.donates(self) -> Bool { @spin_window is not none }
+
+pub spec fn Vm.is_steady(self) -> Bool { @kernel.is_steady() }
+
+// What the guest owes for the turns that it has started.
+pub spec fn Vm.bill(self) -> Int { @tenant.bill(@duration) }
+
+pub spec fn Vm.is_new(self) -> Bool {
+  @bill() == 0 and @tenant.waiting_count() == 0 and every vcpu: Int { @turn(vcpu) is none }
+}
+
+// When the processor's turn ends, and on which core. It's none if the processor isn't running.
+pub spec fn Vm.turn(self, vcpu: Int) -> Instant? {
+  if (try @tenant.sheets.get(vcpu)).state is :running(_) {
+    @cpus.get(vcpu)?.turn_ends
+  } else {
+    none
+  }
+}
+
+// Only this processor's turn has changed, and this many more processors are waiting.
+pub spec fn Vm.has_changed(
+  self,
+  before: Vm,
+  vcpu: Int?,
+  turn: Instant?,
+  more_waiting: Int,
+) -> Bool {
+  @tenant.waiting_count() == before.tenant.waiting_count() + more_waiting and every other: Int {
+    @turn(other) == if other == vcpu { turn } else { before.turn(other) }
+  }
+}
+
+// The notice tells all that has happened to the guest's turns.
+pub spec fn Vm.has_done(self, before: Vm, notice: Notice?, now: Instant) -> Bool {
+  match notice {
+    none => @has_changed(before, none, none, 0)
+    some(:wakes) => @has_changed(before, none, none, 1)
+    some(:changes(_, :starts)) => false
+    some(:changes(vcpu, :halts)) =>
+      before.turn(vcpu) is not none and @has_changed(before, vcpu, none, 0)
+    some(:changes(vcpu, :is_preempted)) =>
+      before.turn(vcpu) == now and @has_changed(before, vcpu, none, 1)
+    some(:changes(vcpu, :donates(sibling, _))) => @has_donated(before, vcpu, sibling)
+  }
+}
+
+// Only a halt changes the bill, by the rest of that processor's turn.
+pub spec fn Vm.refund(self, notice: Notice?, now: Instant) -> Int {
+  some(:changes(vcpu, :halts)) = notice else return 0
+  ends = @turn(vcpu) else return 0
+  min(instant.time(ends), @duration) - instant.time(now)
+}
+
+// The sibling is on the spinner's core until the same time, and every other core is left alone.
+pub spec fn Vm.has_donated(self, before: Vm, spinner: Int, sibling: Int) -> Bool {
+  before.turn(spinner) is not none
+    and before.turn(sibling) is none
+    and @turn(sibling) == before.turn(spinner)
+    and @turn(spinner) is none
+    and @tenant.waiting_count() == before.tenant.waiting_count()
+    and every other: Int {
+      other == spinner or other == sibling or @turn(other) == before.turn(other)
+    }
+}
+
+// The candidates, and so each guess, follow from the notices and the processors' modes alone.
+spec fn Vm.has_guessed_blindly(self, before: Vm, notice: Notice?) -> Bool {
+  match notice {
+    some(:changes(vcpu, :donates(sibling, _))) => @tenant.has_donated(before.tenant, vcpu, sibling)
+    some(:changes(vcpu, :is_preempted)) => @tenant.has_marked(
+      before.tenant,
+      vcpu,
+      @spin_window is not none and @kernel.is_in_kernel_mode(vcpu),
+    )
+    some(:changes(vcpu, _)) => @tenant.has_marked(before.tenant, vcpu, false)
+    else => identical(@tenant.candidates, before.tenant.candidates)
   }
 }
