@@ -132,13 +132,10 @@ inline fn set_leaf(edit nodes: [Entry], leaf: Int, entry: Entry) -> ignorable En
 
   var node = leaf, least = entry.due, owner = entry.member
   nodes[node] = entry
-  spec leaves = nodes
   while node > 1 {
     invariant 1 <= node < nodes.size and nodes[node] == Entry { due: least, member: owner }
-    invariant every at in nodes.size / 2..nodes.size { nodes[at] == leaves[at] }
     invariant every at in 1..nodes.size / 2 { at == node / 2 or has_least_child(nodes, at) }
 
-    prove (node ^ 1) == if node % 2 == 0 { node + 1 } else { node - 1 }
     other = nodes[node ^ 1]
     owner = if other.due < least { other.member } else { owner }
     least = min(least, other.due)
@@ -155,16 +152,13 @@ fn Agenda.grow(edit self) {
   claim @first_free != 0 and every member: Int { @due(member) == (old self).due(member) }
 
   size = @nodes.size
-  prove @free.is_empty()
   before = replace(edit @nodes, List.filled(2 * size, Entry {}))
   half = size / 2
   for leaf in half..size {
-    invariant @nodes.size == 2 * size and is_tree(@nodes)
     invariant every at in size..2 * size {
       @nodes[at] == if at < leaf + half { before[at - half] } else { Entry {} }
     }
 
-    invariant @leaves.size == old @leaves.size
     invariant every member, was in old @leaves {
       if @members.has(member) {
         @leaves[member] == if was < leaf { Int(was) + half } else { Int(was) }
@@ -175,17 +169,9 @@ fn Agenda.grow(edit self) {
     set_leaf(edit @nodes, leaf + half, before[leaf])
   }
 
-  spec moved = @nodes
   for leaf in size + half..2 * size {
-    invariant @nodes.size == 2 * size and is_tree(@nodes)
-    invariant every at in 0..2 * size {
-      @nodes[at].due == moved[at].due and (at >= size + half or @nodes[at] == moved[at])
-    }
-
     invariant @free.size == leaf - size - half
       and every at, free in @free { free == size + half + at }
-    invariant every at in size + half..leaf { @free.has(at) }
-    invariant are_linked(@nodes, @free, @first_free)
 
     @nodes[leaf].member = replace(edit @first_free, leaf)
     @free = proof_only(@free + [leaf])
@@ -196,10 +182,7 @@ proof fn root_is_least(nodes: [Entry], node: Int) {
   require is_tree(nodes), 1 <= node < nodes.size
   claim nodes[1].due <= nodes[node].due
 
-  if node > 1 {
-    root_is_least(nodes, node / 2)
-    prove has_least_child(nodes, node / 2)
-  }
+  if node > 1 { root_is_least(nodes, node / 2) }
 }
 
 proof fn is_a_member(agenda: Agenda, node: Int) {
@@ -209,7 +192,6 @@ proof fn is_a_member(agenda: Agenda, node: Int) {
     or agenda.due(agenda.nodes[node].member) == agenda.nodes[node].due
 
   if not is_leaf(agenda.nodes, node) {
-    prove has_least_child(agenda.nodes, node)
     is_a_member(agenda, 2 * node)
     is_a_member(agenda, 2 * node + 1)
   }

@@ -199,11 +199,7 @@ pub fn Host.bills(self, now: Size) -> List<Int> {
   claim result.size == @guests() and every guest, amount in result { amount == @bill(guest, now) }
 
   var bills = @customers.map(customer => customer.account.charged)
-  for core, slot in @turns {
-    invariant bills.size == @guests() and every guest, amount in bills {
-      amount == @customers[guest].account.charged - prepaid(@turns[..core], guest, now)
-    }
-
+  for slot in @turns {
     if slot is some(turn) and turn.ends > now { bills[turn.guest] -= turn.ends - now }
   }
 

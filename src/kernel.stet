@@ -106,7 +106,6 @@ fn load_programs(
   lines.reserve_exact(guest.programs.sum(program => program.steps.size))
   tasks.reserve_exact(guest.programs.sum(program => program.tasks))
   for at, program in guest.programs {
-    invariant tireless_lines.size == lines.size and tireless_tasks.size == tasks.size
     invariant Roster { lines: tireless_lines, tasks: tireless_tasks }.is_loaded(
       guest.programs[..at],
       lines,

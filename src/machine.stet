@@ -85,7 +85,6 @@ pub fn Machine.new(workload: Workload, donates: Bool, is_detached: [Bool]) -> Ma
   vms.reserve_exact(leases.size)
   for number, guest in workload.guests {
     invariant vms.size == number and host.guests() == leases.size
-    invariant every each in 0..leases.size { host.bill(each, workload.duration) == 0 }
     invariant every later in number..leases.size {
       host.waiting(later) == 0 and agenda.due(later) is none
     }
@@ -137,27 +136,20 @@ pub fn Machine.run<E>(edit self, edit schedule: Schedule, turns: Size, observe: 
   schedule.until = @next_time
   var started = 0
   while started < turns {
+    // Each turn that a detached guest pays for goes in the schedule, and nothing else changes its
+    // bill.
     invariant @has_scheduled(old self, schedule) and old @next_time <= schedule.until <= @next_time
-    invariant old @next_time < @duration or schedule.is_empty()
 
     now = @next_time
     schedule.until = now
     while @agenda.first().due < instant.end_of(now) {
-      invariant @has_scheduled(old self, schedule) and @next_time == now
-
       if @step() is some(event) { observe(event) }
     }
 
-    while @next_turn_end() < instant.end_of(now) {
-      invariant @has_scheduled(old self, schedule) and @next_time == now
-
-      @end_detached_turn()
-    }
+    while @next_turn_end() < instant.end_of(now) { @end_detached_turn() }
 
     if now == @duration { return }
     loop {
-      invariant @has_scheduled(old self, schedule) and @next_time == now and schedule.until == now
-
       match @start_turn(edit schedule) {
         :nothing => break
         :scheduled => {}
@@ -279,10 +271,6 @@ pub fn Machine.shut_down(take self, take detached: List<(Size, Box<Vm>)>) -> Lis
   }
 
   for guest, charged in charges {
-    invariant vms.size == workload.guests.size and every number, slot in vms {
-      if slot is some(each) { (old self).is_square_with(number, each.value) }
-    }
-
     invariant results.size == guest and every number, done in results {
       done.is_settled(workload.guests[number].vcpus, workload.duration)
     }

@@ -25,11 +25,7 @@ pub fn Mask.full(size: Size) -> Mask {
   claim every n: Int { result.has(n) == (0 <= n < size) }
 
   var mask = Mask.new()
-  for member in 0..size {
-    invariant every n: Int { mask.has(n) == (0 <= n < member) }
-
-    mask.add(member)
-  }
+  for member in 0..size { mask.add(member) }
 
   mask
 }

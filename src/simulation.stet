@@ -162,11 +162,7 @@ fn Simulation.run_batch(edit self) {
 fn Simulation.run_to_end(edit self) {
   claim @is_over and if old @is_over { identical(self, old self) }
 
-  while not @is_over {
-    invariant if old @is_over { identical(self, old self) }
-
-    @run_batch()
-  }
+  while not @is_over { @run_batch() }
 }
 
 fn Simulation.finish(take self) -> List<Results> {

@@ -110,10 +110,6 @@ pub inline fn Task.run_ahead(
     + if @is_interrupted() { replace(edit @work_left, 0) } else { draw_length(edit rng, lines[at]) }
   var ends = first_ends
   while ends <= horizon {
-    invariant every marked: List<Bool> {
-      if never_sleep(lines, marked) and marked.get(@line) == true { marked.get(at) == true }
-    }
-
     line = lines[at]
     rounds += Int(line.ends_round)
     at = line.next

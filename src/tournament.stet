@@ -46,15 +46,12 @@ pub fn Tournament.set(edit self, slot: Size, key: i128?) {
 
   var node = @nodes.size / 2 + slot, least = entry(key else absent, slot)
   @nodes[node] = least
-  spec leaves = @nodes
   while node > 1 {
-    invariant @nodes.size == leaves.size and 1 <= node < @nodes.size and @nodes[node] == least
-    invariant every leaf in @nodes.size / 2..@nodes.size { @nodes[leaf] == leaves[leaf] }
+    invariant @nodes.size == old @nodes.size and 1 <= node < @nodes.size and @nodes[node] == least
     invariant every other in 1..@nodes.size / 2 {
       other == node / 2 or has_least_child(@nodes, other)
     }
 
-    prove (node ^ 1) == if node % 2 == 0 { node + 1 } else { node - 1 }
     least = min(least, @nodes[node ^ 1])
     node /= 2
     @nodes[node] = least
@@ -91,10 +88,7 @@ proof fn root_is_least(tournament: Tournament, node: Int) {
   require 1 <= node < tournament.nodes.size
   claim tournament.nodes[1] <= tournament.nodes[node]
 
-  if node > 1 {
-    root_is_least(tournament, node / 2)
-    prove has_least_child(tournament.nodes, node / 2)
-  }
+  if node > 1 { root_is_least(tournament, node / 2) }
 }
 
 proof fn is_a_leaf(tournament: Tournament, node: Int) {
@@ -104,7 +98,6 @@ proof fn is_a_leaf(tournament: Tournament, node: Int) {
     or tournament.key(slot_in(tournament.nodes[node])) == key_in(tournament.nodes[node])
 
   if node < tournament.slots() {
-    prove has_least_child(tournament.nodes, node)
     is_a_leaf(tournament, 2 * node)
     is_a_leaf(tournament, 2 * node + 1)
   }

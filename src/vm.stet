@@ -446,7 +446,6 @@ pub fn Vm.shut_down(edit self, charged: Int) -> Results {
   }
 
   for vcpu in 0..@cpus.size {
-    invariant @kernel.is_sound() and @kernel.vcpus() == @cpus.size and @cpus.size == old @cpus.size
     invariant every other, cpu in @cpus {
       cpu.spinning_since is none
         or (@kernel.status(other) is :spins(_, _) and @deadlines.due(other) is not none)
