@@ -91,31 +91,56 @@ are simulated in parallel. Those that halt run on one thread with the host, as a
 
 ## What's proved, and what's tested
 
-Proved, for every run that finishes:
+The proofs are about every run that finishes, with any options. The numbers are the rules' in NOTES.md.
+A *steady* guest has a task that never sleeps for each processor that it can use. Those are the guests
+that run in parallel, apart from the host.
 
-- In a simulation's results, each processor's running, waiting and halted times add up exactly to
-  the run's duration, and each guest is charged exactly its processors' running time, donated turns
-  included. That the host's account took that same amount is checked at the end of every run. That
-  each moment goes to the right one of the three, and into the right cell of the printed report, is
-  only tested.
-- When the host donates a turn, it goes to a waiting candidate of the same guest, on the same core,
-  and ends when it would have, at no further charge. Asked about a spinner, the host declines only if
-  that guest has no candidate. That it's asked at the right moments is only tested.
-- A mask gives its next member in turn, and overlooks none.
+1. **Times add up.** Proved: the results have every guest and every processor, and each processor's
+   running, waiting and halted times add up exactly to the run's duration. After every event, its
+   timesheet says running just when its kernel has it on a core, and halted just when it has no task.
+   The time up to each event is booked to the state that it was spent in. No turn is overrun. Only
+   tested: that tasks sleep and wake at the right times, and that each number is printed in its cell.
+2. **A town pays for what it ran.** Proved: what the host takes from a guest's credit account, less
+   refunds, is exactly that guest's running time, donated turns included. A donated turn goes to a
+   waiting sibling, on the same core, and ends when it would have. It changes nobody's credits, no
+   other guest and no other core.
+3. **The host doesn't read locks.** Proved: each guess is the next member of the guest's candidate
+   mask. A processor joins the mask just when its turn runs out in kernel mode, and leaves when it
+   runs. That mode is the same for a holder, a spinner and a system call. The compiler checks that the
+   host's code can't call a kernel (package.stet), and that only the function that scores a guess asks
+   a kernel for a lock's holder (src/main.stet). Only tested: that moving a lock between siblings
+   leaves every event the same, with its time.
+4. **No core is shared, or idle while a processor waits.** Proved: time never passes while the host
+   has a free core and counts a waiting processor. For a guest that runs with the host, that count is
+   right, each running processor has a core to itself, and each core that the host has given it has
+   one of its processors. That covers all guests under `--trace`. For a steady guest that runs apart,
+   those three are only tested, by getting the same results both ways.
+5. **Shares go by weight.** Proved: a turn goes to the waiting guest with the most credit for its
+   weight, in whole awards, and costs a slice. Awards are made only when no waiting guest has credit.
+   No guest is ever a whole turn in debt, and its savings are cut to its limit whenever a processor
+   joins the host's line. Only tested: the exact limit, the shares that result, and the longest wait
+   that NOTES.md gives.
+6. **No paused holder is overlooked.** Proved, when donations are on: a processor that's paused partway
+   through holding a lock is a candidate, and a task never leaves its processor with a lock.
+   Candidates are tried in turn, and the host declines only if there are none. A spinner's exits are
+   skipped only while there's no candidate, and once there is one, its next exit is set within a
+   window. Only tested: that a lock has one holder, and the counts of exits, hits and spinning time.
+7. **The same workload gives the same report.** Only tested. The large office's output is pinned to
+   the byte, on one thread and on several.
+
+Also proved:
+
+- A steady guest never halts a processor.
+- An `Instant` keeps its time, its core and its order, for all the numbers that a workload allows.
+- The masks, the agendas of events and the ranking of guests give the member that's next.
 - The workload reader's own indexes and conversions are in range, whatever the file holds.
 
-Checked by the compiler (package.stet): the host's code can't call a guest's kernel, locks or tasks,
-and the code that donates a turn can't call the code that keeps credits. Only src/vm.stet calls both
-sides. That it tells the host nothing about locks is tested, by moving a lock between two siblings and
-getting the same guess.
+Checked as it runs: time never goes backward, no sum overflows, indexes are in range, and a guest that's
+given a turn has a processor waiting. The proofs rely on those checks, and a run that broke one would
+stop with a panic. That none does is only tested, up to the largest numbers that a workload allows.
 
-Only tested:
+The rest of the simulation is only tested. On generated workloads, with up to 130 cores, it has to
+agree event for event with a plain model that steps through every microsecond. Running guests in
+parallel, or both ways at once for `--compare`, has to give the same results.
 
-- Everything else in the simulation. On generated workloads it has to agree, event for event, with a
-  plain model that steps through every microsecond. The model also checks that no core is idle while
-  a processor waits, that a lock has one holder, and that a paused holder is always a candidate.
-- Running guests in parallel, or both ways at once for `--compare`, gives the same results. The large
-  office's output is pinned to the byte, on one thread and on several.
-- Busy guests get their shares by weight, and gain nothing by spinning or halting. What an idle
-  guest can save up is limited.
-- The largest numbers that a workload allows, and that two runs print the same report.
+`stet prove --list-claims` lists the claims. The invariants behind them are in src/proofs/.
