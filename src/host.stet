@@ -34,6 +34,8 @@ pub type Host {
     customer.account.balance(@awards) > -@slice * account.microsecond_price
   }
 
+  claim every method except [start_turn] { @awards == old @awards }
+
   // The mask and the ranking are never stale.
   claim every core: Int {
     @free_cores.has(core) == (0 <= core < @turns.size and @turns[core] is none)
@@ -106,13 +108,16 @@ pub inline fn Host.wake(edit self, guest: Size) {
   claim @has_lined_up(old self, guest, 1) and @has_billed(old self, guest, 0, 0)
 
   // It joins the line with no more savings than its limit.
-  claim @awards - @customers[guest].account.awards_used
-    <= (old @customers)[guest].account.savings_limit
+  claim @is_within_limit(guest)
 
   edit customer = @customers[guest]
   customer.waiting += 1
   has_lost_savings = customer.account.limit_savings(@awards)
   if has_lost_savings or customer.waiting == 1 { @ranking.set(guest, customer.rank()) }
+}
+
+spec fn Host.is_within_limit(self, guest: Int) -> Bool {
+  @awards - @customers[guest].account.awards_used <= @customers[guest].account.savings_limit
 }
 
 pub fn Host.wake_all(edit self, guest: Size, vcpus: Size) {
@@ -176,6 +181,7 @@ spec fn Host.is_first_in_line(self, guest: Int) -> Bool {
 pub fn Host.preempt(edit self, core: Size) {
   claim @turns == (old @turns).with_item_at(core, none)
   claim (old @turns)[core] is some(turn) and @has_lined_up(old self, turn.guest, 1)
+  claim (old @turns)[core] is some(turn) and @is_within_limit(turn.guest)
   claim (old @turns)[core] is some(turn) and @has_billed(old self, turn.guest, turn.ends, turn.ends)
 
   @wake(@free(core).guest)
