@@ -83,7 +83,7 @@ carries on.
     examples/large-office.py | ./vcredit --compare
 
 simulates a minute of 100 towns, with 900 processors on 128 cores, both ways. It takes about 0.3 s on
-four cores or 1 s on one (`STET_CORES=1`), and 3.3 MB, of which 1.9 MB is the program's own file.
+four cores or 1 s on one (`STET_CORES=1`), and 3.4 MB, of which 1.9 MB is the program's own file.
 
 The simulation jumps from event to event, and runs each processor ahead to the next thing that a
 sibling could see. A guest whose processors never halt can't affect the others' turns, so such guests

@@ -394,7 +394,8 @@ fn savers_workload(seed: u64) -> Text {
     vcpus = [1, 2, 8, 64, 150][rng.below(5)]
     nap = ["", ", sleep 1us, compute 1us..9us".repeat(20), ", lock x 1s"][rng.below(3)]
     text += "guest g{guest} vcpus {vcpus} weight {weights[rng.below(7)]}\n"
-    text += "tasks {vcpus}: sleep {300 * slice}us..{300 * slice + rng.below(20)}us{nap}, compute 1s\n"
+    asleep = "{300 * slice}us..{300 * slice + rng.below(20)}us"
+    text += "tasks {vcpus}: sleep {asleep}{nap}, compute 1s\n"
   }
 
   text
