@@ -381,6 +381,19 @@ test "a large guest that has slept keeps a small one waiting for most of the lim
   expect longest_wait(workload) == wait and wait_limit(workload, 0) == limit
 }
 
+test "a sleeper's processors beyond the cores don't lengthen its neighbor's wait" {
+  vcpus = each(2, 64, 1024, 65_536)
+  workload = parser.parse("""
+    cores 2
+    duration 40s
+    guest small
+      tasks 1: compute 1s
+    guest big vcpus {vcpus}
+      tasks {vcpus}: sleep 20s, compute 20s
+    """)
+  expect longest_wait(workload) == 20_000
+}
+
 // A busy guest, and others that save up while they sleep, and then wake at about the same time.
 // Some go on to halt in each turn, for the refunds.
 fn savers_workload(seed: u64) -> Text {
