@@ -72,11 +72,11 @@ pub fn Host.new(cores: Count, slice: Span, leases: [Lease]) -> Host {
     result.waiting(guest) == 0 and every end: Size { result.bill(guest, end) == 0 }
   }
 
-  // A guest can save up a turn for each of its processors and each guest, at most.
+  // A guest can save up a turn for each guest, on each core that it can be on at once, at most.
   claim every guest, lease in leases {
     result.customers[guest].account.weight == lease.weight
       and (result.customers[guest].account.savings_limit - 1) * lease.weight
-        < lease.vcpus * leases.size * slice * account.microsecond_price
+        < min(lease.vcpus, cores) * leases.size * slice * account.microsecond_price
   }
 
   lightest = leases.map(lease => lease.weight).min() else panic("a workload has a guest")

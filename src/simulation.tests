@@ -420,6 +420,16 @@ test "whatever the others have saved, no guest waits for longer than its limit" 
   expect longest_wait(workload) <= wait_limit(workload, 0)
 }
 
+// Savings last for a turn on each core for each guest, at most. A neighbor's refunds, its debt and
+// its rounding add a little to that. Only its weight can add more, and its size can't.
+test "however large the others are, a guest's wait is limited by the weights" (seed: u64) {
+  set_time_limit(120s)
+  workload = parser.parse(savers_workload(seed))
+  guests = workload.guests[..]
+  turns = guests[1..].sum(other => guests.size + 2 + other.weight.ceil_div(guests[0].weight))
+  expect longest_wait(workload) <= (turns + 1) * workload.slice + 2 * guests.size
+}
+
 const office: [u8] = embed "../examples/office.txt"
 
 test "in the example, donations end nearly all stalls, and cost the other towns nothing" {
