@@ -3,11 +3,6 @@
 ## Open questions
 SPEC.md is a brief, so these were decided here.
 
-- **Should a guest save up for more processors than there are cores?** Today it does, so the wait in
-  rule 5 grows with the other guests' sizes. On 2 cores, a guest with 64 processors that has been
-  asleep keeps a busy neighbor of equal weight waiting for 330 ms, and one with 1,024 for 5.1 s.
-  Counting no more processors than cores would cut both to a few turns. That would change the
-  reports of such workloads, so it's left for the owner.
 - **May the host see a processor's privilege mode?** Taken as yes. Real hardware shows a host whether
   a paused processor was in user or kernel mode, and that isn't lock state. The host sees that and
   the spin alarm, and nothing about tasks or locks.
@@ -39,9 +34,9 @@ SPEC.md is a brief, so these were decided here.
 - Switching processors or tasks takes no time, so a shorter slice or spin window has no cost here,
   as it would on real hardware.
 - A processor that wakes never cuts another's turn short. It waits for a free core.
-- A guest can save up one turn for each of its processors, plus its weight over the lightest guest's,
-  rounded up. That's capped at its processors times the number of guests. It loses any more when one
-  of its processors starts to wait.
+- A guest can save up one turn for each core that it can be on at once, plus its weight over the
+  lightest guest's, rounded up. That's capped at those cores times the number of guests. It loses any
+  more when one of its processors starts to wait.
 - Guests start with no credit. Of two with the same credit for their weights, the first in the file
   goes first. A guest's waiting processors go in turn.
 - A guest has one queue of tasks. A task that wakes goes straight to a halted processor if there is

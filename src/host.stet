@@ -81,7 +81,7 @@ pub fn Host.new(cores: Count, slice: Span, leases: [Lease]) -> Host {
 
   lightest = leases.map(lease => lease.weight).min() else panic("a workload has a guest")
   customers = leases.map(lease => {
-    most_saved = turns_to_save(lease, lightest, leases.size) * slice
+    most_saved = turns_to_save(lease, cores, lightest, leases.size) * slice
     Customer { account: Account.new(lease.weight, most_saved) }
   })
 
@@ -97,8 +97,9 @@ pub fn Host.new(cores: Count, slice: Span, leases: [Lease]) -> Host {
 // How many turns a guest may save up for. Without a limit, one that had been idle could shut the
 // others out. But awards come in bursts, of up to a turn for the lightest guest, and a heavy guest
 // needs its share of a burst to keep its cores while each of the others takes a turn.
-fn turns_to_save(lease: Lease, lightest: Count, guests: Size) -> Size {
-  min(lease.vcpus + lease.weight.ceil_div(lightest), lease.vcpus * guests)
+fn turns_to_save(lease: Lease, cores: Count, lightest: Count, guests: Size) -> Size {
+  at_once = min(lease.vcpus, cores)
+  min(at_once + lease.weight.ceil_div(lightest), at_once * guests)
 }
 
 pub fn Host.turn_on(self, core: Size) -> Turn { @turns[core] else panic("the core is free") }

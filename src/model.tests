@@ -197,7 +197,8 @@ fn Model.limit_savings(edit self, town: Int) {
   guests = @workload.guests[..]
   Guest { vcpus, weight, .. } = guests[town]
   lightest = guests.map(guest => guest.weight).sorted()[0]
-  turns = min(vcpus + weight.ceil_div(lightest), vcpus * guests.size)
+  cores = min(vcpus, @workload.cores)
+  turns = min(cores + weight.ceil_div(lightest), cores * guests.size)
   limit = (turns * @workload.slice * credits_per_microsecond).round_up(weight)
   @towns[town].balance = min(@towns[town].balance, limit)
 }
