@@ -41,6 +41,9 @@ pub type Machine {
     }
   }
 
+  // The host goes by the weights in the workload.
+  claim every number, guest in @workload.guests { @host.weight(number) == guest.weight }
+
   // An attached guest has been charged what it owes, and its waiting processors are all in line.
   claim every guest, slot in @vms {
     if slot is some(vm) { @bill(guest) == vm.bill() }
