@@ -3,6 +3,17 @@
 ## Open questions
 SPEC.md is a brief, so these were decided here.
 
+- **May a heavier town lose its core to a sleeper, while a lighter one keeps its own?** Today it can,
+  so rule 5's shares hold only while no town keeps sleeping and waking. Take 3 cores, two busy towns
+  with one processor each and weights of 400 and 1,000, a busy one with two and a weight of 100, and
+  one with two and a weight of 1,000 that works 20 ms after each 50 ms sleep. In a minute, the town of
+  weight 400 runs for 60 s, and the busy town of weight 1,000 for 43 s. Savings are capped in turns
+  but compared per unit of weight, so the heavier town's count for less. Giving all towns the same cap
+  per unit of weight makes that 51 s and 60 s. But waits then grow with the spread of the weights: on
+  one core, with an idle town of weight 1, a sleeper of weight 1,000 shuts its equal out for 20 s, and
+  not today's 40 ms. The short waits were kept.
+- **Should a guest save up for more processors than there are cores?** Taken as no. It can't use them
+  at once, and would only keep its neighbors waiting for longer, the larger it was.
 - **May the host see a processor's privilege mode?** Taken as yes. Real hardware shows a host whether
   a paused processor was in user or kernel mode, and that isn't lock state. The host sees that and
   the spin alarm, and nothing about tasks or locks.
@@ -18,10 +29,11 @@ SPEC.md is a brief, so these were decided here.
    the time that its own processors ran.
 3. The host never reads a guest's private lock state to choose.
 4. A core runs one processor at a time, and never stands idle while one is waiting.
-5. Busy towns share the cores by weight. None gains by spinning, and none can save up enough credit
-   to shut the others out: a town with a waiting processor starts a turn within one slice, plus the
-   sum of the other towns' leads divided by the number of cores. A town's lead is 2 microseconds for
-   rounding, and a slice for each of these:
+5. Busy towns share the cores by weight, except while one that has slept spends its savings (see the
+   first question). None gains by spinning, and none can save up enough credit to shut the others
+   out: a town with a waiting processor starts a turn within one slice, plus the sum of the other
+   towns' leads divided by the number of cores. A town's lead is 2 microseconds for rounding, and a
+   slice for each of these:
    - each turn that it can save up (see below)
    - each core that it can be on at once, since those turns may be refunded
    - its weight over the waiting town's, rounded up, which it earns while that one pays off a turn
@@ -47,5 +59,6 @@ SPEC.md is a brief, so these were decided here.
   it's resumed.
 - A task's step lengths depend only on the seed and on its own and its guest's positions in the
   file, so `--compare` runs the same work both ways.
+- With `--no-donations` the host isn't told about spinning, so no exits are counted.
 - A round that ends in the run's last microsecond counts.
 - A setting or a guest's name that's given twice is a mistake. A guest may have no tasks.

@@ -71,7 +71,8 @@ Each task repeats its steps until the run ends:
 
 A free core goes to the waiting guest with the most credit for its weight. If that one has none, all
 guests are awarded more, by weight. A turn is paid for when it starts, and the unused part is
-refunded if the processor halts.
+refunded if the processor halts. A guest that has slept can spend its savings first, even
+ahead of a heavier one.
 
 For each guest, the host keeps a bit mask of candidates: the processors whose turns ran out in kernel
 mode, and that haven't run since. A spinner's turn goes to the next one round the mask, and the
@@ -89,17 +90,21 @@ The simulation jumps from event to event, and runs each processor ahead to the n
 sibling could see. A guest whose processors never halt can't affect the others' turns, so such guests
 are simulated in parallel. Those that halt run on one thread with the host, as all do under `--trace`.
 
+It's much slower if a thousand processors spin on one lock and their turns end at different times.
+On 1,024 cores, a simulated second of that takes about 2.5 s.
+
 ## What's proved, and what's tested
 
 The proofs are about every run that finishes, with any options. The numbers are the rules' in NOTES.md.
 A *steady* guest has a task that never sleeps for each processor that it can use. Those are the guests
-that run in parallel, apart from the host.
+that run in parallel, apart from the host. That the file and the options mean what this page says, and
+that each number is printed in its cell, is only tested.
 
 1. **Times add up.** Proved: the results have every guest and every processor, and each processor's
    running, waiting and halted times add up exactly to the run's duration. After every event, its
    timesheet says running just when its kernel has it on a core, and halted just when it has no task.
    The time up to each event is booked to the state that it was spent in. No turn is overrun. Only
-   tested: that tasks sleep and wake at the right times, and that each number is printed in its cell.
+   tested: that tasks sleep and wake at the right times.
 2. **A town pays for what it ran.** Proved: what the host takes from a guest's credit account, less
    refunds, is exactly that guest's running time, donated turns included. A donated turn goes to a
    waiting sibling, on the same core, and ends when it would have. It changes nobody's credits, no
@@ -118,8 +123,10 @@ that run in parallel, apart from the host.
 5. **Shares go by weight.** Proved: a turn goes to the waiting guest with the most credit for its
    weight, in whole awards, and costs a slice. Awards are made only when no waiting guest has credit.
    No guest is ever a whole turn in debt, and its savings are cut to its limit whenever a processor
-   joins the host's line. Only tested: the exact limit, the shares that result, and the longest wait
-   that NOTES.md gives.
+   joins the host's line. However large the guest is, that limit is at most a turn on each core for
+   each guest in the workload, rounded up to a whole award. Only tested: the exact limit, the longest
+   wait that NOTES.md gives, and the shares when all guests are busy. Beside a guest that keeps
+   sleeping and waking, a heavier one can get less than a lighter one (see NOTES.md).
 6. **No paused holder is overlooked.** Proved, when donations are on: a processor that's paused partway
    through holding a lock is a candidate, and a task never leaves its processor with a lock.
    Candidates are tried in turn, and the host declines only if there are none. A spinner's exits are

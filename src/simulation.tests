@@ -340,6 +340,23 @@ test "a guest that halts all the time gets its share, and no more" {
   expect (results[0].running() - 4_000_000 / 3).abs() <= two_turns
 }
 
+// This is the first open question in NOTES.md.
+test "when a sleeper spends its savings, the heavier of two busy guests can lose its core" {
+  results = run("""
+    cores 3
+    duration 60s
+    guest background vcpus 2
+      tasks 2: compute 1s
+    guest light weight 400
+      tasks 1: compute 1s
+    guest heavy weight 1000
+      tasks 1: compute 1s
+    guest sleeper vcpus 2 weight 1000
+      tasks 2: sleep 50ms, compute 20ms
+    """)
+  expect (results[1].running(), results[2].running()) == (60_000_000, 42_860_000)
+}
+
 // The limit in rule 5 of NOTES.md: how long a guest can wait for a core without starting a turn.
 fn wait_limit(workload: Workload, waiter: Size) -> Int {
   guests = workload.guests[..]
