@@ -12,22 +12,13 @@ SPEC.md is a brief, so these were decided here.
   per unit of weight makes that 51 s and 60 s. But waits then grow with the spread of the weights: on
   one core, with an idle town of weight 1, a sleeper of weight 1,000 shuts its equal out for 20 s, and
   not today's 40 ms. The short waits were kept.
-- **Should a guest save up for more processors than there are cores?** Taken as no. It can't use them
-  at once, and would only keep its neighbors waiting for longer, the larger it was.
-- **May the host see a processor's privilege mode?** Taken as yes. Real hardware shows a host whether
-  a paused processor was in user or kernel mode, and that isn't lock state. The host sees that and
-  the spin alarm, and nothing about tasks or locks.
-- **How long is a donated turn?** Taken as the rest of the spinner's turn, on the spinner's core, so
-  that spinning can't win a guest extra time.
-- **What is a processor's lifetime?** Taken as the whole run. Guests don't boot or shut down partway.
-- **How large may a number be?** SPEC.md gives no limits. Counts and weights stop at 65,536 and times
-  at 1,000,000 seconds, so that every sum of microseconds is exact in 64 bits.
 
 ## Rules that always hold
 1. Each virtual processor's running, waiting and halted times add up exactly to its lifetime.
 2. A donated turn stays within the same guest, and is charged to that guest. A town pays for exactly
    the time that its own processors ran.
-3. The host never reads a guest's private lock state to choose.
+3. The host never reads a guest's private lock state to choose. As on real hardware, it sees only the
+   spin alarm, and whether a paused processor was in user or kernel mode.
 4. A core runs one processor at a time, and never stands idle while one is waiting.
 5. Busy towns share the cores by weight, except while one that has slept spends its savings (see the
    first question). None gains by spinning, and none can save up enough credit to shut the others
@@ -43,6 +34,9 @@ SPEC.md is a brief, so these were decided here.
 7. The same workload always gives the same report.
 
 ## Other rules
+- A processor's lifetime is the whole run. Guests don't boot or shut down partway.
+- Counts and weights stop at 65,536 and times at 1,000,000 seconds, so that every sum of microseconds
+  is exact in 64 bits.
 - Switching processors or tasks takes no time, so a shorter slice or spin window has no cost here,
   as it would on real hardware.
 - A processor that wakes never cuts another's turn short. It waits for a free core.
