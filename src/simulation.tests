@@ -340,8 +340,7 @@ test "a guest that halts all the time gets its share, and no more" {
   expect (results[0].running() - 4_000_000 / 3).abs() <= two_turns
 }
 
-// This is the first open question in NOTES.md.
-test "when a sleeper spends its savings, the heavier of two busy guests can lose its core" {
+test "when a sleeper spends its savings, the heavier of two busy guests keeps its core" {
   results = run("""
     cores 3
     duration 60s
@@ -354,7 +353,7 @@ test "when a sleeper spends its savings, the heavier of two busy guests can lose
     guest sleeper vcpus 2 weight 1000
       tasks 2: sleep 50ms, compute 20ms
     """)
-  expect (results[1].running(), results[2].running()) == (60_000_000, 42_860_000)
+  expect (results[1].running(), results[2].running()) == (42_860_000, 60_000_000)
 }
 
 // The limit in rule 5 of NOTES.md: how long a guest can wait for a core without starting a turn.
