@@ -6,7 +6,7 @@
 // and each of them follows its own part of one batch while the next is being made.
 import parallel
 import ./machine { Machine, Schedule }
-import ./results { Event, Guesses, Results, are_settled }
+import ./results { Event, Guesses, Results, are_settled, follow_weights }
 import ./units { Span }
 import ./vm { Vm }
 import ./workload { Workload }
@@ -51,7 +51,7 @@ spec fn Follower.keeps_up(self, machine: Machine, schedule: Schedule) -> Bool {
 }
 
 pub fn simulate(workload: Workload, donates: Bool, batch: Size = turns_per_batch) -> List<Results> {
-  claim are_settled(result, workload)
+  claim are_settled(result, workload) and follow_weights(result, workload)
 
   Simulation.new(workload, [donates], batch).finish()
 }
@@ -66,6 +66,7 @@ pub fn compare(
   batch: Size = turns_per_batch,
 ) -> (List<Results>, List<Results>) {
   claim are_settled(result.0, workload) and are_settled(result.1, workload)
+  claim follow_weights(result.0, workload) and follow_weights(result.1, workload)
 
   var both = Simulation.new(workload, [true, false], batch)
   while not both.is_over and not both.machine.has_donated { both.run_batch() }

@@ -356,6 +356,58 @@ test "when a sleeper spends its savings, the heavier of two busy guests keeps it
   expect (results[1].running(), results[2].running()) == (42_860_000, 60_000_000)
 }
 
+// Some twins, which have the same number of processors and never halt, among guests that keep
+// sleeping and waking and one that takes any spare core, in any order. The twins nearly fill the
+// cores, so they often earn more than they can spend.
+fn twins_workload(seed: u64) -> Text {
+  var rng = random.new(seed), guests = List<Text>()
+  (slice, twins, vcpus) = (rng.between(1, 10), rng.between(2, 4), rng.between(1, 3))
+  for twin in 0..twins {
+    steps = ["compute 1s", "compute 1us..9us, lock x 1us..9us"][rng.below(2)]
+    guests.push(drawn_guest(edit rng, "twin{twin}", vcpus, steps))
+  }
+
+  for sleeper in 0..rng.between(1, 3) {
+    steps = "sleep 1us..{rng.between(1, 40 * slice)}us, compute 1us..{rng.between(1, 20 * slice)}us"
+    size = rng.between(1, 6)
+    guests.push(drawn_guest(edit rng, "sleeper{sleeper}", size, steps))
+  }
+
+  guests.push("guest background vcpus 6 weight {rng.between(1, 100)}\ntasks 6: compute 1s\n")
+  rng.shuffle(edit guests)
+  cores = if rng.below(4) == 0 { rng.between(1, 4) } else { twins * vcpus + rng.between(-1, 3) }
+  "cores {cores}\nduration {rng.between(1, 300 * slice)}us\nslice {slice}us\nspin-window 2us\n"
+    + "seed {seed}\n{guests.join("")}"
+}
+
+fn drawn_guest(edit rng: random.Rng, name: Str, vcpus: Int, steps: Str) -> Text {
+  weight = if rng.below(8) == 0 { [1, 65_535, 65_536][rng.below(3)] } else { rng.between(1, 1000) }
+  "guest {name} vcpus {vcpus} weight {weight}\ntasks {vcpus}: {steps}\n"
+}
+
+// Their times change at a steady rate between events, so this covers every moment of the run.
+test "a heavier guest has never run for less time than its lighter twin" (seed: u64) {
+  set_time_limit(120s)
+  workload = parser.parse(twins_workload(seed))
+  guests = workload.guests[..]
+  twins = List.filled_by(guests.size, at => at).filter(at => guests[at].name.starts_with("twin"))
+  pairs = twins
+    .flat_map(heavy => twins.map(light => (heavy, light)))
+    .filter(((heavy, light)) => guests[heavy].weight > guests[light].weight)
+
+  var ran = List.filled(guests.size, 0), cores_held = List.filled(guests.size, 0), since = 0
+  _ = simulate_with(workload, true, event => {
+    for guest in twins { ran[guest] += cores_held[guest] * (event.time - since) }
+    for (heavy, light) in pairs { expect ran[heavy] >= ran[light] }
+    since = event.time
+    if event.change is :starts { cores_held[event.guest] += 1 }
+    if event.change is :is_preempted | :halts { cores_held[event.guest] -= 1 }
+  })
+
+  results = simulate(workload, true)
+  for (heavy, light) in pairs { expect results[heavy].running() >= results[light].running() }
+}
+
 // The limit in rule 5 of NOTES.md: how long a guest can wait for a core without starting a turn.
 fn wait_limit(workload: Workload, waiter: Size) -> Int {
   guests = workload.guests[..]

@@ -10,6 +10,17 @@ pub data Workload {
   guests: List<Guest>,
 }
 
+// Whether the first is the heavier of two twins: guests with as many processors, which never halt.
+pub spec fn Workload.favors(self, heavy: Int, light: Int) -> Bool {
+  opaque
+  heavier = @guests.get(heavy) else return false
+  lighter = @guests.get(light) else return false
+  heavier.weight > lighter.weight
+    and heavier.vcpus == lighter.vcpus
+    and heavier.never_halts()
+    and lighter.never_halts()
+}
+
 pub data Guest {
   name: Text,
   vcpus: Count = 1,
@@ -20,12 +31,23 @@ pub data Guest {
 }
 
 // The most processors that its tasks can keep busy.
-pub fn Guest.most_busy_vcpus(self) -> Int { min(@vcpus, @programs.sum(program => program.tasks)) }
+pub fn Guest.most_busy_vcpus(self) -> Int {
+  claim if @never_halts() { result == @vcpus }
+
+  min(@vcpus, @programs.sum(program => program.tasks))
+}
 
 // Whether it keeps that many busy from start to end, because it has as many tasks that never sleep.
 pub fn Guest.is_steady(self) -> Bool {
+  claim if @never_halts() { result }
+
   @programs.sum(program => if program.sleeps() { 0 } else { Int(program.tasks) })
     >= @most_busy_vcpus()
+}
+
+// Whether it has a task that never sleeps for every one of its processors.
+pub spec fn Guest.never_halts(self) -> Bool {
+  @programs.sum(program => if program.sleeps() { 0 } else { Int(program.tasks) }) >= @vcpus
 }
 
 // Some identical tasks, each of which repeats the steps for the whole run.
