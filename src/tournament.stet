@@ -1,14 +1,19 @@
 // Finds the least of a fixed number of keys, such as the core whose next event comes first. It's a
 // complete binary tree with a leaf for each slot, in which each node has the least entry below it.
 
-// An entry is a key and its slot in one number, so that one comparison orders by both, and a change
-// climbs the tree without a branch to predict.
-type Entry = i128
+// A key. The first number decides, and the second breaks a tie.
+pub type Rank = (Part, Part)
+
+type Part = i128 where -max_part - 1 <= it <= max_part
+
+// An entry is a key with its slot in the second number's low bits, so it's ordered by both.
+type Entry = (Part, i128)
 
 const slot_bits = 32
+const max_part = i128.max_value() >> slot_bits
 
 // The key of a slot that has none.
-const absent = i128.max_value() >> slot_bits
+const absent: Rank = (max_part, max_part)
 
 // Node 1 is the root, node n's children are 2n and 2n + 1, and the leaves are the second half.
 pub type Tournament { nodes: List<Entry> } where nodes.size >= 2
@@ -24,7 +29,7 @@ spec fn has_least_child(nodes: [Entry], node: Int) -> Bool {
 
 pub spec fn Tournament.slots(self) -> Int { @nodes.size / 2 }
 
-pub spec fn Tournament.key(self, slot: Int) -> i128? {
+pub spec fn Tournament.key(self, slot: Int) -> Rank? {
   if not 0 <= slot < @slots() { return none }
   key = key_in(@nodes[@slots() + slot])
   if key == absent { none } else { key }
@@ -39,7 +44,7 @@ pub fn Tournament.new(slots: Size) -> Tournament {
   Tournament { nodes: List.filled(2 * leaves, entry(absent, 0)) }
 }
 
-pub fn Tournament.set(edit self, slot: Size, key: i128?) {
+pub fn Tournament.set(edit self, slot: Size, key: Rank?) {
   require key != absent
   claim @key(slot) == key
   claim every other: Int { other == slot or @key(other) == (old self).key(other) }
@@ -52,14 +57,14 @@ pub fn Tournament.set(edit self, slot: Size, key: i128?) {
       other == node / 2 or has_least_child(@nodes, other)
     }
 
-    least = min(least, @nodes[node ^ 1])
+    least = lesser(least, @nodes[node ^ 1])
     node /= 2
     @nodes[node] = least
   }
 }
 
 // Returns the slot with the least key, and that key. The lowest slot wins a tie.
-pub fn Tournament.least(self) -> (Size, i128)? {
+pub fn Tournament.least(self) -> (Size, Rank)? {
   claim if result is some((slot, key)) { @key(slot) == key }
   claim every other: Int {
     if @key(other) is some(rival) {
@@ -74,15 +79,23 @@ pub fn Tournament.least(self) -> (Size, i128)? {
   if key == absent { none } else { (slot_in(@nodes[1]), key) }
 }
 
-fn entry(key: i128, slot: Size) -> Entry {
-  claim key_in(result) == key and slot_in(result) == slot
+// It's `min` with no branch to predict, which is quicker when a change climbs the tree.
+inline fn lesser(a: Entry, b: Entry) -> Entry {
+  claim result == min(a, b)
 
-  (key << slot_bits) | u32(slot)
+  is_first = a.0 < b.0 + (if a.1 < b.1 { 1 } else { 0 })
+  (if is_first { a.0 } else { b.0 }, if is_first { a.1 } else { b.1 })
 }
 
-fn key_in(entry: Entry) -> i128 { entry >> slot_bits }
+fn entry(key: Rank, slot: Size) -> Entry {
+  claim key_in(result) == key and slot_in(result) == slot
 
-fn slot_in(entry: Entry) -> Size { u32.wrap(entry) }
+  (key.0, (key.1 << slot_bits) | u32(slot))
+}
+
+fn key_in(entry: Entry) -> Rank { (entry.0, entry.1 >> slot_bits) }
+
+fn slot_in(entry: Entry) -> Size { u32.wrap(entry.1) }
 
 proof fn root_is_least(tournament: Tournament, node: Int) {
   require 1 <= node < tournament.nodes.size
