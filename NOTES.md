@@ -42,7 +42,7 @@ SPEC.md is a brief, so these were decided here.
 - A processor that wakes never cuts another's turn short. It waits for a free core.
 - A guest can save up one turn for each core that it can be on at once, plus its weight over the
   lightest guest's, rounded up. That's capped at those cores times the number of guests. It loses any
-  more when one of its processors starts to wait.
+  credit beyond the exact price of those turns when one of its processors starts to wait.
 - Guests start with no credit. Of two with the same credit for their weights, the first in the file
   goes first. A guest's waiting processors go in turn.
 - A guest has one queue of tasks. A task that wakes goes straight to a halted processor if there is

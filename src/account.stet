@@ -9,22 +9,23 @@ import ./units { Count }
 // line with each turn that it takes.
 pub const microsecond_price = units.max_count
 
+// A number of awards. Even at a credit each, 2^73 would pay for every turn of the longest run.
+pub type Awards = i128 where -(1 << 76) <= it <= 1 << 76
+
 pub type Account {
   pub readonly weight: Count,
-  pub readonly savings_limit: i128,  // in awards
-  pub readonly awards_used: i128 = 0,
+  pub readonly savings_limit: i128,  // in credits
+  pub readonly awards_used: Awards = 0,
   remainder: Size = 0,            // The credits that have been spent out of the next award.
   pub readonly charged: Int = 0,  // The microseconds that have been paid for, less refunds.
 } where remainder < weight
 
-// The guest may save up for this many microseconds, rounded up to a whole award.
+// The guest may save up for this many microseconds.
 pub fn Account.new(weight: Count, most_saved: Int) -> Account {
   claim result.weight == weight and result.charged == 0 and result.credits_gone() == 0
-  claim if most_saved >= 0 {
-    0 <= result.savings_limit * weight - most_saved * microsecond_price < weight
-  }
+  claim result.savings_limit == most_saved * microsecond_price
 
-  Account { weight, savings_limit: (i128(most_saved) * microsecond_price + weight - 1) / weight }
+  Account { weight, savings_limit: i128(most_saved) * microsecond_price }
 }
 
 // A negative charge is a refund.
@@ -45,12 +46,13 @@ pub spec fn Account.credits_gone(self) -> Int { @awards_used * @weight + @remain
 pub spec fn Account.balance(self, awards: Int) -> Int { awards * @weight - @credits_gone() }
 
 // Gives up what's over the limit, given how many awards there have been. Returns whether any was.
-pub fn Account.limit_savings(edit self, awards: i128) -> ignorable Bool {
-  claim @awards_used == max(old @awards_used, awards - @savings_limit)
-  claim result == (@awards_used != old @awards_used)
+pub fn Account.limit_savings(edit self, awards: Awards) -> ignorable Bool {
+  claim @balance(awards) == min((old self).balance(awards), @savings_limit)
+  claim result == not identical(self, old self)
 
-  if awards - @awards_used <= @savings_limit { return false }
-  @awards_used = awards - @savings_limit
-  @remainder = 0
+  if (awards - @awards_used) * @weight - @remainder <= @savings_limit { return false }
+  awards_kept = (@savings_limit + @weight - 1).floor_div(@weight)  // The last may be only a part.
+  @awards_used = awards - awards_kept
+  @remainder = Int(awards_kept * @weight - @savings_limit)
   true
 }

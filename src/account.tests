@@ -15,7 +15,7 @@ test "it agrees with a plain balance" (weight: Count, most_saved: u8, changes: L
       }
       :limit_savings => {
         account.limit_savings(awards)
-        balance = min(balance, (65_536 * Int(most_saved)).round_up(weight))
+        balance = min(balance, 65_536 * Int(most_saved))
       }
     }
 

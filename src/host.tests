@@ -77,6 +77,16 @@ test "a guest that was idle can't shut the others out, whatever the weights" {
   expect host.run_flat_out(10_005, 10_205) == [100, 100, 0]
 }
 
+test "a guest saves up for the same number of turns, whether or not its weight divides their price" {
+  lease = Lease { vcpus: 1, weight: each(100, 300, 65_535) }
+  var host = Host.new(1, slice, [lease, lease])
+  host.wake(0)
+  _ = host.run_flat_out(0, 100)
+  host.wake(1)
+  expect host.run_flat_out(100, 102) == [0, 2]
+  expect host.customers[1].account.awards_used == host.awards  // It has no credit left.
+}
+
 test "a guest that had more credit than it could spend doesn't keep the rest for later" {
   leases = [
     Lease { vcpus: 2, weight: 300 },

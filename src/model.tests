@@ -199,7 +199,7 @@ fn Model.limit_savings(edit self, town: Int) {
   lightest = guests.map(guest => guest.weight).sorted()[0]
   cores = min(vcpus, @workload.cores)
   turns = min(cores + weight.ceil_div(lightest), cores * guests.size)
-  limit = (turns * @workload.slice * credits_per_microsecond).round_up(weight)
+  limit = turns * @workload.slice * credits_per_microsecond
   @towns[town].balance = min(@towns[town].balance, limit)
 }
 
