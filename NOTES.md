@@ -1,17 +1,7 @@
 # Notes
 
 ## Open questions
-SPEC.md is a brief, so these were decided here.
-
-- **May a heavier town lose its core to a sleeper, while a lighter one keeps its own?** Today it can,
-  so rule 5's shares hold only while no town keeps sleeping and waking. Take 3 cores, two busy towns
-  with one processor each and weights of 400 and 1,000, a busy one with two and a weight of 100, and
-  one with two and a weight of 1,000 that works 20 ms after each 50 ms sleep. In a minute, the town of
-  weight 400 runs for 60 s, and the busy town of weight 1,000 for 43 s. Savings are capped in turns
-  but compared per unit of weight, so the heavier town's count for less. Giving all towns the same cap
-  per unit of weight makes that 51 s and 60 s. But waits then grow with the spread of the weights: on
-  one core, with an idle town of weight 1, a sleeper of weight 1,000 shuts its equal out for 20 s, and
-  not today's 40 ms. The short waits were kept.
+None.
 
 ## Rules that always hold
 1. Each virtual processor's running, waiting and halted times add up exactly to its lifetime.
@@ -20,11 +10,12 @@ SPEC.md is a brief, so these were decided here.
 3. The host never reads a guest's private lock state to choose. As on real hardware, it sees only the
    spin alarm, and whether a paused processor was in user or kernel mode.
 4. A core runs one processor at a time, and never stands idle while one is waiting.
-5. Busy towns share the cores by weight, except while one that has slept spends its savings (see the
-   first question). None gains by spinning, and none can save up enough credit to shut the others
-   out: a town with a waiting processor starts a turn within one slice, plus the sum of the other
-   towns' leads divided by the number of cores. A town's lead is 2 microseconds for rounding, and a
-   slice for each of these:
+5. Of two towns with the same number of processors, none of which ever halts, the heavier never runs
+   for less time than the lighter, whatever the other towns do and whenever the run ends. When all
+   towns are busy, they share the cores by weight, as far as their processors allow. None gains by
+   spinning, and none can save up enough credit to shut the others out: a town with a waiting
+   processor starts a turn within one slice, plus the sum of the other towns' leads divided by the
+   number of cores. A town's lead is 2 microseconds for rounding, and a slice for each of these:
    - each turn that it can save up (see below)
    - each core that it can be on at once, since those turns may be refunded
    - its weight over the waiting town's, rounded up, which it earns while that one pays off a turn
@@ -43,8 +34,9 @@ SPEC.md is a brief, so these were decided here.
 - A guest can save up one turn for each core that it can be on at once, plus its weight over the
   lightest guest's, rounded up. That's capped at those cores times the number of guests. It loses any
   credit beyond the exact price of those turns when one of its processors starts to wait.
-- Guests start with no credit. Of two with the same credit for their weights, the first in the file
-  goes first. A guest's waiting processors go in turn.
+- Guests start with no credit, so the heaviest goes first. Among equal weights, a core goes to the one
+  with the most credit in whole awards, and then to the first in the file. A guest's waiting
+  processors go in turn.
 - A guest has one queue of tasks. A task that wakes goes straight to a halted processor if there is
   one, and a task on a paused processor isn't moved.
 - A task keeps its processor past its quantum while it spins or holds a lock. It holds one lock at

@@ -13,24 +13,24 @@ prints
     6 cores for 10000.000 ms, 100.0% busy. Times are in ms.
 
     guest       weight  vcpus  share    charged    running     stolen     halted  rounds
-    ashford        300      8  49.1%  29437.078  29437.078  50562.922      0.000  125411
-    brookfield     200      6  32.7%  19624.628  19624.628  40375.372      0.000   47151
-    carlow         100      2  16.3%   9809.666   9809.666  10190.334      0.000    1961
-    dunmore        100      2   1.9%   1128.628   1128.628   1451.871  17419.501     545
+    ashford        300      8  49.1%  29443.179  29443.179  50556.821      0.000  125433
+    brookfield     200      6  32.7%  19631.349  19631.349  40368.651      0.000   47047
+    carlow         100      2  16.4%   9812.014   9812.014  10187.986      0.000    1962
+    dunmore        100      2   1.9%   1113.458   1113.458   1837.273  17049.269     537
 
     guest          spun  wasted  stalled  exits  donations  hits
-    ashford     558.372    1.9%    7.577  13837        408   353
-    brookfield   53.272    0.3%    3.527   1752        414   154
+    ashford     557.883    1.9%    7.754  13760        420   364
+    brookfield   51.544    0.3%    4.463   1729        478   197
     carlow        0.000    0.0%    0.000      0          0     0
-    dunmore       0.084    0.0%    0.000      3          0     0
+    dunmore       0.000    0.0%    0.000      0          0     0
 
     Without and with donated turns:
 
     guest       spun without  spun with  rounds without  rounds with  change
-    ashford        11608.030    558.372           77473       125411  +61.9%
-    brookfield      3674.125     53.272           38408        47151  +22.8%
-    carlow             0.000      0.000            1961         1961    0.0%
-    dunmore            0.084      0.084             545          545    0.0%
+    ashford        11043.928    557.883           79959       125433  +56.9%
+    brookfield      3516.126     51.544           38790        47047  +21.3%
+    carlow             0.000      0.000            1962         1962    0.0%
+    dunmore            0.000      0.000             537          537    0.0%
 
 | Column | Meaning |
 |-|-|
@@ -69,10 +69,10 @@ Each task repeats its steps until the run ends:
 
 ## How the host chooses
 
-A free core goes to the waiting guest with the most credit for its weight. If that one has none, all
-guests are awarded more, by weight. A turn is paid for when it starts, and the unused part is
-refunded if the processor halts. A guest that has slept can spend its savings first, even
-ahead of a heavier one.
+A free core goes to the heaviest waiting guest that has any credit. If none has, all guests are
+awarded more, by weight, until one does. A turn is paid for when it starts, and the unused part is
+refunded if the processor halts. A guest with no credit never goes ahead of one that has some, so a
+light one that has slept spends its savings ahead of a heavy one that has used up its own.
 
 For each guest, the host keeps a bit mask of candidates: the processors whose turns ran out in kernel
 mode, and that haven't run since. A spinner's turn goes to the next one round the mask, and the
@@ -120,13 +120,13 @@ that each number is printed in its cell, is only tested.
    right, each running processor has a core to itself, and each core that the host has given it has
    one of its processors. That covers all guests under `--trace`. For a steady guest that runs apart,
    those three are only tested, by getting the same results both ways.
-5. **Shares go by weight.** Proved: a turn goes to the waiting guest with the most credit for its
-   weight, in whole awards, and costs a slice. Awards are made only when no waiting guest has credit.
-   No guest is ever a whole turn in debt, and its savings are cut to its limit whenever a processor
-   joins the host's line. However large the guest is, that limit is at most a turn on each core for
-   each guest in the workload, rounded up to a whole award. Only tested: the exact limit, the longest
-   wait that NOTES.md gives, and the shares when all guests are busy. Beside a guest that keeps
-   sleeping and waking, a heavier one can get less than a lighter one (see NOTES.md).
+5. **Shares go by weight.** Proved: a turn goes to the heaviest waiting guest that has credit, with
+   ties broken as NOTES.md says, and costs a slice. Awards are made only when no waiting guest has
+   credit, and only until one has. No guest is ever a whole turn in debt, and its savings are cut to
+   its limit whenever a processor joins the host's line. That limit is the price of a whole number of
+   turns. However large the guest is, it's at most a turn on each core for each guest in the workload.
+   Only tested: the exact number, the longest wait that NOTES.md gives, and the shares when all guests
+   are busy.
 6. **No paused holder is overlooked.** Proved, when donations are on: a processor that's paused partway
    through holding a lock is a candidate, and a task never leaves its processor with a lock.
    Candidates are tried in turn, and the host declines only if there are none. A spinner's exits are

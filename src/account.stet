@@ -5,8 +5,8 @@
 // number of awards to all guests by raising one counter, and that doesn't change their order.
 import ./units { Count }
 
-// In credits. No award buys more than a microsecond, so even the heaviest guest moves back in the
-// line with each turn that it takes.
+// In credits. No award buys more than a microsecond, so the one that gives a waiting guest credit
+// buys it just one turn, however heavy it is.
 pub const microsecond_price = units.max_count
 
 // A number of awards. Even at a credit each, 2^73 would pay for every turn of the longest run.

@@ -240,11 +240,14 @@ fn Model.fill_core(edit self, now: Int) -> Bool {
   awards = max(0, 1 - @towns[richest].awards_in_hand())
   for edit town in @towns { town.balance += awards * town.guest.weight }
 
-  edit town = @towns[richest]
+  chosen = wanting
+    .filter(town => @towns[town].balance > 0)
+    .sorted_by(town => (-@towns[town].guest.weight, -@towns[town].awards_in_hand(), town))[0]
+  edit town = @towns[chosen]
   cpu = town.pick("waiting", town.cpus.map(cpu => cpu.is_waiting())) else panic("none is waiting")
   town.put_on_core(cpu)
   town.balance -= @workload.slice * credits_per_microsecond
-  turn = Core { town: richest, cpu, ends: now + @workload.slice }
+  turn = Core { town: chosen, cpu, ends: now + @workload.slice }
   @cores[core] = turn
   @last_core = core
   @log(now, core, turn, :starts)
