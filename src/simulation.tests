@@ -475,6 +475,26 @@ test "whatever the others have saved, no guest waits for longer than its limit" 
   expect longest_wait(workload) <= wait_limit(workload, 0)
 }
 
+// Here the waiter may be anywhere in the file, and may have other processors on cores.
+test "heavier guests that go first don't keep a busy one waiting past its limit" (seed: u64) {
+  set_time_limit(120s)
+  workload = parser.parse(twins_workload(seed))
+  var events = List<Event>()
+  _ = simulate_with(workload, false, event => events.push(event))
+  for number, guest in workload.guests {
+    if guest.name.starts_with("sleeper") { continue }
+    limit = wait_limit(workload, number)
+    var waiting = Int(guest.vcpus), since = 0
+    for event in events.filter(event => event.guest == number) {
+      if waiting > 0 { expect event.time - since <= limit }
+      if waiting == 0 or event.change is :starts { since = event.time }
+      waiting += if event.change is :starts { -1 } else { 1 }
+    }
+
+    if waiting > 0 { expect workload.duration - since <= limit }
+  }
+}
+
 // Savings last for a turn on each core for each guest, at most. A neighbor's refunds, its debt and
 // its rounding add a little to that. Only its weight can add more, and its size can't.
 test "however large the others are, a guest's wait is limited by the weights" (seed: u64) {
