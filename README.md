@@ -95,7 +95,9 @@ On 1,024 cores, a simulated second of that takes about 2.5 s.
 
 ## What's proved, and what's tested
 
-The proofs are about every run that finishes, with any options. The numbers are the rules' in NOTES.md.
+The proofs are about every run that finishes, with any options unless they say otherwise. The numbers
+are the rules' in NOTES.md.
+
 A *steady* guest has a task that never sleeps for each processor that it can use. Those are the guests
 that run in parallel, apart from the host. That the file and the options mean what this page says, and
 that each number is printed in its cell, is only tested.
@@ -120,8 +122,13 @@ that each number is printed in its cell, is only tested.
    right, each running processor has a core to itself, and each core that the host has given it has
    one of its processors. That covers all guests under `--trace`. For a steady guest that runs apart,
    those three are only tested, by getting the same results both ways.
-5. **Shares go by weight.** Proved: a turn goes to the heaviest waiting guest that has credit, with
-   ties broken as NOTES.md says, and costs a slice. Awards are made only when no waiting guest has
+5. **Shares go by weight.** Proved, without `--trace`: of two guests with the same number of
+   processors, and a task that never sleeps for each of them, the heavier runs for at least as long,
+   whatever the duration and the other guests. Only tested: the same under `--trace`, and for guests
+   that have fewer such tasks but happen never to halt.
+
+   Proved, with any options: a turn goes to the heaviest waiting guest that has credit, with ties
+   broken as NOTES.md says, and costs a slice. Awards are made only when no waiting guest has
    credit, and only until one has. No guest is ever a whole turn in debt, and its savings are cut to
    its limit whenever a processor joins the host's line. That limit is the price of a whole number of
    turns. However large the guest is, it's at most a turn on each core for each guest in the workload.

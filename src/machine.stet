@@ -7,7 +7,7 @@
 part proofs/machine
 
 import ./agenda { Agenda }
-import ./host { Host, Lease }
+import ./host { Host, Lease, ends_ahead, starts_ahead, stays_ahead }
 import ./instant { Instant, no_event }
 import ./results { Event, Results, are_settled }
 import ./units { Span }
@@ -43,6 +43,13 @@ pub type Machine {
 
   // The host goes by the weights in the workload.
   claim every number, guest in @workload.guests { @host.weight(number) == guest.weight }
+
+  // A detached guest is never behind a lighter twin.
+  claim every heavy: Int, light: Int {
+    if @workload.favors(heavy, light) and @is_detached(heavy) and @is_detached(light) {
+      @host.is_ahead(heavy, light, @next_time)
+    }
+  }
 
   // An attached guest has been charged what it owes, and its waiting processors are all in line.
   claim every guest, slot in @vms {
@@ -92,6 +99,16 @@ pub fn Machine.new(workload: Workload, donates: Bool, is_detached: [Bool]) -> Ma
       host.waiting(later) == 0 and agenda.due(later) is none
     }
 
+    invariant every heavy: Int, light: Int {
+      if workload.favors(heavy, light) { host.earns_more(heavy, light) }
+    }
+
+    invariant every done in 0..number {
+      if is_detached[done] and workload.guests[done].never_halts() {
+        host.waiting(done) == workload.guests[done].vcpus
+      }
+    }
+
     invariant every done, slot in vms {
       is_detached.get(done) == (slot is none)
         and if slot is some(vm) {
@@ -112,6 +129,8 @@ pub fn Machine.new(workload: Workload, donates: Bool, is_detached: [Bool]) -> Ma
       vms.push(Box.of(vm))
     }
   }
+
+  proof starts_ahead(host)
 
   Machine {
     host,
@@ -176,6 +195,7 @@ inline fn Machine.advance(edit self) {
 
   time = min(instant.time(min(@agenda.first().due, @next_turn_end())), @duration)
   if time < @next_time { panic("an event was missed") }
+  proof stays_ahead(@host, @next_time, time)
   @next_time = time
 }
 
@@ -183,7 +203,10 @@ type Start = nothing | scheduled | made(Event)
 
 // Fills a free core, if a processor is waiting for one. That's an event if its guest is attached.
 inline fn Machine.start_turn(edit self, edit schedule: Schedule) -> Start {
+  // The turns that are over have been ended, so their processors compete for this one.
+  proved require @next_turn_end() >= instant.end_of(@next_time)
   proved require schedule.fits(@workload)
+  claim @next_turn_end() >= instant.end_of(@next_time)
   claim schedule.fits(@workload) and @detaches_like(old self)
   claim every guest: Int {
     if @is_detached(guest) {
@@ -195,6 +218,10 @@ inline fn Machine.start_turn(edit self, edit schedule: Schedule) -> Start {
   claim if result is :nothing { not @host.wastes_a_core() }
 
   now = @next_time
+  prove every guest: Int {
+    if @is_detached(guest) { @host.is_mid_turn(guest, now) }
+  }
+
   core = @host.start_turn(now) else return :nothing
   guest = @host.turn_on(core).guest
   edit vm = @vms[guest] else {
@@ -261,6 +288,19 @@ pub fn Machine.shut_down(take self, take detached: List<(Size, Box<Vm>)>) -> Lis
   proved require every (guest, vm) in detached { @is_square_with(guest, vm.value) }
   claim are_settled(result, old @workload)
   claim every guest, settled in result { settled.charged == (old self).bill(guest) }
+  claim every heavy in 0..result.size, light in 0..result.size {
+    if (old @workload).favors(heavy, light)
+        and (old self).is_detached(heavy)
+        and (old self).is_detached(light) {
+      result[heavy].charged >= result[light].charged
+    }
+  }
+
+  prove every heavy: Int, light: Int {
+    if @host.is_ahead(heavy, light, @duration) { @bill(heavy) >= @bill(light) }
+  } by {
+    ends_ahead(@host, heavy, light, @duration)
+  }
 
   spec workload = @workload
   charges = @host.bills(@duration)

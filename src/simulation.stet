@@ -36,6 +36,9 @@ type Simulation {
 }
   claim @duration == @machine.workload.duration and @ready.fits(@machine.workload)
   claim @ready.until <= @machine.next_time
+  claim every number, guest in @machine.workload.guests {
+    if guest.never_halts() { @machine.is_detached(number) }
+  }
   claim if @is_over { @ready.until == @duration and @ready.is_empty() }
   claim every follower in @followers {
     follower.keeps_up(@machine, @ready) and (not @is_over or follower.vm.is_finished())
@@ -85,6 +88,9 @@ pub fn compare(
   donated = both.finish()
   var plain = donated.map(result => Results { ..result, guesses: Guesses {} })
   for edit follower in plain_followers {
+    invariant plain.size == donated.size
+      and every guest, settled in plain { settled.charged == donated[guest].charged }
+
     plain[follower.role.guest] = follower.vm.shut_down(donated[follower.role.guest].charged)
   }
 
@@ -167,7 +173,7 @@ fn Simulation.run_to_end(edit self) {
 }
 
 fn Simulation.finish(take self) -> List<Results> {
-  claim are_settled(result, old @machine.workload)
+  claim are_settled(result, old @machine.workload) and follow_weights(result, old @machine.workload)
   claim if old @is_over {
     every guest, settled in result { settled.charged == (old @machine).bill(guest) }
   }

@@ -362,8 +362,11 @@ test "when a sleeper spends its savings, the heavier of two busy guests keeps it
 fn twins_workload(seed: u64) -> Text {
   var rng = random.new(seed), guests = List<Text>()
   (slice, twins, vcpus) = (rng.between(1, 10), rng.between(2, 4), rng.between(1, 3))
+
+  // The last kind isn't steady, but the run is over before it would sleep.
+  kinds = ["compute 1s", "compute 1us..9us, lock x 1us..9us", "compute 1s, sleep 1s"]
   for twin in 0..twins {
-    steps = ["compute 1s", "compute 1us..9us, lock x 1us..9us"][rng.below(2)]
+    steps = kinds[rng.below(3)]
     guests.push(drawn_guest(edit rng, "twin{twin}", vcpus, steps))
   }
 
