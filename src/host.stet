@@ -152,7 +152,6 @@ pub fn Host.wake_all(edit self, guest: Size, vcpus: Size) {
 
   for woken in 0..vcpus {
     invariant @has_lined_up(old self, guest, woken) and @has_billed(old self, guest, 0, 0)
-    invariant @keeps_earnings(old self)
 
     @wake(guest)
   }

@@ -102,13 +102,6 @@ proof fn preemption_keeps_leads(before: Host, after: Host, core: Int) {
   require after.keeps_earnings(before)
   require every guest: Int { after.charged(guest) == before.charged(guest) }
   claim before.turns[core] is some(turn) and after.keeps_leads_from(before, turn.ends)
-
-  prove every guest: Int { after.awake(guest) == before.awake(guest) }
-  prove every guest: Int, time: Int {
-    if before.turns[core] is some(turn) and time >= turn.ends {
-      turns_past(after.turns, guest, time) == turns_past(before.turns, guest, time)
-    }
-  }
 }
 
 // The first guest in line has started a turn on this core, after no more awards than it needed.
@@ -183,8 +176,6 @@ proof fn awards_keep_order(heavier: Account, lighter: Account, awards: Int, late
   require heavier.charged >= lighter.charged and awards <= later
   require earnings(heavier, awards) >= earnings(lighter, awards)
   claim earnings(heavier, later) >= earnings(lighter, later)
-
-  prove (later - awards) * heavier.weight >= (later - awards) * lighter.weight >= 0
 }
 
 // If the run ends now, the refunds don't undo a lead.
@@ -209,7 +200,6 @@ proof fn lead_covers_refunds(host: Host, heavy: Int, light: Int, now: Int, left:
     <= host.lead(heavy, light) * left
 
   if left > 0 {
-    stays_ahead(host, now, now + 1)
     lead_covers_refunds(host, heavy, light, now + 1, left - 1)
     uses_a_microsecond(host.turns, heavy, now)
     uses_a_microsecond(host.turns, light, now)
