@@ -15,7 +15,8 @@ None.
    towns are busy, they share the cores by weight, as far as their processors allow. None gains by
    spinning, and none can save up enough credit to shut the others out: a town with a waiting
    processor starts a turn within one slice, plus the sum of the other towns' leads divided by the
-   number of cores. A town's lead is 2 microseconds for rounding, and a slice for each of these:
+   number of cores. A boost or a resumption counts as starting a turn. A town's lead is 2
+   microseconds for rounding, and a slice for each of these:
    - each turn that it can save up (see below)
    - each core that it can be on at once, since those turns may be refunded
    - its weight over the waiting town's, rounded up, which it earns while that one pays off a turn
@@ -23,6 +24,7 @@ None.
 6. A paused lock holder is never overlooked: it's always among the host's candidates, and they're
    tried in turn.
 7. The same workload always gives the same report.
+8. Time never passes while a woken processor could be boosted.
 
 ## Other rules
 - A processor's lifetime is the whole run. Guests don't boot or shut down partway.
@@ -30,7 +32,14 @@ None.
   is exact in 64 bits.
 - Switching processors or tasks takes no time, so a shorter slice or spin window has no cost here,
   as it would on real hardware.
-- A processor that wakes never cuts another's turn short. It waits for a free core.
+- A processor that wakes cuts another's turn short only by a boost. Otherwise it waits for a free core.
+- Boosts come after the free cores are filled, and never cause an award. Towns are boosted in the order
+  used for a free core. Within one, the earliest woken goes first, then the lowest-numbered.
+- A boost doesn't move the rotation of cores or of waiting processors. A resumption moves both, as a new
+  turn does, so a kept turn may go to another core, and to a sibling of the interrupted processor.
+- Kept turns resume heaviest town first, then in file order.
+- A processor that's put on a core and interrupted at once is no longer woken. If it found its lock
+  free, it now holds it.
 - A guest can save up one turn for each core that it can be on at once, plus its weight over the
   lightest guest's, rounded up. That's capped at those cores times the number of guests. It loses any
   credit beyond the exact price of those turns when one of its processors starts to wait.
