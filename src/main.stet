@@ -20,6 +20,7 @@ claim never uses kernel.Kernel.paused_holder except [vm.score_guess]
 data Options {
   file: cli.FileOrDash?,  // the workload, or standard input if it's left out
   vcpus: Bool,            // add a row for each virtual processor
+  wakes: Bool,            // add a table of how long woken processors waited
   no_donations: Bool,     // let processors spin until their turns end
   compare: Bool,          // also run it the other way, and show what donations change
   trace: Bool,            // first list each change in what a core is running
@@ -57,6 +58,7 @@ fn print_report(
   print: fn([u8]) fails io.Error,
 ) {
   print(report.summary(workload, results))
+  if options.wakes { print("\n{report.wakes(workload, results)}") }
   if options.vcpus { print("\n{report.processors(workload, results)}") }
 }
 
@@ -68,10 +70,11 @@ fn complain(exit_code: u8, message: Str) -> u8 {
 fn main() -> u8 {
   options = cli.read<Options>("vcredit") catch e { return cli.report(e) }
   input = io.reader_or_stdin(options.file?.path()).read_all() catch e { return complain(2, "{e}") }
-  workload = parser.parse(input) catch e {
+  var workload = parser.parse(input) catch e {
     return complain(1, if e.line is some(line) { "line {line}: {e.message}" } else { e.message })
   }
 
+  workload.measures_delays = options.wakes
   io.with_stdout(print => run(workload, options, print)) catch e {
     return complain(3, "the output is incomplete: {e}")
   }

@@ -48,6 +48,19 @@ test "the report has a row for each guest, and can have one for each processor" 
   })
 }
 
+test "the table of wakes comes after the one on spinning, in every kind of run" with scenarios {
+  wakes = """
+    guest    wakes   mean    p99  longest
+    ashford      0      -      -        -
+    Åre          1  0.007  0.007    0.007
+    """
+  option = each("", "--vcpus", "--trace", "--compare", "--compare --no-donations")
+  with_tool(() => {
+    expect run_command("office --wakes {option}").stdout
+      .contains("{run_command("office").stdout}\n{wakes}\n")
+  })
+}
+
 test "turns are donated unless that's turned off" with scenarios {
   with_tool(() => {
     expect run_command("locks").stdout

@@ -16,6 +16,7 @@ type Cpu {
   is_on_core: Bool = false,
   holds_lock: Bool = false,
   is_candidate: Bool = false,
+  delay: Int? = none,  // How long it has been woken.
   quantum_left: Int = 0,
   window_used: Int = 0,
   totals: Totals = Totals {},
@@ -28,6 +29,7 @@ pub type Town {
   queue: List<Int> = [],
   last_picks: Map<Text, Int> = Map(),
   balance: Int = 0,
+  past_delays: List<Int> = [],
   pub readonly stalled: Int = 0,
   pub readonly exits: Int = 0,
 }
@@ -46,7 +48,7 @@ pub fn run(workload: Workload, donates: Bool) -> Model {
   towns = List.filled_by(workload.guests.size, number => Town.new(workload, number))
   var model = Model { workload, towns, cores: List.filled_by(workload.cores, _ => none) }
   for now in 0..=workload.duration {
-    for town in 0..model.towns.size { model.wake_jobs(town) }
+    for town in 0..model.towns.size { model.wake_jobs(town, now) }
     for core in 0..workload.cores { model.serve(core, now, donates) }
     if now == workload.duration { break }
     while model.fill_core(now) {}
@@ -58,6 +60,8 @@ pub fn run(workload: Workload, donates: Bool) -> Model {
 }
 
 pub fn Town.totals(self) -> List<Totals> { @cpus.map(cpu => cpu.totals) }
+
+pub fn Town.delays(self) -> List<Int> { @past_delays + @cpus.filter_map(cpu => cpu.delay) }
 
 pub fn Town.rounds(self) -> Int { @jobs.sum(job => (job.begun - 1) / job.steps.size) }
 
@@ -121,6 +125,7 @@ fn Town.try_lock(edit self, cpu: Int) {
 fn Town.put_on_core(edit self, cpu: Int) {
   @cpus[cpu].is_on_core = true
   @cpus[cpu].is_candidate = false
+  if @cpus[cpu].delay.take() is some(delay) { @past_delays.push(delay) }
   @try_lock(cpu)
 }
 
@@ -163,6 +168,7 @@ fn Town.tick(edit self) {
       @cpus[at].totals.halted += 1
     } else if not cpu.is_on_core {
       @cpus[at].totals.waiting += 1
+      @cpus[at].delay = cpu.delay.map(delay => delay + 1)
     } else {
       @cpus[at].totals.running += 1
       @cpus[at].quantum_left -= 1
@@ -178,7 +184,7 @@ fn Town.tick(edit self) {
   }
 }
 
-fn Model.wake_jobs(edit self, number: Int) {
+fn Model.wake_jobs(edit self, number: Int, now: Int) {
   for job in 0..@towns[number].jobs.size {
     edit town = @towns[number]
     if not town.jobs[job].is_asleep() or town.jobs[job].left > 0 { continue }
@@ -186,6 +192,7 @@ fn Model.wake_jobs(edit self, number: Int) {
     if town.jobs[job].is_asleep() { continue }
     if town.pick("halted", town.cpus.map(cpu => cpu.job is none)) is some(cpu) {
       town.give(cpu, job)
+      if now != 0 and now != @workload.duration { town.cpus[cpu].delay = 0 }
       @limit_savings(number)
     } else {
       town.queue.push(job)

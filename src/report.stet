@@ -1,6 +1,7 @@
 // The tables that the command prints. Times are exact, in milliseconds, and percentages are
 // rounded.
 import unicode
+import ./delays { Summary }
 import ./results { Event, Results }
 import ./workload { Workload }
 
@@ -50,6 +51,27 @@ fn spinning(workload: Workload, results: [Results]) -> Text {
       "{result.guesses.donations}",
       "{result.guesses.hits}",
     ])
+  }
+
+  tabulate(rows)
+}
+
+// How long each guest's processors waited for a core after they woke.
+pub fn wakes(workload: Workload, results: [Results]) -> Text {
+  var rows: List<List<Text>> = [["guest", "wakes", "mean", "p99", "longest"]]
+  for number, guest in workload.guests {
+    result = results[number]
+    delays: List<Text> = match result.delays {
+      some(Summary { wakes: count, mean, p99, longest }) => [
+        "{count}",
+        milliseconds(mean),
+        milliseconds(p99),
+        milliseconds(longest),
+      ]
+      none => ["0", "-", "-", "-"]
+    }
+
+    rows.push([guest.name] + delays)
   }
 
   tabulate(rows)

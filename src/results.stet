@@ -1,4 +1,5 @@
 // What a simulation finds.
+import ./delays
 import ./tenant
 import ./timesheet { Timesheet }
 import ./workload { Workload }
@@ -11,6 +12,7 @@ pub data Results {
   charged: Int,
   rounds: Int,
   guesses: Guesses,
+  delays: delays.Summary? = none,  // It's none if no wake was measured.
 }
 
 pub data Guesses {

@@ -1,4 +1,5 @@
 import random
+import ./delays { Summary }
 import ./model { Totals }
 import ./parser
 import ./timesheet { Timesheet }
@@ -276,7 +277,16 @@ test "the start of the example agrees with the plain model" {
   check_against_model(Workload { ..parser.parse(office), duration: 60_000 }, each(false, true), 8)
 }
 
-fn check_against_model(workload: Workload, donates: Bool, batch: Batch) {
+fn summarize(delays: [Int]) -> Summary? {
+  sorted = delays.sorted()
+  longest = try sorted.last()
+  wakes = delays.size
+  mean = (2 * delays.sum() + wakes) / (2 * wakes)
+  Summary { wakes, mean, p99: sorted[(99 * wakes).ceil_div(100) - 1], longest }
+}
+
+fn check_against_model(given: Workload, donates: Bool, batch: Batch) {
+  workload = Workload { ..given, measures_delays: true }
   var events = List<Event>()
   results = simulate_with(workload, donates, event => events.push(event))
   expected = model.run(workload, donates)
@@ -291,6 +301,7 @@ fn check_against_model(workload: Workload, donates: Bool, batch: Batch) {
 
     expect result.charged == town.totals().sum(totals => totals.running)
     expect result.rounds == town.rounds() and result.stalled == town.stalled
+    expect result.delays == summarize(town.delays())
 
     changes = expected.events.filter(event => event.guest == guest).map(event => event.change)
     expect result.guesses == Guesses {

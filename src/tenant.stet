@@ -3,6 +3,7 @@
 import ./mask { Mask }
 import ./timesheet { Timesheet }
 import ./units { Count, Span }
+import ./wakes { Wakes }
 
 pub type Tenant {
   pub readonly sheets: List<Timesheet>,  // one for each processor
@@ -10,6 +11,7 @@ pub type Tenant {
   // The waiting processors that may hold a lock: those whose turns ran out in kernel mode. One that
   // was woken from a halt, paused in user mode or caught spinning can't hold one.
   pub readonly candidates: Mask = Mask.new(),
+  pub readonly wakes: Wakes = Wakes.new(),
 }
   // The masks are never stale.
   claim every vcpu: Int {
@@ -18,6 +20,9 @@ pub type Tenant {
   claim every vcpu: Int {
     if @candidates.has(vcpu) { @waiting.has(vcpu) }
   }
+  claim every vcpu: Int {
+    if @wakes.has(vcpu) { @waiting.has(vcpu) and not @candidates.has(vcpu) }
+  }
 
 pub fn Tenant.new(vcpus: Count) -> Tenant {
   claim every end: Size { result.bill(end) == 0 }
@@ -25,14 +30,15 @@ pub fn Tenant.new(vcpus: Count) -> Tenant {
   Tenant { sheets: List.filled(vcpus, Timesheet.new()) }
 }
 
-// A halted processor has work again.
-pub fn Tenant.wake(edit self, vcpu: Size, now: Size) {
+// A halted processor has work again. If that counts as a wake, its delay begins.
+pub fn Tenant.wake(edit self, vcpu: Size, now: Size, counts: Bool) {
   require @sheets[vcpu].state is :halted
   claim @has_billed(old self, 0, 0)
   claim @has_moved(old self, vcpu, now) and @sheets[vcpu].state is :waiting
   claim @waiting_count() == (old self).waiting_count() + 1
 
   @line_up(vcpu, now)
+  if counts { @wakes.add(vcpu) }
 }
 
 // Starts a turn for the next waiting processor, and returns that processor.
@@ -46,6 +52,7 @@ pub fn Tenant.start_turn(edit self, now: Size, slice: Span) -> Size {
 
   vcpu = @waiting.take_next() else panic("only a guest with a waiting processor has a rank")
   @candidates.remove(vcpu)
+  if @wakes.has(vcpu) { @wakes.remove(vcpu, now - @sheets[vcpu].age) }
   @sheets[vcpu].enter(:running(now + slice), now)
   vcpu
 }
@@ -87,6 +94,7 @@ pub fn Tenant.donate(edit self, spinner: Size, now: Size) -> Size? {
 
 // A processor has no more work. The rest of its turn is refunded.
 pub fn Tenant.halt(edit self, vcpu: Size, now: Size) {
+  proved require not @wakes.has(vcpu)
   claim if (old @sheets)[vcpu].state is :running(ends) and now <= ends {
     @has_billed(old self, ends, now)
   }
@@ -110,6 +118,7 @@ pub fn Tenant.shut_down(edit self, now: Size) {
     invariant @continues(old self, now)
     invariant @has_no_turn_ending_before(now) and @bill(now) == (old self).bill(now)
 
+    if @wakes.has(vcpu) { @wakes.remove(vcpu, now - @sheets[vcpu].age) }
     @halt(vcpu, now)
   }
 }

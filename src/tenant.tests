@@ -2,7 +2,7 @@ const slice = 1000
 
 fn all_awake(vcpus: Count, now: Size) -> Tenant {
   var tenant = Tenant.new(vcpus)
-  for vcpu in 0..vcpus { tenant.wake(vcpu, now) }
+  for vcpu in 0..vcpus { tenant.wake(vcpu, now, counts: now > 0) }
   tenant
 }
 

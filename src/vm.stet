@@ -26,6 +26,7 @@ pub type Vm {
   // Those exits are just counted, when the spinning stops.
   unwatched: Mask = Mask.new(),
   guesses: Guesses = Guesses {},
+  tracks_wakes: Bool,
 }
   claim every method { @spin_window == old @spin_window }
 
@@ -62,6 +63,7 @@ pub fn Vm.new(workload: Workload, number: Size, donates: Bool) -> Vm {
     slice: workload.slice,
     duration: workload.duration,
     spin_window: if donates { workload.spin_window * microsecond } else { none },
+    tracks_wakes: workload.measures_delays,
   }
 }
 
@@ -202,7 +204,8 @@ fn Vm.ring_alarm(edit self, now: Instant) -> Notice? {
   claim @has_done(old self, result, now) and @has_guessed_blindly(old self, result)
   claim @tenant.continues(old @tenant, instant.time(now))
 
-  @tenant.wake(try @kernel.ring_alarm(), instant.time(now))
+  time = instant.time(now)
+  @tenant.wake(try @kernel.ring_alarm(), time, counts: @tracks_wakes and 0 < time < @duration)
   :wakes
 }
 
@@ -462,6 +465,7 @@ pub fn Vm.shut_down(edit self, charged: Int) -> Results {
     charged,
     rounds: @kernel.rounds(),
     guesses: @guesses,
+    delays: @tenant.wakes.delays.summary(),
   }
 }
 

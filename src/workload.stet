@@ -8,6 +8,8 @@ pub data Workload {
   spin_window: Span = 20,  // How long a processor spins before the host hears of it.
   seed: u64 = 1,
   guests: List<Guest>,
+  // That takes time, so it's only done for a report that shows them.
+  measures_delays: Bool = false,
 }
 
 // Whether the first is the heavier of two twins: guests with as many processors, which never halt.
