@@ -16,6 +16,7 @@ type Draft {
   settings: Set<Text> = Set(),
   guest_names: Set<Text> = Set(),
   lock_numbers: Map<Text, Size> = Map(),  // The last guest's.
+  boosts: List<(Int, Span)> = [],  // Each with its line's number, since the slice may be set later.
 }
 
 pub fn parse(input: [u8]) -> Workload {
@@ -23,7 +24,15 @@ pub fn parse(input: [u8]) -> Workload {
   without_byte_order_mark = input.strip_prefix("\u{feff}") else input
   for line in without_byte_order_mark.split('\n') {
     number += 1
-    draft.add_line(line) catch mistake { fail Error { line: number, message: mistake.message } }
+    draft.add_line(line, number) catch mistake {
+      fail Error { line: number, message: mistake.message }
+    }
+  }
+
+  for (line, boost) in draft.boosts {
+    if boost > draft.workload.slice {
+      fail Error { line, message: "a boost can't be longer than the slice" }
+    }
   }
 
   for required in ["cores", "duration"] {
@@ -39,13 +48,13 @@ pub fn parse(input: [u8]) -> Workload {
   draft.workload
 }
 
-fn Draft.add_line(edit self, line: [u8]) {
+fn Draft.add_line(edit self, line: [u8], number: Int) {
   (before_comment, _) = line.cut('#')
   text = before_comment.utf8() else fail Mistake { message: "this isn't UTF-8" }
   words = text.words().list()
   match words {
     [] => {}
-    ["guest", ..] => @add_guest(words[1..])
+    ["guest", ..] => @add_guest(words[1..], number)
     ["tasks", ..] => @add_program(text)
     [name, value] => @set(name, value)
     else => fail Mistake { message: "expected a guest, its tasks, or a setting and its value" }
@@ -66,7 +75,7 @@ fn Draft.set(edit self, name: Str, value: Str) {
 }
 
 // Reads the words after "guest", such as: ashford vcpus 4 weight 200
-fn Draft.add_guest(edit self, words: [Str]) {
+fn Draft.add_guest(edit self, words: [Str], line: Int) {
   name = words.first() else fail Mistake { message: "a guest needs a name" }
   if name.char_list().any(c => c.is_unsafe_to_print()) {
     fail Mistake { message: "a guest's name can't have control characters" }
@@ -84,12 +93,14 @@ fn Draft.add_guest(edit self, words: [Str]) {
       ["vcpus", value] => guest.vcpus = parse_count(value)
       ["weight", value] => guest.weight = parse_count(value)
       ["quantum", value] => guest.quantum = parse_span(value)
-      else => fail expected("vcpus, weight or quantum, and its value", pair.join(" "))
+      ["boost", value] => guest.boost = parse_span(value)
+      else => fail expected("vcpus, weight, quantum or boost, and its value", pair.join(" "))
     }
 
     if pair.first() is some(setting) { note_setting(edit settings, setting) }
   }
 
+  if guest.boost is some(boost) { @boosts.push((line, boost)) }
   @workload.guests.push(guest)
   @lock_numbers.clear()
 }

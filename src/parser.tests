@@ -14,7 +14,7 @@ test "it reads every part of the format" {
     spin-window 9us
     seed 7
 
-    guest Åre weight 300 vcpus 4 quantum 250us
+    guest Åre weight 300 vcpus 4 quantum 250us boost 2ms
       tasks 2: compute 1ms..3ms,syscall 5us , sleep 1s
     guest idle
     """
@@ -25,7 +25,7 @@ test "it reads every part of the format" {
   ]
   programs: List<Program> = [Program { tasks: 2, steps }]
   guests: List<Guest> = [
-    Guest { name: "Åre", vcpus: 4, weight: 300, quantum: 250, programs },
+    Guest { name: "Åre", vcpus: 4, weight: 300, quantum: 250, boost: 2000, programs },
     Guest { name: "idle", vcpus: 1, weight: 100, quantum: 4000 },
   ]
   expect parse(text)
@@ -71,7 +71,11 @@ test "a mistake is reported with its line" {
     ("guest a\u{1b}", "3: a guest's name can't have control characters"),
     ("guest a\nguest a", "4: there's already a guest called a"),
     ("guest a vcpus 1 vcpus 2", "3: vcpus is given twice"),
-    ("guest a vcpus", "3: expected vcpus, weight or quantum, and its value, but found 'vcpus'"),
+    (
+      "guest a vcpus",
+      "3: expected vcpus, weight, quantum or boost, and its value, but found 'vcpus'",
+    ),
+    ("guest a boost 1ms boost 1ms", "3: boost is given twice"),
     ("tasks 1: sleep 1s", "3: tasks need a guest above them"),
     ("guest a\ntasks 1", "4: expected tasks COUNT: STEP, ..., but found 'tasks 1'"),
     (
@@ -84,6 +88,15 @@ test "a mistake is reported with its line" {
     ),
   )
   expect problem("{header}{lines}") == message
+}
+
+test "a boost can't be longer than the slice, wherever that's set" {
+  too_long = "a boost can't be longer than the slice"
+  expect problem("{header}guest a boost 10ms") == "accepted"
+  expect problem("{header}guest a boost 10001us") == "3: {too_long}"
+  expect problem("{header}guest a boost 20ms\nslice 20ms") == "accepted"
+  expect problem("{header}slice 5ms\nguest a boost 6ms") == "4: {too_long}"
+  expect problem("{header}guest a boost 5ms\nguest b boost 6ms\nslice 5ms") == "4: {too_long}"
 }
 
 expect problem([0xff]) == "1: this isn't UTF-8"

@@ -28,6 +28,7 @@ pub data Guest {
   vcpus: Count = 1,
   weight: Count = 100,
   quantum: Span = 4000,  // The length of a task's turn on a processor.
+  boost: Span? = none,   // The length of the turn that a woken processor may interrupt another for.
   programs: List<Program> = [],
   locks: Size = 0,  // How many different ones its programs name.
 }
