@@ -3,9 +3,9 @@
 //
 // A task keeps its processor while it spins on a lock or holds one, even past its quantum.
 //
-// Nothing disturbs a processor that isn't spinning until its turn ends. So it's run ahead to the
-// next thing that a sibling could see: a request for a lock, a sleep, or the end of its quantum or
-// its turn. That's its deadline.
+// No sibling disturbs a processor that isn't spinning. So it's run ahead to the next thing that one
+// could see: a request for a lock, a sleep, or the end of its quantum or its turn. That's its
+// deadline. If its turn is cut short before then, it goes back and is run just as far as the cut.
 part proofs/kernel, proofs/roster
 
 import random
@@ -24,7 +24,11 @@ type Processor {
   turn_ends: Instant = 0,
   quantum_ends: Instant = 0,  // While it's off its core, this is the length that's left.
   horizon: Instant = 0,  // The earliest of those two and the run's end, or when it began to spin.
+  checkpoint: Checkpoint,
 }
+
+// A task as it was when its processor was last run ahead.
+data Checkpoint { task: Task, at: Instant = 0 }
 
 pub type Kernel {
   // When a task next wakes or a lock is next handed over.
@@ -72,7 +76,7 @@ pub fn Kernel.new(workload: Workload, number: Size) -> Kernel {
   alarms = Alarms.new(tasks.size)
   var ready = Deque<Size>()
   if tasks.size > guest.vcpus { ready.reserve(tasks.size - guest.vcpus + 1) }
-  no_task = tasks.size
+  (no_task, blank) = (tasks.size, Task.new(0, random.new(0)))
   proof all_are_asleep(roster, alarms.sleepers())
   Kernel {
     next_event: alarms.next,
@@ -81,8 +85,9 @@ pub fn Kernel.new(workload: Workload, number: Size) -> Kernel {
     run_ends: instant.end_of(workload.duration),
     tasks,
     processors: List.filled(guest.vcpus, Processor {
-      task: Task.new(0, random.new(0)),
+      task: blank,
       task_number: no_task,
+      checkpoint: Checkpoint { task: blank },
     }),
     locks: List.filled(guest.locks, Spinlock.new()),
     handovers,
@@ -171,7 +176,10 @@ pub fn Kernel.ring_alarm(edit self) -> Size? {
   if @lines[@tasks[task].line].action is :sleep {
     @sleep(task, wakes)
   } else if @halted.take_next() is some(vcpu) {
-    @processors[vcpu] = Processor { task: @tasks[task], task_number: task, quantum_ends: @quantum }
+    edit processor = @processors[vcpu]
+    processor.task = @tasks[task]
+    processor.task_number = task
+    processor.quantum_ends = @quantum
     return vcpu
   } else {
     @ready.push_back(task)
@@ -232,6 +240,22 @@ pub inline fn Kernel.resume(edit self, vcpu: Size, loaded: Instant, turn_ends: I
   @continue_task(vcpu, now, loaded)
 }
 
+// The processor's turn ends at this instant of its core, which is before its deadline.
+pub fn Kernel.cut_turn(edit self, vcpu: Size, now: Instant) {
+  proved require @is_sound() and @status(vcpu).turn_ends() is not none
+  claim @is_sound() and @has_changed_only(old self, vcpu) and @status(vcpu).turn_ends() == now
+
+  is_spinning = @action(vcpu) is :lock(lock) and @locks[lock].spinners.has(vcpu)
+  edit processor = @processors[vcpu]
+  processor.turn_ends = now
+  if is_spinning { return }
+  processor.task = processor.checkpoint.task
+  processor.set_horizon(@run_ends)
+
+  // If it comes to a lock before now, it was alone when it went through that the first time.
+  _ = processor.run_ahead(@lines, processor.checkpoint.at, alone_until: now, run_ends: @run_ends)
+}
+
 // The processor has been taken off its core, while spinning or after running to the end of its
 // turn.
 pub inline fn Kernel.pause(edit self, vcpu: Size, now: Instant) {
@@ -240,7 +264,7 @@ pub inline fn Kernel.pause(edit self, vcpu: Size, now: Instant) {
   claim @status(vcpu) is :paused(holds) and not (holds and (old self).status(vcpu) is :spins(_, _))
 
   @on_cores = proof_only(@on_cores.without(vcpu))
-  @processors[vcpu].quantum_ends -= now
+  @processors[vcpu].quantum_ends -= instant.on_core_of(now, @processors[vcpu].turn_ends)
   :lock(lock) = @action(vcpu) else return @add_contenders(-1)
   if @processors[vcpu].task.is_interrupted() {
     @locks[lock].pause_holder(vcpu, now)
@@ -375,8 +399,9 @@ inline fn Processor.run_ahead(
   proved require @has_horizon(run_ends)
   claim @is_planned(lines, run_ends) and result.1 <= @turn_ends
   claim if @is_busy(run_ends) { @horizon <= result.1 }
-  claim @task.is_as_tireless(old @task, lines)
+  claim @task.is_as_tireless(old @task, lines) and @checkpoint.task.line == old @task.line
 
+  @checkpoint = Checkpoint { task: @task, at: now }
   (first_ends, ends) = @task.run_ahead(lines, now, @horizon, min(alone_until, @horizon))
   if ends <= @horizon { return (first_ends, ends) }
 

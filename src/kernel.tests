@@ -62,6 +62,37 @@ test "it isn't alone while a paused sibling holds a lock" {
   expect kernel.start(1, 20) == :works(at(30, 1)) and kernel.run(1, at(30, 1)) == :spins
 }
 
+fn Kernel.interrupt(edit self, vcpu: Size, now: Int) {
+  @cut_turn(vcpu, at(now, vcpu))
+  @pause(vcpu, instant.end_of(now))
+}
+
+type Cut = Int where 1 <= it <= 999
+
+test "a turn that's cut short leaves its task just as a shorter turn would" (cut: Cut) {
+  program = "\ntasks 1: compute 1us..30us, syscall 1us..9us"
+  var interrupted = boot(program), preempted = boot(program)
+  _ = interrupted.start(0)
+  interrupted.interrupt(0, cut)
+  _ = preempted.start(0, until: cut)
+  preempted.pause(0, at(cut))
+  expect interrupted.rounds() == preempted.rounds()
+  expect interrupted.is_in_kernel_mode(0) == preempted.is_in_kernel_mode(0)
+  expect interrupted.start(0, 2000, 9000) == preempted.start(0, 2000, 9000)
+  expect interrupted.rounds() == preempted.rounds()
+}
+
+test "a holder that's interrupted, even at once, keeps its lock for the rest of its step" {
+  cut = each(0, 19)
+  var kernel = boot("vcpus 2\ntasks 2: lock x 20us, compute 1s")
+  _ = kernel.start(0)
+  expect kernel.start(1) == :spins and kernel.next_event == at(20)
+  kernel.interrupt(0, cut)
+  expect kernel.next_event == no_event and kernel.is_in_kernel_mode(0)
+  _ = kernel.start(0, 100)
+  expect kernel.next_event == at(120 - cut) and kernel.stalled() == 100 - cut
+}
+
 test "a processor isn't run ahead past the end of the run" {
   var kernel = boot("\ntasks 1: compute 250ms")
   _ = kernel.start(0, until: 5_000_000)
