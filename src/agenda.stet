@@ -79,6 +79,24 @@ pub fn Agenda.new(members: Size) -> Agenda {
   Agenda { leaves: List.filled(members, u32(0)) }
 }
 
+// Every number below `members` has joined it, and has no event yet.
+pub fn Agenda.full(members: Size) -> Agenda {
+  claim every member: Int {
+    result.due(member) == if 0 <= member < members { no_event } else { none }
+  }
+
+  var agenda = Agenda.new(members)
+  for member in 0..members {
+    invariant every other: Int {
+      agenda.due(other) == if 0 <= other < member { no_event } else { none }
+    }
+
+    agenda.add(member)
+  }
+
+  agenda
+}
+
 // Either of two members that are due together may be first.
 pub fn Agenda.first(self) -> Entry {
   claim result.due == no_event or @due(result.member) == result.due by { is_a_member(self, 1) }

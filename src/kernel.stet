@@ -64,12 +64,6 @@ pub fn Kernel.new(workload: Workload, number: Size) -> Kernel {
 
   guest = workload.guests[number]
   (lines, tasks, roster) = load_programs(guest, workload.seed, number)
-  var handovers = Agenda.new(guest.locks)
-  for lock in 0..guest.locks {
-    invariant every other: Int { (handovers.due(other) is not none) == (0 <= other < lock) }
-
-    handovers.add(lock)
-  }
 
   // With a processor for each task, none is ever in the queue, so a quantum's end changes nothing.
   quantum = if tasks.size > guest.vcpus { guest.quantum } else { workload.duration + 1 }
@@ -90,7 +84,7 @@ pub fn Kernel.new(workload: Workload, number: Size) -> Kernel {
       checkpoint: Checkpoint { task: blank },
     }),
     locks: List.filled(guest.locks, Spinlock.new()),
-    handovers,
+    handovers: Agenda.full(guest.locks),
     halted: Mask.full(guest.vcpus),
     ready,
     alarms,

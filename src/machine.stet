@@ -7,19 +7,18 @@
 part proofs/machine
 
 import ./agenda { Agenda }
-import ./host { Host, Lease, ends_ahead, starts_ahead, stays_ahead }
+import ./host { Host, Lease, Turn, ends_ahead, starts_ahead, stays_ahead }
 import ./instant { Instant, no_event }
 import ./results { Event, Results, are_settled }
 import ./units { Span }
-import ./vm { Vm, cost_of }
+import ./vm { Grant, Vm, cost_of }
 import ./workload { Workload }
 
 pub type Machine {
   host: Host,
   vms: List<Box<Vm>?>,  // It's none for a guest that's detached.
   agenda: Agenda,       // When each attached guest's next event is.
-  // When the detached guests' turns end. All turns are equally long, so the times are in order.
-  turn_ends: Deque<Instant> = Deque(),
+  turn_ends: Agenda,    // When each core's turn ends, if it's a detached guest's.
   slice: Span,
   duration: Span,
   pub readonly next_time: Size = 0,        // The next microsecond in which anything happens.
@@ -69,18 +68,17 @@ pub type Machine {
     }
   }
 
-  // The detached guests' turns are queued once each, in the order that they end.
-  claim every ends in @turn_ends.items() { @payer(ends) is some(guest) and @is_detached(guest) }
-  claim are_in_order(@turn_ends.items())
+  // The end of a detached guest's turn won't be missed.
+  claim every core: Int { @turn_ends.due(core) == @detached_turn_end(core) }
 
 // The turns that detached guests start in a stretch of time.
 pub data Schedule {
-  starts: List<List<Instant>>,  // For each guest, the times and the cores, in order.
-  until: Size = 0,              // The stretch's last microsecond.
+  grants: List<List<Grant>>,  // Each guest's, in order.
+  until: Size = 0,            // The stretch's last microsecond.
 }
 
 pub fn Schedule.new(guests: Size) -> Schedule {
-  Schedule { starts: List.filled_by(guests, _ => List<Instant>()) }
+  Schedule { grants: List.filled_by(guests, _ => List<Grant>()) }
 }
 
 pub fn Machine.new(workload: Workload, donates: Bool, is_detached: [Bool]) -> Machine {
@@ -136,6 +134,7 @@ pub fn Machine.new(workload: Workload, donates: Bool, is_detached: [Bool]) -> Ma
     host,
     vms,
     agenda,
+    turn_ends: Agenda.full(workload.cores),
     slice: workload.slice,
     duration: workload.duration,
     workload: proof_only(workload),
@@ -154,7 +153,7 @@ pub fn Machine.run<E>(edit self, edit schedule: Schedule, turns: Size, observe: 
     schedule.is_empty() and schedule.until == @duration
   }
 
-  for edit starts in schedule.starts { starts.clear() }
+  for edit grants in schedule.grants { grants.clear() }
   schedule.until = @next_time
   var started = 0
   while started < turns {
@@ -185,7 +184,7 @@ pub fn Machine.run<E>(edit self, edit schedule: Schedule, turns: Size, observe: 
   }
 }
 
-fn Machine.next_turn_end(self) -> Instant { @turn_ends.first() else no_event }
+fn Machine.next_turn_end(self) -> Instant { @turn_ends.first().due }
 
 // Moves on to the next microsecond in which anything happens.
 inline fn Machine.advance(edit self) {
@@ -223,14 +222,14 @@ inline fn Machine.start_turn(edit self, edit schedule: Schedule) -> Start {
   }
 
   core = @host.start_turn(now) else return :nothing
-  guest = @host.turn_on(core).guest
+  Turn { guest, ends } = @host.turn_on(core)
   edit vm = @vms[guest] else {
-    schedule.starts[guest].push(instant.on_core(now, core))
-    @turn_ends.push_back(instant.on_core(now + @slice, core))
+    schedule.grants[guest].push(Grant { at: instant.on_core(now, core), length: ends - now })
+    @turn_ends.set(core, instant.on_core(ends, core))
     return :scheduled
   }
 
-  vcpu = vm.start_turn(core, now)
+  vcpu = vm.start_turn(core, now, ends - now)
   vm.run_unnoticed()
   @agenda.set(guest, vm.next_event())
   @occupants = proof_only(@occupants.with_entry(core, vcpu))
@@ -241,8 +240,9 @@ inline fn Machine.end_detached_turn(edit self) {
   proved require @next_turn_end() < instant.end_of(@next_time)
   claim @spares_detached(old self)
 
-  ends = @turn_ends.pop_front() else panic("no detached guest has a turn")
-  @host.preempt(instant.core(ends))
+  core = @turn_ends.first().member
+  @turn_ends.set(core, no_event)
+  @host.preempt(core)
 }
 
 // Handles the attached guests' next event.
@@ -357,21 +357,17 @@ pub spec fn Machine.detaches_like(self, before: Machine) -> Bool {
 }
 
 pub spec fn Schedule.fits(self, workload: Workload) -> Bool {
-  @until <= workload.duration and every starts in @starts {
-    every start in starts {
-      instant.time(start) <= workload.duration and instant.core(start) < workload.cores
+  @until <= workload.duration and every grants in @grants {
+    every grant in grants {
+      instant.time(grant.at) <= workload.duration and instant.core(grant.at) < workload.cores
     }
   }
 }
 
 pub spec fn Schedule.cost(self, guest: Int, workload: Workload) -> Int {
-  if @starts.get(guest) is some(starts) {
-    cost_of(starts, workload.slice, workload.duration)
-  } else {
-    0
-  }
+  if @grants.get(guest) is some(grants) { cost_of(grants, workload.duration) } else { 0 }
 }
 
 pub spec fn Schedule.is_empty(self) -> Bool {
-  every starts in @starts { starts.is_empty() }
+  every grants in @grants { grants.is_empty() }
 }

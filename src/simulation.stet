@@ -158,7 +158,7 @@ fn Simulation.run_batch(edit self) {
   _ = parallel.both_complete(
     () => machine.run(edit spare, batch, _ => {}),
     () => followers.parallel_each((_, edit follower) => {
-      follower.vm.follow(ready.starts[follower.role.guest], ready.until)
+      follower.vm.follow(ready.grants[follower.role.guest], ready.until)
     }),
   )
 

@@ -42,18 +42,18 @@ pub fn Tenant.wake(edit self, vcpu: Size, now: Size, counts: Bool) {
 }
 
 // Starts a turn for the next waiting processor, and returns that processor.
-pub fn Tenant.start_turn(edit self, now: Size, slice: Span) -> Size {
-  claim @has_billed(old self, now, now + slice)
+pub fn Tenant.start_turn(edit self, now: Size, length: Span) -> Size {
+  claim @has_billed(old self, now, now + length)
   claim (old @waiting).is_next(result) and @has_marked(old self, result, false)
   claim @has_moved(old self, result, now)
     and @sheets[result].state is :running(ends)
-    and ends == now + slice
+    and ends == now + length
   claim @waiting_count() == (old self).waiting_count() - 1
 
   vcpu = @waiting.take_next() else panic("only a guest with a waiting processor has a rank")
   @candidates.remove(vcpu)
   if @wakes.has(vcpu) { @wakes.remove(vcpu, now - @sheets[vcpu].age) }
-  @sheets[vcpu].enter(:running(now + slice), now)
+  @sheets[vcpu].enter(:running(now + length), now)
   vcpu
 }
 

@@ -19,7 +19,6 @@ pub type Vm {
   pub readonly tenant: Tenant,
   deadlines: Agenda,  // When each processor that's on a core next needs attention.
   cpus: List<Cpu>,
-  pub readonly slice: Span,
   pub readonly duration: Span,
   spin_window: Int?,  // It's none if the host isn't told about spinning.
   // The spinners whose exits aren't events, since the host has no candidate to give their turns to.
@@ -60,7 +59,6 @@ pub fn Vm.new(workload: Workload, number: Size, donates: Bool) -> Vm {
     tenant: Tenant.new(guest.vcpus),
     deadlines: Agenda.new(guest.vcpus),
     cpus: List.filled(guest.vcpus, Cpu {}),
-    slice: workload.slice,
     duration: workload.duration,
     spin_window: if donates { workload.spin_window * microsecond } else { none },
     tracks_wakes: workload.measures_delays,
@@ -114,16 +112,16 @@ pub inline fn Vm.step(edit self) -> Notice? {
 }
 
 // The host has given the guest this core. Returns the processor that's put on it.
-pub fn Vm.start_turn(edit self, core: Size, now: Size) -> Size {
+pub fn Vm.start_turn(edit self, core: Size, now: Size, length: Span) -> Size {
   proved require @is_sound() and core < units.max_count and now <= @duration
   claim @is_sound() and (old self).turn(result) is none
-  claim @has_changed(old self, result, instant.on_core(now + @slice, core), -1)
-  claim @bill() == (old self).bill() + min(@slice, @duration - now)
+  claim @has_changed(old self, result, instant.on_core(now + length, core), -1)
+  claim @bill() == (old self).bill() + min(length, @duration - now)
   claim (old @tenant).waiting.is_next(result) and @tenant.has_marked(old @tenant, result, false)
   claim @tenant.continues(old @tenant, now)
 
-  vcpu = @tenant.start_turn(now, @slice)
-  @resume(vcpu, instant.end_of(now), instant.on_core(now + @slice, core))
+  vcpu = @tenant.start_turn(now, length)
+  @resume(vcpu, instant.end_of(now), instant.on_core(now + length, core))
   vcpu
 }
 
@@ -140,30 +138,34 @@ pub fn Vm.run_unnoticed(edit self) {
   }
 }
 
+// The guest has this instant's core for this many microseconds from then.
+pub data Grant { at: Instant, length: Int }
+
 // What some turns cost, if each lasts to its own end or the run's.
-pub spec fn cost_of(starts: [Instant], slice: Int, duration: Int) -> Int {
-  starts.sum(start => min(slice, duration - instant.time(start)))
+pub spec fn cost_of(grants: [Grant], duration: Int) -> Int {
+  grants.sum(grant => min(grant.length, duration - instant.time(grant.at)))
 }
 
 // Runs a steady guest to the end of the given microsecond, with the turns that start by then. Its
 // notices would tell the host nothing new.
-pub fn Vm.follow(edit self, starts: [Instant], until: Size) {
+pub fn Vm.follow(edit self, grants: [Grant], until: Size) {
   proved require @is_sound() and @is_steady() and until <= @duration
-  proved require every start in starts {
-    instant.time(start) <= @duration and instant.core(start) < units.max_count
+  proved require every grant in grants {
+    instant.time(grant.at) <= @duration and instant.core(grant.at) < units.max_count
   }
 
   claim @is_sound() and @next_event() >= instant.end_of(until)
-  claim @bill() == (old self).bill() + cost_of(starts, @slice, @duration)
+  claim @bill() == (old self).bill() + cost_of(grants, @duration)
 
-  for at in 0..starts.size + 1 {
-    invariant @is_sound() and (at <= starts.size or @next_event() >= instant.end_of(until))
-    invariant @bill() == (old self).bill() + cost_of(starts[..max(at - 1, 0)], @slice, @duration)
+  for at in 0..grants.size + 1 {
+    invariant @is_sound() and (at <= grants.size or @next_event() >= instant.end_of(until))
+    invariant @bill() == (old self).bill() + cost_of(grants[..max(at - 1, 0)], @duration)
 
-    end = instant.end_of(if at < starts.size { instant.time(starts[at]) } else { until })
+    end = instant.end_of(if at < grants.size { instant.time(grants[at].at) } else { until })
     @kernel.expect_turn(end)
     if at > 0 {
-      _ = @start_turn(instant.core(starts[at - 1]), instant.time(starts[at - 1]))
+      grant = grants[at - 1]
+      _ = @start_turn(instant.core(grant.at), instant.time(grant.at), grant.length)
     }
 
     @run_until(end)
@@ -473,7 +475,6 @@ pub fn Vm.shut_down(edit self, charged: Int) -> Results {
 
 pub spec fn Vm.runs(self, workload: Workload, guest: Int) -> Bool {
   @is_sound()
-    and @slice == workload.slice
     and @duration == workload.duration
     and workload.guests.get(guest) is some(own)
     and own.vcpus == @tenant.sheets.size
