@@ -101,3 +101,41 @@ test "a guest that had more credit than it could spend doesn't keep the rest for
   turns = host.run_flat_out(1000, 2000)
   for guest, share in [1500, 500, 2000] { expect (turns[guest] - share).abs() <= 10 }
 }
+
+// The last guest has credit and a woken processor. Each of the others starts a turn on a core of
+// its own, a microsecond after the one before, and so has no credit.
+fn with_one_woken(weights: [Count]) -> Host {
+  busy = weights.size - 1
+  var host = Host.new(busy, slice, weights.map(weight => Lease { vcpus: 2, weight }))
+  for guest in 0..busy {
+    host.wake(guest)
+    expect host.start_turn(guest) == guest
+  }
+
+  host.wake(busy)
+  host.want_boost(busy, 100)
+  host
+}
+
+test "a boost interrupts the lightest guest's turn, and then the one with the most time left" {
+  expect with_one_woken([2, 1, 2, 1]).next_boost() == Boost { guest: 3, core: 1 }
+  expect with_one_woken([1, 2, 1, 1]).next_boost() == Boost { guest: 3, core: 2 }
+}
+
+test "the rest of an interrupted turn is kept, and is only billed once it has run" {
+  var host = with_one_woken([1, 1])
+  host.interrupt(0, 300)
+  host.boost(1, 0, 300, 100)
+  expect host.resume_turn(300) is none and host.bills(320) == [300, 20]
+  host.halt(0, 340)
+  expect host.resume_turn(340) == 0 and host.turns[0] == Turn { guest: 0, ends: 1040 }
+  expect host.bills(2000) == [1000, 40] and host.awards == 1
+}
+
+test "a guest with no credit isn't boosted" {
+  var host = with_one_woken([1, 1, 1])
+  host.wake(2)
+  host.interrupt(1, 300)
+  host.boost(2, 1, 300, 100)
+  expect host.next_boost() is none
+}

@@ -222,7 +222,7 @@ inline fn Machine.start_turn(edit self, edit schedule: Schedule) -> Start {
   }
 
   core = @host.start_turn(now) else return :nothing
-  Turn { guest, ends } = @host.turn_on(core)
+  Turn { guest, ends, .. } = @host.turn_on(core)
   edit vm = @vms[guest] else {
     schedule.grants[guest].push(Grant { at: instant.on_core(now, core), length: ends - now })
     @turn_ends.set(core, instant.on_core(ends, core))
