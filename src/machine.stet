@@ -1,13 +1,13 @@
 // The simulated server, which joins the host's scheduler to the guests' virtual machines. It jumps
 // from each event to the next. Within one microsecond, the guests' alarms ring, then the cores are
-// served in order, and then the free cores are filled.
+// served in order, then the free cores are filled, and then woken processors are boosted.
 //
-// A steady guest may be detached. Its turns are then only written in a schedule, and always run to
-// their ends.
+// A steady guest may be detached. Its turns are then only written in a schedule, and run to
+// their ends unless the host interrupts them.
 part proofs/machine
 
 import ./agenda { Agenda }
-import ./host { Host, Lease, Turn, ends_ahead, starts_ahead, stays_ahead }
+import ./host { Boost, Host, Lease, Turn, ends_ahead, starts_ahead, stays_ahead }
 import ./instant { Instant, no_event }
 import ./results { Event, Results, are_settled }
 import ./units { Span }
@@ -21,6 +21,7 @@ pub type Machine {
   turn_ends: Agenda,    // When each core's turn ends, if it's a detached guest's.
   slice: Span,
   duration: Span,
+  has_boosts: Bool,
   pub readonly next_time: Size = 0,        // The next microsecond in which anything happens.
   pub readonly has_donated: Bool = false,  // Whether any attached guest has.
   pub readonly workload: ProofOnly<Workload>,
@@ -137,6 +138,7 @@ pub fn Machine.new(workload: Workload, donates: Bool, is_detached: [Bool]) -> Ma
     turn_ends: Agenda.full(workload.cores),
     slice: workload.slice,
     duration: workload.duration,
+    has_boosts: workload.guests.any(guest => guest.boost is not none),
     workload: proof_only(workload),
   }
 }
@@ -177,6 +179,12 @@ pub fn Machine.run<E>(edit self, edit schedule: Schedule, turns: Size, observe: 
         :made(event) => observe(event)
       }
 
+      started += 1
+    }
+
+    while @host.next_boost() is some(Boost { guest, core }) {
+      if @interrupt(edit schedule, core) is some(event) { observe(event) }
+      observe(@boost(guest, core))
       started += 1
     }
 
@@ -221,7 +229,8 @@ inline fn Machine.start_turn(edit self, edit schedule: Schedule) -> Start {
     if @is_detached(guest) { @host.is_mid_turn(guest, now) }
   }
 
-  core = @host.start_turn(now) else return :nothing
+  resumed = @host.resume_turn(now)
+  core = resumed else @host.start_turn(now) else return :nothing
   Turn { guest, ends, .. } = @host.turn_on(core)
   edit vm = @vms[guest] else {
     schedule.grants[guest].push(Grant { at: instant.on_core(now, core), length: ends - now })
@@ -230,10 +239,45 @@ inline fn Machine.start_turn(edit self, edit schedule: Schedule) -> Start {
   }
 
   vcpu = vm.start_turn(core, now, ends - now)
-  vm.run_unnoticed()
+  if not @has_boosts { vm.run_unnoticed() }
+  @host.want_boost(guest, vm.wanted_boost())
   @agenda.set(guest, vm.next_event())
   @occupants = proof_only(@occupants.with_entry(core, vcpu))
-  :made(Event { time: now, core, guest, vcpu, change: :starts })
+  :made(Event {
+    time: now,
+    core,
+    guest,
+    vcpu,
+    change: if resumed is none { :starts } else { :resumes },
+  })
+}
+
+// Frees a core for a boost. That's an event if the guest that was on it is attached.
+fn Machine.interrupt(edit self, edit schedule: Schedule, core: Size) -> Event? {
+  now = @next_time
+  Turn { guest, ends, .. } = @host.turn_on(core)
+  @host.interrupt(core, now)
+  edit vm = @vms[guest] else {
+    schedule.grants[guest].push(Grant { at: instant.on_core(now, core), length: now - ends })
+    @turn_ends.set(core, no_event)
+    return none
+  }
+
+  vcpu = vm.interrupt(core, now, ends - now)
+  @agenda.set(guest, vm.next_event())
+  Event { time: now, core, guest, vcpu, change: :is_interrupted }
+}
+
+fn Machine.boost(edit self, guest: Size, core: Size) -> Event {
+  now = @next_time
+  edit vm = @vms[guest] else panic("a detached guest never wakes")
+  length = vm.wanted_boost() else panic("the guest doesn't want a boost")
+  @host.boost(guest, core, now, length)
+  vcpu = vm.boost(core, now, length)
+  @host.want_boost(guest, vm.wanted_boost())
+  @agenda.set(guest, vm.next_event())
+  @occupants = proof_only(@occupants.with_entry(core, vcpu))
+  Event { time: now, core, guest, vcpu, change: :is_boosted }
 }
 
 inline fn Machine.end_detached_turn(edit self) {
@@ -268,6 +312,7 @@ fn Machine.step(edit self) -> Event? {
   @agenda.set(guest, vm.next_event())
   :changes(vcpu, change) = (try notice) else {
     @host.wake(guest)
+    @host.want_boost(guest, vm.wanted_boost())
     return none
   }
 

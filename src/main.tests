@@ -50,9 +50,9 @@ test "the report has a row for each guest, and can have one for each processor" 
 
 test "the table of wakes comes after the one on spinning, in every kind of run" with scenarios {
   wakes = """
-    guest    wakes   mean    p99  longest
-    ashford      0      -      -        -
-    Åre          1  0.007  0.007    0.007
+    guest    wakes   mean    p99  longest  boosts  interrupted
+    ashford      0      -      -        -       0            0
+    Åre          1  0.007  0.007    0.007       0            0
     """
   option = each("", "--vcpus", "--trace", "--compare", "--compare --no-donations")
   with_tool(() => {

@@ -29,12 +29,13 @@ pub type Town {
   queue: List<Int> = [],
   last_picks: Map<Text, Int> = Map(),
   balance: Int = 0,
+  kept: Int? = none,
   past_delays: List<Int> = [],
   pub readonly stalled: Int = 0,
   pub readonly exits: Int = 0,
 }
 
-data Core { town: Int, cpu: Int, ends: Int }
+data Core { town: Int, cpu: Int, ends: Int, is_boosted: Bool = false }
 
 pub type Model {
   workload: Workload,
@@ -51,7 +52,8 @@ pub fn run(workload: Workload, donates: Bool) -> Model {
     for town in 0..model.towns.size { model.wake_jobs(town, now) }
     for core in 0..workload.cores { model.serve(core, now, donates) }
     if now == workload.duration { break }
-    while model.fill_core(now) {}
+    while model.resume(now) or model.fill_core(now) {}
+    while model.boost(now) {}
     model.check_rules()
     for edit town in model.towns { town.tick() }
   }
@@ -210,6 +212,13 @@ fn Model.limit_savings(edit self, town: Int) {
   @towns[town].balance = min(@towns[town].balance, limit)
 }
 
+fn Model.line_up(edit self, turn: Core) {
+  edit town = @towns[turn.town]
+  job = town.cpus[turn.cpu].job else panic("a halted processor doesn't wait")
+  town.cpus[turn.cpu].is_candidate = town.jobs[job].step().action is not :compute
+  @limit_savings(turn.town)
+}
+
 fn Model.serve(edit self, core: Int, now: Int, donates: Bool) {
   turn = @cores[core] else return
   edit town = @towns[turn.town]
@@ -219,10 +228,8 @@ fn Model.serve(edit self, core: Int, now: Int, donates: Bool) {
     town.cpus[turn.cpu].is_on_core = false
     town.balance += (turn.ends - now) * credits_per_microsecond
     @cores[core] = none
-    job = cpu.job else return @log(now, core, turn, :halts)
-    @towns[turn.town].cpus[turn.cpu].is_candidate =
-      @towns[turn.town].jobs[job].step().action is not :compute
-    @limit_savings(turn.town)
+    if cpu.job is none { return @log(now, core, turn, :halts) }
+    @line_up(turn)
     @log(now, core, turn, :is_preempted)
   } else if donates and town.is_spinning(cpu) and cpu.window_used == @workload.spin_window {
     town.exits += 1
@@ -238,26 +245,80 @@ fn Model.serve(edit self, core: Int, now: Int, donates: Bool) {
 
 fn Town.awards_in_hand(self) -> Int { -((-@balance).floor_div(@guest.weight)) }
 
+fn Model.towns_where(self, is_wanted: fn(Town) -> Bool) -> List<Int> {
+  List.filled_by(@towns.size, town => Int(town)).filter(town => is_wanted(@towns[town]))
+}
+
+fn Model.free_core(self) -> Int? { next_after(@last_core, @cores.map(turn => turn is none)) }
+
+fn Model.first_with_credit(self, towns: [Int]) -> Int? {
+  try towns
+    .filter(town => @towns[town].balance > 0)
+    .min_by(town => (-@towns[town].guest.weight, -@towns[town].awards_in_hand(), town))
+}
+
+fn Model.resume(edit self, now: Int) -> Bool {
+  core = @free_core() else return false
+  keepers = @towns_where(town => town.kept is not none)
+  chosen = keepers.min_by(town => (-@towns[town].guest.weight, town)) else return false
+  left = @towns[chosen].kept.take() else panic("it has kept no turn")
+  @seat_next(chosen, core, now, left, :resumes)
+  true
+}
+
 fn Model.fill_core(edit self, now: Int) -> Bool {
-  core = next_after(@last_core, @cores.map(turn => turn is none)) else return false
-  wanting = List
-    .filled_by(@towns.size, town => town)
-    .filter(town => @towns[town].cpus.any(cpu => cpu.is_waiting()))
+  core = @free_core() else return false
+  wanting = @towns_where(town => town.cpus.any(cpu => cpu.is_waiting()))
   richest = wanting.min_by(town => (-@towns[town].awards_in_hand(), town)) else return false
   awards = max(0, 1 - @towns[richest].awards_in_hand())
   for edit town in @towns { town.balance += awards * town.guest.weight }
 
-  chosen = wanting
-    .filter(town => @towns[town].balance > 0)
-    .sorted_by(town => (-@towns[town].guest.weight, -@towns[town].awards_in_hand(), town))[0]
+  chosen = @first_with_credit(wanting) else panic("the awards gave nobody credit")
+  @towns[chosen].balance -= @workload.slice * credits_per_microsecond
+  @seat_next(chosen, core, now, @workload.slice, :starts)
+  true
+}
+
+fn Model.seat_next(edit self, chosen: Int, core: Int, now: Int, length: Int, change: Change) {
   edit town = @towns[chosen]
   cpu = town.pick("waiting", town.cpus.map(cpu => cpu.is_waiting())) else panic("none is waiting")
   town.put_on_core(cpu)
-  town.balance -= @workload.slice * credits_per_microsecond
-  turn = Core { town: chosen, cpu, ends: now + @workload.slice }
+  turn = Core { town: chosen, cpu, ends: now + length }
   @cores[core] = turn
   @last_core = core
-  @log(now, core, turn, :starts)
+  @log(now, core, turn, change)
+}
+
+fn Model.boost(edit self, now: Int) -> Bool {
+  woken = @towns_where(
+    town => town.guest.boost is not none and town.cpus.any(cpu => cpu.delay is not none)
+  )
+  chosen = @first_with_credit(woken) else return false
+  var victims = List<(Int, Core)>()
+  for core, slot in @cores {
+    turn = slot else continue
+    owner = @towns[turn.town]
+    if not turn.is_boosted and owner.balance <= 0 and owner.kept is none {
+      victims.push((core, turn))
+    }
+  }
+
+  (core, cut) = victims.min_by(
+    ((at, turn)) => (@towns[turn.town].guest.weight, now - turn.ends, at)
+  ) else return false
+  @towns[cut.town].cpus[cut.cpu].is_on_core = false
+  @towns[cut.town].kept = cut.ends - now
+  @line_up(cut)
+  @log(now, core, cut, :is_interrupted)
+
+  edit town = @towns[chosen]
+  length = town.guest.boost else panic("it has no boost")
+  cpu = town.cpus.find_min_by(cpu => -(cpu.delay else -1)) else panic("it has no processors")
+  town.put_on_core(cpu)
+  town.balance -= length * credits_per_microsecond
+  turn = Core { town: chosen, cpu, ends: now + length, is_boosted: true }
+  @cores[core] = turn
+  @log(now, core, turn, :is_boosted)
   true
 }
 

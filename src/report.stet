@@ -58,7 +58,9 @@ fn spinning(workload: Workload, results: [Results]) -> Text {
 
 // How long each guest's processors waited for a core after they woke.
 pub fn wakes(workload: Workload, results: [Results]) -> Text {
-  var rows: List<List<Text>> = [["guest", "wakes", "mean", "p99", "longest"]]
+  var rows: List<List<Text>> = [
+    ["guest", "wakes", "mean", "p99", "longest", "boosts", "interrupted"],
+  ]
   for number, guest in workload.guests {
     result = results[number]
     delays: List<Text> = match result.delays {
@@ -71,7 +73,7 @@ pub fn wakes(workload: Workload, results: [Results]) -> Text {
       none => ["0", "-", "-", "-"]
     }
 
-    rows.push([guest.name] + delays)
+    rows.push([guest.name] + delays + ["{result.boosts}", "{result.interruptions}"])
   }
 
   tabulate(rows)
@@ -117,7 +119,10 @@ pub fn trace_line(workload: Workload, event: Event) -> Text {
   name = workload.guests[event.guest].name[..]
   change = match event.change {
     :starts => "starts"
+    :resumes => "resumes"
+    :is_boosted => "is boosted"
     :is_preempted => "is preempted"
+    :is_interrupted => "is interrupted"
     :halts => "halts"
     :donates(sibling, true) => "donates to {name}/{sibling}: hit"
     :donates(sibling, false) => "donates to {name}/{sibling}: miss"

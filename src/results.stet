@@ -13,6 +13,8 @@ pub data Results {
   rounds: Int,
   guesses: Guesses,
   delays: delays.Summary? = none,  // It's none if no wake was measured.
+  boosts: Int = 0,
+  interruptions: Int = 0,
 }
 
 pub data Guesses {
@@ -45,4 +47,11 @@ pub spec fn follow_weights(results: [Results], workload: Workload) -> Bool {
 // A change in what a core is running.
 pub data Event { time: Size, core: Size, guest: Size, vcpu: Size, change: Change }
 
-pub type Change = starts | is_preempted | halts | donates(sibling: Size, is_hit: Bool)
+pub type Change =
+  | starts
+  | resumes
+  | is_boosted
+  | is_preempted
+  | is_interrupted
+  | halts
+  | donates(sibling: Size, is_hit: Bool)

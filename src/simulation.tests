@@ -234,6 +234,40 @@ test "it agrees with the model on many cores too" (seed: u64, donates: Bool, bat
   check_against_model(parser.parse(many_cores_workload(seed)), donates, batch)
 }
 
+// Gives about two thirds of the guests a boost, which is often a whole slice.
+fn with_boosts(text: Str) -> Workload {
+  var workload = parser.parse(text)
+  var rng = random.stream(workload.seed, 1 << 60)
+  for edit guest in workload.guests {
+    if rng.below(3) > 0 {
+      guest.boost = min(rng.between(1, 2 * workload.slice), workload.slice)
+    }
+  }
+
+  workload
+}
+
+// Adds guests that sleep enough to have credit when they wake, and then boosts.
+fn with_counters(text: Str, seed: u64) -> Workload {
+  var rng = random.stream(seed, 1 << 61), counters = ""
+  for counter in 0..rng.between(1, 3) {
+    counters += "guest counter{counter} vcpus {rng.between(1, 4)} weight {100 * rng.between(1, 4)}\n"
+    counters += "tasks {rng.between(1, 4)}: sleep 1us..{rng.between(1, 100)}us, {short_steps(edit rng)}\n"
+  }
+
+  with_boosts(text + counters)
+}
+
+test "it agrees with the model when guests are boosted" (seed: u64, donates: Bool, batch: Batch) {
+  set_time_limit(120s)
+  check_against_model(with_counters(crowded_workload(seed), seed), donates, batch)
+}
+
+test "boosts on many cores agree with the model too" (seed: u64, donates: Bool, batch: Batch) {
+  set_time_limit(120s)
+  check_against_model(with_counters(many_cores_workload(seed), seed), donates, batch)
+}
+
 test "large hosts have donations and halts past a mask's first word, and are full or not" {
   var donations = 0, halts = 0, full = 0
   for seed in 0..30 {
@@ -304,6 +338,8 @@ fn check_against_model(given: Workload, donates: Bool, batch: Batch) {
     expect result.delays == summarize(town.delays())
 
     changes = expected.events.filter(event => event.guest == guest).map(event => event.change)
+    expect result.boosts == changes.count(change => change is :is_boosted)
+    expect result.interruptions == changes.count(change => change is :is_interrupted)
     expect result.guesses == Guesses {
       exits: town.exits,
       donations: changes.count(change => change is :donates(_, _)),

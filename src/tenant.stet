@@ -11,7 +11,7 @@ pub type Tenant {
   // The waiting processors that may hold a lock: those whose turns ran out in kernel mode. One that
   // was woken from a halt, paused in user mode or caught spinning can't hold one.
   pub readonly candidates: Mask = Mask.new(),
-  pub readonly wakes: Wakes = Wakes.new(),
+  pub readonly wakes: Wakes,
 }
   // The masks are never stale.
   claim every vcpu: Int {
@@ -27,7 +27,7 @@ pub type Tenant {
 pub fn Tenant.new(vcpus: Count) -> Tenant {
   claim every end: Size { result.bill(end) == 0 }
 
-  Tenant { sheets: List.filled(vcpus, Timesheet.new()) }
+  Tenant { sheets: List.filled(vcpus, Timesheet.new()), wakes: Wakes.new(vcpus) }
 }
 
 // A halted processor has work again. If that counts as a wake, its delay begins.
@@ -38,7 +38,7 @@ pub fn Tenant.wake(edit self, vcpu: Size, now: Size, counts: Bool) {
   claim @waiting_count() == (old self).waiting_count() + 1
 
   @line_up(vcpu, now)
-  if counts { @wakes.add(vcpu) }
+  if counts { @wakes.add(vcpu, now) }
 }
 
 // Starts a turn for the next waiting processor, and returns that processor.
@@ -55,6 +55,34 @@ pub fn Tenant.start_turn(edit self, now: Size, length: Span) -> Size {
   if @wakes.has(vcpu) { @wakes.remove(vcpu, now - @sheets[vcpu].age) }
   @sheets[vcpu].enter(:running(now + length), now)
   vcpu
+}
+
+// Starts a turn for the processor that woke first, and returns that processor.
+pub fn Tenant.boost(edit self, now: Size, length: Span) -> Size {
+  proved require not @wakes.is_empty()
+  claim @has_billed(old self, now, now + length)
+  claim (old @wakes).has(result) and @waiting.cursor == old @waiting.cursor
+  claim @has_moved(old self, result, now)
+    and @sheets[result].state is :running(ends)
+    and ends == now + length
+  claim @waiting_count() == (old self).waiting_count() - 1
+
+  vcpu = @wakes.earliest()
+  @wakes.remove(vcpu, now - @sheets[vcpu].age)
+  @waiting.remove(vcpu)
+  @sheets[vcpu].enter(:running(now + length), now)
+  vcpu
+}
+
+// A processor's turn ends now, ahead of time. The guest doesn't owe for the rest until that's
+// resumed.
+pub fn Tenant.cut_turn(edit self, vcpu: Size, now: Size) {
+  require @sheets[vcpu].state is :running(ends) and now <= ends
+  claim (old @sheets)[vcpu].state is :running(ends) and @has_billed(old self, ends, now)
+  claim @has_moved(old self, vcpu, now) and @sheets[vcpu].state == :running(now)
+  claim @waiting_count() == (old self).waiting_count()
+
+  @sheets[vcpu].enter(:running(now), now)
 }
 
 // A processor has used all of its turn, and still has work.

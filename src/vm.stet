@@ -1,5 +1,6 @@
 // One guest's virtual machine: the simulated hardware that joins its kernel to the host's record of
-// its processors. It needs to know nothing about the other guests but when its own turns start.
+// its processors. It needs to know nothing about the other guests but when its own turns start, and
+// when they're interrupted.
 part proofs/vm
 
 import ./agenda { Agenda, Entry }
@@ -26,6 +27,9 @@ pub type Vm {
   unwatched: Mask = Mask.new(),
   guesses: Guesses = Guesses {},
   tracks_wakes: Bool,
+  boost_length: Span?,
+  boosts: Int = 0,
+  interruptions: Int = 0,
 }
   claim every method { @spin_window == old @spin_window }
 
@@ -61,7 +65,8 @@ pub fn Vm.new(workload: Workload, number: Size, donates: Bool) -> Vm {
     cpus: List.filled(guest.vcpus, Cpu {}),
     duration: workload.duration,
     spin_window: if donates { workload.spin_window * microsecond } else { none },
-    tracks_wakes: workload.measures_delays,
+    tracks_wakes: workload.measures_delays or guest.boost is not none,
+    boost_length: guest.boost,
   }
 }
 
@@ -125,8 +130,52 @@ pub fn Vm.start_turn(edit self, core: Size, now: Size, length: Span) -> Size {
   vcpu
 }
 
+// The guest's boost, if it has one and a processor is woken.
+pub fn Vm.wanted_boost(self) -> Span? {
+  if @tenant.wakes.is_empty() { none } else { @boost_length }
+}
+
+// The host has given the guest this core for a boost. Returns the processor that's put on it.
+pub fn Vm.boost(edit self, core: Size, now: Size, length: Span) -> Size {
+  proved require @is_sound() and core < units.max_count and now <= @duration
+  proved require @wanted_boost() is not none
+  claim @is_sound() and (old self).turn(result) is none
+  claim @has_changed(old self, result, instant.on_core(now + length, core), -1)
+  claim @bill() == (old self).bill() + min(length, @duration - now)
+  claim (old @tenant).wakes.has(result) and identical(@tenant.candidates, old @tenant.candidates)
+  claim @tenant.continues(old @tenant, now)
+
+  @boosts += 1
+  vcpu = @tenant.boost(now, length)
+  @resume(vcpu, instant.end_of(now), instant.on_core(now + length, core))
+  vcpu
+}
+
+// The host has taken back this core, with this much of its turn left. Returns the processor that
+// was on it.
+pub fn Vm.interrupt(edit self, core: Size, now: Size, left: Span) -> Size {
+  proved require @is_sound() and core < units.max_count and now <= @duration
+  claim @is_sound() and (old self).turn(result) == instant.on_core(now + left, core)
+  claim @has_changed(old self, result, none, 1)
+  claim @bill() == (old self).bill() - min(left, @duration - now)
+  claim @tenant.continues(old @tenant, now)
+
+  // It becomes a candidate just as if its turn had run out.
+  claim @has_guessed_blindly(old self, :changes(result, :is_preempted))
+
+  turn_ends = instant.on_core(now + left, core)
+  vcpu = @deadlines.find(running => @cpus[running].turn_ends == turn_ends)
+    else panic("only a turn that's running is interrupted")
+  @interruptions += 1
+  @cpus[vcpu].turn_ends = instant.on_core(now, core)
+  @kernel.cut_turn(vcpu, @cpus[vcpu].turn_ends)
+  @tenant.cut_turn(vcpu, now)
+  @preempt(vcpu, instant.end_of(now))
+  vcpu
+}
+
 // Handles the next event early, if it's just a request for a lock, and no turn can start before it
-// because no processor is waiting.
+// because no processor is waiting. That's only right if turns can't be interrupted.
 pub fn Vm.run_unnoticed(edit self) {
   proved require @is_sound()
   claim @is_sound() and @looks_like(old self)
@@ -138,12 +187,16 @@ pub fn Vm.run_unnoticed(edit self) {
   }
 }
 
-// The guest has this instant's core for this many microseconds from then.
+// The guest has this instant's core for this many microseconds from then. A negative length is an
+// interruption, which takes that much back.
 pub data Grant { at: Instant, length: Int }
 
 // What some turns cost, if each lasts to its own end or the run's.
 pub spec fn cost_of(grants: [Grant], duration: Int) -> Int {
-  grants.sum(grant => min(grant.length, duration - instant.time(grant.at)))
+  grants.sum(grant => {
+    left = duration - instant.time(grant.at)
+    if grant.length < 0 { -min(-grant.length, left) } else { min(grant.length, left) }
+  })
 }
 
 // Runs a steady guest to the end of the given microsecond, with the turns that start by then. Its
@@ -165,7 +218,12 @@ pub fn Vm.follow(edit self, grants: [Grant], until: Size) {
     @kernel.expect_turn(end)
     if at > 0 {
       grant = grants[at - 1]
-      _ = @start_turn(instant.core(grant.at), instant.time(grant.at), grant.length)
+      (core, now) = (instant.core(grant.at), instant.time(grant.at))
+      _ = if grant.length < 0 {
+        @interrupt(core, now, -grant.length)
+      } else {
+        @start_turn(core, now, grant.length)
+      }
     }
 
     @run_until(end)
@@ -468,6 +526,8 @@ pub fn Vm.shut_down(edit self, charged: Int) -> Results {
     rounds: @kernel.rounds(),
     guesses: @guesses,
     delays: @tenant.wakes.delays.summary(),
+    boosts: @boosts,
+    interruptions: @interruptions,
   }
 }
 
@@ -518,7 +578,7 @@ pub spec fn Vm.has_done(self, before: Vm, notice: Notice?, now: Instant) -> Bool
   match notice {
     none => @has_changed(before, none, none, 0)
     some(:wakes) => @has_changed(before, none, none, 1)
-    some(:changes(_, :starts)) => false
+    some(:changes(_, :starts | :resumes | :is_boosted | :is_interrupted)) => false
     some(:changes(vcpu, :halts)) =>
       before.turn(vcpu) is not none and @has_changed(before, vcpu, none, 0)
     some(:changes(vcpu, :is_preempted)) =>

@@ -1,22 +1,47 @@
 // A guest's woken processors: those that have woken, and haven't been on a core since.
+import ./agenda { Agenda }
 import ./delays { Delays }
+import ./instant { no_event }
 import ./mask { Mask }
+import ./units { Count }
 
-pub type Wakes { woken: Mask = Mask.new(), pub readonly delays: Delays = Delays.new() }
+pub type Wakes {
+  woken: Mask = Mask.new(),
+  order: Agenda,  // by when they woke, and then by their numbers
+  pub readonly delays: Delays = Delays.new(),
+}
+  claim every vcpu: Int {
+    @woken.has(vcpu) == (@order.due(vcpu) is not none) and @order.due(vcpu) != no_event
+  }
 
-pub fn Wakes.new() -> Wakes {
+pub fn Wakes.new(vcpus: Count) -> Wakes {
   claim every vcpu: Int { not result.has(vcpu) }
 
-  Wakes {}
+  Wakes { order: Agenda.new(vcpus) }
 }
 
 pub fn Wakes.has(self, vcpu: Int) -> Bool { @woken.has(vcpu) }
 
-pub fn Wakes.add(edit self, vcpu: Size) {
+pub fn Wakes.is_empty(self) -> Bool {
+  claim result == every vcpu: Int { not @has(vcpu) }
+
+  @woken.is_empty()
+}
+
+pub fn Wakes.earliest(self) -> Size {
+  proved require not @is_empty()
+  claim @has(result)
+
+  @order.first().member
+}
+
+pub fn Wakes.add(edit self, vcpu: Size, now: Size) {
   proved require not @has(vcpu)
   claim every other: Int { @has(other) == (other == vcpu or (old self).has(other)) }
 
   @woken.add(vcpu)
+  @order.add(vcpu)
+  @order.set(vcpu, now * units.max_count + vcpu)
 }
 
 // The processor has been put on a core after this delay, or the run has ended.
@@ -25,5 +50,6 @@ pub fn Wakes.remove(edit self, vcpu: Size, delay: Size) {
   claim every other: Int { @has(other) == (other != vcpu and (old self).has(other)) }
 
   @woken.remove(vcpu)
+  @order.remove(vcpu)
   @delays.add(delay)
 }
