@@ -89,7 +89,8 @@ pub fn Machine.new(workload: Workload, donates: Bool, is_detached: [Bool]) -> Ma
   }
 
   leases = workload.guests.map(guest => Lease { vcpus: guest.vcpus, weight: guest.weight })
-  var host = Host.new(workload.cores, workload.slice, leases), agenda = Agenda.new(leases.size)
+  var host = Host.new(workload.cores, workload.slice, leases, workload.has_boosts())
+  var agenda = Agenda.new(leases.size)
   var vms = List<Box<Vm>?>()
   vms.reserve_exact(leases.size)
   for number, guest in workload.guests {
@@ -138,7 +139,7 @@ pub fn Machine.new(workload: Workload, donates: Bool, is_detached: [Bool]) -> Ma
     turn_ends: Agenda.full(workload.cores),
     slice: workload.slice,
     duration: workload.duration,
-    has_boosts: workload.guests.any(guest => guest.boost is not none),
+    has_boosts: workload.has_boosts(),
     workload: proof_only(workload),
   }
 }

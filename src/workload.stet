@@ -12,6 +12,8 @@ pub data Workload {
   measures_delays: Bool = false,
 }
 
+pub fn Workload.has_boosts(self) -> Bool { @guests.any(guest => guest.boost is not none) }
+
 // Whether the first is the heavier of two twins: guests with as many processors, which never halt.
 pub spec fn Workload.favors(self, heavy: Int, light: Int) -> Bool {
   opaque
