@@ -109,15 +109,6 @@ pub fn Agenda.first(self) -> Entry {
   @nodes[1]
 }
 
-// Scans the members that have an event.
-pub fn Agenda.find(self, is_wanted: fn(Size) -> Bool) -> Size? {
-  for entry in @nodes[@nodes.size / 2..] {
-    if entry.due != no_event and is_wanted(entry.member) { return entry.member }
-  }
-
-  none
-}
-
 // The new member has no event yet.
 pub inline fn Agenda.add(edit self, member: Size) {
   proved require @due(member) is none

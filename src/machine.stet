@@ -21,7 +21,6 @@ pub type Machine {
   turn_ends: Agenda,    // When each core's turn ends, if it's a detached guest's.
   slice: Span,
   duration: Span,
-  has_boosts: Bool,
   pub readonly next_time: Size = 0,        // The next microsecond in which anything happens.
   pub readonly has_donated: Bool = false,  // Whether any attached guest has.
   pub readonly workload: ProofOnly<Workload>,
@@ -89,7 +88,8 @@ pub fn Machine.new(workload: Workload, donates: Bool, is_detached: [Bool]) -> Ma
   }
 
   leases = workload.guests.map(guest => Lease { vcpus: guest.vcpus, weight: guest.weight })
-  var host = Host.new(workload.cores, workload.slice, leases, workload.has_boosts())
+  has_boosts = workload.has_boosts()
+  var host = Host.new(workload.cores, workload.slice, leases, has_boosts)
   var agenda = Agenda.new(leases.size)
   var vms = List<Box<Vm>?>()
   vms.reserve_exact(leases.size)
@@ -123,7 +123,7 @@ pub fn Machine.new(workload: Workload, donates: Bool, is_detached: [Bool]) -> Ma
       host.wake_all(number, guest.most_busy_vcpus())
       vms.push(none)
     } else {
-      vm = Vm.new(workload, number, donates)
+      vm = Vm.new(workload, number, donates, has_boosts)
       agenda.add(number)
       agenda.set(number, vm.next_event())
       vms.push(Box.of(vm))
@@ -139,7 +139,6 @@ pub fn Machine.new(workload: Workload, donates: Bool, is_detached: [Bool]) -> Ma
     turn_ends: Agenda.full(workload.cores),
     slice: workload.slice,
     duration: workload.duration,
-    has_boosts: workload.has_boosts(),
     workload: proof_only(workload),
   }
 }
@@ -240,7 +239,7 @@ inline fn Machine.start_turn(edit self, edit schedule: Schedule) -> Start {
   }
 
   vcpu = vm.start_turn(core, now, ends - now)
-  if not @has_boosts { vm.run_unnoticed() }
+  vm.run_unnoticed()
   @host.want_boost(guest, vm.wanted_boost())
   @agenda.set(guest, vm.next_event())
   @occupants = proof_only(@occupants.with_entry(core, vcpu))

@@ -116,8 +116,12 @@ fn Simulation.new(workload: Workload, runs: [Bool], batch: Size) -> Simulation {
   claim identical(result.machine.workload, workload)
 
   var machine = Machine.new(workload, runs[0], workload.guests.map(guest => guest.is_steady()))
-  followers = deal_roles(workload, runs)
-    .map(role => Follower { role, vm: Box.of(Vm.new(workload, role.guest, role.donates)) })
+  has_boosts = workload.has_boosts()
+  followers = deal_roles(workload, runs).map(role => Follower {
+    role,
+    vm: Box.of(Vm.new(workload, role.guest, role.donates, has_boosts)),
+  })
+
   var ready = Schedule.new(workload.guests.size)
   turns = batch * workload.guests.size.ceil_div(guests_per_batch)
   machine.run(edit ready, turns, _ => {})

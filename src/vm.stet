@@ -28,6 +28,8 @@ pub type Vm {
   guesses: Guesses = Guesses {},
   tracks_wakes: Bool,
   boost_length: Span?,
+  // Which processor is on each of the guest's cores, if turns can be interrupted.
+  seats: Map<Int, Size>?,
   boosts: Int = 0,
   interruptions: Int = 0,
 }
@@ -53,7 +55,7 @@ pub proof fn keeps_the_rules(vm: Vm, vcpu: Size) {
 }
 
 // `number` is the guest's position.
-pub fn Vm.new(workload: Workload, number: Size, donates: Bool) -> Vm {
+pub fn Vm.new(workload: Workload, number: Size, donates: Bool, may_be_interrupted: Bool) -> Vm {
   claim result.runs(workload, number) and result.is_new() and result.donates() == donates
   claim result.is_steady() == workload.guests[number].is_steady()
 
@@ -67,6 +69,7 @@ pub fn Vm.new(workload: Workload, number: Size, donates: Bool) -> Vm {
     spin_window: if donates { workload.spin_window * microsecond } else { none },
     tracks_wakes: workload.measures_delays or guest.boost is not none,
     boost_length: guest.boost,
+    seats: if may_be_interrupted { Map() } else { none },
   }
 }
 
@@ -163,9 +166,13 @@ pub fn Vm.interrupt(edit self, core: Size, now: Size, left: Span) -> Size {
   // It becomes a candidate just as if its turn had run out.
   claim @has_guessed_blindly(old self, :changes(result, :is_preempted))
 
-  turn_ends = instant.on_core(now + left, core)
-  vcpu = @deadlines.find(running => @cpus[running].turn_ends == turn_ends)
-    else panic("only a turn that's running is interrupted")
+  seats = @seats else panic("no guest has a boost")
+  vcpu = seats.get(core) else panic("the guest isn't on that core")
+  if @tenant.sheets[vcpu].state != :running(now + left)
+      or @cpus[vcpu].turn_ends != instant.on_core(now + left, core) {
+    panic("the guest isn't running that turn")
+  }
+
   @interruptions += 1
   @cpus[vcpu].turn_ends = instant.on_core(now, core)
   @kernel.cut_turn(vcpu, @cpus[vcpu].turn_ends)
@@ -175,13 +182,16 @@ pub fn Vm.interrupt(edit self, core: Size, now: Size, left: Span) -> Size {
 }
 
 // Handles the next event early, if it's just a request for a lock, and no turn can start before it
-// because no processor is waiting. That's only right if turns can't be interrupted.
+// because no processor is waiting. If turns can be interrupted, the request may never be made.
 pub fn Vm.run_unnoticed(edit self) {
   proved require @is_sound()
   claim @is_sound() and @looks_like(old self)
 
   first = @deadlines.first()
-  if not @tenant.waiting.is_empty() or @kernel.next_event <= first.due { return }
+  if @seats is not none or not @tenant.waiting.is_empty() or @kernel.next_event <= first.due {
+    return
+  }
+
   if @kernel.try_lock(first.member, first.due) is some(outcome) {
     @carry_out(first.member, first.due, outcome)
   }
@@ -487,10 +497,20 @@ inline fn Vm.resume(edit self, vcpu: Size, loaded: Instant, turn_ends: Instant) 
   claim @is_sound() and identical(@tenant, old @tenant)
   claim @keeps_turn_ends(old self, vcpu) and @cpus[vcpu].turn_ends == turn_ends
 
+  if edit @seats is some(seats) {
+    move_seat(edit seats, vcpu, instant.core(@cpus[vcpu].turn_ends), instant.core(turn_ends))
+  }
+
   @cpus[vcpu].turn_ends = turn_ends
   @deadlines.add(vcpu)
   outcome = @kernel.resume(vcpu, loaded, turn_ends)
   @carry_out(vcpu, instant.on_core_of(loaded, turn_ends), outcome)
+}
+
+// A processor's seat is left in the map until it takes another.
+fn move_seat(edit seats: Map<Int, Size>, vcpu: Size, from: Int, to: Int) {
+  if seats.get(from) == vcpu { _ = seats.swap_remove(from) }
+  seats[to] = vcpu
 }
 
 // Every turn that was due to end during the run has ended.
