@@ -1,5 +1,8 @@
 #!/usr/bin/env python3
-"""Prints the workload that vcredit is tuned on: 100 towns, with 900 processors, on 128 cores."""
+"""Prints the workload that vcredit is tuned on: 100 towns, with 900 processors, on 128 cores.
+
+usage: large-office.py [DURATION [BOOST]], where BOOST is given to the towns that sleep.
+"""
 import sys
 
 KINDS = [
@@ -20,6 +23,7 @@ print("duration", sys.argv[1] if len(sys.argv) > 1 else "60s")
 for town in range(100):
     vcpus, programs = SIZES[town // 4], KINDS[town % 4]
     tasks = vcpus * (1 + town % 3)
-    print(f"guest town{town} vcpus {vcpus} weight {25 * vcpus}")
+    boost = f" boost {sys.argv[2]}" if len(sys.argv) > 2 and "sleep" in programs[0] else ""
+    print(f"guest town{town} vcpus {vcpus} weight {25 * vcpus}{boost}")
     for number, steps in enumerate(programs):
         print(f"  tasks {(tasks + number) // len(programs)}: {steps}")

@@ -31,6 +31,8 @@ pub type Town {
   balance: Int = 0,
   kept: Int? = none,
   past_delays: List<Int> = [],
+  wait: Int = 0,  // How long it has had a waiting processor without starting a turn.
+  pub readonly longest_wait: Int = 0,
   pub readonly stalled: Int = 0,
   pub readonly exits: Int = 0,
 }
@@ -160,6 +162,8 @@ fn Town.schedule(edit self, cpu: Int) {
 }
 
 fn Town.tick(edit self) {
+  if @cpus.any(cpu => cpu.is_waiting()) { @wait += 1 }
+  @longest_wait = max(@longest_wait, @wait)
   for edit job in @jobs {
     if job.is_asleep() { job.left -= 1 }
   }
@@ -323,6 +327,7 @@ fn Model.boost(edit self, now: Int) -> Bool {
 }
 
 fn Model.log(edit self, time: Int, core: Int, turn: Core, change: Change) {
+  if change is :starts | :resumes | :is_boosted { @towns[turn.town].wait = 0 }
   @events.push(Event { time, core, guest: turn.town, vcpu: turn.cpu, change })
 }
 

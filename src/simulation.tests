@@ -2,6 +2,7 @@ import random
 import ./delays { Summary }
 import ./model { Totals }
 import ./parser
+import ./results { Change }
 import ./timesheet { Timesheet }
 
 fn run(text: Str, donates: Bool = true) -> List<Results> { simulate(parser.parse(text), donates) }
@@ -248,8 +249,8 @@ fn with_boosts(text: Str) -> Workload {
 }
 
 // Adds guests that sleep enough to have credit when they wake, and then boosts.
-fn with_counters(text: Str, seed: u64) -> Workload {
-  var rng = random.stream(seed, 1 << 61), counters = ""
+fn with_counters(text: Str) -> Workload {
+  var rng = random.stream(parser.parse(text).seed, 1 << 61), counters = ""
   for counter in 0..rng.between(1, 3) {
     counters += "guest counter{counter} vcpus {rng.between(1, 4)} weight {100 * rng.between(1, 4)}\n"
     counters += "tasks {rng.between(1, 4)}: sleep 1us..{rng.between(1, 100)}us, {short_steps(edit rng)}\n"
@@ -258,14 +259,46 @@ fn with_counters(text: Str, seed: u64) -> Workload {
   with_boosts(text + counters)
 }
 
+// Turns are so short that a counter often wakes just as one ends, and its locks outlast its boosts.
+fn hurried_workload(seed: u64) -> Text {
+  var rng = random.new(seed)
+  var text = "cores {rng.between(2, 4)}\nduration 600us\nseed {seed}\n"
+  text += "slice {rng.between(2, 4)}us\nspin-window 1us\n"
+  text += "guest batch vcpus 4 weight 500 quantum 7us\ntasks 6: {short_steps(edit rng)}\n"
+  text + "guest desk vcpus 3 weight 400\ntasks 3: sleep 1us..40us, lock x 1us..8us\n"
+}
+
 test "it agrees with the model when guests are boosted" (seed: u64, donates: Bool, batch: Batch) {
   set_time_limit(120s)
-  check_against_model(with_counters(crowded_workload(seed), seed), donates, batch)
+  check_against_model(with_counters(crowded_workload(seed)), donates, batch)
+  check_against_model(with_counters(hurried_workload(seed)), donates, batch)
 }
 
 test "boosts on many cores agree with the model too" (seed: u64, donates: Bool, batch: Batch) {
   set_time_limit(120s)
-  check_against_model(with_counters(many_cores_workload(seed), seed), donates, batch)
+  check_against_model(with_counters(many_cores_workload(seed)), donates, batch)
+}
+
+test "hurried workloads interrupt all kinds of guest, even at once, and donate boosted turns" {
+  var steady = 0, halting = 0, new = 0, resumed = 0, donated = 0
+  for seed in 0..100 {
+    workload = with_counters(hurried_workload(u64(seed)))
+    var last_on_core = Map<Size, Event>()
+    _ = simulate_with(
+      workload,
+      true,
+      event => if last_on_core.put(event.core, event) is some(last) {
+        if event.change is :donates(_, _) and last.change is :is_boosted { donated += 1 }
+        if event.change is :is_interrupted {
+          if workload.guests[event.guest].is_steady() { steady += 1 } else { halting += 1 }
+          if last.time == event.time and last.change is :starts { new += 1 }
+          if last.time == event.time and last.change is :resumes { resumed += 1 }
+        }
+      },
+    )
+  }
+
+  expect [steady, halting, new, resumed, donated].all(count => count >= 30)
 }
 
 test "large hosts have donations and halts past a mask's first word, and are full or not" {
@@ -285,7 +318,14 @@ test "large hosts have donations and halts past a mask's first word, and are ful
 
 test "a comparison gives the results of two separate runs" (seed: u64, batch: Batch) {
   set_time_limit(120s)
-  workload = parser.parse(crowded_workload(seed))
+  check_comparison(parser.parse(crowded_workload(seed)), batch)
+  check_comparison(
+    Workload { ..with_counters(crowded_workload(seed)), measures_delays: true },
+    batch,
+  )
+}
+
+fn check_comparison(workload: Workload, batch: Batch) {
   expect compare(workload, batch)
     == (simulate_with(workload, false, _ => {}), simulate_with(workload, true, _ => {}))
 }
@@ -336,6 +376,7 @@ fn check_against_model(given: Workload, donates: Bool, batch: Batch) {
     expect result.charged == town.totals().sum(totals => totals.running)
     expect result.rounds == town.rounds() and result.stalled == town.stalled
     expect result.delays == summarize(town.delays())
+    expect town.longest_wait <= wait_limit(workload, guest)
 
     changes = expected.events.filter(event => event.guest == guest).map(event => event.change)
     expect result.boosts == changes.count(change => change is :is_boosted)
@@ -435,10 +476,25 @@ fn drawn_guest(edit rng: random.Rng, name: Str, vcpus: Int, steps: Str) -> Text 
   "guest {name} vcpus {vcpus} weight {weight}\ntasks {vcpus}: {steps}\n"
 }
 
-// Their times change at a steady rate between events, so this covers every moment of the run.
+// How many more cores the event's guest is on.
+table cores_gained(change: Change) -> Int {
+  :starts or :resumes or :is_boosted         => 1
+  :is_preempted or :is_interrupted or :halts => -1
+  :donates(_, _)                             => 0
+}
+
 test "a heavier guest has never run for less time than its lighter twin" (seed: u64) {
   set_time_limit(120s)
-  workload = parser.parse(twins_workload(seed))
+  check_twins(parser.parse(twins_workload(seed)))
+}
+
+test "nor has it when boosts interrupt them" (seed: u64) {
+  set_time_limit(120s)
+  check_twins(with_counters(twins_workload(seed)))
+}
+
+// Their times change at a steady rate between events, so this covers every moment of the run.
+fn check_twins(workload: Workload) {
   guests = workload.guests[..]
   twins = List.filled_by(guests.size, at => at).filter(at => guests[at].name.starts_with("twin"))
   pairs = twins
@@ -450,8 +506,7 @@ test "a heavier guest has never run for less time than its lighter twin" (seed: 
     for guest in twins { ran[guest] += cores_held[guest] * (event.time - since) }
     for (heavy, light) in pairs { expect ran[heavy] >= ran[light] }
     since = event.time
-    if event.change is :starts { cores_held[event.guest] += 1 }
-    if event.change is :is_preempted | :halts { cores_held[event.guest] -= 1 }
+    cores_held[event.guest] += cores_gained(event.change)
   })
 
   results = simulate(workload, true)
@@ -479,7 +534,7 @@ fn longest_wait(workload: Workload) -> Int {
   var longest = 0, running = 0, since = 0
   _ = simulate_with(workload, true, event => if event.guest == 0 {
     if running == 0 { longest = max(longest, event.time - since) }
-    running += if event.change is :starts { 1 } else { -1 }
+    running += cores_gained(event.change)
     since = event.time
   })
 
@@ -521,14 +576,24 @@ fn savers_workload(seed: u64) -> Text {
 
 test "whatever the others have saved, no guest waits for longer than its limit" (seed: u64) {
   set_time_limit(120s)
-  workload = parser.parse(savers_workload(seed))
-  expect longest_wait(workload) <= wait_limit(workload, 0)
+  text = savers_workload(seed)
+  for workload in [parser.parse(text), with_boosts(text)] {
+    expect longest_wait(workload) <= wait_limit(workload, 0)
+  }
 }
 
 // Here the waiter may be anywhere in the file, and may have other processors on cores.
 test "heavier guests that go first don't keep a busy one waiting past its limit" (seed: u64) {
   set_time_limit(120s)
-  workload = parser.parse(twins_workload(seed))
+  check_busy_waits(parser.parse(twins_workload(seed)))
+}
+
+test "nor do boosted ones" (seed: u64) {
+  set_time_limit(120s)
+  check_busy_waits(with_boosts(twins_workload(seed)))
+}
+
+fn check_busy_waits(workload: Workload) {
   var events = List<Event>()
   _ = simulate_with(workload, false, event => events.push(event))
   for number, guest in workload.guests {
@@ -537,8 +602,8 @@ test "heavier guests that go first don't keep a busy one waiting past its limit"
     var waiting = Int(guest.vcpus), since = 0
     for event in events.filter(event => event.guest == number) {
       if waiting > 0 { expect event.time - since <= limit }
-      if waiting == 0 or event.change is :starts { since = event.time }
-      waiting += if event.change is :starts { -1 } else { 1 }
+      if waiting == 0 or cores_gained(event.change) > 0 { since = event.time }
+      waiting -= cores_gained(event.change)
     }
 
     if waiting > 0 { expect workload.duration - since <= limit }

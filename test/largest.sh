@@ -37,6 +37,27 @@ guest light vcpus 65536 weight 1 quantum 1000000s
 WORKLOAD
 check_books limits 131072
 
+# Checks the books, and that there were at least this many boosts, each with its interruption.
+check_boosts() {
+  check_books "$1" "$2"
+  "$PROGRAM" --wakes "$1" | awk -v least="$3" '
+    is_row { boosts += $6; interruptions += $7 }
+    $2 == "wakes" { is_row = 1 }
+    END { exit !(boosts >= least && boosts == interruptions) }'
+}
+
+# Every core is interrupted in the same microsecond.
+{
+  printf 'cores 65536\nduration 1000000s\nslice 400000s\n'
+  seq 65536 | awk '{ print "guest town" $1 " weight 1\ntasks 1: compute 1000000s" }'
+  echo 'guest counter vcpus 65536 weight 65536 boost 400000s'
+  echo 'tasks 65536: sleep 500000s, compute 1us..1000000s'
+} > boosted-limits
+check_boosts boosted-limits 131072 65536
+
+"$(dirname "$0")/../examples/large-office.py" 60s 3ms > boosted-office
+check_boosts boosted-office 900 200000
+
 {
   echo 'cores 128'
   echo 'duration 5s'
