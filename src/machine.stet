@@ -58,6 +58,11 @@ pub type Machine {
     if slot is some(vm) { @host.waiting(guest) == vm.tenant.waiting_count() }
   }
 
+  // The host knows which attached guests have a boost and a woken processor.
+  claim every guest, slot in @vms {
+    if slot is some(vm) { @host.wanted_boost(guest) == vm.wanted_boost() }
+  }
+
   // The host's turns are those that the guests are running.
   claim every guest, slot in @vms {
     if slot is some(vm) { @seats(guest, vm) }
@@ -79,6 +84,20 @@ pub data Schedule {
 
 pub fn Schedule.new(guests: Size) -> Schedule {
   Schedule { grants: List.filled_by(guests, _ => List<Grant>()) }
+}
+
+inline fn Schedule.add(edit self, guest: Size, core: Size, now: Size, length: Int) {
+  claim every workload: Workload {
+    if (old self).fits(workload) and now <= workload.duration and core < workload.cores {
+      left = workload.duration - now
+      @fits(workload) and every other: Int {
+        @cost(other, workload) - (old self).cost(other, workload)
+          == if other == guest { max(-left, min(length, left)) } else { 0 }
+      }
+    }
+  }
+
+  @grants[guest].push(Grant { at: instant.on_core(now, core), length })
 }
 
 pub fn Machine.new(workload: Workload, donates: Bool, is_detached: [Bool]) -> Machine {
@@ -182,7 +201,10 @@ pub fn Machine.run<E>(edit self, edit schedule: Schedule, turns: Size, observe: 
       started += 1
     }
 
-    while @host.next_boost() is some(Boost { guest, core }) {
+    while @next_boost() is some(Boost { guest, core }) {
+      invariant @has_scheduled(old self, schedule) and schedule.until == now
+      invariant not @host.wastes_a_core()
+
       if @interrupt(edit schedule, core) is some(event) { observe(event) }
       observe(@boost(guest, core))
       started += 1
@@ -198,6 +220,9 @@ fn Machine.next_turn_end(self) -> Instant { @turn_ends.first().due }
 inline fn Machine.advance(edit self) {
   // Time never passes while a core is idle and a processor is waiting.
   proved require not @host.wastes_a_core()
+
+  // Nor while a woken processor could be boosted.
+  proved require not @host.could_boost()
   claim @next_time >= old @next_time
 
   time = min(instant.time(min(@agenda.first().due, @next_turn_end())), @duration)
@@ -214,14 +239,7 @@ inline fn Machine.start_turn(edit self, edit schedule: Schedule) -> Start {
   proved require @next_turn_end() >= instant.end_of(@next_time)
   proved require schedule.fits(@workload)
   claim @next_turn_end() >= instant.end_of(@next_time)
-  claim schedule.fits(@workload) and @detaches_like(old self)
-  claim every guest: Int {
-    if @is_detached(guest) {
-      @bill(guest) - (old self).bill(guest)
-        == schedule.cost(guest, @workload) - (old schedule).cost(guest, @workload)
-    }
-  }
-
+  claim @has_added(old self, old schedule, schedule)
   claim if result is :nothing { not @host.wastes_a_core() }
 
   now = @next_time
@@ -232,8 +250,9 @@ inline fn Machine.start_turn(edit self, edit schedule: Schedule) -> Start {
   resumed = @host.resume_turn(now)
   core = resumed else @host.start_turn(now) else return :nothing
   Turn { guest, ends, .. } = @host.turn_on(core)
+  prove now < ends <= now + @slice and @host.has_billed(old @host, guest, now, ends)
   edit vm = @vms[guest] else {
-    schedule.grants[guest].push(Grant { at: instant.on_core(now, core), length: ends - now })
+    schedule.add(guest, core, now, length: ends - now)
     @turn_ends.set(core, instant.on_core(ends, core))
     return :scheduled
   }
@@ -252,13 +271,30 @@ inline fn Machine.start_turn(edit self, edit schedule: Schedule) -> Start {
   })
 }
 
+inline fn Machine.next_boost(edit self) -> Boost? {
+  claim @spares_detached(old self) and @host.wastes_a_core() == (old @host).wastes_a_core()
+  claim if result is none { not @host.could_boost() }
+  claim if result is some(boost) {
+    @host.deserves_boost(boost.guest) and @host.is_next_to_interrupt(boost.core)
+  }
+
+  @host.next_boost()
+}
+
 // Frees a core for a boost. That's an event if the guest that was on it is attached.
 fn Machine.interrupt(edit self, edit schedule: Schedule, core: Size) -> Event? {
+  proved require @host.is_next_to_interrupt(core) and schedule.fits(@workload)
+  claim @has_added(old self, old schedule, schedule)
+  claim @host.turns == (old @host.turns).with_item_at(core, none)
+  claim every guest: Int {
+    if (old @host).deserves_boost(guest) { @host.deserves_boost(guest) }
+  }
+
   now = @next_time
   Turn { guest, ends, .. } = @host.turn_on(core)
   @host.interrupt(core, now)
   edit vm = @vms[guest] else {
-    schedule.grants[guest].push(Grant { at: instant.on_core(now, core), length: now - ends })
+    schedule.add(guest, core, now, length: now - ends)
     @turn_ends.set(core, no_event)
     return none
   }
@@ -269,6 +305,11 @@ fn Machine.interrupt(edit self, edit schedule: Schedule, core: Size) -> Event? {
 }
 
 fn Machine.boost(edit self, guest: Size, core: Size) -> Event {
+  proved require @host.deserves_boost(guest) and @host.turns.get(core) is some(none)
+  claim @spares_detached(old self)
+  claim @host.turns[core] is some(turn)
+    and @host.turns == (old @host.turns).with_item_at(core, turn)
+
   now = @next_time
   edit vm = @vms[guest] else panic("a detached guest never wakes")
   length = vm.wanted_boost() else panic("the guest doesn't want a boost")
@@ -387,6 +428,16 @@ pub spec fn Machine.has_scheduled(self, before: Machine, schedule: Schedule) -> 
   @detaches_like(before) and schedule.fits(@workload) and every guest: Int {
     if @is_detached(guest) {
       @bill(guest) == before.bill(guest) + schedule.cost(guest, @workload)
+    }
+  }
+}
+
+// Their bills have changed by just what has been added to the schedule.
+spec fn Machine.has_added(self, before: Machine, earlier: Schedule, schedule: Schedule) -> Bool {
+  schedule.fits(@workload) and @detaches_like(before) and every guest: Int {
+    if @is_detached(guest) {
+      @bill(guest) - before.bill(guest)
+        == schedule.cost(guest, @workload) - earlier.cost(guest, @workload)
     }
   }
 }

@@ -117,10 +117,11 @@ fn Simulation.new(workload: Workload, runs: [Bool], batch: Size) -> Simulation {
 
   var machine = Machine.new(workload, runs[0], workload.guests.map(guest => guest.is_steady()))
   has_boosts = workload.has_boosts()
-  followers = deal_roles(workload, runs).map(role => Follower {
-    role,
-    vm: Box.of(Vm.new(workload, role.guest, role.donates, has_boosts)),
-  })
+  var followers = List<Follower>()
+  for role in deal_roles(workload, runs) {
+    vm = Vm.new(workload, role.guest, role.donates, has_boosts)
+    followers.push(Follower { role, vm: Box.of(vm) })
+  }
 
   var ready = Schedule.new(workload.guests.size)
   turns = batch * workload.guests.size.ceil_div(guests_per_batch)

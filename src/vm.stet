@@ -103,6 +103,7 @@ pub inline fn Vm.step(edit self) -> Notice? {
   claim @bill() == (old self).bill() - (old self).refund(result, (old self).next_event())
   claim @has_guessed_blindly(old self, result)
   claim @tenant.continues(old @tenant, instant.time((old self).next_event()))
+  claim result is some(:wakes) or @wanted_boost() == (old self).wanted_boost()
 
   first = @deadlines.first()
   (vcpu, now) = (first.member, first.due)
@@ -272,6 +273,7 @@ fn Vm.ring_alarm(edit self, now: Instant) -> Notice? {
   proved require @is_sound()
   claim @is_sound() and result is none | some(:wakes) and @bill() == (old self).bill()
   claim @has_done(old self, result, now) and @has_guessed_blindly(old self, result)
+  claim if result is none { identical(@tenant, old @tenant) }
   claim @tenant.continues(old @tenant, instant.time(now))
 
   time = instant.time(now)
@@ -568,7 +570,10 @@ pub spec fn Vm.is_steady(self) -> Bool { @kernel.is_steady() }
 pub spec fn Vm.bill(self) -> Int { @tenant.bill(@duration) }
 
 pub spec fn Vm.is_new(self) -> Bool {
-  @bill() == 0 and @tenant.waiting_count() == 0 and every vcpu: Int { @turn(vcpu) is none }
+  @bill() == 0
+    and @tenant.waiting_count() == 0
+    and @wanted_boost() is none
+    and every vcpu: Int { @turn(vcpu) is none }
 }
 
 // When the processor's turn ends, and on which core. It's none if the processor isn't running.

@@ -3,7 +3,7 @@ import ./agenda { Agenda }
 import ./delays { Delays }
 import ./instant { no_event }
 import ./mask { Mask }
-import ./units { Count }
+import ./units { Count, Span }
 
 pub type Wakes {
   woken: Mask = Mask.new(),
@@ -35,7 +35,7 @@ pub fn Wakes.earliest(self) -> Size {
   @order.first().member
 }
 
-pub fn Wakes.add(edit self, vcpu: Size, now: Size) {
+pub fn Wakes.add(edit self, vcpu: Size, now: Span) {
   proved require not @has(vcpu)
   claim every other: Int { @has(other) == (other == vcpu or (old self).has(other)) }
 
