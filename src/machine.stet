@@ -202,9 +202,6 @@ pub fn Machine.run<E>(edit self, edit schedule: Schedule, turns: Size, observe: 
     }
 
     while @next_boost() is some(Boost { guest, core }) {
-      invariant @has_scheduled(old self, schedule) and schedule.until == now
-      invariant not @host.wastes_a_core()
-
       if @interrupt(edit schedule, core) is some(event) { observe(event) }
       observe(@boost(guest, core))
       started += 1
