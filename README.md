@@ -43,9 +43,10 @@ prints
 | exits | How often a processor spun for a whole window, so that the host was told |
 | donations, hits | How often the host gave a sibling that turn, and how often the sibling held the lock |
 
-`--vcpus` adds a row for each processor, `--trace` lists each change on a core, and `--no-donations`
-leaves spinners to spin. With no file, it reads standard input. It exits with 1 for a mistake in the
-workload, with 2 for a wrong option or a file that can't be read, and with 3 if output was lost.
+`--vcpus` adds a row for each processor, `--wakes` adds a table of delays, `--trace` lists each change
+on a core, and `--no-donations` leaves spinners to spin. With no file, it reads standard input. It exits
+with 1 for a mistake in the workload, with 2 for a wrong option or a file that can't be read, and with
+3 if output was lost.
 
 ## Workloads
 
@@ -74,17 +75,57 @@ awarded more, by weight, until one does. A turn is paid for when it starts, and 
 refunded if the processor halts. A guest with no credit never goes ahead of one that has some, so a
 light one that has slept spends its savings ahead of a heavy one that has used up its own.
 
-For each guest, the host keeps a bit mask of candidates: the processors whose turns ran out in kernel
-mode, and that haven't run since. A spinner's turn goes to the next one round the mask, and the
-spinner doesn't become a candidate. If the mask is empty, the holder is running, and the spinner
-carries on.
+For each guest, the host keeps a bit mask of candidates: the processors whose turns ran out or were
+interrupted in kernel mode, and that haven't run since. A spinner's turn goes to the next one round the
+mask, and the spinner doesn't become a candidate. If the mask is empty, the holder is running, and the
+spinner carries on.
+
+## Delays and boosts
+
+A processor *wakes* when it's halted and gets a task, except at the run's very start or end. It's
+*woken* until it's next put on a core, and that wait is its *delay*. A guest's line may give
+`boost TIME`, of a slice at most, so that its woken processors needn't wait behind batch work:
+
+    guest counter weight 1000 boost 1ms
+      tasks 1: sleep 2ms, compute 100us
+
+In examples/counter.txt, that guest shares two cores with a payroll.
+
+    ./vcredit examples/counter.txt --wakes
+
+adds this after the table on spinning:
+
+    guest    wakes   mean    p99  longest  boosts  interrupted
+    payroll      0      -      -        -       0         4729
+    counter   4761  0.000  0.000    0.000    4729            0
+
+The counter finishes 4,761 rounds, as it would alone. Without its boost it finishes 332, and its mean
+delay is 27.930 ms.
+
+| Column | Meaning |
+|-|-|
+| wakes | How often its processors woke. A delay that's unfinished at the run's end counts up to then |
+| mean, longest | The mean delay, to the nearest microsecond with halves up, and the longest |
+| p99 | The least delay that at least 99% of its delays don't exceed |
+| boosts, interrupted | How often it was boosted, and how often a boost interrupted it |
+
+Once the free cores are filled, a woken processor whose guest has a boost and any credit interrupts a
+turn, if it can. That has to be a turn that isn't boosted, of a guest with no credit and no other turn
+awaiting resumption. The host takes the lightest guest's, then the one with the most time left, then
+the lowest core's. The woken processor gets that core for a turn of TIME, which is paid for, refunded,
+donated and ended like any other, and stays boosted if it's donated.
+
+The interrupted guest keeps the rest of its turn, which is refunded if the run ends first. Kept turns
+resume on free cores before any new turn or award. `--trace` shows all this as `is interrupted`,
+`is boosted` and `resumes`. Both runs of `--compare` use boosts.
 
 ## Speed
 
     examples/large-office.py | ./vcredit --compare
 
 simulates a minute of 100 towns, with 900 processors on 128 cores, both ways. It takes about 0.3 s on
-four cores or 1 s on one (`STET_CORES=1`), and 3.4 MB, of which 1.9 MB is the program's own file.
+four cores or 1 s on one (`STET_CORES=1`), and 3.7 MB, of which about 2 MB is the program's own file.
+`examples/large-office.py 60s 1ms` gives its sleepers a boost, and that takes two or three times as long.
 
 The simulation jumps from event to event, and runs each processor ahead to the next thing that a
 sibling could see. A guest whose processors never halt can't affect the others' turns, so such guests
@@ -95,8 +136,8 @@ On 1,024 cores, a simulated second of that takes about 2.5 s.
 
 ## What's proved, and what's tested
 
-The proofs are about every run that finishes, with any options unless they say otherwise. The numbers
-are the rules' in NOTES.md.
+The proofs are about every run that finishes, with or without boosts, and with any options unless they
+say otherwise. The numbers are the rules' in NOTES.md.
 
 A *steady* guest has a task that never sleeps for each processor that it can use. Those are the guests
 that run in parallel, apart from the host. That the file and the options mean what this page says, and
@@ -108,15 +149,15 @@ that each number is printed in its cell, is only tested.
    The time up to each event is booked to the state that it was spent in. No turn is overrun. Only
    tested: that tasks sleep and wake at the right times.
 2. **A town pays for what it ran.** Proved: what the host takes from a guest's credit account, less
-   refunds, is exactly that guest's running time, donated turns included. A donated turn goes to a
-   waiting sibling, on the same core, and ends when it would have. It changes nobody's credits, no
-   other guest and no other core.
+   refunds, is exactly that guest's running time, including donated, boosted and interrupted turns. A
+   donated turn goes to a waiting sibling, on the same core, and ends when it would have. It changes
+   nobody's credits, no other guest and no other core.
 3. **The host doesn't read locks.** Proved: each guess is the next member of the guest's candidate
-   mask. A processor joins the mask just when its turn runs out in kernel mode, and leaves when it
-   runs. That mode is the same for a holder, a spinner and a system call. The compiler checks that the
-   host's code can't call a kernel (package.stet), and that only the function that scores a guess asks
-   a kernel for a lock's holder (src/main.stet). Only tested: that moving a lock between siblings
-   leaves every event the same, with its time.
+   mask. A processor joins the mask just when its turn runs out or is interrupted in kernel mode, and
+   leaves when it runs. That mode is the same for a holder, a spinner and a system call. The compiler
+   checks that the host's code can't call a kernel (package.stet), and that only the function that
+   scores a guess asks a kernel for a lock's holder (src/main.stet). Only tested: that moving a lock
+   between siblings leaves every event the same, with its time.
 4. **No core is shared, or idle while a processor waits.** Proved: time never passes while the host
    has a free core and counts a waiting processor. For a guest that runs with the host, that count is
    right, each running processor has a core to itself, and each core that the host has given it has
@@ -127,13 +168,13 @@ that each number is printed in its cell, is only tested.
    whatever the duration and the other guests. Only tested: the same under `--trace`, and for guests
    that have fewer such tasks but happen never to halt.
 
-   Proved, with any options: a turn goes to the heaviest waiting guest that has credit, with ties
-   broken as NOTES.md says, and costs a slice. Awards are made only when no waiting guest has
-   credit, and only until one has. No guest is ever a whole turn in debt, and its savings are cut to
-   its limit whenever a processor joins the host's line. That limit is the price of a whole number of
-   turns. However large the guest is, it's at most a turn on each core for each guest in the workload.
-   Only tested: the exact number, the longest wait that NOTES.md gives, and the shares when all guests
-   are busy.
+   Proved, with any options: a new turn on a free core goes to the heaviest waiting guest that has
+   credit, with ties broken as NOTES.md says, and costs a slice. Awards are made only when no waiting
+   guest has credit, and only until one has. No guest is ever a whole turn in debt, and its savings are
+   cut to its limit whenever a processor joins the host's line. That limit is the price of a whole
+   number of turns. However large the guest is, it's at most a turn on each core for each guest in the
+   workload. Only tested: the exact number, the longest wait that NOTES.md gives, and the shares when
+   all guests are busy.
 6. **No paused holder is overlooked.** Proved, when donations are on: a processor that's paused partway
    through holding a lock is a candidate, and a task never leaves its processor with a lock.
    Candidates are tried in turn, and the host declines only if there are none. A spinner's exits are
@@ -141,6 +182,12 @@ that each number is printed in its cell, is only tested.
    window. Only tested: that a lock has one holder, and the counts of exits, hits and spinning time.
 7. **The same workload gives the same report.** Only tested. The large office's output is pinned to
    the byte, on one thread and on several.
+8. **No boost is put off.** Proved: time never passes while some turn could be interrupted, and a guest
+   that runs with the host has a boost, credit and a processor that's marked as woken. The guests that
+   are boosted, the turns that are interrupted and the turns that resume go in the orders given above
+   and in NOTES.md. A turn resumes with just the time that it had left, before any new turn or award.
+   Only tested: that just the right processors are marked, that the earliest of them goes first, that
+   a boost lasts for its TIME, that a steady guest has no wakes, and the table of delays.
 
 Also proved:
 
@@ -149,12 +196,15 @@ Also proved:
 - The masks, the agendas of events and the ranking of guests give the member that's next.
 - The workload reader's own indexes and conversions are in range, whatever the file holds.
 
-Checked as it runs: time never goes backward, no sum overflows, indexes are in range, and a guest that's
-given a turn has a processor waiting. The proofs rely on those checks, and a run that broke one would
-stop with a panic. That none does is only tested, up to the largest numbers that a workload allows.
+Checked as it runs: time never goes backward, no sum overflows, indexes are in range, a guest that's
+given a turn has a processor waiting, no boost is longer than the slice, and an interrupted turn has
+time left and is one that its guest is running. The proofs rely on those checks, and a run that broke
+one would stop with a panic. That none does is only tested, up to the largest numbers that a workload
+allows.
 
-The rest of the simulation is only tested. On generated workloads, with up to 130 cores, it has to
-agree event for event with a plain model that steps through every microsecond. Running guests in
-parallel, or both ways at once for `--compare`, has to give the same results.
+The rest of the simulation is only tested. On generated workloads, with up to 130 cores, with and
+without boosts, it has to agree event for event with a plain model that steps through every
+microsecond. Running guests in parallel, or both ways at once for `--compare`, has to give the same
+results.
 
 `stet prove --list-claims` lists the claims. The invariants behind them are in src/proofs/.

@@ -1,9 +1,9 @@
 // Runs a workload, on all of this computer's cores.
 //
 // A guest is steady if none of its processors ever halts once it has woken. Nothing that happens
-// inside such a guest can change which guest gets a core, since a donation only swaps two of its
-// processors. So the Machine works out the steady guests' turns without them, a batch at a time,
-// and each of them follows its own part of one batch while the next is being made.
+// inside such a guest can change which guest gets or loses a core, since a donation only swaps two
+// of its processors. So the Machine works out the steady guests' turns without them, a batch at a
+// time, and each of them follows its own part of one batch while the next is being made.
 import parallel
 import ./machine { Machine, Schedule }
 import ./results { Event, Guesses, Results, are_settled, follow_weights }

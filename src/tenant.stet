@@ -8,8 +8,9 @@ import ./wakes { Wakes }
 pub type Tenant {
   pub readonly sheets: List<Timesheet>,  // one for each processor
   pub readonly waiting: Mask = Mask.new(),
-  // The waiting processors that may hold a lock: those whose turns ran out in kernel mode. One that
-  // was woken from a halt, paused in user mode or caught spinning can't hold one.
+  // The waiting processors that may hold a lock: those whose turns ran out or were interrupted in
+  // kernel mode. One that was woken from a halt, paused in user mode or caught spinning can't hold
+  // one.
   pub readonly candidates: Mask = Mask.new(),
   pub readonly wakes: Wakes,
 }
