@@ -362,6 +362,12 @@ fn Machine.step(edit self) -> Event? {
     @occupants = proof_only(@occupants.with_entry(core, sibling))
   }
 
+  // Without these steps, the proof takes a long search.
+  prove @host.bill(guest, @duration) == vm.bill()
+  prove every other in 0..@host.guests() {
+    other == guest or @host.bill(other, @duration) == (old self).bill(other)
+  }
+
   Event { time, core, guest, vcpu, change }
 }
 
