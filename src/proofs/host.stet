@@ -156,6 +156,8 @@ proof fn interruption_keeps_lead(
 
   prove after.has_plain_turns(heavy, now)
   prove after.has_plain_turns(light, now)
+
+  // A turn has as much left whether it's running or kept.
   prove every twin: Int, time: Int {
     if time >= now {
       after.unfinished(twin, now, time) == before.unfinished(twin, now, time)
@@ -181,6 +183,8 @@ proof fn resumption_keeps_lead(
   prove after.has_plain_turns(heavy, now)
   prove after.has_plain_turns(light, now)
   prove after.awake(heavy) == after.awake(light)
+
+  // A turn has as much left whether it's running or kept.
   prove every twin: Int, time: Int {
     if time >= now {
       after.unfinished(twin, now, time) == before.unfinished(twin, now, time)
