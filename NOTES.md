@@ -25,6 +25,8 @@ None.
    tried in turn.
 7. The same workload always gives the same report.
 8. Time never passes while a woken processor could be boosted.
+9. No turn is interrupted before its grace is over.
+10. A grace changes nothing where no town has a boost.
 
 ## Other rules
 - A processor's lifetime is the whole run. Guests don't boot or shut down partway.
@@ -37,6 +39,7 @@ None.
   used for a free core. Within one, the earliest woken goes first, then the lowest-numbered.
 - A boost doesn't move the rotation of cores or of waiting processors. A resumption moves both, as a new
   turn does, so a kept turn may go to another core, and to a sibling of the interrupted processor.
+- A grace is at least 1us, like any time. For none, the setting is left out.
 - Kept turns resume heaviest town first, then in file order.
 - A processor that's put on a core and interrupted at once is no longer woken. If it found its lock
   free, it now holds it.
