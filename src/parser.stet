@@ -16,8 +16,11 @@ type Draft {
   settings: Set<Text> = Set(),
   guest_names: Set<Text> = Set(),
   lock_numbers: Map<Text, Size> = Map(),  // The last guest's.
-  boosts: List<(Int, Span)> = [],  // Each with its line's number, since the slice may be set later.
+  parts_of_slice: List<PartOfSlice> = [],
 }
+
+// A time that can't be longer than the slice, which may be set on a later line.
+type PartOfSlice { line: Int, name: Text, length: Size }
 
 pub fn parse(input: [u8]) -> Workload {
   var draft = Draft {}, number = 0
@@ -29,9 +32,9 @@ pub fn parse(input: [u8]) -> Workload {
     }
   }
 
-  for (line, boost) in draft.boosts {
-    if boost > draft.workload.slice {
-      fail Error { line, message: "a boost can't be longer than the slice" }
+  for PartOfSlice { line, name, length } in draft.parts_of_slice {
+    if length > draft.workload.slice {
+      fail Error { line, message: "a {name} can't be longer than the slice" }
     }
   }
 
@@ -56,19 +59,23 @@ fn Draft.add_line(edit self, line: [u8], number: Int) {
     [] => {}
     ["guest", ..] => @add_guest(words[1..], number)
     ["tasks", ..] => @add_program(text)
-    [name, value] => @set(name, value)
+    [name, value] => @set(name, value, number)
     else => fail Mistake { message: "expected a guest, its tasks, or a setting and its value" }
   }
 }
 
-fn Draft.set(edit self, name: Str, value: Str) {
+fn Draft.set(edit self, name: Str, value: Str, line: Int) {
   match name {
     "cores" => @workload.cores = parse_count(value)
     "duration" => @workload.duration = parse_span(value)
     "slice" => @workload.slice = parse_span(value)
     "spin-window" => @workload.spin_window = parse_span(value)
+    "grace" => {
+      @workload.grace = parse_span(value)
+      @parts_of_slice.push(PartOfSlice { line, name, length: @workload.grace })
+    }
     "seed" => @workload.seed = value.to_u64() else fail expected("a 64-bit seed", value)
-    else => fail expected("cores, duration, slice, spin-window, seed, guest or tasks", name)
+    else => fail expected("cores, duration, slice, spin-window, grace, seed, guest or tasks", name)
   }
 
   note_setting(edit @settings, name)
@@ -100,7 +107,10 @@ fn Draft.add_guest(edit self, words: [Str], line: Int) {
     if pair.first() is some(setting) { note_setting(edit settings, setting) }
   }
 
-  if guest.boost is some(boost) { @boosts.push((line, boost)) }
+  if guest.boost is some(boost) {
+    @parts_of_slice.push(PartOfSlice { line, name: "boost", length: boost })
+  }
+
   @workload.guests.push(guest)
   @lock_numbers.clear()
 }

@@ -12,6 +12,7 @@ test "it reads every part of the format" {
     duration 3s  # Not long.
     slice 5ms
     spin-window 9us
+    grace 1ms
     seed 7
 
     guest Åre weight 300 vcpus 4 quantum 250us boost 2ms
@@ -28,8 +29,15 @@ test "it reads every part of the format" {
     Guest { name: "Åre", vcpus: 4, weight: 300, quantum: 250, boost: 2000, programs },
     Guest { name: "idle", vcpus: 1, weight: 100, quantum: 4000 },
   ]
-  expect parse(text)
-    == Workload { cores: 2, duration: 3_000_000, slice: 5000, spin_window: 9, seed: 7, guests }
+  expect parse(text) == Workload {
+    cores: 2,
+    duration: 3_000_000,
+    slice: 5000,
+    spin_window: 9,
+    grace: 1000,
+    seed: 7,
+    guests,
+  }
 }
 
 test "a lock's name belongs to its guest" {
@@ -64,9 +72,14 @@ test "a mistake is reported with its line" {
     ("cores", "3: expected a guest, its tasks, or a setting and its value"),
     (
       "core 3",
-      "3: expected cores, duration, slice, spin-window, seed, guest or tasks, but found 'core'",
+      "3: expected cores, duration, slice, spin-window, grace, seed, guest or tasks, but found 'core'",
     ),
     ("seed -1", "3: expected a 64-bit seed, but found '-1'"),
+    ("grace 1ms\ngrace 1ms", "4: grace is given twice"),
+    (
+      "grace 0us",
+      "3: expected a whole number of us, ms or s, from 1us to 1000000s, but found '0us'",
+    ),
     ("guest", "3: a guest needs a name"),
     ("guest a\u{1b}", "3: a guest's name can't have control characters"),
     ("guest a\nguest a", "4: there's already a guest called a"),
@@ -97,6 +110,15 @@ test "a boost can't be longer than the slice, wherever that's set" {
   expect problem("{header}guest a boost 20ms\nslice 20ms") == "accepted"
   expect problem("{header}slice 5ms\nguest a boost 6ms") == "4: {too_long}"
   expect problem("{header}guest a boost 5ms\nguest b boost 6ms\nslice 5ms") == "4: {too_long}"
+}
+
+test "nor can a grace" {
+  too_long = "a grace can't be longer than the slice"
+  expect problem("{header}grace 10ms\nguest a") == "accepted"
+  expect problem("{header}grace 10001us\nguest a") == "3: {too_long}"
+  expect problem("{header}grace 20ms\nguest a\nslice 20ms") == "accepted"
+  expect problem("{header}slice 5ms\nguest a\ngrace 6ms") == "5: {too_long}"
+  expect problem("{header}grace 6ms\nguest a boost 6ms\nslice 5ms") == "3: {too_long}"
 }
 
 expect problem([0xff]) == "1: this isn't UTF-8"

@@ -6,6 +6,7 @@ pub data Workload {
   duration: Span,
   slice: Span = 10_000,    // The length of a processor's turn on a core.
   spin_window: Span = 20,  // How long a processor spins before the host hears of it.
+  grace: Size = 0,         // How long a turn has its core before it can be interrupted.
   seed: u64 = 1,
   guests: List<Guest>,
   // That takes time, so it's only done for a report that shows them.
