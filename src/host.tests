@@ -21,7 +21,7 @@ test "a turn is paid for at its start, and what's unused is refunded" {
   expect host.start_turn(0) is none
   host.wake_all(0, 2)
   expect host.start_turn(5) == 0 and host.start_turn(5) is none
-  expect host.turns[0] == Turn { guest: 0, ends: 1005 }
+  expect host.turns[0] == Turn { guest: 0, began: 5, ends: 1005 }
   expect host.customers[0].account.charged == 1000
   host.halt(0, 105)
   expect host.customers[0].account.charged == 100
@@ -104,10 +104,15 @@ test "a guest that had more credit than it could spend doesn't keep the rest for
 
 // The last guest has credit and a woken processor. Each of the others starts a turn on a core of
 // its own, a microsecond after the one before, and so has no credit.
-fn with_one_woken(weights: [Count]) -> Host {
+fn with_one_woken(weights: [Count], grace: Size = 0) -> Host {
   busy = weights.size - 1
-  var host =
-    Host.new(busy, slice, weights.map(weight => Lease { vcpus: 2, weight }), has_boosts: true)
+  var host = Host.new(
+    busy,
+    slice,
+    weights.map(weight => Lease { vcpus: 2, weight }),
+    has_boosts: true,
+    grace: grace,
+  )
   for guest in 0..busy {
     host.wake(guest)
     expect host.start_turn(guest) == guest
@@ -120,8 +125,14 @@ fn with_one_woken(weights: [Count]) -> Host {
 
 test "a boost interrupts the lightest guest's turn, and then the one with the most time left" {
   var one_lightest = with_one_woken([2, 1, 2, 1]), two_lightest = with_one_woken([1, 2, 1, 1])
-  expect one_lightest.next_boost() == Boost { guest: 3, core: 1 }
-  expect two_lightest.next_boost() == Boost { guest: 3, core: 2 }
+  expect one_lightest.next_boost(300) == :due(3, 1)
+  expect two_lightest.next_boost(300) == :due(3, 2)
+}
+
+test "a turn is passed over until the very moment that its grace ends" {
+  var host = with_one_woken([3, 2, 1, 1], grace: 50)
+  expect host.next_boost(49) == :not_before(50)
+  for core in 0..3 { expect host.next_boost(50 + core) == :due(3, core) }
 }
 
 test "the rest of an interrupted turn is kept, and is only billed once it has run" {
@@ -130,7 +141,7 @@ test "the rest of an interrupted turn is kept, and is only billed once it has ru
   host.boost(1, 0, 300, 100)
   expect host.resume_turn(300) is none and host.bills(320) == [300, 20]
   host.halt(0, 340)
-  expect host.resume_turn(340) == 0 and host.turns[0] == Turn { guest: 0, ends: 1040 }
+  expect host.resume_turn(340) == 0 and host.turns[0] == Turn { guest: 0, began: 340, ends: 1040 }
   expect host.bills(2000) == [1000, 40] and host.awards == 1
 }
 
@@ -139,5 +150,5 @@ test "a guest with no credit isn't boosted" {
   host.wake(2)
   host.interrupt(1, 300)
   host.boost(2, 1, 300, 100)
-  expect host.next_boost() is none
+  expect host.next_boost(300) == :not_before(no_event)
 }

@@ -29,6 +29,7 @@ pub type Machine {
 }
   claim @slice == @workload.slice
     and @host.slice == @slice
+    and @host.grace == @workload.grace
     and @next_time <= @duration
     and @duration == @workload.duration
   claim @vms.size == @workload.guests.size
@@ -108,7 +109,7 @@ pub fn Machine.new(workload: Workload, donates: Bool, is_detached: [Bool]) -> Ma
 
   leases = workload.guests.map(guest => Lease { vcpus: guest.vcpus, weight: guest.weight })
   has_boosts = workload.has_boosts()
-  var host = Host.new(workload.cores, workload.slice, leases, has_boosts)
+  var host = Host.new(workload.cores, workload.slice, leases, has_boosts, workload.grace)
   var agenda = Agenda.new(leases.size)
   var vms = List<Box<Vm>?>()
   vms.reserve_exact(leases.size)
@@ -201,28 +202,35 @@ pub fn Machine.run<E>(edit self, edit schedule: Schedule, turns: Size, observe: 
       started += 1
     }
 
-    while @next_boost() is some(Boost { guest, core }) {
-      if @interrupt(edit schedule, core) is some(event) { observe(event) }
-      observe(@boost(guest, core))
-      started += 1
+    loop {
+      match @next_boost() {
+        :due(guest, core) => {
+          if @interrupt(edit schedule, core) is some(event) { observe(event) }
+          observe(@boost(guest, core))
+          started += 1
+        }
+        :not_before(later) => {
+          @advance(later)
+          break
+        }
+      }
     }
-
-    @advance()
   }
 }
 
 fn Machine.next_turn_end(self) -> Instant { @turn_ends.first().due }
 
-// Moves on to the next microsecond in which anything happens.
-inline fn Machine.advance(edit self) {
+// Moves on to the next microsecond in which anything happens, or to `limit` if that's sooner.
+inline fn Machine.advance(edit self, limit: Int) {
   // Time never passes while a core is idle and a processor is waiting.
   proved require not @host.wastes_a_core()
 
   // Nor while a woken processor could be boosted.
-  proved require not @host.could_boost()
-  claim @next_time >= old @next_time
+  proved require limit > @next_time
+    and every time in @next_time..limit { not @host.could_boost(time) }
+  claim old @next_time <= @next_time <= limit
 
-  time = min(instant.time(min(@agenda.first().due, @next_turn_end())), @duration)
+  time = min(instant.time(min(@agenda.first().due, @next_turn_end())), min(limit, @duration))
   if time < @next_time { panic("an event was missed") }
   proof stays_ahead(@host, @next_time, time)
   @next_time = time
@@ -268,19 +276,25 @@ inline fn Machine.start_turn(edit self, edit schedule: Schedule) -> Start {
   })
 }
 
-inline fn Machine.next_boost(edit self) -> Boost? {
+inline fn Machine.next_boost(edit self) -> Boost {
   claim @spares_detached(old self) and @host.wastes_a_core() == (old @host).wastes_a_core()
-  claim if result is none { not @host.could_boost() }
-  claim if result is some(boost) {
-    @host.deserves_boost(boost.guest) and @host.is_next_to_interrupt(boost.core)
+  claim if result is :not_before(later) {
+    later > @next_time and every time in @next_time..later { not @host.could_boost(time) }
   }
 
-  @host.next_boost()
+  claim if result is :due(guest, core) {
+    @host.deserves_boost(guest) and @host.is_next_to_interrupt(core, @next_time)
+  }
+
+  @host.next_boost(@next_time)
 }
 
 // Frees a core for a boost. That's an event if the guest that was on it is attached.
 fn Machine.interrupt(edit self, edit schedule: Schedule, core: Size) -> Event? {
-  proved require @host.is_next_to_interrupt(core) and schedule.fits(@workload)
+  // No turn is interrupted before its grace is over.
+  proved require @host.turns.get(core) is some(some(turn))
+    and @next_time - turn.began >= @workload.grace
+  proved require @host.is_next_to_interrupt(core, @next_time) and schedule.fits(@workload)
   claim @has_added(old self, old schedule, schedule)
   claim @host.turns == (old @host.turns).with_item_at(core, none)
   claim every guest: Int {

@@ -37,7 +37,7 @@ pub type Town {
   pub readonly exits: Int = 0,
 }
 
-data Core { town: Int, cpu: Int, ends: Int, is_boosted: Bool = false }
+data Core { town: Int, cpu: Int, ends: Int, is_boosted: Bool = false, time_on_core: Int = 0 }
 
 pub type Model {
   workload: Workload,
@@ -58,6 +58,9 @@ pub fn run(workload: Workload, donates: Bool) -> Model {
     while model.boost(now) {}
     model.check_rules()
     for edit town in model.towns { town.tick() }
+    for edit slot in model.cores {
+      if edit slot is some(turn) { turn.time_on_core += 1 }
+    }
   }
 
   model
@@ -301,6 +304,7 @@ fn Model.boost(edit self, now: Int) -> Bool {
   var victims = List<(Int, Core)>()
   for core, slot in @cores {
     turn = slot else continue
+    if turn.time_on_core < @workload.grace { continue }
     owner = @towns[turn.town]
     if not turn.is_boosted and owner.balance <= 0 and owner.kept is none {
       victims.push((core, turn))

@@ -279,6 +279,48 @@ test "boosts on many cores agree with the model too" (seed: u64, donates: Bool, 
   check_against_model(with_counters(many_cores_workload(seed)), donates, batch)
 }
 
+// The grace is usually a small part of the slice, but may be all of it.
+fn with_grace(workload: Workload) -> Workload {
+  var rng = random.stream(workload.seed, 1 << 59)
+  longest = rng.between(1, workload.slice)
+  Workload { ..workload, grace: rng.between(1, longest) }
+}
+
+test "it agrees with the model when turns have a grace" (seed: u64, donates: Bool, batch: Batch) {
+  set_time_limit(120s)
+  check_against_model(with_grace(with_counters(crowded_workload(seed))), donates, batch)
+  check_against_model(with_grace(with_counters(hurried_workload(seed))), donates, batch)
+}
+
+test "graces on many cores agree with the model too" (seed: u64, donates: Bool, batch: Batch) {
+  set_time_limit(120s)
+  check_against_model(with_grace(with_counters(many_cores_workload(seed))), donates, batch)
+}
+
+fn events_of(workload: Workload) -> List<Event> {
+  var events = List<Event>()
+  _ = simulate_with(workload, true, event => events.push(event))
+  events
+}
+
+test "no turn is interrupted before its grace is over" (seed: u64) {
+  workload = with_grace(with_counters(crowded_workload(seed)))
+  var began = List.filled(workload.cores, 0)
+  for event in events_of(workload) {
+    if event.change is :starts | :resumes | :is_boosted { began[event.core] = event.time }
+    if event.change is :is_interrupted { expect event.time - began[event.core] >= workload.grace }
+  }
+}
+
+test "a grace changes nothing without boosts, and one of a whole slice undoes them" (seed: u64) {
+  text = crowded_workload(seed)
+  plain = Workload { ..parser.parse(text), measures_delays: true }
+  boosted = Workload { ..with_boosts(text), grace: plain.slice, measures_delays: true }
+  for workload in [with_grace(plain), boosted] {
+    expect events_of(workload) == events_of(plain) and compare(workload) == compare(plain)
+  }
+}
+
 test "hurried workloads interrupt all kinds of guest, even at once, and donate boosted turns" {
   var steady = 0, halting = 0, new = 0, resumed = 0, donated = 0
   for seed in 0..100 {
@@ -319,10 +361,9 @@ test "large hosts have donations and halts past a mask's first word, and are ful
 test "a comparison gives the results of two separate runs" (seed: u64, batch: Batch) {
   set_time_limit(120s)
   check_comparison(parser.parse(crowded_workload(seed)), batch)
-  check_comparison(
-    Workload { ..with_counters(crowded_workload(seed)), measures_delays: true },
-    batch,
-  )
+  boosted = Workload { ..with_counters(crowded_workload(seed)), measures_delays: true }
+  check_comparison(boosted, batch)
+  check_comparison(with_grace(boosted), batch)
 }
 
 fn check_comparison(workload: Workload, batch: Batch) {

@@ -47,12 +47,12 @@ pub fn Targets.new(weights: [Count]) -> Targets {
   Targets { owners: weights.map(weight => Owner { weight }), ranking: Tournament.new(weights.size) }
 }
 
-// A turn has begun, or is over.
-pub fn Targets.set_turn(edit self, guest: Size, core: Size, ends: Size, is_running: Bool) {
+// Adds a turn, or takes it out.
+pub fn Targets.set_turn(edit self, guest: Size, core: Size, ends: Size, is_target: Bool) {
   claim every owner: Int, at: Size, end: Size {
     @has(owner, at, end)
       == if owner == guest and at == core and end == ends {
-        is_running
+        is_target
       } else {
         (old self).has(owner, at, end)
       }
@@ -63,11 +63,7 @@ pub fn Targets.set_turn(edit self, guest: Size, core: Size, ends: Size, is_runni
   }
 
   edit owner = @owners[guest]
-  _ = if is_running {
-    owner.turns.put((-ends, core), ())
-  } else {
-    owner.turns.remove((-ends, core))
-  }
+  _ = if is_target { owner.turns.put((-ends, core), ()) } else { owner.turns.remove((-ends, core)) }
 
   @ranking.set(guest, owner.rank())
 }

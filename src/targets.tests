@@ -1,16 +1,16 @@
 type Few = Int where 0 <= it <= 2
-type Change = turn(guest: Few, core: Few, ends: Few, is_running: Bool) | spared(Few, Bool)
+type Change = turn(guest: Few, core: Few, ends: Few, is_target: Bool) | spared(Few, Bool)
 
 test "it agrees with a scan of the turns" (changes: List<Change>) {
   weights: List<Count> = [65_536, 1, 65_536]
   var targets = Targets.new(weights), running = List<Target>(), spared = [false, false, false]
   for change in changes {
     match change {
-      :turn(guest, core, ends, is_running) => {
+      :turn(guest, core, ends, is_target) => {
         turn = Target { guest, core, ends: ends << 55 }
-        targets.set_turn(guest, core, turn.ends, is_running)
+        targets.set_turn(guest, core, turn.ends, is_target)
         running.retain(other => other != turn)
-        if is_running { running.push(turn) }
+        if is_target { running.push(turn) }
       }
       :spared(guest, is_spared) => {
         targets.set_spared(guest, is_spared)
