@@ -107,7 +107,12 @@ pub fn Machine.new(workload: Workload, donates: Bool, is_detached: [Bool]) -> Ma
     result.is_detached(guest) == is_detached[guest] and result.bill(guest) == 0
   }
 
-  leases = workload.guests.map(guest => Lease { vcpus: guest.vcpus, weight: guest.weight })
+  leases = workload.guests.map(guest => Lease {
+    vcpus: guest.vcpus,
+    weight: guest.weight,
+    starts_busy: guest.starts_busy(),
+  })
+
   has_boosts = workload.has_boosts()
   var host = Host.new(workload.cores, workload.slice, leases, has_boosts, workload.grace)
   var agenda = Agenda.new(leases.size)

@@ -30,6 +30,7 @@ pub type Town {
   last_picks: Map<Text, Int> = Map(),
   balance: Int = 0,
   kept: Int? = none,
+  finished: Int = 0,  // How many of its turns have run out.
   past_delays: List<Int> = [],
   wait: Int = 0,  // How long it has had a waiting processor without starting a turn.
   pub readonly longest_wait: Int = 0,
@@ -236,6 +237,7 @@ fn Model.serve(edit self, core: Int, now: Int, donates: Bool) {
     town.balance += (turn.ends - now) * credits_per_microsecond
     @cores[core] = none
     if cpu.job is none { return @log(now, core, turn, :halts) }
+    town.finished += 1
     @line_up(turn)
     @log(now, core, turn, :is_preempted)
   } else if donates and town.is_spinning(cpu) and cpu.window_used == @workload.spin_window {
@@ -306,7 +308,10 @@ fn Model.boost(edit self, now: Int) -> Bool {
     turn = slot else continue
     if turn.time_on_core < @workload.grace { continue }
     owner = @towns[turn.town]
-    if not turn.is_boosted and owner.balance <= 0 and owner.kept is none {
+    if not turn.is_boosted
+        and owner.balance <= 0
+        and owner.kept is none
+        and not @is_shielded(core, turn, now) {
       victims.push((core, turn))
     }
   }
@@ -328,6 +333,42 @@ fn Model.boost(edit self, now: Int) -> Bool {
   @cores[core] = turn
   @log(now, core, turn, :is_boosted)
   true
+}
+
+fn Town.has_halted(self) -> Bool { @cpus.any(cpu => cpu.job is none or cpu.totals.halted > 0) }
+
+// Whether keeping this turn for some time would let a lighter twin finish more turns than its town.
+fn Model.is_shielded(self, core: Int, turn: Core, now: Int) -> Bool {
+  heavy = @towns[turn.town]
+  for number, light in @towns {
+    if light.guest.vcpus != heavy.guest.vcpus or light.guest.weight >= heavy.guest.weight {
+      continue
+    }
+
+    if heavy.has_halted() or light.has_halted() { continue }
+    var others = copy @cores
+    others[core] = none
+
+    // At worst, the lighter town's kept turn resumes together with this one.
+    for wait in 0..=@workload.slice {
+      ours = turn_ends(others, turn.town, turn.ends + wait)
+      theirs = turn_ends(others, number, light.kept.map(left => now + wait + left))
+      for at, time in theirs {
+        if light.finished + at + 1 > heavy.finished + ours.count(ends => ends <= time) {
+          return true
+        }
+      }
+    }
+  }
+
+  false
+}
+
+fn turn_ends(cores: [Core?], town: Int, kept_ends: Int?) -> List<Int> {
+  var times =
+    cores.filter_map(slot => slot).filter(turn => turn.town == town).map(turn => turn.ends)
+  if kept_ends is some(time) { times.push(time) }
+  times.sorted()
 }
 
 fn Model.log(edit self, time: Int, core: Int, turn: Core, change: Change) {

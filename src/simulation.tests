@@ -534,6 +534,61 @@ test "nor has it when boosts interrupt them" (seed: u64) {
   check_twins(with_counters(twins_workload(seed)))
 }
 
+test "nor when the lighter is passed over in its grace" (seed: u64) {
+  set_time_limit(120s)
+  check_twins(with_grace(with_counters(twins_workload(seed))))
+}
+
+// Twins are closest early in a run.
+fn close_twins(seed: u64) -> Workload {
+  workload = with_grace(with_counters(twins_workload(seed)))
+  Workload { ..workload, duration: 30 * workload.slice }
+}
+
+test "the turns that are shielded for that are the model's" (
+  seed: u64,
+  donates: Bool,
+  batch: Batch,
+) {
+  set_time_limit(120s)
+  check_against_model(close_twins(seed), donates, batch)
+}
+
+// The light guest is interrupted at 30, and resumes at 40. So it's in its grace until 70, and the
+// phone wakes at 50. Returns when the phone is boosted, and which guest that interrupts.
+fn second_interruption(heavy: Str) -> (Int, Int) {
+  events = events_of(parser.parse("""
+    cores 2
+    duration 100us
+    slice 100us
+    grace 30us
+    guest light
+      tasks 1: compute 1s
+    guest heavy {heavy}
+    guest desk boost 10us
+      tasks 1: sleep 30us, compute 10us, sleep 1s
+    guest phone boost 40us
+      tasks 1: sleep 50us, compute 1s
+    """))
+  event = events.filter(each => each.change is :is_interrupted)[1]
+  (event.time, event.guest)
+}
+
+test "a boost waits for a guest's grace to end, rather than put its heavier twin behind" {
+  steps = each("compute 1s", "compute 1s, sleep 1s")
+  expect second_interruption("weight 200\ntasks 1: {steps}") == (70, 0)
+}
+
+test "a guest isn't shielded if it has the same weight or another size, or has halted" {
+  heavy = each(
+    "weight 100\ntasks 1: compute 1s",
+    "weight 200 vcpus 2\ntasks 2: compute 1s",
+    "weight 200\ntasks 1: sleep 1us, compute 1s",
+    "weight 200\ntasks 1: compute 1us, sleep 1us, compute 1s",
+  )
+  expect second_interruption(heavy) == (50, 1)
+}
+
 // Their times change at a steady rate between events, so this covers every moment of the run.
 fn check_twins(workload: Workload) {
   guests = workload.guests[..]
@@ -618,7 +673,7 @@ fn savers_workload(seed: u64) -> Text {
 test "whatever the others have saved, no guest waits for longer than its limit" (seed: u64) {
   set_time_limit(120s)
   text = savers_workload(seed)
-  for workload in [parser.parse(text), with_boosts(text)] {
+  for workload in [parser.parse(text), with_boosts(text), with_grace(with_boosts(text))] {
     expect longest_wait(workload) <= wait_limit(workload, 0)
   }
 }
@@ -631,7 +686,9 @@ test "heavier guests that go first don't keep a busy one waiting past its limit"
 
 test "nor do boosted ones" (seed: u64) {
   set_time_limit(120s)
-  check_busy_waits(with_boosts(twins_workload(seed)))
+  workload = with_boosts(twins_workload(seed))
+  check_busy_waits(workload)
+  check_busy_waits(with_grace(workload))
 }
 
 fn check_busy_waits(workload: Workload) {

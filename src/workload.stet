@@ -51,6 +51,14 @@ pub fn Guest.is_steady(self) -> Bool {
     >= @most_busy_vcpus()
 }
 
+// Whether every one of its processors has a task as the run starts.
+pub fn Guest.starts_busy(self) -> Bool {
+  claim if @never_halts() { result }
+
+  @programs.sum(program => if program.steps[0].action is :sleep { 0 } else { Int(program.tasks) })
+    >= @vcpus
+}
+
 // Whether it has a task that never sleeps for every one of its processors.
 pub spec fn Guest.never_halts(self) -> Bool {
   @programs.sum(program => if program.sleeps() { 0 } else { Int(program.tasks) }) >= @vcpus
