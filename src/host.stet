@@ -543,9 +543,11 @@ fn Host.shield_ends(self, turn: Turn) -> Int {
   twins = @twins else return 0
   var until = 0
   rivals = twins.lighter(turn.guest)
-  for at, Twin { guest, .. } in rivals {
+
+  // The nearest in weight are the likeliest to be close behind.
+  for at, Twin { guest, .. } in reverse rivals {
     invariant every time in 0..no_event {
-      (time < until) == any rival in rivals[..at] {
+      (time < until) == any rival in rivals[at..] {
         @favors(turn.guest, rival.guest) and not @can_spare(turn, rival.guest, time)
       }
     }
