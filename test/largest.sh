@@ -55,8 +55,19 @@ check_boosts() {
 } > boosted-limits
 check_boosts boosted-limits 131072 65536
 
+# With a grace, every core is passed over first, and then all the graces end together.
+echo 'grace 200000s' >> boosted-limits
+check_boosts boosted-limits 131072 65536
+
 "$(dirname "$0")/../examples/large-office.py" 60s 3ms > boosted-office
 check_boosts boosted-office 900 200000
+
+echo 'grace 1ms' >> boosted-office
+check_boosts boosted-office 900 200000
+
+# With weights that differ a little, its busy towns are twins.
+awk '$1 == "guest" { $6 += NR % 7 } { print }' boosted-office > twin-office
+check_boosts twin-office 900 200000
 
 {
   echo 'cores 128'
