@@ -54,15 +54,16 @@ with 1 for a mistake in the workload, with 2 for a wrong option or a file that c
     duration 5s       # required
     slice 10ms        # a processor's turn on a core
     spin-window 20us  # how long it spins before the host is told
+    grace 1ms         # how long a turn is safe from boosts
     seed 1
 
     guest ashford vcpus 4 weight 100 quantum 4ms
       tasks 4: compute 100us..300us, lock ledger 30us
       tasks 1: sleep 20ms, syscall 50us
 
-The optional values above are the defaults, except that `vcpus` is 1. `quantum` is a task's turn on
-a processor. Times are whole numbers of `us`, `ms` or `s`, and a step's may be a range to draw from.
-Each task repeats its steps until the run ends:
+The optional values above are the defaults, except that `vcpus` is 1 and there's no grace. `quantum`
+is a task's turn on a processor. Times are whole numbers of `us`, `ms` or `s`, and a step's may be a
+range to draw from. Each task repeats its steps until the run ends:
 
 - `compute` works in user mode, and `syscall` in kernel mode.
 - `lock NAME` works in kernel mode while holding one of its guest's spinlocks.
@@ -119,6 +120,26 @@ The interrupted guest keeps the rest of its turn, which is refunded if the run e
 resume on free cores before any new turn or award. `--trace` shows all this as `is interrupted`,
 `is boosted` and `resumes`. Both runs of `--compare` use boosts.
 
+## Grace
+
+Boosts can chop batch work into scraps. With the setting `grace TIME`, of a slice at most, no turn is
+interrupted until it has been on its core for TIME. The grace starts afresh when a kept turn resumes, but
+not when a turn is donated. It never lengthens a turn, so with a whole slice nothing is interrupted.
+
+The host passes over a turn that's in its grace, and tries the next in order. If there's none, the woken
+processor stays woken, and the host looks again as a grace ends, once the free cores are filled.
+`--wakes` shows what that costs. With `grace 3ms` added to examples/counter.txt, the table is
+
+    guest    wakes   mean    p99  longest  boosts  interrupted
+    payroll      0      -      -        -       0         4560
+    counter   4560  0.093  1.300    1.300    4560            0
+
+The host also passes over a turn that's *shielded*. *Twins* are guests with the same number of
+processors, none of which has halted so far, and the heavier must never run for less time than the
+lighter. While the lighter is in its grace, the heavier could be next in order. So its turn is shielded
+unless it's far enough ahead to spare that turn, or the lighter has kept at least as much of one.
+examples/twins.txt shows a shield, and NOTES.md has the exact rule.
+
 ## Speed
 
     examples/large-office.py | ./vcredit --compare
@@ -126,18 +147,21 @@ resume on free cores before any new turn or award. `--trace` shows all this as `
 simulates a minute of 100 towns, with 900 processors on 128 cores, both ways. It takes about 0.3 s on
 four cores or 1 s on one (`STET_CORES=1`), and 3.7 MB, of which about 2 MB is the program's own file.
 `examples/large-office.py 60s 1ms` gives its sleepers a boost, and that takes two or three times as long.
+A grace adds about a tenth to that.
 
 The simulation jumps from event to event, and runs each processor ahead to the next thing that a
 sibling could see. A guest whose processors never halt can't affect the others' turns, so such guests
 are simulated in parallel. Those that halt run on one thread with the host, as all do under `--trace`.
 
 It's much slower if a thousand processors spin on one lock and their turns end at different times.
-On 1,024 cores, a simulated second of that takes about 2.5 s.
+On 1,024 cores, a simulated second of that takes about 2.5 s. It's also slow if thousands of turns are
+shielded at once, since each boost checks them again. With a grace and many twins of nearly equal
+weights, 300 ms of 800 towns takes 0.2 s, and of 3,200 towns about 15 s.
 
 ## What's proved, and what's tested
 
-The proofs are about every run that finishes, with or without boosts, and with any options unless they
-say otherwise. The numbers are the rules' in NOTES.md.
+The proofs are about every run that finishes, with or without boosts or a grace, and with any options
+unless they say otherwise. The numbers are the rules' in NOTES.md.
 
 A *steady* guest has a task that never sleeps for each processor that it can use. Those are the guests
 that run in parallel, apart from the host. That the file and the options mean what this page says, and
@@ -183,11 +207,16 @@ that each number is printed in its cell, is only tested.
 7. **The same workload gives the same report.** Only tested. The large office's output is pinned to
    the byte, on one thread and on several.
 8. **No boost is put off.** Proved: time never passes while some turn could be interrupted, and a guest
-   that runs with the host has a boost, credit and a processor that's marked as woken. The guests that
+   that runs with the host has a boost, credit and a processor that's marked as woken. That covers
+   every microsecond that's skipped, so no end of a grace or a shield is missed. The guests that
    are boosted, the turns that are interrupted and the turns that resume go in the orders given above
    and in NOTES.md. A turn resumes with just the time that it had left, before any new turn or award.
    Only tested: that just the right processors are marked, that the earliest of them goes first, that
    a boost lasts for its TIME, that a steady guest has no wakes, and the table of delays.
+9. **No turn is interrupted in its grace.** Proved: an interrupted turn started or last resumed at least
+   the workload's grace ago, and a donation doesn't change that time. Only tested: that the host is told
+   rightly which guests start with a processor halted, so that those aren't shielded.
+10. **A grace changes nothing without boosts.** Only tested.
 
 Also proved:
 
@@ -203,7 +232,7 @@ one would stop with a panic. That none does is only tested, up to the largest nu
 allows.
 
 The rest of the simulation is only tested. On generated workloads, with up to 130 cores, with and
-without boosts, it has to agree event for event with a plain model that steps through every
+without boosts and graces, it has to agree event for event with a plain model that steps through every
 microsecond. Running guests in parallel, or both ways at once for `--compare`, has to give the same
 results.
 
