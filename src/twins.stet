@@ -163,7 +163,6 @@ fn count_past(ends: [Size], time: Int) -> Int {
   claim result == number_past(ends, time)
   claim every at, end in ends { (end > time) == (at < result) }
 
-  proof later_ends_come_first(ends, time)
   ends.partition_point(end => end > time)
 }
 

@@ -345,7 +345,7 @@ proof fn lead_covers_refunds(host: Host, heavy: Int, light: Int, now: Size, from
     prove host.unfinished(heavy, now, from) - host.unfinished(light, now, from)
       <= host.lead(heavy, light)
     lead_covers_refunds(host, heavy, light, now, from + 1, left - 1)
-    uses_a_microsecond(host.turns, heavy, from)
+    uses_a_microsecond(host.turns, heavy, from)  // Each unfinished turn uses one.
     uses_a_microsecond(host.turns, light, from)  // The lighter's turns run down in the same way.
   }
 }
