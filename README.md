@@ -214,8 +214,8 @@ that each number is printed in its cell, is only tested.
    Only tested: that just the right processors are marked, that the earliest of them goes first, that
    a boost lasts for its TIME, that a steady guest has no wakes, and the table of delays.
 9. **No turn is interrupted in its grace.** Proved: an interrupted turn started or last resumed at least
-   the workload's grace ago, and a donation doesn't change that time. Only tested: that the host is told
-   rightly which guests start with a processor halted, so that those aren't shielded.
+   the workload's grace ago, and a donation doesn't change that time. Only tested: that a guest isn't
+   taken for a twin once a processor of its own has halted, or if one starts halted.
 10. **A grace changes nothing without boosts.** Only tested.
 
 Also proved:
