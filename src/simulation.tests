@@ -554,6 +554,11 @@ test "the turns that are shielded for that are the model's" (
   check_against_model(close_twins(seed), donates, batch)
 }
 
+// Few workloads have such a shield, and this is one.
+test "the host looks again when a shield ends between events" {
+  check_against_model(close_twins(7986), donates: true, batch: 8)
+}
+
 // The light guest is interrupted at 30, and resumes at 40. So it's in its grace until 70, and the
 // phone wakes at 50. Returns when the phone is boosted, and which guest that interrupts.
 fn second_interruption(heavy: Str) -> (Int, Int) {
