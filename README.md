@@ -163,9 +163,11 @@ weights, 300 ms of 800 towns takes 0.2 s, and of 3,200 towns about 15 s.
 The proofs are about every run that finishes, with or without boosts or a grace, and with any options
 unless they say otherwise. The numbers are the rules' in NOTES.md.
 
-A *steady* guest has a task that never sleeps for each processor that it can use. Those are the guests
-that run in parallel, apart from the host. That the file and the options mean what this page says, and
-that each number is printed in its cell, is only tested.
+A *steady* guest has a task that never sleeps for each of its processors, or has no task that sleeps.
+Steady guests run in parallel, *apart* from the host, except under `--trace`. The others run *with* it.
+
+That the file and the options mean what this page says, and that each number is printed in its cell, is
+only tested.
 
 1. **Times add up.** Proved: the results have every guest and every processor, and each processor's
    running, waiting and halted times add up exactly to the run's duration. After every event, its
@@ -194,11 +196,11 @@ that each number is printed in its cell, is only tested.
 
    Proved, with any options: a new turn on a free core goes to the heaviest waiting guest that has
    credit, with ties broken as NOTES.md says, and costs a slice. Awards are made only when no waiting
-   guest has credit, and only until one has. No guest is ever a whole turn in debt, and its savings are
-   cut to its limit whenever a processor joins the host's line. That limit is the price of a whole
-   number of turns. However large the guest is, it's at most a turn on each core for each guest in the
-   workload. Only tested: the exact number, the longest wait that NOTES.md gives, and the shares when
-   all guests are busy.
+   guest has credit, and only until one has. No guest is ever a whole turn in debt. Whenever one of its
+   processors wakes, is preempted or is interrupted, its savings are cut to a limit. That limit buys a
+   whole number of turns, and no more than the number of cores times the number of guests. Only tested:
+   the exact number, the longest wait that NOTES.md gives, the shares when all guests are busy, and that
+   spinning gains a guest nothing.
 6. **No paused holder is overlooked.** Proved, when donations are on: a processor that's paused partway
    through holding a lock is a candidate, and a task never leaves its processor with a lock.
    Candidates are tried in turn, and the host declines only if there are none. A spinner's exits are
@@ -206,24 +208,28 @@ that each number is printed in its cell, is only tested.
    window. Only tested: that a lock has one holder, and the counts of exits, hits and spinning time.
 7. **The same workload gives the same report.** Only tested. The large office's output is pinned to
    the byte, on one thread and on several.
-8. **No boost is put off.** Proved: time never passes while some turn could be interrupted, and a guest
-   that runs with the host has a boost, credit and a processor that's marked as woken. That covers
-   every microsecond that's skipped, so no end of a grace or a shield is missed. The guests that
-   are boosted, the turns that are interrupted and the turns that resume go in the orders given above
-   and in NOTES.md. A turn resumes with just the time that it had left, before any new turn or award.
-   Only tested: that just the right processors are marked, that the earliest of them goes first, that
-   a boost lasts for its TIME, that a steady guest has no wakes, and the table of delays.
-9. **No turn is interrupted in its grace.** Proved: an interrupted turn started or last resumed at least
-   the workload's grace ago, and a donation doesn't change that time. Only tested: that a guest isn't
-   taken for a twin once a processor of its own has halted, or if one starts halted.
+8. **A boost happens as soon as it's allowed.** Proved: time never passes while the host knows of a woken
+   processor whose guest has a boost and credit, and some turn could be interrupted. So no end of a grace
+   or a shield is missed. Guests are boosted, and turns are interrupted and resumed, in the orders given
+   above and in NOTES.md. A turn resumes with just the time that it had left, before any new turn or award.
+
+   Only tested:
+   - A guest's `boost` takes effect, lasts for its TIME, and comes after the free cores are filled.
+   - The right processors count as woken, the earliest goes first, and a steady guest has none.
+   - Only twins are shielded. Guests aren't taken for twins if their sizes differ, or if either has had a
+     processor halted.
+   - The table of delays is right.
+9. **No turn is interrupted in its grace.** Proved: an interrupted turn has been on its core for the whole
+   grace since it started or last resumed. A donation doesn't restart the grace.
 10. **A grace changes nothing without boosts.** Only tested.
 
 Also proved:
 
-- A steady guest never halts a processor.
-- An `Instant` keeps its time, its core and its order, for all the numbers that a workload allows.
-- The masks, the agendas of events and the ranking of guests give the member that's next.
-- The workload reader's own indexes and conversions are in range, whatever the file holds.
+- A steady guest's processor never halts once it has a task.
+- Events keep their times, their cores and their order, for all the numbers that a workload allows.
+- A search for the next candidate, event or waiting guest finds the one that's next.
+- Reading a workload never takes one of the reader's own indexes or conversions out of range, whatever
+  the file holds.
 
 Checked as it runs: time never goes backward, no sum overflows, indexes are in range, a guest that's
 given a turn has a processor waiting, no boost is longer than the slice, and an interrupted turn has
