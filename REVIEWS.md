@@ -54,3 +54,62 @@ needs hundreds of towns of one size with different weights. With 100 towns, the 
   share a lock, beside 1,000 that sleep, took 11 s for a simulated second.
 - **A `#` inside a name starts a comment, with no warning.** `guest ward#1 vcpus 2 weight 300` is run as
   `ward`, with one processor and weight 100.
+
+## 2027-01-08, at 2de3839
+
+I found no new bug. The code is as it was for the review above, so its two bugs are still open, and the
+second needs fewer towns than it says. There's one new question for the owner.
+
+### What I tried
+- 8,500 random workloads with fixed step lengths, against a separate simulator that I wrote after reading
+  the code. Every line of the trace and every cell of the five tables agreed, including rounds, spinning,
+  exits, hits and delays. They had 188 million events, up to 200 cores or 1,100 towns, and ran on one to
+  three threads. A quarter were long enough for several batches. No town passed rule 5's longest wait,
+  sleepers included. I left that check out for the few workloads with over 1,000 towns.
+- 3,000 more with ranges. Each gave the same report with and without `--trace`, and a shorter run's trace
+  was the start of the longer one's. Drawn lengths reach both ends of a range, and I saw no link between
+  those of different towns or seeds.
+- 18,000 small offices, changing just a weight or a boost, or adding an idle town.
+- The times of 2,000 offices of up to 256 cores, with and without boosts and a grace. README.md's figures
+  for the large office are about right.
+- Wrong and repeated options, closed input and output, and odd seeds, ranges and spaces.
+
+### More on bug 2 above
+**A grace can be slow with just 100 towns on 128 cores.** That review says that it only doubles the time at
+this size, and README.md warns only of thousands of shielded turns.
+
+    python3 -c 'print("cores 128\nduration 60s\ngrace 1ms")
+    for i in range(100): print(f"guest t{i} vcpus 4 weight", f"{20000+10*i}\ntasks 4: compute 5ms" if i % 10
+      else "20000 boost 1ms\ntasks 16: sleep 200us..600us, compute 20us")' | tmp/main --wakes
+
+This took 39 s for 6.0 million boosts. If every busy town has weight 20500, it takes 6 s for 4.2 million.
+Most of the cost is at the start, since a duration of 10s takes 26 s against 1 s. Without the grace, 10s
+takes 3 s. The large office with boosts, a grace and weights like these still takes 1 s.
+
+### For the owner to decide
+- **Raising a town's weight can still cut its time,** when some town sleeps briefly.
+
+      cores 2
+      duration 60s
+      guest batch vcpus 4 weight 50
+        tasks 4: compute 5ms
+      guest clerk weight 500
+        tasks 1: compute 5ms, sleep 2ms
+      guest desk weight 100
+        tasks 1: compute 5ms, sleep 2ms
+
+  | batch's weight | 1 | 50 | 100 | 200 | 100, with `boost 1ms` for desk |
+  |-|-|-|-|-|-|
+  | batch runs for | 80 s | 80 s | 60 s | 60 s | 48 s |
+  | clerk runs for | 20 s | 20 s | 30 s | 30 s | 36 s |
+
+  So batch loses a quarter of its time by doubling its weight. With that boost it also gets 80 s at weight
+  50, and loses 40%. `sleep 1ms..3ms` gives about the same. A sleeper can lose too: I saw one go from 120 s
+  to 96 s as its weight went from 200 to 300. It's rare: 14 of 12,000 offices lost over 5%.
+
+  I don't count it as a bug, since it follows from the rules for choosing a town, and rule 5 promises
+  nothing here. But an earlier ticket objected that weight "can backfire", and README.md doesn't say that
+  it still can.
+- **A town with no tasks can change the others' times.** Savings are limited by the lightest town's
+  weight, as NOTES.md says, even if that town never runs. Adding `guest idle weight 1` moved some town's
+  time by over 5% in 82 of those 12,000 offices, and by 20% at most.
