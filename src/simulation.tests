@@ -4,6 +4,8 @@ import ./model { Totals }
 import ./parser
 import ./results { Change }
 import ./timesheet { Timesheet }
+import ./units { Count }
+import ./workload { Guest }
 
 fn run(text: Str, donates: Bool = true) -> List<Results> { simulate(parser.parse(text), donates) }
 
@@ -721,6 +723,32 @@ test "however large the others are, a guest's wait is limited by the weights" (s
   guests = workload.guests[..]
   turns = guests[1..].sum(other => guests.size + 2 + other.weight.ceil_div(guests[0].weight))
   expect longest_wait(workload) <= (turns + 1) * workload.slice + 2 * guests.size
+}
+
+data IdleTown { vcpus: Few, weight: Count, has_boost: Bool }
+type Few = Int where 1 <= it <= 4
+
+test "towns with no tasks at the end of a workload change no event, and no other's results" (
+  seed: u64,
+  idle_towns: [IdleTown; 2],
+) {
+  set_time_limit(120s)
+  for workload in [
+    parser.parse(crowded_workload(seed)),
+    parser.parse(savers_workload(seed)),
+    close_twins(seed),
+  ] {
+    var longer = Workload { ..workload, measures_delays: true }
+    (plain, donated) = compare(longer)
+    for IdleTown { vcpus, weight, has_boost } in idle_towns {
+      boost: Int? = if has_boost { workload.slice } else { none }
+      longer.guests.push(Guest { name: "idle", vcpus, weight, boost })
+    }
+
+    expect events_of(longer) == events_of(workload)
+    (plain_with, donated_with) = compare(longer)
+    expect plain_with[..plain.size] == plain and donated_with[..donated.size] == donated
+  }
 }
 
 const office: [u8] = embed "../examples/office.txt"
