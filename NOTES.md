@@ -20,8 +20,8 @@
    towns are busy, they share the cores by weight, as far as their processors allow. None gains by
    spinning, and none can save up enough credit to shut the others out: a town with a waiting
    processor starts a turn within one slice, plus the sum of the other towns' leads divided by the
-   number of cores. A boost or a resumption counts as starting a turn. A town's lead is 2
-   microseconds for rounding, and a slice for each of these:
+   number of cores. A boost or a resumption counts as starting a turn. A town with no tasks has no
+   lead. Any other's is 2 microseconds for rounding, and a slice for each of these:
    - each turn that it can save up (see below)
    - each core that it can be on at once, since those turns may be refunded
    - its weight over the waiting town's, rounded up, which it earns while that one pays off a turn
@@ -32,6 +32,8 @@
 8. Time never passes while a woken processor could be boosted.
 9. No turn is interrupted before its grace is over.
 10. A grace changes nothing where no town has a boost.
+11. Adding a town with no tasks at the end of a workload changes no other town's figures, and no line
+    of the trace.
 
 ## Other rules
 - A processor's lifetime is the whole run. Guests don't boot or shut down partway.
@@ -52,8 +54,9 @@
 - A processor that's put on a core and interrupted at once is no longer woken. If it found its lock
   free, it now holds it.
 - A guest can save up one turn for each core that it can be on at once, plus its weight over the
-  lightest guest's, rounded up. That's capped at those cores times the number of guests. It loses any
-  credit beyond the exact price of those turns when one of its processors starts to wait.
+  lightest guest's, rounded up. That's capped at those cores times the number of guests. Both leave out
+  guests with no tasks, but not those whose tasks only sleep. A guest loses any credit beyond the exact
+  price of those turns when one of its processors starts to wait.
 - Guests start with no credit, so the heaviest goes first. Among equal weights, a core goes to the one
   with the most credit in whole awards, and then to the first in the file. A guest's waiting
   processors go in turn.
@@ -64,7 +67,8 @@
 - A released lock goes to the spinners that are on cores, in turn. A paused spinner asks again when
   it's resumed.
 - A task's step lengths depend only on the seed and on its own and its guest's positions in the
-  file, so `--compare` runs the same work both ways.
+  file, so `--compare` runs the same work both ways. A guest with no tasks takes up a position.
 - With `--no-donations` the host isn't told about spinning, so no exits are counted.
 - A round that ends in the run's last microsecond counts.
-- A setting or a guest's name that's given twice is a mistake. A guest may have no tasks.
+- A setting or a guest's name that's given twice is a mistake. A guest may have no tasks, and still has
+  its rows. A workload runs even if no guest has any.

@@ -198,9 +198,9 @@ only tested.
    credit, with ties broken as NOTES.md says, and costs a slice. Awards are made only when no waiting
    guest has credit, and only until one has. No guest is ever a whole turn in debt. Whenever one of its
    processors wakes, is preempted or is interrupted, its savings are cut to a limit. That limit buys a
-   whole number of turns, and no more than the number of cores times the number of guests. Only tested:
-   the exact number, the longest wait that NOTES.md gives, the shares when all guests are busy, and that
-   spinning gains a guest nothing.
+   whole number of turns, and no more than the number of cores times the number of guests that have
+   tasks. Only tested: the exact number, which guests are counted, the longest wait that NOTES.md gives,
+   the shares when all guests are busy, and that spinning gains a guest nothing.
 6. **No paused holder is overlooked.** Proved, when donations are on: a processor that's paused partway
    through holding a lock is a candidate, and a task never leaves its processor with a lock.
    Candidates are tried in turn, and the host declines only if there are none. A spinner's exits are
@@ -222,6 +222,7 @@ only tested.
 9. **No turn is interrupted in its grace.** Proved: an interrupted turn has been on its core for the whole
    grace since it started or last resumed. A donation doesn't restart the grace.
 10. **A grace changes nothing without boosts.** Only tested.
+11. **A town with no tasks changes nothing for the others,** if it's added at the end. Only tested.
 
 Also proved:
 

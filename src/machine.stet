@@ -110,6 +110,7 @@ pub fn Machine.new(workload: Workload, donates: Bool, is_detached: [Bool]) -> Ma
   leases = workload.guests.map(guest => Lease {
     vcpus: guest.vcpus,
     weight: guest.weight,
+    has_tasks: not guest.programs.is_empty(),
     starts_busy: guest.starts_busy(),
   })
 

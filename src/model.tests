@@ -211,8 +211,8 @@ fn Model.wake_jobs(edit self, number: Int, now: Int) {
 }
 
 fn Model.limit_savings(edit self, town: Int) {
-  guests = @workload.guests[..]
-  Guest { vcpus, weight, .. } = guests[town]
+  guests = @workload.guests.filter(guest => guest.programs.size > 0)
+  Guest { vcpus, weight, .. } = @workload.guests[town]
   lightest = guests.map(guest => guest.weight).sorted()[0]
   cores = min(vcpus, @workload.cores)
   turns = min(cores + weight.ceil_div(lightest), cores * guests.size)

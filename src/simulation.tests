@@ -171,6 +171,7 @@ test "the most that a guest can save is within range" {
     guest heavy vcpus 65536 weight 65536 quantum 1000000s
       tasks 1: compute 1000000s
     guest light weight 1
+      tasks 1: sleep 1000000s
     """)
   expect results[0].charged == 1_000_000_000_000 and results[0].rounds == 1
 }
@@ -619,12 +620,12 @@ fn check_twins(workload: Workload) {
 // The limit in rule 5 of NOTES.md: how long a guest can wait for a core without starting a turn.
 fn wait_limit(workload: Workload, waiter: Size) -> Int {
   guests = workload.guests[..]
-  lightest = guests.map(guest => guest.weight).sorted()[0]
+  weights = guests.filter(guest => guest.programs.size > 0).map(guest => guest.weight).sorted()
   var leads = 0
   for number, other in guests {
-    if number == waiter { continue }
+    if number == waiter or other.programs.is_empty() { continue }
     prepaid = min(other.vcpus, workload.cores)
-    saved = min(prepaid + other.weight.ceil_div(lightest), prepaid * guests.size)
+    saved = min(prepaid + other.weight.ceil_div(weights[0]), prepaid * weights.size)
     earned = other.weight.ceil_div(guests[waiter].weight)
     leads += (saved + prepaid + earned + 1) * workload.slice + 2
   }
@@ -723,6 +724,22 @@ test "however large the others are, a guest's wait is limited by the weights" (s
   guests = workload.guests[..]
   turns = guests[1..].sum(other => guests.size + 2 + other.weight.ceil_div(guests[0].weight))
   expect longest_wait(workload) <= (turns + 1) * workload.slice + 2 * guests.size
+}
+
+test "a town whose tasks only sleep still counts in the limit on savings" {
+  results = run("""
+    cores 1
+    duration 60s
+    guest payroll
+      tasks 1: compute 50ms
+    guest clerks vcpus 2 weight 300
+      tasks 2: sleep 200ms, compute 100ms
+    guest archive
+      tasks 1: compute 100ms
+    guest dozing
+      tasks 1: sleep 1s
+    """)
+  expect results[0].running() == 12_170_000
 }
 
 data IdleTown { vcpus: Few, weight: Count, has_boost: Bool }
