@@ -134,3 +134,50 @@ test "numbers are held to their ranges" {
     expect parse_span(word) fails Mistake { .. }
   }
 }
+
+table Mark | text: Str {
+  hash     | "#"
+  digit    | "1"
+  dot      | "."
+  accent   | "é"
+}
+
+table Gap | text: Str {
+  space   | " "
+  tab     | "\t"
+}
+
+fn spell(marks: [Mark]) -> Text { marks.map(mark => mark.text).join("") }
+
+test "a name is read whole, with the rest of its line, and any comment is left out" (
+  guest: List<Mark>,
+  locks: [[Mark; 2]; 2],
+  gap: Gap,
+  remark: List<u8>,
+) {
+  (name, first, second) = ("g{spell(guest)}", "x{spell(locks[0])}", "x{spell(locks[1])}")
+  comment = concat(["#", remark.filter(byte => byte != '\n'), "\n"])
+  workload = parse(concat([
+    comment,
+    "{header}guest {name} vcpus 2 weight 300{gap.text}",
+    comment,
+    "tasks 3: lock {first} 1us, lock {second} 2us{gap.text}",
+    comment,
+  ]))
+
+  locks_named = if first == second { 1 } else { 2 }
+  steps: List<Step> = [
+    Step { action: :lock(0), shortest: 1, longest: 1 },
+    Step { action: :lock(locks_named - 1), shortest: 2, longest: 2 },
+  ]
+  programs: List<Program> = [Program { tasks: 3, steps }]
+  expect workload.guests == [Guest { name, vcpus: 2, weight: 300, programs, locks: locks_named }]
+}
+
+test "a # that doesn't follow a space or a tab never hides a mistake" {
+  text = "{header}guest a vcpus 2 boost 1ms\ntasks 2: compute 1ms..2ms,lock x 1us\r\n"
+  at = each(1..text.size)
+  if text[at - 1] is not (' ' | '\n') {
+    expect problem("{text[..at]}# oops 1 2 3{text[at..]}") != "accepted"
+  }
+}
