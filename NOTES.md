@@ -34,6 +34,7 @@
 10. A grace changes nothing where no town has a boost.
 11. Adding a town with no tasks at the end of a workload changes no other town's figures, and no line
     of the trace.
+12. A `#` inside a word never hides the rest of its line.
 
 ## Other rules
 - A processor's lifetime is the whole run. Guests don't boot or shut down partway.

@@ -69,6 +69,10 @@ range to draw from. Each task repeats its steps until the run ends:
 - `lock NAME` works in kernel mode while holding one of its guest's spinlocks.
 - `sleep` leaves the processor to another task, or halts it if there's none.
 
+A `#` starts a comment only at the start of a line, or just after a space or a tab. Anywhere else it's
+part of its word. So `ward#1` is a name, `book#1` and `book#2` are different locks, and `vcpus 2#two` is
+refused as a bad number.
+
 ## How the host chooses
 
 A free core goes to the heaviest waiting guest that has any credit. If none has, all guests are
@@ -223,6 +227,7 @@ only tested.
    grace since it started or last resumed. A donation doesn't restart the grace.
 10. **A grace changes nothing without boosts.** Only tested.
 11. **A town with no tasks changes nothing for the others,** if it's added at the end. Only tested.
+12. **A `#` inside a word never hides the rest of its line.** Only tested.
 
 Also proved:
 

@@ -52,8 +52,7 @@ pub fn parse(input: [u8]) -> Workload {
 }
 
 fn Draft.add_line(edit self, line: [u8], number: Int) {
-  (before_comment, _) = line.cut('#')
-  text = before_comment.utf8() else fail Mistake { message: "this isn't UTF-8" }
+  text = without_comment(line).utf8() else fail Mistake { message: "this isn't UTF-8" }
   words = text.words().list()
   match words {
     [] => {}
@@ -62,6 +61,15 @@ fn Draft.add_line(edit self, line: [u8], number: Int) {
     [name, value] => @set(name, value, number)
     else => fail Mistake { message: "expected a guest, its tasks, or a setting and its value" }
   }
+}
+
+// A comment starts with a # that's first on its line, or just after a space or a tab.
+fn without_comment(line: [u8]) -> [u8] {
+  for at, byte in line {
+    if byte == '#' and (at == 0 or line[at - 1] is ' ' | '\t') { return line[..at] }
+  }
+
+  line
 }
 
 fn Draft.set(edit self, name: Str, value: Str, line: Int) {
