@@ -82,6 +82,33 @@ test "a turn that's cut short leaves its task just as a shorter turn would" (cut
   expect interrupted.rounds() == preempted.rounds()
 }
 
+// Runs the first processor from one time to another, with a turn that would last until `until`.
+fn Kernel.work(edit self, from: Int, to: Int, until: Int) {
+  var outcome = @start(0, from, until)
+  while outcome is :works(deadline) and deadline <= at(to) and deadline < at(until) {
+    outcome = @run(0, deadline)
+  }
+}
+
+type Stint = Int where 0 <= it <= 5000
+
+test "an interruption undoes little more work than it keeps, however long the turn" (
+  stints: [Stint; 4],
+  is_alone: Bool,
+) {
+  steps = each("compute 1us", "compute 1us..9us, syscall 2us", "syscall 1us, lock x 1us..3us")
+  var kernel = boot("quantum 1s\ntasks {each(1, 2)}: {steps}"), now = 0
+  if is_alone { kernel.expect_turn(instant.end_of(1_000_000)) }
+  for stint in stints {
+    before = kernel.rounds()
+    kernel.work(now, now + stint, until: 1_000_000)
+    planned = kernel.rounds()
+    now += stint
+    kernel.interrupt(0, now)
+    expect planned - kernel.rounds() <= kernel.rounds() - before + 100
+  }
+}
+
 test "a holder that's interrupted, even at once, keeps its lock for the rest of its step" {
   cut = each(0, 19)
   var kernel = boot("vcpus 2\ntasks 2: lock x 20us, compute 1s")
