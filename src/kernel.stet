@@ -6,6 +6,9 @@
 // No sibling disturbs a processor that isn't spinning. So it's run ahead to the next thing that one
 // could see: a request for a lock, a sleep, or the end of its quantum or its turn. That's its
 // deadline. If its turn is cut short before then, it goes back and is run just as far as the cut.
+//
+// So that little is thrown away, it's only run ahead by a stride of so many steps at a time. That's
+// short after a cut, and doubles each time that it's used up.
 part proofs/kernel, proofs/roster
 
 import random
@@ -17,6 +20,9 @@ import ./spinlock { Spinlock }
 import ./task { Line, Task, add_lines, never_sleep }
 import ./workload { Action, Guest, Program, Workload }
 
+// In steps. Working through this many takes about as long as handling one more deadline.
+const first_stride = 32
+
 // While it's on a core, these instants are that core's.
 type Processor {
   task: Task,  // unless it's halted
@@ -25,6 +31,7 @@ type Processor {
   quantum_ends: Instant = 0,  // While it's off its core, this is the length that's left.
   horizon: Instant = 0,  // The earliest of those two and the run's end, or when it began to spin.
   checkpoint: Checkpoint,
+  stride: Int = first_stride,
 }
 
 // A task as it was when its processor was last run ahead.
@@ -248,6 +255,7 @@ pub fn Kernel.cut_turn(edit self, vcpu: Size, now: Instant) {
 
   // If it comes to a lock before now, it was alone when it went through that the first time.
   _ = processor.run_ahead(@lines, processor.checkpoint.at, alone_until: now, run_ends: @run_ends)
+  processor.stride = first_stride
 }
 
 // The processor has been taken off its core, while spinning or after running to the end of its
@@ -396,7 +404,8 @@ inline fn Processor.run_ahead(
   claim @task.is_as_tireless(old @task, lines) and @checkpoint.task.line == old @task.line
 
   @checkpoint = Checkpoint { task: @task, at: now }
-  (first_ends, ends) = @task.run_ahead(lines, now, @horizon, min(alone_until, @horizon))
+  (first_ends, ends) =
+    @task.run_ahead(lines, now, @horizon, min(alone_until, @horizon), edit @stride)
   if ends <= @horizon { return (first_ends, ends) }
 
   // A quantum that would end while a lock is held ends with the release instead.

@@ -67,27 +67,30 @@ fn Kernel.interrupt(edit self, vcpu: Size, now: Int) {
   @pause(vcpu, instant.end_of(now))
 }
 
+// Runs the first processor from one time to another, with a turn that would last until `until`.
+fn Kernel.work(edit self, from: Int, to: Int, until: Int) {
+  var outcome = @start(0, from, until)
+  while outcome is :works(deadline) and deadline <= at(to) {
+    outcome = @run(0, deadline)
+    if deadline == at(until) { return }
+  }
+}
+
 type Cut = Int where 1 <= it <= 999
 
 test "a turn that's cut short leaves its task just as a shorter turn would" (cut: Cut) {
   program = "\ntasks 1: compute 1us..30us, syscall 1us..9us"
   var interrupted = boot(program), preempted = boot(program)
-  _ = interrupted.start(0)
+  interrupted.work(0, cut, until: 1000)
   interrupted.interrupt(0, cut)
-  _ = preempted.start(0, until: cut)
+  preempted.work(0, cut, until: cut)
   preempted.pause(0, at(cut))
   expect interrupted.rounds() == preempted.rounds()
   expect interrupted.is_in_kernel_mode(0) == preempted.is_in_kernel_mode(0)
-  expect interrupted.start(0, 2000, 9000) == preempted.start(0, 2000, 9000)
+  interrupted.work(2000, 9000, until: 9000)
+  preempted.work(2000, 9000, until: 9000)
   expect interrupted.rounds() == preempted.rounds()
-}
-
-// Runs the first processor from one time to another, with a turn that would last until `until`.
-fn Kernel.work(edit self, from: Int, to: Int, until: Int) {
-  var outcome = @start(0, from, until)
-  while outcome is :works(deadline) and deadline <= at(to) and deadline < at(until) {
-    outcome = @run(0, deadline)
-  }
+  expect interrupted.is_in_kernel_mode(0) == preempted.is_in_kernel_mode(0)
 }
 
 type Stint = Int where 0 <= it <= 5000

@@ -1265,3 +1265,31 @@ test "a # straight after a number is a mistake" with scenarios {
     }
   })
 }
+
+test "a counter is boosted all through turns of a whole second" with scenarios {
+  workload = """
+    cores 2
+    duration 10s
+    slice 1s
+    guest payroll vcpus 4
+      tasks 4: compute 10us, syscall 2us
+    guest counter weight 1000 boost 1ms
+      tasks 1: sleep 200us, compute 10us
+    """
+  expected = """
+    2 cores for 10000.000 ms, 100.0% busy. Times are in ms.
+
+    guest    weight  vcpus  share    charged    running     stolen    halted   rounds
+    payroll     100      4  97.6%  19523.810  19523.810  20476.190     0.000  1626983
+    counter    1000      1   2.4%    476.190    476.190      0.000  9523.810    47619
+
+    guest     spun  wasted  stalled  exits  donations  hits
+    payroll  0.000    0.0%    0.000      0          0     0
+    counter  0.000    0.0%    0.000      0          0     0
+
+    guest    wakes   mean    p99  longest  boosts  interrupted
+    payroll      0      -      -        -       0        47618
+    counter  47619  0.000  0.000    0.000   47618            0
+    """
+  expect_report("--wakes", workload, expected)
+}

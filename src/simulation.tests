@@ -282,6 +282,26 @@ test "boosts on many cores agree with the model too" (seed: u64, donates: Bool, 
   check_against_model(with_counters(many_cores_workload(seed)), donates, batch)
 }
 
+// Turns have hundreds of steps, so processors are run ahead in several strides. The batch guest may
+// be steady or not, and may be alone with its lock.
+fn long_turns_workload(seed: u64) -> Text {
+  var rng = random.new(seed)
+  var text =
+    "cores {rng.between(1, 2)}\nduration 2ms\nslice {rng.between(30, 500)}us\nseed {seed}\n"
+  text += "guest batch vcpus {rng.between(1, 3)} quantum {rng.between(30, 500)}us\n"
+  for _ in 0..2 {
+    work = "compute 1us, syscall 1us..2us, ".repeat([1, 16, 40][rng.below(3)])
+    text += "tasks {rng.between(1, 2)}: {work}{short_steps(edit rng)}\n"
+  }
+
+  text + "guest desk weight 1000 boost 20us\ntasks 1: sleep 1us..300us, compute 5us\n"
+}
+
+test "so do turns of many steps that are interrupted" (seed: u64, donates: Bool, batch: Batch) {
+  set_time_limit(120s)
+  check_against_model(parser.parse(long_turns_workload(seed)), donates, batch)
+}
+
 // The grace is usually a small part of the slice, but may be all of it.
 fn with_grace(workload: Workload) -> Workload {
   var rng = random.stream(workload.seed, 1 << 59)

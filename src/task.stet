@@ -93,19 +93,21 @@ pub fn Task.finish_step(edit self, lines: [Line]) {
   @work_left = 0
 }
 
-// Works from now until the task needs its kernel, or is in a step that ends after the horizon.
-// Returns when its first step ends, and when its last does.
+// Works from now until the task needs its kernel, or is in a step that ends after the horizon. It
+// also stops once it has finished `stride` steps, and then doubles that. Returns when its first
+// step ends, and when its last does.
 pub inline fn Task.run_ahead(
   edit self,
   lines: [Line],
   now: Instant,
   horizon: Instant,
   alone_until: Instant,
+  edit stride: Int,
 ) -> (Instant, Instant) {
   claim not @is_interrupted()
   claim @is_as_tireless(old self, lines)
 
-  var rng = @lengths, at = @line, rounds = @rounds
+  var rng = @lengths, at = @line, rounds = @rounds, steps_left = stride
   first_ends = now
     + if @is_interrupted() { replace(edit @work_left, 0) } else { draw_length(edit rng, lines[at]) }
   var ends = first_ends
@@ -114,6 +116,12 @@ pub inline fn Task.run_ahead(
     rounds += Int(line.ends_round)
     at = line.next
     if alone_until - ends < line.solitude_needed { break }
+    steps_left -= 1
+    if steps_left == 0 {
+      stride *= 2
+      break
+    }
+
     ends += draw_length(edit rng, lines[at])
   }
 
