@@ -4,6 +4,7 @@
 Each run is compared with a similar one on the same machine. They're measured in processor time on
 one thread, so that other programs matter little.
 """
+import hashlib
 import os
 import resource
 import subprocess
@@ -48,3 +49,32 @@ for duration, slice, steps in [
     ("300s", "100ms", "compute 5us..15us, syscall 1us..3us"),
 ]:
     check_speed(f"slice {slice}", payroll(duration, slice, steps), payroll(duration, "1ms", steps))
+
+
+def office(cores, duration, grace, vcpus, counter, every, weights):
+    """Every so many towns there's a counter. The others are busy, and have these weights."""
+    lines = [f"cores {cores}", f"duration {duration}", f"grace {grace}"]
+    for town, weight in enumerate(weights):
+        busy = f"vcpus {vcpus} weight {weight}\ntasks {vcpus}: compute 5ms"
+        lines.append(f"guest t{town} {busy if town % every else counter}")
+    return "\n".join(lines)
+
+
+def check_twins(shape, weights):
+    """Compares an office with the one in which all the busy towns have their middle weight."""
+    equal = [sorted(weights)[len(weights) // 2]] * len(weights)
+    name = f"the office {shape} with weights {list(weights[:5])}..."
+    return check_speed(name, office(*shape, weights), office(*shape, equal))
+
+
+HURRIED = "vcpus 4 weight 20000 boost 1ms\ntasks 16: sleep 200us..600us, compute 20us"
+CALM = "vcpus 4 weight 1000 boost 1ms\ntasks 4: sleep 2ms..8ms, compute 100us"
+
+# The digests come from a program that checked every shield afresh for each boost.
+for shape, weights, digest in [
+    ((128, "3s", "1ms", 4, HURRIED, 10), range(20000, 21000, 10), "4677ffeeedd53a72"),
+    ((128, "10s", "1ms", 4, HURRIED, 10), range(20000, 21000, 10), "9d6a2a37f6bafc2a"),
+    ((1024, "10s", "1ms", 4, CALM, 4), range(1000, 1800), "7802e88b31d155d7"),
+]:
+    report = check_twins(shape, weights)
+    assert hashlib.sha256(report).hexdigest().startswith(digest), f"the report of {shape} has changed"
