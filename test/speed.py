@@ -6,6 +6,7 @@ one thread, so that other programs matter little.
 """
 import hashlib
 import os
+import random
 import resource
 import subprocess
 import sys
@@ -78,3 +79,18 @@ for shape, weights, digest in [
 ]:
     report = check_twins(shape, weights)
     assert hashlib.sha256(report).hexdigest().startswith(digest), f"the report of {shape} has changed"
+
+# Weights may be close in many ways: all different, in a few classes, or equal but for one town.
+draw = random.Random(1)
+for spread in [
+    lambda town: town,
+    lambda town: draw.randrange(1000),
+    lambda town: draw.randrange(3),
+    lambda town: int(town != 1),
+    lambda town: int(town == 1),
+] * 3:
+    towns, vcpus = draw.randint(100, 600), draw.choice([1, 2, 4, 8])
+    cores, grace = towns * vcpus // draw.randint(2, 4), draw.choice(["20us", "300us", "1ms", "4ms"])
+    lightest = draw.choice([5000, 20000, 60000])
+    shape = (cores, "500ms", grace, vcpus, HURRIED, draw.randint(5, 20))
+    check_twins(shape, [lightest + spread(town) for town in range(towns)])
