@@ -1,5 +1,8 @@
 // Which guests are twins, and when their running turns end. Twins have the same number of
 // processors, none of which has halted so far.
+//
+// A shield depends on two twins alone. So its core watches them, and needs no other look until
+// either of them changes, which puts it in doubt.
 import ./units { Count }
 
 pub data Kind { vcpus: Count, weight: Count }
@@ -7,13 +10,21 @@ pub data Kind { vcpus: Count, weight: Count }
 type Member {
   kind: Kind?,            // It's none once a processor has halted.
   ends: List<Size> = [],  // When its turns end, latest first.
+  // The cores whose shields have depended on it since it last changed.
+  watchers: Set<Size> = Set(),
 }
 
 pub data Twin { kind: Kind, guest: Size }
 
+// Why a turn is shielded: its guest doesn't stay within this margin of a lighter twin, from its end
+// on.
+pub spec data Shield { heavy: Size, light: Size, from: Int, margin: Int }
+
 pub type Twins {
   members: List<Member>,  // one for each guest
   order: List<Twin>,      // Those that started busy, by size and then weight.
+  doubted: List<Size> = [],
+  shields: ProofOnly<SpecMap<Int, Shield>> = proof_only(SpecMap<Int, Shield>()),
 }
   claim every member in @members { is_descending(member.ends) }
   claim every later in 0..@order.size, at in 0..later {
@@ -23,6 +34,15 @@ pub type Twins {
     if member.kind is some(kind) { @order.has(Twin { kind, guest }) }
   }
   claim every twin in @order { @kind(twin.guest) is none or @kind(twin.guest) == twin.kind }
+
+  // A shield that isn't in doubt still holds, and its core is watching both twins.
+  claim every core: Size {
+    if @shield(core) is some(shield) and not @is_doubted(core) {
+      @holds(shield)
+        and @members[shield.heavy].watchers.has(core)
+        and @members[shield.light].watchers.has(core)
+    }
+  }
 
 spec fn is_descending(ends: [Size]) -> Bool {
   every later in 0..ends.size, at in 0..later { ends[at] >= ends[later] }
@@ -59,6 +79,35 @@ pub spec fn Twins.has_added(self, before: Twins, guest: Int, ends: Int, more: In
   }
 }
 
+// The last that was noted for this core, whose turn may have ended since.
+pub spec fn Twins.shield(self, core: Size) -> Shield? { @shields.get(core) }
+
+pub spec fn Twins.is_doubted(self, core: Size) -> Bool { @doubted.has(core) }
+
+pub spec fn Twins.holds(self, shield: Shield) -> Bool {
+  Shield { heavy, light, from, margin } = shield
+  @favors(heavy, light) and not is_within(@members[heavy].ends, @members[light].ends, from, margin)
+}
+
+spec fn is_within(heavier: [Size], lighter: [Size], from: Int, margin: Int) -> Bool {
+  every time: Int {
+    if time >= from {
+      number_past(heavier, time) - number_past(lighter, time) <= margin
+    }
+  }
+}
+
+// Every shield that depends on this guest is in doubt, along with those that were already.
+pub spec fn Twins.has_alerted(self, before: Twins, guest: Int) -> Bool {
+  every core: Size {
+    @shield(core) == before.shield(core)
+      and if @shield(core) is some(shield) {
+        @is_doubted(core)
+          or not (before.is_doubted(core) or shield.heavy == guest or shield.light == guest)
+      }
+  }
+}
+
 // A guest has no kind if it starts with a processor halted.
 pub fn Twins.new(kinds: [Kind?]) -> Twins {
   claim every guest: Int {
@@ -77,17 +126,19 @@ pub fn Twins.new(kinds: [Kind?]) -> Twins {
 }
 
 pub fn Twins.add_turn(edit self, guest: Size, ends: Size) {
-  claim @has_added(old self, guest, ends, 1)
+  claim @has_added(old self, guest, ends, 1) and @has_alerted(old self, guest)
 
   edit member = @members[guest]
+  alert(edit member.watchers, edit @doubted)
   if member.kind is not none { member.ends.insert(count_past(member.ends, ends - 1), ends) }
 }
 
 pub fn Twins.remove_turn(edit self, guest: Size, ends: Size) {
   proved require @kind(guest) is none or @turns_past(guest, ends - 1) > @turns_past(guest, ends)
-  claim @has_added(old self, guest, ends, -1)
+  claim @has_added(old self, guest, ends, -1) and @has_alerted(old self, guest)
 
   edit member = @members[guest]
+  alert(edit member.watchers, edit @doubted)
   if member.kind is not none { member.ends.remove(count_past(member.ends, ends - 1) - 1) }
 }
 
@@ -100,8 +151,49 @@ pub fn Twins.note_halt(edit self, guest: Size) {
     other == guest or @turns_past(other, time) == (old self).turns_past(other, time)
   }
 
+  claim @has_alerted(old self, guest)
+
+  alert(edit @members[guest].watchers, edit @doubted)
   @members[guest] = Member { kind: none }
 }
+
+inline fn alert(edit watchers: Set<Size>, edit doubted: List<Size>) {
+  claim every core: Size {
+    doubted.has(core) == ((old doubted).has(core) or (old watchers).has(core))
+  }
+
+  if watchers.is_empty() { return }
+  for core in watchers { doubted.push(core) }
+  watchers.clear()
+}
+
+pub fn Twins.watch(edit self, core: Size, heavy: Size, light: Size, shield: ProofOnly<Shield>) {
+  proved require shield.heavy == heavy and shield.light == light and @holds(shield)
+  claim @has_same_turns(old self) and every other: Size {
+    @is_doubted(other) == (old self).is_doubted(other)
+      and @shield(other) == if other == core { shield } else { (old self).shield(other) }
+  }
+
+  @members[heavy].watchers.add(core)
+  @members[light].watchers.add(core)
+  @shields = proof_only(@shields.with_entry(core, shield))
+}
+
+// Returns a core whose shield is in doubt, and forgets that shield.
+pub fn Twins.take_doubted(edit self) -> Size? {
+  claim @has_same_turns(old self) and every core: Size {
+    (result is not none or not @is_doubted(core))
+      and (result == core
+        or (@shield(core) == (old self).shield(core)
+          and @is_doubted(core) == (old self).is_doubted(core)))
+  }
+
+  core = try @doubted.pop()
+  @shields = proof_only(@shields.without(core))
+  core
+}
+
+pub spec fn Twins.has_same_turns(self, before: Twins) -> Bool { @has_added(before, -1, 0, 0) }
 
 // A guest's lighter twins, among which may be some that have halted since they started.
 pub fn Twins.lighter(self, guest: Size) -> [Twin] {
