@@ -107,7 +107,7 @@ pub inline fn Task.run_ahead(
   claim not @is_interrupted()
   claim @is_as_tireless(old self, lines)
 
-  var rng = @lengths, at = @line, rounds = @rounds, steps_left = stride
+  var rng = @lengths, at = @line, rounds = @rounds, steps = 0
   first_ends = now
     + if @is_interrupted() { replace(edit @work_left, 0) } else { draw_length(edit rng, lines[at]) }
   var ends = first_ends
@@ -116,8 +116,8 @@ pub inline fn Task.run_ahead(
     rounds += Int(line.ends_round)
     at = line.next
     if alone_until - ends < line.solitude_needed { break }
-    steps_left -= 1
-    if steps_left == 0 {
+    steps += 1
+    if steps >= stride {
       stride *= 2
       break
     }
