@@ -85,6 +85,26 @@ interrupted in kernel mode, and that haven't run since. A spinner's turn goes to
 mask, and the spinner doesn't become a candidate. If the mask is empty, the holder is running, and the
 spinner carries on.
 
+## Raising a weight can cut a town's time
+
+Beside towns that sleep, a town can get less time with a higher weight. Weight also decides who goes
+first, and that changes how the sleepers' work fits between the others' turns.
+
+    cores 2
+    duration 60s
+    guest batch vcpus 4 weight 50
+      tasks 4: compute 5ms
+    guest clerk weight 500
+      tasks 1: compute 5ms, sleep 2ms
+    guest desk weight 100
+      tasks 1: compute 5ms, sleep 2ms
+
+Here batch runs for 80 s. With its weight doubled to 100, it runs for only 60 s.
+
+The promise about weight compares twins within one run: of two towns with the same number of processors,
+none of which ever halts, the heavier never runs for less time. It doesn't compare one town across two
+runs. So before you change a weight, simulate the office both ways.
+
 ## Delays and boosts
 
 A processor *wakes* when it's halted and gets a task, except at the run's very start or end. It's

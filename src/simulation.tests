@@ -508,6 +508,22 @@ test "when a sleeper spends its savings, the heavier of two busy guests keeps it
   expect (results[1].running(), results[2].running()) == (42_860_000, 60_000_000)
 }
 
+// README.md warns of this.
+test "beside sleepers, doubling a guest's weight can cut its time" {
+  (weight, seconds) = each((50, 80), (100, 60))
+  results = run("""
+    cores 2
+    duration 60s
+    guest batch vcpus 4 weight {weight}
+      tasks 4: compute 5ms
+    guest clerk weight 500
+      tasks 1: compute 5ms, sleep 2ms
+    guest desk weight 100
+      tasks 1: compute 5ms, sleep 2ms
+    """)
+  expect results[0].running() == seconds * 1_000_000
+}
+
 // Some twins, which have the same number of processors and never halt, among guests that keep
 // sleeping and waking and one that takes any spare core, in any order. The twins nearly fill the
 // cores, so they often earn more than they can spend.
