@@ -1,12 +1,7 @@
 # Notes
 
 ## Open questions
-- **May a grace put a heavier town behind its lighter twin?** Passing over a light town's turn in its
-  grace can lead the host to its heavier twin's, and interrupting that can break rule 5. In
-  examples/twins.txt, the heavier would run for 6 ms and the lighter for 9. Rule 5 is kept, so such a
-  turn is *shielded*, as README.md describes, and the boost goes on to the next turn or waits. The host
-  can't foresee how long a turn would be kept (rule 3), so it also shields some whose interruption would
-  have turned out harmless. If the counters' delays matter more, rule 5 needs an exception for graces.
+None.
 
 ## Rules that always hold
 1. Each virtual processor's running, waiting and halted times add up exactly to its lifetime.
@@ -48,6 +43,8 @@
 - A boost doesn't move the rotation of cores or of waiting processors. A resumption moves both, as a new
   turn does, so a kept turn may go to another core, and to a sibling of the interrupted processor.
 - A grace is at least 1us, like any time. For none, the setting is left out.
+- Rule 5 has no exception for a grace. The host can't foresee how long a turn would be kept (rule 3), so
+  it shields a turn even where that delays a boost which would have turned out harmless.
 - Towns count as twins until one of their processors halts, since the run could end before that. A turn
   isn't shielded if, however long it's kept, no lighter twin could finish more turns than its town, out
   of those that have started. The host looks again at the moment that a shield ends.
@@ -55,9 +52,9 @@
 - A processor that's put on a core and interrupted at once is no longer woken. If it found its lock
   free, it now holds it.
 - A guest can save up one turn for each core that it can be on at once, plus its weight over the
-  lightest guest's, rounded up. That's capped at those cores times the number of guests. Both leave out
-  guests with no tasks, but not those whose tasks only sleep. A guest loses any credit beyond the exact
-  price of those turns when one of its processors starts to wait.
+  lightest guest's, rounded up. That's capped at those cores times the number of guests. The lightest
+  and that number leave out guests with no tasks, but not those whose tasks only sleep. A guest loses any
+  credit beyond the exact price of those turns when one of its processors starts to wait.
 - Guests start with no credit, so the heaviest goes first. Among equal weights, a core goes to the one
   with the most credit in whole awards, and then to the first in the file. A guest's waiting
   processors go in turn.

@@ -177,10 +177,14 @@ The simulation jumps from event to event, and runs each processor ahead to the n
 sibling could see. A guest whose processors never halt can't affect the others' turns, so such guests
 are simulated in parallel. Those that halt run on one thread with the host, as all do under `--trace`.
 
+A longer slice doesn't slow a run, even with boosts. With a grace, an office of twins whose weights differ
+slightly takes at most about three times as long as one with equal weights, for up to a few thousand towns.
+test/speed.py times both kinds of run.
+
 It's much slower if a thousand processors spin on one lock and their turns end at different times.
-On 1,024 cores, a simulated second of that takes about 2.5 s. It's also slow if thousands of turns are
-shielded at once, since each boost checks them again. With a grace and many twins of nearly equal
-weights, 300 ms of 800 towns takes 0.2 s, and of 3,200 towns about 15 s.
+On 1,024 cores, a simulated second of that takes about 2.5 s. A grace is also slow with tens of thousands
+of twins, since a turn is checked against each lighter twin before it's interrupted. 30 ms of 65,536 towns
+on as many cores takes about 20 s, against 1 s with equal weights.
 
 ## What's proved, and what's tested
 
