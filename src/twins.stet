@@ -230,6 +230,8 @@ pub fn Twins.stays_within(self, heavy: Size, light: Size, from: Size, margin: In
     spec time = heavier[at] - 1
     proof later_ends_come_first(heavier, time)
     proof later_ends_come_first(lighter, time)
+
+    // Just before this turn ends, the margin is exceeded.
     prove time >= from and @turns_past(heavy, time) - @turns_past(light, time) > margin
     return false
   }

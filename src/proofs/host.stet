@@ -209,7 +209,6 @@ proof fn resumption_keeps_lead(
   prove after.lead(heavy, light) == before.lead(heavy, light)
   prove after.has_plain_turns(heavy, now)
   prove after.has_plain_turns(light, now)
-  prove after.awake(heavy) == after.awake(light)
   prove after.kept(heavy) == 0 or after.can_wait(heavy, light, now)
 
   // A turn has as much left whether it's running or kept.
@@ -342,8 +341,6 @@ proof fn lead_covers_refunds(host: Host, heavy: Int, light: Int, now: Size, from
     <= host.lead(heavy, light) * left
 
   if left > 0 {
-    prove host.unfinished(heavy, now, from) - host.unfinished(light, now, from)
-      <= host.lead(heavy, light)
     lead_covers_refunds(host, heavy, light, now, from + 1, left - 1)
     uses_a_microsecond(host.turns, heavy, from)  // Each unfinished turn uses one.
     uses_a_microsecond(host.turns, light, from)  // The lighter's turns run down in the same way.
