@@ -62,8 +62,25 @@ pub inline fn Mask.remove(edit self, member: Size) {
   }
 }
 
-// Removes and returns the first member after the one that was taken last, going round to the start
-// if there's none.
+// Returns the first member after the one that was chosen last, going round to the start if there's
+// none.
+pub inline fn Mask.choose_next(edit self) -> Size? {
+  claim if result is some(chosen) { @has(chosen) and @cursor == chosen + 1 }
+  claim if result is none { identical(self, old self) }
+  claim every n: Int { @has(n) == (old self).has(n) }
+  claim every n: Int {
+    if @has(n) {
+      result is some(chosen) and not is_earlier(n, chosen, old @cursor)
+    }
+  }
+
+  if @is_empty() { return none }
+  member = if @others_size == 0 { next_in_word(@first_word, @cursor) } else { @next_in_all() }
+  @cursor = member + 1
+  member
+}
+
+// Chooses the next member, and removes it.
 pub inline fn Mask.take_next(edit self) -> Size? {
   claim if result is some(taken) { (old self).has(taken) and @cursor == taken + 1 }
   claim if result is none { identical(self, old self) }
@@ -76,10 +93,8 @@ pub inline fn Mask.take_next(edit self) -> Size? {
     }
   }
 
-  if @is_empty() { return none }
-  member = if @others_size == 0 { next_in_word(@first_word, @cursor) } else { @next_in_all() }
+  member = try @choose_next()
   @remove(member)
-  @cursor = member + 1
   member
 }
 

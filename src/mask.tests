@@ -7,6 +7,13 @@ test "a member that comes straight back waits for the others" {
   }
 }
 
+test "members that are chosen and not taken come round again" {
+  var mask = Mask.new()
+  expect mask.choose_next() is none
+  for member in [70, 3] { mask.add(member) }
+  for expected in [3, 70, 3] { expect mask.choose_next() == expected }
+}
+
 // These are on both sides of the boundaries between words.
 const places = [0, 1, 63, 64, 65, 127, 128, 300]
 
