@@ -1,0 +1,275 @@
+// The search for a turn to interrupt.
+part of host
+
+// What saves a turn from interruption until some time: its grace, or its shield against a lighter
+// twin.
+data Cover { until: Int, twin: Size? }
+
+// Whether its turns are safe from interruption.
+fn Customer.is_spared(self, awards: Awards) -> Bool { @kept > 0 or @has_credit(awards) }
+
+// Finds a turn for this guest to interrupt. One that's covered is set aside until its cover ends,
+// or might have.
+fn Host.find_core(edit self, guest: Size, now: Size) -> Boost {
+  claim if result is :due(boosted, core) { boosted == guest and @is_next_to_interrupt(core, now) }
+  claim if result is :not_before(later) {
+    later > now and every core: Int, time: Int {
+      if now <= time < later { not @can_interrupt(core, time) }
+    }
+  }
+
+  claim @has_same_terms(old self)
+
+  while @restore_target(now) {
+    invariant @has_same_terms(old self)
+  }
+
+  while @first_target() is some(core) {
+    // No cover is over or in doubt, so every turn that could be interrupted is a target.
+    invariant @is_up_to_date(now) and @has_same_terms(old self)
+
+    proof skips_only_covered_turns(self, now)
+    cover = @find_cover(@turn_on(core), now) else return :due(guest, core)
+    @pass_over(core, cover)
+  }
+
+  proof skips_only_covered_turns(self, now)
+  :not_before(@passed_over.first().due)
+}
+
+// Makes a turn a target again, if its cover is over or in doubt. Returns false if there's no such
+// core.
+inline fn Host.restore_target(edit self, now: Size) -> Bool {
+  claim @has_same_terms(old self) and (result or @is_up_to_date(now))
+
+  doubted = if edit @twins is some(twins) { twins.take_doubted() } else { none }
+  first = @passed_over.first()
+  if doubted is none and first.due > now { return false }
+
+  core = doubted else first.member
+  slot = @turns[core]
+  @passed_over.set(core, no_event)
+  edit targets = @targets else panic("no guest has a boost")
+  if slot is some(turn) and not turn.is_boosted {
+    targets.set_turn(turn.guest, core, turn.ends, is_target: true)
+  }
+
+  true
+}
+
+// An award can give any number of guests credit, so each is only set aside when it comes up.
+fn Host.first_target(edit self) -> Size? {
+  claim @targets is not none
+  claim if result is some(core) { @is_exposed(core) }
+  claim every other: Int {
+    if @is_target(other) and @is_exposed(other) {
+      result is some(core) and @comes_before(core, other)
+    }
+  }
+
+  edit targets = @targets else panic("no guest has a boost")
+  loop {
+    invariant lists_turns(targets, @turns) and knows_guests(targets, @customers, @awards)
+
+    first = try targets.first()
+    if not @customers[first.guest].is_spared(@awards) { return first.core }
+    targets.set_spared(first.guest, true)
+  }
+}
+
+// A turn may have several covers, and this is the first that's found.
+fn Host.find_cover(self, turn: Turn, now: Size) -> Cover? {
+  claim if result is some(cover) { now < cover.until and @covers(cover, turn) }
+  claim if result is none { now - turn.began >= @grace and not @is_shielded(turn, now) }
+
+  grace_ends = turn.began + @grace
+  if now < grace_ends { return Cover { until: grace_ends, twin: none } }
+
+  twins = try @twins
+  rivals = twins.lighter(turn.guest)
+
+  // The nearest in weight are the likeliest to be close behind.
+  for at, Twin { guest, .. } in reverse rivals {
+    invariant every rival in rivals[at..] {
+      not @favors(turn.guest, rival.guest) or @can_spare(turn, rival.guest, now)
+    }
+
+    if twins.kind(guest) is none { continue }
+    lighter = @customers[guest]
+    lead = (@customers[turn.guest].account.charged - lighter.account.charged).floor_div(@slice)
+    if twins.stays_within(turn.guest, guest, turn.ends, lead - 1) { continue }
+    if lighter.kept == 0 or not twins.stays_within(turn.guest, guest, turn.ends, lead) {
+      return Cover { until: no_event, twin: guest }
+    }
+
+    until = turn.ends - lighter.kept
+    if now < until { return Cover { until, twin: guest } }
+  }
+
+  none
+}
+
+fn Host.pass_over(edit self, core: Size, cover: Cover) {
+  proved require @turns.get(core) is some(some(turn)) and @covers(cover, turn)
+  claim @has_same_terms(old self)
+  claim every now: Int {
+    if (old self).is_up_to_date(now) and now < cover.until { @is_up_to_date(now) }
+  }
+
+  turn = @turn_on(core)
+  edit targets = @targets else panic("no guest has a boost")
+  targets.set_turn(turn.guest, core, turn.ends, is_target: false)
+  @passed_over.set(core, cover.until)
+  light = cover.twin else return
+  edit twins = @twins else panic("there's no grace")
+  twins.watch(
+    core,
+    turn.guest,
+    light,
+    proof_only((old self).shield_until(turn, light, cover.until)),
+  )
+}
+
+// The rest of this file has the terms that the claims use.
+
+pub spec fn Host.is_next_to_interrupt(self, core: Int, now: Int) -> Bool {
+  @can_interrupt(core, now) and every other in 0..@turns.size {
+    if @can_interrupt(other, now) { @comes_before(core, other) }
+  }
+}
+
+// It's the lightest guest's turn, then the one with the most time left, then the lowest core's.
+spec fn Host.comes_before(self, core: Int, other: Int) -> Bool {
+  @turns.get(core) is some(some(first))
+    and @turns.get(other) is some(some(rival))
+    and (@weight(first.guest), -first.ends, core) <= (@weight(rival.guest), -rival.ends, other)
+}
+
+spec fn Host.can_interrupt(self, core: Int, now: Int) -> Bool {
+  @turns.get(core) is some(some(turn))
+    and @is_exposed(core)
+    and now - turn.began >= @grace
+    and not @is_shielded(turn, now)
+}
+
+// Whether this core has a turn that only a grace or a shield could save.
+spec fn Host.is_exposed(self, core: Int) -> Bool {
+  @turns.get(core) is some(some(turn))
+    and not turn.is_boosted
+    and not @has_credit(turn.guest)
+    and @kept(turn.guest) == 0
+}
+
+// Passing over a guest in its grace could lead the host to a heavier twin, and put that one behind.
+// So a turn is shielded unless its guest can spare it, for however long it's kept.
+spec fn Host.is_shielded(self, turn: Turn, now: Int) -> Bool {
+  any light in 0..@guests() {
+    @favors(turn.guest, light) and not @can_spare(turn, light, now)
+  }
+}
+
+// Whether there's a grace, and the first guest is the heavier of two twins.
+pub spec fn Host.favors(self, heavy: Int, light: Int) -> Bool {
+  @twins is some(twins) and twins.favors(heavy, light)
+}
+
+// Whether the turn's guest would still finish as many turns as its lighter twin, by any time. This
+// turn only counts if that twin has kept as much, since the heavier resumes first.
+spec fn Host.can_spare(self, turn: Turn, light: Int, now: Int) -> Bool {
+  @stays_within(turn.guest, light, turn.ends, @margin(turn, light, now))
+}
+
+spec fn Host.margin(self, turn: Turn, light: Int, now: Int) -> Int {
+  lost = if @kept(light) > 0 and @kept(light) >= turn.ends - now { 0 } else { 1 }
+  @lead(turn.guest, light) - lost
+}
+
+// How many more turns the heavier guest has started.
+spec fn Host.lead(self, heavy: Int, light: Int) -> Int {
+  (@charged(heavy) - @charged(light)).floor_div(@slice)
+}
+
+// From this time on, the first guest's running turns outnumber the other's by the margin at most.
+spec fn Host.stays_within(self, heavy: Int, light: Int, from: Int, margin: Int) -> Bool {
+  every time: Int {
+    if time >= from {
+      turns_past(@turns, heavy, time) - turns_past(@turns, light, time) <= margin
+    }
+  }
+}
+
+// How many of a guest's turns end after this time.
+spec fn turns_past(turns: [Turn?], guest: Int, time: Int) -> Int {
+  turns.count(slot => slot is some(turn) and turn.guest == guest and turn.ends > time)
+}
+
+spec fn Host.is_target(self, core: Int) -> Bool {
+  @targets is some(targets)
+    and @turns.get(core) is some(some(turn))
+    and targets.has(turn.guest, core, turn.ends)
+}
+
+// The turn on this core is covered until it's due for another look, unless its shield is in doubt.
+spec fn Host.is_set_aside(self, core: Size, turn: Turn) -> Bool {
+  until = @passed_over.due(core) else return false
+  if until <= turn.began + @grace { return true }
+  twins = @twins else return false
+  shield = twins.shield(core) else return false
+  twins.is_doubted(core) or shield == @shield_until(turn, shield.light, until)
+}
+
+spec fn Host.covers(self, cover: Cover, turn: Turn) -> Bool {
+  light = cover.twin else return cover.until <= turn.began + @grace
+  @twins is some(twins) and twins.holds(@shield_until(turn, light, cover.until))
+}
+
+// A turn only gets easier to spare as time passes, so a shield's last moment stands for the rest.
+spec fn Host.shield_until(self, turn: Turn, light: Size, until: Int) -> Shield {
+  Shield { heavy: turn.guest, light, from: turn.ends, margin: @margin(turn, light, until - 1) }
+}
+
+// No turn that was passed over needs another look yet.
+spec fn Host.is_up_to_date(self, now: Int) -> Bool {
+  (every core in 0..@turns.size { @passed_over.due(core) is some(due) and due > now })
+    and if @twins is some(twins) {
+      every core: Size { not twins.is_doubted(core) }
+    }
+}
+
+spec fn has_cores(agenda: Agenda, cores: Int) -> Bool {
+  every core: Int { (agenda.due(core) is not none) == (0 <= core < cores) }
+}
+
+spec fn lists_turns(targets: Targets, turns: [Turn?]) -> Bool {
+  every guest: Int, core: Size, ends: Size {
+    if targets.has(guest, core, ends) {
+      turns.get(core) is some(some(turn))
+        and turn.guest == guest
+        and turn.ends == ends
+        and not turn.is_boosted
+    }
+  }
+}
+
+spec fn knows_guests(targets: Targets, customers: [Customer], awards: Awards) -> Bool {
+  every guest, customer in customers {
+    targets.weight(guest) == customer.account.weight
+      and if targets.is_spared(guest) { customer.is_spared(awards) }
+  }
+}
+
+spec fn counts_turns(twins: Twins, turns: [Turn?], guests: Int) -> Bool {
+  (every guest: Int { twins.kind(guest) is none or guest < guests })
+    and every guest: Int, time: Int {
+      twins.kind(guest) is none or twins.turns_past(guest, time) == turns_past(turns, guest, time)
+    }
+}
+
+proof fn skips_only_covered_turns(host: Host, now: Int) {
+  require host.is_up_to_date(now) and host.targets is not none
+  claim every core: Int, time: Int {
+    if 0 <= time < host.passed_over.first().due and host.can_interrupt(core, time) {
+      host.is_target(core)
+    }
+  }
+}
