@@ -96,7 +96,7 @@ pub type Host {
   claim if @targets is some(targets) { lists_turns(targets, @turns) }
   claim every core, slot in @turns {
     if @targets is not none and slot is some(turn) and not turn.is_boosted {
-      @is_target(core) or @is_set_aside(core, turn)
+      @is_target(core) or @is_passed_over(core, turn)
     }
   }
   claim if @targets is some(targets) { knows_guests(targets, @customers, @awards) }
@@ -148,7 +148,7 @@ pub fn Host.new(
 
   claim every heavy in 0..leases.size, light in 0..leases.size {
     if leases[heavy].weight > leases[light].weight and leases[heavy].vcpus == leases[light].vcpus {
-      result.favors(heavy, light)
+      result.favors_so_far(heavy, light)
         == (grace > 0 and leases[heavy].starts_busy and leases[light].starts_busy)
     }
   }
@@ -196,7 +196,7 @@ inline fn Host.seat(edit self, core: Size, turn: Turn) {
   }
 
   // This turn may take the guest's last credit, or be the one that it kept.
-  targets.set_spared(turn.guest, false)
+  targets.set_exempt(turn.guest, false)
 }
 
 // Takes a turn off its core, and returns it.
@@ -219,9 +219,9 @@ pub spec fn Host.guests(self) -> Int { @customers.size }
 pub spec fn Host.weight(self, guest: Int) -> Int { @customers.get(guest)?.account.weight else 0 }
 
 spec fn Host.has_same_terms(self, before: Host) -> Bool {
-  @slice == before.slice
-    and @grace == before.grace
-    and every heavy: Int, light: Int { @favors(heavy, light) == before.favors(heavy, light) }
+  @slice == before.slice and @grace == before.grace and every heavy: Int, light: Int {
+    @favors_so_far(heavy, light) == before.favors_so_far(heavy, light)
+  }
 }
 
 pub spec fn end_by(turns: [Turn?], time: Int) -> Bool {

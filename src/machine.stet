@@ -46,7 +46,7 @@ pub type Machine {
 
   // A detached guest is never behind a lighter twin.
   claim every heavy: Int, light: Int {
-    if @workload.favors(heavy, light) and @is_detached(heavy) and @is_detached(light) {
+    if @workload.always_favors(heavy, light) and @is_detached(heavy) and @is_detached(light) {
       @host.is_ahead(heavy, light, @next_time)
     }
   }
@@ -126,7 +126,7 @@ pub fn Machine.new(workload: Workload, donates: Bool, is_detached: [Bool]) -> Ma
     }
 
     invariant every heavy: Int, light: Int {
-      if workload.favors(heavy, light) { host.earns_more(heavy, light) }
+      if workload.always_favors(heavy, light) { host.earns_more(heavy, light) }
     }
 
     invariant every done in 0..number {
@@ -283,7 +283,7 @@ inline fn Machine.start_turn(edit self, edit schedule: Schedule) -> Start {
 }
 
 inline fn Machine.next_boost(edit self) -> Boost {
-  claim @spares_detached(old self) and @host.wastes_a_core() == (old @host).wastes_a_core()
+  claim @keeps_detached_bills(old self) and @host.wastes_a_core() == (old @host).wastes_a_core()
   claim if result is :not_before(later) {
     later > @next_time and every time in @next_time..later { not @host.could_boost(time) }
   }
@@ -323,7 +323,7 @@ fn Machine.interrupt(edit self, edit schedule: Schedule, core: Size) -> Event? {
 
 fn Machine.boost(edit self, guest: Size, core: Size) -> Event {
   proved require @host.deserves_boost(guest) and @host.turns.get(core) is some(none)
-  claim @spares_detached(old self)
+  claim @keeps_detached_bills(old self)
   claim @host.turns[core] is some(turn)
     and @host.turns == (old @host.turns).with_item_at(core, turn)
 
@@ -340,7 +340,7 @@ fn Machine.boost(edit self, guest: Size, core: Size) -> Event {
 
 inline fn Machine.end_detached_turn(edit self) {
   proved require @next_turn_end() < instant.end_of(@next_time)
-  claim @spares_detached(old self)
+  claim @keeps_detached_bills(old self)
 
   core = @turn_ends.first().member
   @turn_ends.set(core, no_event)
@@ -350,7 +350,7 @@ inline fn Machine.end_detached_turn(edit self) {
 // Handles the attached guests' next event.
 fn Machine.step(edit self) -> Event? {
   proved require @agenda.first().due < instant.end_of(@next_time)
-  claim @spares_detached(old self)
+  claim @keeps_detached_bills(old self)
 
   // A donation stays on a core that's the guest's already. It changes nobody's credits or place in
   // the line, no other guest and no other core.
@@ -398,7 +398,7 @@ pub fn Machine.shut_down(take self, take detached: List<(Size, Box<Vm>)>) -> Lis
   claim are_settled(result, old @workload)
   claim every guest, settled in result { settled.charged == (old self).bill(guest) }
   claim every heavy in 0..result.size, light in 0..result.size {
-    if (old @workload).favors(heavy, light)
+    if (old @workload).always_favors(heavy, light)
         and (old self).is_detached(heavy)
         and (old self).is_detached(light) {
       result[heavy].charged >= result[light].charged
@@ -465,7 +465,7 @@ spec fn Machine.has_added(self, before: Machine, earlier: Schedule, schedule: Sc
   }
 }
 
-spec fn Machine.spares_detached(self, before: Machine) -> Bool {
+spec fn Machine.keeps_detached_bills(self, before: Machine) -> Bool {
   @detaches_like(before) and every guest: Int {
     if @is_detached(guest) { @bill(guest) == before.bill(guest) }
   }

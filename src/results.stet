@@ -40,7 +40,7 @@ pub spec fn are_settled(results: [Results], workload: Workload) -> Bool {
 // No guest has had less time than a lighter twin. In settled results, what's charged is what ran.
 pub spec fn follow_weights(results: [Results], workload: Workload) -> Bool {
   every heavy in 0..results.size, light in 0..results.size {
-    if workload.favors(heavy, light) { results[heavy].charged >= results[light].charged }
+    if workload.always_favors(heavy, light) { results[heavy].charged >= results[light].charged }
   }
 }
 

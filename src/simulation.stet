@@ -29,7 +29,7 @@ type Simulation {
   machine: Machine,
   followers: List<Follower>,
   ready: Schedule,  // The followers' next batch.
-  spare: Schedule,
+  draft: Schedule,  // The one after that, which the machine fills meanwhile.
   batch: Size,
   duration: Span,
   is_over: Bool = false,
@@ -126,8 +126,8 @@ fn Simulation.new(workload: Workload, runs: [Bool], batch: Size) -> Simulation {
   var ready = Schedule.new(workload.guests.size)
   turns = batch * workload.guests.size.ceil_div(guests_per_batch)
   machine.run(edit ready, turns, _ => {})
-  spare = Schedule.new(workload.guests.size)
-  Simulation { machine, followers, ready, spare, batch: turns, duration: workload.duration }
+  draft = Schedule.new(workload.guests.size)
+  Simulation { machine, followers, ready, draft, batch: turns, duration: workload.duration }
 }
 
 // Deals the followers into piles, largest first. So the longest jobs start early, and short ones
@@ -157,18 +157,18 @@ fn deal_roles(workload: Workload, runs: [Bool]) -> List<Role> {
 fn Simulation.run_batch(edit self) {
   edit machine = @machine
   edit followers = @followers[..]
-  edit spare = @spare
+  edit draft = @draft
   ready = @ready
   batch = @batch
   _ = parallel.both_complete(
-    () => machine.run(edit spare, batch, _ => {}),
+    () => machine.run(edit draft, batch, _ => {}),
     () => followers.parallel_each((_, edit follower) => {
       follower.vm.follow(ready.grants[follower.role.guest], ready.until)
     }),
   )
 
   @is_over = @ready.until == @duration
-  swap(edit @ready, edit @spare)
+  swap(edit @ready, edit @draft)
 }
 
 fn Simulation.run_to_end(edit self) {

@@ -1,5 +1,6 @@
 // Running turns, in the order that they'd be interrupted: the lightest guest's, then the one that
-// ends last, then the one on the lowest core. All of a guest's turns can be set aside in one step.
+// ends last, then the one on the lowest core. A guest can be marked as exempt, which leaves out all
+// of its turns in one step.
 import sorted { SortedMap }
 import ./tournament { Rank, Tournament }
 import ./units { Count }
@@ -10,7 +11,7 @@ type Owner {
   weight: Count,
   // Each one's end, negated, and its core.
   turns: SortedMap<(Negative, Size), ()> = SortedMap.new(),
-  is_spared: Bool = false,
+  is_exempt: Bool = false,
 }
 
 type Negative = Int where -time_span < it <= 0
@@ -25,7 +26,7 @@ pub type Targets { owners: List<Owner>, ranking: Tournament }
   }
 
 fn Owner.rank(self) -> Rank? {
-  if @is_spared { return none }
+  if @is_exempt { return none }
   (minus_end, core) = (try @turns.first()).key
   (i128(@weight) * time_span + minus_end, core)
 }
@@ -36,12 +37,12 @@ pub spec fn Targets.has(self, guest: Int, core: Size, ends: Size) -> Bool {
 
 pub spec fn Targets.weight(self, guest: Int) -> Int { @owners.get(guest)?.weight else 0 }
 
-pub spec fn Targets.is_spared(self, guest: Int) -> Bool { @owners.get(guest)?.is_spared else false }
+pub spec fn Targets.is_exempt(self, guest: Int) -> Bool { @owners.get(guest)?.is_exempt else false }
 
 pub fn Targets.new(weights: [Count]) -> Targets {
   claim every guest: Int, core: Size, ends: Size { not result.has(guest, core, ends) }
   claim every guest: Int {
-    result.weight(guest) == (weights.get(guest) else 0) and not result.is_spared(guest)
+    result.weight(guest) == (weights.get(guest) else 0) and not result.is_exempt(guest)
   }
 
   Targets { owners: weights.map(weight => Owner { weight }), ranking: Tournament.new(weights.size) }
@@ -59,7 +60,7 @@ pub fn Targets.set_turn(edit self, guest: Size, core: Size, ends: Size, is_targe
   }
 
   claim every other: Int {
-    @weight(other) == (old self).weight(other) and @is_spared(other) == (old self).is_spared(other)
+    @weight(other) == (old self).weight(other) and @is_exempt(other) == (old self).is_exempt(other)
   }
 
   edit owner = @owners[guest]
@@ -68,30 +69,30 @@ pub fn Targets.set_turn(edit self, guest: Size, core: Size, ends: Size, is_targe
   @ranking.set(guest, owner.rank())
 }
 
-pub fn Targets.set_spared(edit self, guest: Size, is_spared: Bool) {
+pub fn Targets.set_exempt(edit self, guest: Size, is_exempt: Bool) {
   claim every owner: Int, core: Size, ends: Size {
     @has(owner, core, ends) == (old self).has(owner, core, ends)
   }
 
   claim every other: Int {
     @weight(other) == (old self).weight(other)
-      and @is_spared(other) == if other == guest { is_spared } else { (old self).is_spared(other) }
+      and @is_exempt(other) == if other == guest { is_exempt } else { (old self).is_exempt(other) }
   }
 
   edit owner = @owners[guest]
-  if owner.is_spared == is_spared { return }
-  owner.is_spared = is_spared
+  if owner.is_exempt == is_exempt { return }
+  owner.is_exempt = is_exempt
   @ranking.set(guest, owner.rank())
 }
 
-// The first turn that isn't spared.
+// The first turn whose guest isn't exempt.
 pub fn Targets.first(self) -> Target? {
   claim if result is some(first) {
-    @has(first.guest, first.core, first.ends) and not @is_spared(first.guest)
+    @has(first.guest, first.core, first.ends) and not @is_exempt(first.guest)
   }
 
   claim every guest: Int, core: Size, ends: Size {
-    if @has(guest, core, ends) and not @is_spared(guest) {
+    if @has(guest, core, ends) and not @is_exempt(guest) {
       result is some(first)
         and (@weight(first.guest), -first.ends, first.core) <= (@weight(guest), -ends, core)
     }

@@ -1,9 +1,9 @@
 type Few = Int where 0 <= it <= 2
-type Change = turn(guest: Few, core: Few, ends: Few, is_target: Bool) | spared(Few, Bool)
+type Change = turn(guest: Few, core: Few, ends: Few, is_target: Bool) | exempt(Few, Bool)
 
 test "it agrees with a scan of the turns" (changes: List<Change>) {
   weights: List<Count> = [65_536, 1, 65_536]
-  var targets = Targets.new(weights), running = List<Target>(), spared = [false, false, false]
+  var targets = Targets.new(weights), running = List<Target>(), exempt = [false, false, false]
   for change in changes {
     match change {
       :turn(guest, core, ends, is_target) => {
@@ -12,13 +12,13 @@ test "it agrees with a scan of the turns" (changes: List<Change>) {
         running.retain(other => other != turn)
         if is_target { running.push(turn) }
       }
-      :spared(guest, is_spared) => {
-        targets.set_spared(guest, is_spared)
-        spared[guest] = is_spared
+      :exempt(guest, is_exempt) => {
+        targets.set_exempt(guest, is_exempt)
+        exempt[guest] = is_exempt
       }
     }
 
-    exposed = running.filter(turn => not spared[turn.guest])
+    exposed = running.filter(turn => not exempt[turn.guest])
     expect targets.first()
       == exposed.min_by(turn => (weights[turn.guest], -turn.ends, turn.core, turn.guest))
   }

@@ -53,8 +53,9 @@ fn Kind.rank(self) -> Int { @vcpus * units.max_count + @weight }
 // It's none for a guest that has halted.
 pub fn Twins.kind(self, guest: Int) -> Kind? { (try @members.get(guest)).kind }
 
-// Whether the first is the heavier of two twins.
-pub spec fn Twins.favors(self, heavy: Int, light: Int) -> Bool {
+// Whether the first is the heavier of two guests of one size, neither of which has halted yet. The
+// host can't tell whether they will, so this covers more pairs than `Workload.always_favors`.
+pub spec fn Twins.favors_so_far(self, heavy: Int, light: Int) -> Bool {
   @kind(heavy) is some(heavier) and @kind(light) is some(lighter) and lighter.is_below(heavier)
 }
 
@@ -86,7 +87,8 @@ pub spec fn Twins.is_doubted(self, core: Size) -> Bool { @doubted.has(core) }
 
 pub spec fn Twins.holds(self, shield: Shield) -> Bool {
   Shield { heavy, light, from, margin } = shield
-  @favors(heavy, light) and not is_within(@members[heavy].ends, @members[light].ends, from, margin)
+  @favors_so_far(heavy, light)
+    and not is_within(@members[heavy].ends, @members[light].ends, from, margin)
 }
 
 spec fn is_within(heavier: [Size], lighter: [Size], from: Int, margin: Int) -> Bool {
@@ -197,9 +199,12 @@ pub spec fn Twins.has_same_turns(self, before: Twins) -> Bool { @has_added(befor
 
 // A guest's lighter twins, among which may be some that have halted since they started.
 pub fn Twins.lighter(self, guest: Size) -> [Twin] {
-  claim every twin in result { @kind(twin.guest) is none or @favors(guest, twin.guest) }
+  claim every twin in result {
+    @kind(twin.guest) is none or @favors_so_far(guest, twin.guest)
+  }
+
   claim every light: Int {
-    if @favors(guest, light) {
+    if @favors_so_far(guest, light) {
       any twin in result { twin.guest == light }
     }
   }

@@ -15,8 +15,9 @@ pub data Workload {
 
 pub fn Workload.has_boosts(self) -> Bool { @guests.any(guest => guest.boost is not none) }
 
-// Whether the first is the heavier of two twins: guests with as many processors, which never halt.
-pub spec fn Workload.favors(self, heavy: Int, light: Int) -> Bool {
+// Whether the first is the heavier of two guests that are twins for the whole run. They have as
+// many processors, which never halt.
+pub spec fn Workload.always_favors(self, heavy: Int, light: Int) -> Bool {
   opaque
   heavier = @guests.get(heavy) else return false
   lighter = @guests.get(light) else return false

@@ -5,10 +5,10 @@ part of host
 // twin.
 data Cover { until: Int, twin: Size? }
 
-// Whether its turns are safe from interruption.
-fn Customer.is_spared(self, awards: Awards) -> Bool { @kept > 0 or @has_credit(awards) }
+// Whether all of its turns are safe from interruption.
+fn Customer.is_exempt(self, awards: Awards) -> Bool { @kept > 0 or @has_credit(awards) }
 
-// Finds a turn for this guest to interrupt. One that's covered is set aside until its cover ends,
+// Finds a turn for this guest to interrupt. One that's covered is passed over until its cover ends,
 // or might have.
 fn Host.find_core(edit self, guest: Size, now: Size) -> Boost {
   claim if result is :due(boosted, core) { boosted == guest and @is_next_to_interrupt(core, now) }
@@ -57,7 +57,7 @@ inline fn Host.restore_target(edit self, now: Size) -> Bool {
   true
 }
 
-// An award can give any number of guests credit, so each is only set aside when it comes up.
+// An award can give any number of guests credit, so each is only marked exempt when it comes up.
 fn Host.first_target(edit self) -> Size? {
   claim @targets is not none
   claim if result is some(core) { @is_exposed(core) }
@@ -72,8 +72,8 @@ fn Host.first_target(edit self) -> Size? {
     invariant lists_turns(targets, @turns) and knows_guests(targets, @customers, @awards)
 
     first = try targets.first()
-    if not @customers[first.guest].is_spared(@awards) { return first.core }
-    targets.set_spared(first.guest, true)
+    if not @customers[first.guest].is_exempt(@awards) { return first.core }
+    targets.set_exempt(first.guest, true)
   }
 }
 
@@ -91,7 +91,7 @@ fn Host.find_cover(self, turn: Turn, now: Size) -> Cover? {
   // The nearest in weight are the likeliest to be close behind.
   for at, Twin { guest, .. } in reverse rivals {
     invariant every rival in rivals[at..] {
-      not @favors(turn.guest, rival.guest) or @can_spare(turn, rival.guest, now)
+      not @favors_so_far(turn.guest, rival.guest) or @can_spare(turn, rival.guest, now)
     }
 
     if twins.kind(guest) is none { continue }
@@ -164,13 +164,13 @@ spec fn Host.is_exposed(self, core: Int) -> Bool {
 // So a turn is shielded unless its guest can spare it, for however long it's kept.
 spec fn Host.is_shielded(self, turn: Turn, now: Int) -> Bool {
   any light in 0..@guests() {
-    @favors(turn.guest, light) and not @can_spare(turn, light, now)
+    @favors_so_far(turn.guest, light) and not @can_spare(turn, light, now)
   }
 }
 
-// Whether there's a grace, and the first guest is the heavier of two twins.
-pub spec fn Host.favors(self, heavy: Int, light: Int) -> Bool {
-  @twins is some(twins) and twins.favors(heavy, light)
+// Whether there's a grace, and the first guest is the heavier of two that are twins so far.
+pub spec fn Host.favors_so_far(self, heavy: Int, light: Int) -> Bool {
+  @twins is some(twins) and twins.favors_so_far(heavy, light)
 }
 
 // Whether the turn's guest would still finish as many turns as its lighter twin, by any time. This
@@ -210,7 +210,7 @@ spec fn Host.is_target(self, core: Int) -> Bool {
 }
 
 // The turn on this core is covered until it's due for another look, unless its shield is in doubt.
-spec fn Host.is_set_aside(self, core: Size, turn: Turn) -> Bool {
+spec fn Host.is_passed_over(self, core: Size, turn: Turn) -> Bool {
   until = @passed_over.due(core) else return false
   if until <= turn.began + @grace { return true }
   twins = @twins else return false
@@ -254,7 +254,7 @@ spec fn lists_turns(targets: Targets, turns: [Turn?]) -> Bool {
 spec fn knows_guests(targets: Targets, customers: [Customer], awards: Awards) -> Bool {
   every guest, customer in customers {
     targets.weight(guest) == customer.account.weight
-      and if targets.is_spared(guest) { customer.is_spared(awards) }
+      and if targets.is_exempt(guest) { customer.is_exempt(awards) }
   }
 }
 
