@@ -199,7 +199,7 @@ pub fn Machine.run<E>(edit self, edit schedule: Schedule, turns: Size, observe: 
 
     if now == @duration { return }
     loop {
-      match @start_turn(edit schedule) {
+      match @fill_core(edit schedule) {
         :nothing => break
         :scheduled => {}
         :made(event) => observe(event)
@@ -242,10 +242,11 @@ inline fn Machine.advance(edit self, limit: Int) {
   @next_time = time
 }
 
-type Start = nothing | scheduled | made(Event)
+type Fill = nothing | scheduled | made(Event)
 
-// Fills a free core, if a processor is waiting for one. That's an event if its guest is attached.
-inline fn Machine.start_turn(edit self, edit schedule: Schedule) -> Start {
+// Resumes a kept turn on a free core, or else starts a new one, if a processor is waiting. That's
+// an event if its guest is attached.
+inline fn Machine.fill_core(edit self, edit schedule: Schedule) -> Fill {
   // The turns that are over have been ended, so their processors compete for this one.
   proved require @next_turn_end() >= instant.end_of(@next_time)
   proved require schedule.fits(@workload)

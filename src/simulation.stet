@@ -2,8 +2,9 @@
 //
 // A guest is steady if none of its processors ever halts once it has woken. Nothing that happens
 // inside such a guest can change which guest gets or loses a core, since a donation only swaps two
-// of its processors. So the Machine works out the steady guests' turns without them, a batch at a
-// time, and each of them follows its own part of one batch while the next is being made.
+// of its processors. So steady guests are detached from the Machine, except in a trace. It works
+// out their turns without them, a batch at a time, and each of them runs its own part of one batch
+// while the next is being made.
 import parallel
 import ./machine { Machine, Schedule }
 import ./results { Event, Guesses, Results, are_settled, follow_weights }
@@ -17,18 +18,18 @@ const turns_per_batch = 12_000
 // Every guest is visited in each batch, so with more guests than this the batches are longer.
 const guests_per_batch = 1000
 
-// How far apart the largest followers are placed.
+// How far apart the largest detached guests are placed.
 const spacing = 5
 
 // A steady guest's position, and which run of a comparison it's in.
 data Role { guest: Size, donates: Bool }
 
-type Follower { role: Role, vm: Box<Vm> }
+type DetachedGuest { role: Role, vm: Box<Vm> }
 
 type Simulation {
   machine: Machine,
-  followers: List<Follower>,
-  ready: Schedule,  // The followers' next batch.
+  detached_guests: List<DetachedGuest>,
+  ready: Schedule,  // The detached guests' next batch.
   draft: Schedule,  // The one after that, which the machine fills meanwhile.
   batch: Size,
   duration: Span,
@@ -40,12 +41,12 @@ type Simulation {
     if guest.never_halts() { @machine.is_detached(number) }
   }
   claim if @is_over { @ready.until == @duration and @ready.is_empty() }
-  claim every follower in @followers {
-    follower.keeps_up(@machine, @ready) and (not @is_over or follower.vm.is_finished())
+  claim every detached in @detached_guests {
+    detached.keeps_up(@machine, @ready) and (not @is_over or detached.vm.is_finished())
   }
 
-// Its account has been charged what it will owe when it has followed this schedule.
-spec fn Follower.keeps_up(self, machine: Machine, schedule: Schedule) -> Bool {
+// Its account has been charged what it will owe when it has run this schedule.
+spec fn DetachedGuest.keeps_up(self, machine: Machine, schedule: Schedule) -> Bool {
   guest = @role.guest
   @vm.runs(machine.workload, guest)
     and @vm.is_steady()
@@ -75,7 +76,7 @@ pub fn compare(
   while not both.is_over and not both.machine.has_donated { both.run_batch() }
 
   if both.machine.has_donated {
-    both.followers.retain(follower => follower.role.donates)
+    both.detached_guests.retain(detached => detached.role.donates)
     (plain, _) =
       parallel.both_complete(() => simulate(workload, false, batch), () => both.run_to_end())
     return (plain, both.finish())
@@ -83,15 +84,15 @@ pub fn compare(
 
   // The guests that aren't steady did the same both ways, except that the host heard of their
   // exits.
-  both.followers.sort_by(follower => not follower.role.donates)
-  var plain_followers = both.followers.split_off(both.followers.size / 2)
+  both.detached_guests.sort_by(detached => not detached.role.donates)
+  var plain_guests = both.detached_guests.split_off(both.detached_guests.size / 2)
   donated = both.finish()
   var plain = donated.map(result => Results { ..result, guesses: Guesses {} })
-  for edit follower in plain_followers {
+  for edit detached in plain_guests {
     invariant plain.size == donated.size
       and every guest, settled in plain { settled.charged == donated[guest].charged }
 
-    plain[follower.role.guest] = follower.vm.shut_down(donated[follower.role.guest].charged)
+    plain[detached.role.guest] = detached.vm.shut_down(donated[detached.role.guest].charged)
   }
 
   (plain, donated)
@@ -117,21 +118,22 @@ fn Simulation.new(workload: Workload, runs: [Bool], batch: Size) -> Simulation {
 
   var machine = Machine.new(workload, runs[0], workload.guests.map(guest => guest.is_steady()))
   has_boosts = workload.has_boosts()
-  var followers = List<Follower>()
+  var detached_guests = List<DetachedGuest>()
   for role in deal_roles(workload, runs) {
     vm = Vm.new(workload, role.guest, role.donates, has_boosts)
-    followers.push(Follower { role, vm: Box.of(vm) })
+    detached_guests.push(DetachedGuest { role, vm: Box.of(vm) })
   }
 
   var ready = Schedule.new(workload.guests.size)
   turns = batch * workload.guests.size.ceil_div(guests_per_batch)
   machine.run(edit ready, turns, _ => {})
   draft = Schedule.new(workload.guests.size)
-  Simulation { machine, followers, ready, draft, batch: turns, duration: workload.duration }
+  Simulation { machine, detached_guests, ready, draft, batch: turns, duration: workload.duration }
 }
 
-// Deals the followers into piles, largest first. So the longest jobs start early, and short ones
-// lie between them in memory, which keeps two threads from fighting over a cache line for long.
+// Deals the guests to detach into piles, largest first. So the longest jobs start early, and short
+// ones lie between them in memory, which keeps two threads from fighting over a cache line for
+// long.
 fn deal_roles(workload: Workload, runs: [Bool]) -> List<Role> {
   claim every role in result {
     workload.guests.get(role.guest) is some(guest) and guest.is_steady()
@@ -156,14 +158,14 @@ fn deal_roles(workload: Workload, runs: [Bool]) -> List<Role> {
 
 fn Simulation.run_batch(edit self) {
   edit machine = @machine
-  edit followers = @followers[..]
+  edit detached_guests = @detached_guests[..]
   edit draft = @draft
   ready = @ready
   batch = @batch
   _ = parallel.both_complete(
     () => machine.run(edit draft, batch, _ => {}),
-    () => followers.parallel_each((_, edit follower) => {
-      follower.vm.follow(ready.grants[follower.role.guest], ready.until)
+    () => detached_guests.parallel_each((_, edit detached) => {
+      detached.vm.run_detached(ready.grants[detached.role.guest], ready.until)
     }),
   )
 
@@ -184,8 +186,8 @@ fn Simulation.finish(take self) -> List<Results> {
   }
 
   @run_to_end()
-  Simulation { machine, followers, .. } = take self
-  var detached = List<(Size, Box<Vm>)>()
-  for follower in take followers { detached.push((follower.role.guest, follower.vm)) }
-  machine.shut_down(detached)
+  Simulation { machine, detached_guests, .. } = take self
+  var vms = List<(Size, Box<Vm>)>()
+  for detached in take detached_guests { vms.push((detached.role.guest, detached.vm)) }
+  machine.shut_down(vms)
 }

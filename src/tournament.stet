@@ -1,5 +1,6 @@
-// Finds the least of a fixed number of keys, such as the core whose next event comes first. It's a
-// complete binary tree with a leaf for each slot, in which each node has the least entry below it.
+// Finds the least of a fixed number of keys, such as the rank of the guest that's first in line.
+// It's a complete binary tree with a leaf for each slot, in which each node has the least entry
+// below it.
 
 // A key. The first number decides, and the second breaks a tie.
 pub type Rank = (Part, Part)

@@ -120,7 +120,8 @@ pub inline fn Vm.step(edit self) -> Notice? {
   none
 }
 
-// The host has given the guest this core. Returns the processor that's put on it.
+// The host has given the guest this core. Returns the processor that's put on it. Only the host
+// tells a resumed turn from a new one, and here it's just shorter.
 pub fn Vm.start_turn(edit self, core: Size, now: Size, length: Span) -> Size {
   proved require @is_sound() and core < units.max_count and now <= @duration
   claim @is_sound() and (old self).turn(result) is none
@@ -210,9 +211,9 @@ pub spec fn cost_of(grants: [Grant], duration: Int) -> Int {
   })
 }
 
-// Runs a steady guest to the end of the given microsecond, with the turns that start by then. Its
-// notices would tell the host nothing new.
-pub fn Vm.follow(edit self, grants: [Grant], until: Size) {
+// Runs a detached guest to the end of the given microsecond, with the turns that start by then.
+// It's steady, so its notices would tell the host nothing new.
+pub fn Vm.run_detached(edit self, grants: [Grant], until: Size) {
   proved require @is_sound() and @is_steady() and until <= @duration
   proved require every grant in grants {
     instant.time(grant.at) <= @duration and instant.core(grant.at) < units.max_count
