@@ -22,10 +22,6 @@ import ./units { Count, Span }
 // What the host is told about a guest.
 pub data Lease { vcpus: Count, weight: Count, has_tasks: Bool = true, starts_busy: Bool = false }
 
-fn Lease.kind(self) -> Kind? {
-  if @starts_busy { Kind { vcpus: @vcpus, weight: @weight } } else { none }
-}
-
 // What a core is running. A turn that was kept begins afresh when it resumes.
 pub data Turn { guest: Size, began: Size, ends: Size, is_boosted: Bool = false }
 
@@ -44,11 +40,7 @@ pub type Host {
   free_cores: Mask,
   rankings: Rankings,
   keepers: Tournament,  // The guests that have kept a turn, heaviest first.
-  targets: Targets?,    // The turns that aren't boosted. It's none if no guest has a boost.
-  // The cores whose turns have been taken out of the targets, each with the microsecond that its
-  // cover ends in. An entry may outlast its turn.
-  passed_over: Agenda,
-  twins: Twins?,       // It's none if there's no grace.
+  search: Search,
   awards: Awards = 0,  // How many there have been.
 }
   claim every turn in @turns {
@@ -92,18 +84,18 @@ pub type Host {
   }
 
   // The targets leave out no turn that could be interrupted.
-  claim has_cores(@passed_over, @turns.size)
-  claim if @targets is some(targets) { lists_turns(targets, @turns) }
+  claim has_cores(@search.passed_over, @turns.size)
+  claim if @search.targets is some(targets) { lists_turns(targets, @turns) }
   claim every core, slot in @turns {
-    if @targets is not none and slot is some(turn) and not turn.is_boosted {
+    if @search.targets is not none and slot is some(turn) and not turn.is_boosted {
       @is_target(core) or @is_passed_over(core, turn)
     }
   }
-  claim if @targets is some(targets) { knows_guests(targets, @customers, @awards) }
+  claim if @search.targets is some(targets) { knows_guests(targets, @customers, @awards) }
 
   // The twins' turns are those that are running.
-  claim (@twins is none) == (@grace == 0)
-  claim if @twins is some(twins) { counts_turns(twins, @turns, @customers.size) }
+  claim (@search.twins is none) == (@grace == 0)
+  claim if @search.twins is some(twins) { counts_turns(twins, @turns, @customers.size) }
 
 pub fn Host.new(
   cores: Count,
@@ -175,9 +167,7 @@ pub fn Host.new(
     free_cores: Mask.full(cores),
     rankings: Rankings { all: Tournament.new(leases.size), woken: Tournament.new(leases.size) },
     keepers: Tournament.new(leases.size),
-    targets: if has_boosts { Targets.new(leases.map(lease => lease.weight)) } else { none },
-    passed_over: Agenda.full(cores),
-    twins: if grace > 0 { Twins.new(leases.map(lease => lease.kind())) } else { none },
+    search: Search.new(cores, leases, has_boosts, grace),
   }
 }
 
@@ -189,14 +179,7 @@ inline fn Host.seat(edit self, core: Size, turn: Turn) {
 
   @turns[core] = turn
   @free_cores.remove(core)
-  if edit @twins is some(twins) { twins.add_turn(turn.guest, turn.ends) }
-  edit targets = @targets else return
-  if not turn.is_boosted {
-    targets.set_turn(turn.guest, core, turn.ends, is_target: true)
-  }
-
-  // This turn may take the guest's last credit, or be the one that it kept.
-  targets.set_exempt(turn.guest, false)
+  @search.add_turn(core, turn)
 }
 
 // Takes a turn off its core, and returns it.
@@ -204,11 +187,7 @@ fn Host.free(edit self, core: Size) -> Turn {
   turn = @turn_on(core)
   @turns[core] = none
   @free_cores.add(core)
-  if edit @twins is some(twins) { twins.remove_turn(turn.guest, turn.ends) }
-  if edit @targets is some(targets) {
-    targets.set_turn(turn.guest, core, turn.ends, is_target: false)
-  }
-
+  @search.remove_turn(core, turn)
   turn
 }
 

@@ -126,7 +126,7 @@ pub fn Host.halt(edit self, core: Size, now: Size) {
   claim (old @turns)[core] is some(turn) and @keeps_leads_except(old self, turn.guest)
 
   turn = @free(core)
-  if edit @twins is some(twins) { twins.note_halt(turn.guest) }
+  @search.note_halt(turn.guest)
   edit customer = @customers[turn.guest]
   customer.account.charge(now - turn.ends)
   if customer.waiting > 0 { @rankings.update(turn.guest, customer, @awards) }
