@@ -11,7 +11,7 @@ import ./host { Boost, Host, Lease, Turn, ends_ahead, starts_ahead, stays_ahead 
 import ./instant { Instant, no_event }
 import ./results { Event, Results, are_settled }
 import ./units { Span }
-import ./vm { Grant, Vm, cost_of }
+import ./vm { Decision, Effect, Vm, cost_of }
 import ./workload { Workload }
 
 pub type Machine {
@@ -77,28 +77,27 @@ pub type Machine {
   // The end of a detached guest's turn won't be missed.
   claim every core: Int { @turn_ends.due(core) == @detached_turn_end(core) }
 
-// The turns that detached guests start in a stretch of time.
+// The detached guests' turns and interruptions in a stretch of time.
 pub data Schedule {
-  grants: List<List<Grant>>,  // Each guest's, in order.
-  until: Size = 0,            // The stretch's last microsecond.
+  decisions: List<List<Decision>>,  // Each guest's, in order.
+  until: Size = 0,                  // The stretch's last microsecond.
 }
 
 pub fn Schedule.new(guests: Size) -> Schedule {
-  Schedule { grants: List.filled_by(guests, _ => List<Grant>()) }
+  Schedule { decisions: List.filled_by(guests, _ => List<Decision>()) }
 }
 
-inline fn Schedule.add(edit self, guest: Size, core: Size, now: Size, length: Int) {
+inline fn Schedule.add(edit self, guest: Size, core: Size, now: Size, effect: Effect) {
   claim every workload: Workload {
     if (old self).fits(workload) and now <= workload.duration and core < workload.cores {
-      left = workload.duration - now
       @fits(workload) and every other: Int {
         @cost(other, workload) - (old self).cost(other, workload)
-          == if other == guest { max(-left, min(length, left)) } else { 0 }
+          == if other == guest { effect.cost(workload.duration - now) } else { 0 }
       }
     }
   }
 
-  @grants[guest].push(Grant { at: instant.on_core(now, core), length })
+  @decisions[guest].push(Decision { at: instant.on_core(now, core), effect })
 }
 
 pub fn Machine.new(workload: Workload, donates: Bool, is_detached: [Bool]) -> Machine {
@@ -181,7 +180,7 @@ pub fn Machine.run<E>(edit self, edit schedule: Schedule, turns: Size, observe: 
     schedule.is_empty() and schedule.until == @duration
   }
 
-  for edit grants in schedule.grants { grants.clear() }
+  for edit decisions in schedule.decisions { decisions.clear() }
   schedule.until = @next_time
   var started = 0
   while started < turns {
@@ -264,7 +263,7 @@ inline fn Machine.fill_core(edit self, edit schedule: Schedule) -> Fill {
   Turn { guest, ends, .. } = @host.turn_on(core)
   prove now < ends <= now + @slice and @host.has_billed(old @host, guest, now, ends)
   edit vm = @vms[guest] else {
-    schedule.add(guest, core, now, length: ends - now)
+    schedule.add(guest, core, now, :gives_turn(ends - now))
     @turn_ends.set(core, instant.on_core(ends, core))
     return :scheduled
   }
@@ -312,7 +311,7 @@ fn Machine.interrupt(edit self, edit schedule: Schedule, core: Size) -> Event? {
   Turn { guest, ends, .. } = @host.turn_on(core)
   @host.interrupt(core, now)
   edit vm = @vms[guest] else {
-    schedule.add(guest, core, now, length: now - ends)
+    schedule.add(guest, core, now, :interrupts(ends - now))
     @turn_ends.set(core, no_event)
     return none
   }
@@ -477,17 +476,17 @@ pub spec fn Machine.detaches_like(self, before: Machine) -> Bool {
 }
 
 pub spec fn Schedule.fits(self, workload: Workload) -> Bool {
-  @until <= workload.duration and every grants in @grants {
-    every grant in grants {
-      instant.time(grant.at) <= workload.duration and instant.core(grant.at) < workload.cores
+  @until <= workload.duration and every decisions in @decisions {
+    every decision in decisions {
+      instant.time(decision.at) <= workload.duration and instant.core(decision.at) < workload.cores
     }
   }
 }
 
 pub spec fn Schedule.cost(self, guest: Int, workload: Workload) -> Int {
-  if @grants.get(guest) is some(grants) { cost_of(grants, workload.duration) } else { 0 }
+  if @decisions.get(guest) is some(decisions) { cost_of(decisions, workload.duration) } else { 0 }
 }
 
 pub spec fn Schedule.is_empty(self) -> Bool {
-  every grants in @grants { grants.is_empty() }
+  every decisions in @decisions { decisions.is_empty() }
 }

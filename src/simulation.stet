@@ -165,7 +165,7 @@ fn Simulation.run_batch(edit self) {
   _ = parallel.both_complete(
     () => machine.run(edit draft, batch, _ => {}),
     () => detached_guests.parallel_each((_, edit detached) => {
-      detached.vm.run_detached(ready.grants[detached.role.guest], ready.until)
+      detached.vm.run_detached(ready.decisions[detached.role.guest], ready.until)
     }),
   )
 

@@ -199,47 +199,45 @@ pub fn Vm.run_unnoticed(edit self) {
   }
 }
 
-// The guest has this instant's core for this many microseconds from then. A negative length is an
-// interruption, which takes that much back.
-pub data Grant { at: Instant, length: Int }
+// What the host has decided for a detached guest, at this instant and on its core.
+pub data Decision { at: Instant, effect: Effect }
 
-// What some turns cost, if each lasts to its own end or the run's.
-pub spec fn cost_of(grants: [Grant], duration: Int) -> Int {
-  grants.sum(grant => {
-    left = duration - instant.time(grant.at)
-    if grant.length < 0 { -min(-grant.length, left) } else { min(grant.length, left) }
-  })
-}
+pub type Effect = gives_turn(length: Span) | interrupts(left: Span)
 
 // Runs a detached guest to the end of the given microsecond, with the turns that start by then.
 // It's steady, so its notices would tell the host nothing new.
-pub fn Vm.run_detached(edit self, grants: [Grant], until: Size) {
+pub fn Vm.run_detached(edit self, decisions: [Decision], until: Size) {
   proved require @is_sound() and @is_steady() and until <= @duration
-  proved require every grant in grants {
-    instant.time(grant.at) <= @duration and instant.core(grant.at) < units.max_count
+  proved require every decision in decisions {
+    instant.time(decision.at) <= @duration and instant.core(decision.at) < units.max_count
   }
 
   claim @is_sound() and @next_event() >= instant.end_of(until)
-  claim @bill() == (old self).bill() + cost_of(grants, @duration)
+  claim @bill() == (old self).bill() + cost_of(decisions, @duration)
 
-  for at in 0..grants.size + 1 {
-    invariant @is_sound() and (at <= grants.size or @next_event() >= instant.end_of(until))
-    invariant @bill() == (old self).bill() + cost_of(grants[..max(at - 1, 0)], @duration)
+  @kernel.expect_turn(next_stop(decisions, 0, until))
+  @run_until(next_stop(decisions, 0, until))
+  for at, decision in decisions {
+    invariant @is_sound() and @next_event() >= next_stop(decisions, at, until)
+    invariant @bill() == (old self).bill() + cost_of(decisions[..at], @duration)
 
-    end = instant.end_of(if at < grants.size { instant.time(grants[at].at) } else { until })
-    @kernel.expect_turn(end)
-    if at > 0 {
-      grant = grants[at - 1]
-      (core, now) = (instant.core(grant.at), instant.time(grant.at))
-      _ = if grant.length < 0 {
-        @interrupt(core, now, -grant.length)
-      } else {
-        @start_turn(core, now, grant.length)
-      }
+    // A processor is run ahead as its turn starts, so the kernel first has to know how long it can
+    // count on no other turn starting.
+    stop = next_stop(decisions, at + 1, until)
+    @kernel.expect_turn(stop)
+    (core, now) = (instant.core(decision.at), instant.time(decision.at))
+    _ = match decision.effect {
+      :gives_turn(length) => @start_turn(core, now, length)
+      :interrupts(left) => @interrupt(core, now, left)
     }
 
-    @run_until(end)
+    @run_until(stop)
   }
+}
+
+// How far a detached guest can run once it has carried out this many decisions.
+inline fn next_stop(decisions: [Decision], done: Int, until: Size) -> Instant {
+  instant.end_of(if decisions.get(done) is some(next) { instant.time(next.at) } else { until })
 }
 
 // This is `step` in a loop, with the next deadline kept in registers. It has no vectors, but `simd`
@@ -569,6 +567,19 @@ pub spec fn Vm.is_steady(self) -> Bool { @kernel.is_steady() }
 
 // What the guest owes for the turns that it has started.
 pub spec fn Vm.bill(self) -> Int { @tenant.bill(@duration) }
+
+// What some decisions add to a bill, if each turn lasts until it's interrupted, or else to its own
+// end or the run's.
+pub spec fn cost_of(decisions: [Decision], duration: Int) -> Int {
+  decisions.sum(decision => decision.effect.cost(duration - instant.time(decision.at)))
+}
+
+pub spec fn Effect.cost(self, rest_of_run: Int) -> Int {
+  match self {
+    :gives_turn(length) => min(length, rest_of_run)
+    :interrupts(left) => -min(left, rest_of_run)
+  }
+}
 
 pub spec fn Vm.is_new(self) -> Bool {
   @bill() == 0
