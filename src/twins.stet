@@ -195,7 +195,11 @@ pub fn Twins.take_doubted(edit self) -> Size? {
   core
 }
 
-pub spec fn Twins.has_same_turns(self, before: Twins) -> Bool { @has_added(before, -1, 0, 0) }
+pub spec fn Twins.has_same_turns(self, before: Twins) -> Bool {
+  (every guest: Int { @kind(guest) == before.kind(guest) }) and every guest: Int, time: Int {
+    if @kind(guest) is not none { @turns_past(guest, time) == before.turns_past(guest, time) }
+  }
+}
 
 // A guest's lighter twins, among which may be some that have halted since they started.
 pub fn Twins.lighter(self, guest: Size) -> [Twin] {
