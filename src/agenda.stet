@@ -1,9 +1,13 @@
 // Finds whose event comes first. Like a Tournament, it's a complete binary tree in which each node
 // has the least entry below it. But only its current members have leaves, so a guest with many
 // processors and few of them on cores has a shallow one.
-import ./instant { Instant, no_event }
+import ./instant { no_event }
 
-pub data Entry { due: Instant = no_event, member: Size = 0 }
+// When an event is due, or `no_event`. An agenda only compares these, so its owner chooses their
+// unit. That's an Instant unless the owner says otherwise.
+pub type Due = Int
+
+pub data Entry { due: Due = no_event, member: Size = 0 }
 
 pub type Agenda {
   // Node 1 is the root, node n's children are 2n and 2n + 1, and the leaves are the second half.
@@ -59,7 +63,7 @@ spec fn are_linked(nodes: [Entry], free: [Int], first: Int) -> Bool {
 }
 
 // It's none for a number that isn't a member.
-pub spec fn Agenda.due(self, member: Int) -> Instant? {
+pub spec fn Agenda.due(self, member: Int) -> Due? {
   if 0 <= member < @leaves.size and @members.has(member) {
     @nodes.get(@leaves[member])?.due
   } else {
@@ -68,7 +72,7 @@ pub spec fn Agenda.due(self, member: Int) -> Instant? {
 }
 
 // Only this member's event has changed.
-pub spec fn Agenda.has_set(self, before: Agenda, member: Int, due: Instant?) -> Bool {
+pub spec fn Agenda.has_set(self, before: Agenda, member: Int, due: Due?) -> Bool {
   @due(member) == due and every other: Int { other == member or @due(other) == before.due(other) }
 }
 
@@ -133,7 +137,7 @@ pub inline fn Agenda.remove(edit self, member: Size) {
 }
 
 // Returns the entry that's now first.
-pub inline fn Agenda.set(edit self, member: Size, due: Instant) -> ignorable Entry {
+pub inline fn Agenda.set(edit self, member: Size, due: Due) -> ignorable Entry {
   proved require @due(member) is not none
   claim @has_set(old self, member, due) and result == @first()
 

@@ -2,7 +2,7 @@ type Member = Int where 0 <= it < 9
 type Change = join | set(u8) | leave
 
 test "it agrees with a scan of its members" (changes: List<(Member, Change)>) {
-  var agenda = Agenda.new(9), members = Map<Int, Instant>()
+  var agenda = Agenda.new(9), members = Map<Int, Due>()
   for (member, change) in changes {
     if not members.has(member) {
       agenda.add(member)

@@ -211,11 +211,15 @@ pub fn Kernel.expect_turn(edit self, starts: Instant) {
   claim @is_sound() and @has_changed_only(old self, none)
 
   @next_turn = starts
-  @add_contenders(0)
+  @refresh_alone_until()
 }
 
 inline fn Kernel.add_contenders(edit self, change: Int) {
   @contenders += change
+  @refresh_alone_until()
+}
+
+inline fn Kernel.refresh_alone_until(edit self) {
   @alone_until = if @contenders == 1 { @next_turn } else { 0 }
 }
 

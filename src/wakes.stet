@@ -1,5 +1,5 @@
 // A guest's woken processors: those that have woken, and haven't been on a core since.
-import ./agenda { Agenda }
+import ./agenda { Agenda, Due }
 import ./delays { Delays }
 import ./instant { no_event }
 import ./mask { Mask }
@@ -7,7 +7,7 @@ import ./units { Count, Span }
 
 pub type Wakes {
   woken: Mask = Mask.new(),
-  order: Agenda,  // by when they woke, and then by their numbers
+  order: Agenda,  // Each is due at its `wake_rank`.
   pub readonly delays: Delays = Delays.new(),
 }
   claim every vcpu: Int {
@@ -41,8 +41,12 @@ pub fn Wakes.add(edit self, vcpu: Size, now: Span) {
 
   @woken.add(vcpu)
   @order.add(vcpu)
-  @order.set(vcpu, now * units.max_count + vcpu)
+  @order.set(vcpu, wake_rank(now, vcpu))
 }
+
+// Orders processors by when they woke, and then by their numbers. Both go in one number because an
+// Agenda doesn't break ties, which keeps it to one comparison for each level of its tree.
+inline fn wake_rank(woke: Span, vcpu: Size) -> Due { woke * units.max_count + vcpu }
 
 // The processor has been put on a core after this delay, or the run has ended.
 pub fn Wakes.remove(edit self, vcpu: Size, delay: Size) {

@@ -18,7 +18,8 @@ part of host
 
 type Search {
   targets: Targets?,  // It's none if no guest has a boost.
-  // Each core is due in the microsecond that its turn's cover ends. An entry may outlast its turn.
+  // Each core is due when its turn's cover ends. That's in microseconds, like all the host's times.
+  // An entry may outlast its turn.
   passed_over: Agenda,
   twins: Twins?,  // It's none if there's no grace.
 }
