@@ -1,6 +1,6 @@
 // These tests run the real main on a simulated machine, to try its options, input and exit codes.
 // Whole runs that show a rule are in tests/, with the other tests of that rule's subject.
-import server/scenarios { CommandResult, run_command, start_command }
+import server/scenarios { CommandResult, run_command, start_command, write_file }
 
 const office = """
   cores 1
@@ -123,6 +123,35 @@ test "it reads a file or standard input" with scenarios {
   })
 }
 
+test "it reads a file from Windows, with a byte order mark, CR LF and tabs" with scenarios {
+  workload = "\u{feff}cores 2\r\nduration 100ms\r\n# Two towns\r\n"
+    + "guest Åre vcpus 2 weight 300\r\n\ttasks 2: compute 5ms\t# batch\r\n"
+    + "guest hall vcpus 2\r\n\ttasks 2: compute 4ms, sleep 1ms\r\n"
+  expected = """
+    2 cores for 100.000 ms, 100.0% busy. Times are in ms.
+
+    guest  weight  vcpus  share  charged  running   stolen  halted  rounds
+    Åre       300      2  74.0%  148.000  148.000   52.000   0.000      29
+    hall      100      2  26.0%   52.000   52.000  136.000  12.000      12
+
+    guest   spun  wasted  stalled  exits  donations  hits
+    Åre    0.000    0.0%    0.000      0          0     0
+    hall   0.000    0.0%    0.000      0          0     0
+    """
+  with_tool(() => {
+    write_file("office.txt", workload)
+    expect run_command("office.txt") == CommandResult { stdout: "{expected}\n" }
+  })
+}
+
+test "a missing file exits with 2, and is named" with scenarios {
+  name = each("x", "missing.txt")
+  with_tool(() => {
+    expect run_command(name)
+      == CommandResult { exit_code: 2, stderr: "vcredit: \"{name}\": no such file or folder\n" }
+  })
+}
+
 test "a bad workload exits with 1, and a bad command line with 2" with scenarios {
   with_tool(() => {
     expect run_command("", input: "cores 0") == CommandResult {
@@ -132,8 +161,6 @@ test "a bad workload exits with 1, and a bad command line with 2" with scenarios
 
     expect run_command("", input: "")
       == CommandResult { exit_code: 1, stderr: "vcredit: the workload has no cores line\n" }
-    expect run_command("x")
-      == CommandResult { exit_code: 2, stderr: "vcredit: \"x\": no such file or folder\n" }
     expect run_command("--fast").exit_code == 2
   })
 }

@@ -320,3 +320,55 @@ test "a grace that's longer than a later slice is a mistake on its own line" wit
     """
   expect_refusal(workload, "line 3: a grace can't be longer than the slice")
 }
+
+test "a shield holds a boost back until the lighter twin's grace is over" with scenarios {
+  workload = """
+    cores 2
+    duration 10ms
+    grace 3ms
+
+    guest light weight 100
+      tasks 1: compute 1s
+
+    guest heavy weight 200
+      tasks 1: compute 1s
+
+    guest desk boost 1ms
+      tasks 1: sleep 3ms, compute 1ms, sleep 1s
+
+    guest phone boost 4ms
+      tasks 1: sleep 5ms, compute 4ms, sleep 1s
+    """
+  expected = """
+    0.000 core 0 heavy/0 starts
+    0.000 core 1 light/0 starts
+    3.000 core 1 light/0 is interrupted
+    3.000 core 1 desk/0 is boosted
+    4.000 core 1 desk/0 halts
+    4.000 core 1 light/0 resumes
+    7.000 core 1 light/0 is interrupted
+    7.000 core 1 phone/0 is boosted
+    10.000 core 0 heavy/0 is preempted
+
+    2 cores for 10.000 ms, 100.0% busy. Times are in ms.
+
+    guest  weight  vcpus  share  charged  running  stolen  halted  rounds
+    light     100      1  30.0%    6.000    6.000   4.000   0.000       0
+    heavy     200      1  50.0%   10.000   10.000   0.000   0.000       0
+    desk      100      1   5.0%    1.000    1.000   0.000   9.000       0
+    phone     100      1  15.0%    3.000    3.000   2.000   5.000       0
+
+    guest   spun  wasted  stalled  exits  donations  hits
+    light  0.000    0.0%    0.000      0          0     0
+    heavy  0.000    0.0%    0.000      0          0     0
+    desk   0.000    0.0%    0.000      0          0     0
+    phone  0.000    0.0%    0.000      0          0     0
+
+    guest  wakes   mean    p99  longest  boosts  interrupted
+    light      0      -      -        -       0            2
+    heavy      0      -      -        -       0            0
+    desk       1  0.000  0.000    0.000       1            0
+    phone      1  2.000  2.000    2.000       1            0
+    """
+  expect_report("--trace --wakes", workload, expected)
+}
