@@ -3,6 +3,10 @@ import ./delays { Summary }
 import ./model { Totals }
 import ./parser
 import ./results { Change }
+import ./tests/generators {
+  close_twins_workload, crowded_workload, hurried_workload, long_turns_workload,
+  many_cores_workload, savers_workload, twins_workload, with_boosts, with_counters, with_grace,
+}
 import ./timesheet { Timesheet }
 import ./units { Count }
 import ./workload { Guest }
@@ -176,148 +180,55 @@ test "the most that a guest can save is within range" {
   expect results[0].charged == 1_000_000_000_000 and results[0].rounds == 1
 }
 
-// A workload whose times are so short that events often fall in the same microsecond. Now and then
-// a guest has more processors than one word of a mask holds.
-fn crowded_workload(seed: u64) -> Text {
-  var rng = random.new(seed)
-  var text = "cores {rng.between(1, 5)}\nduration {rng.between(1, 800)}us\nseed {seed}\n"
-  text += "slice {rng.between(1, 50)}us\nspin-window {rng.between(1, 6)}us\n"
-  for guest in 0..rng.between(1, 3) {
-    is_wide = rng.below(30) == 0
-    vcpus = if is_wide { 70 } else { rng.between(1, 7) }
-    weight = if rng.below(8) == 0 { [1, 65_536][rng.below(2)] } else { rng.between(100, 300) }
-    text += "guest g{guest} vcpus {vcpus} weight {weight} quantum {rng.between(1, 40)}us\n"
-    for _ in 0..rng.between(0, 4) {
-      steps = short_steps(edit rng)
-      text += "tasks {if is_wide { 35 } else { rng.between(1, 3) }}: {steps}\n"
-    }
-  }
-
-  text
-}
-
-fn short_steps(edit rng: random.Rng) -> Text {
-  var steps = List<Text>()
-  for _ in 0..rng.between(1, 4) {
-    action = ["compute", "syscall", "lock x", "lock x", "lock y", "sleep"][rng.below(6)]
-    shortest = rng.between(1, 12)
-    steps.push("{action} {shortest}us..{shortest * rng.between(1, 3)}us")
-  }
-
-  steps.join(", ")
-}
-
-// A few turns on a large host, whose cores often fill more than one word of a mask. Its guests have
-// somewhat more processors, so that some wait, and at other times cores are left free.
-fn many_cores_workload(seed: u64) -> Text {
-  var rng = random.new(seed)
-  cores = [rng.between(6, 40), rng.between(63, 66), rng.between(127, 130)][rng.below(3)]
-  guests = [1, 2, 4, 12][rng.below(4)]
-  var text = "cores {cores}\nduration {rng.between(60, 120)}us\nseed {seed}\n"
-  text += "slice {rng.between(3, 20)}us\nspin-window {rng.between(1, 4)}us\n"
-  for guest in 0..guests {
-    vcpus = if guest == 0 { rng.between(cores / 2, cores + 20) } else { rng.between(1, cores / 4) }
-    text += "guest g{guest} vcpus {vcpus} weight {rng.between(1, 300)} quantum 15us\n"
-    for _ in 0..2 {
-      text += "tasks {vcpus / 2 + rng.between(1, 3)}: {short_steps(edit rng)}\n"
-    }
-  }
-
-  text
-}
-
 type Batch = Int where 1 <= it <= 20
 
 test "it agrees with the plain model, event for event" (seed: u64, donates: Bool, batch: Batch) {
   set_time_limit(120s)
-  check_against_model(parser.parse(crowded_workload(seed)), donates, batch)
+  check_against_model(crowded_workload(seed), donates, batch)
 }
 
 test "it agrees with the model on many cores too" (seed: u64, donates: Bool, batch: Batch) {
   set_time_limit(120s)
-  check_against_model(parser.parse(many_cores_workload(seed)), donates, batch)
-}
-
-// Gives about two thirds of the guests a boost, which is often a whole slice.
-fn with_boosts(text: Str) -> Workload {
-  var workload = parser.parse(text)
-  var rng = random.stream(workload.seed, 1 << 60)
-  for edit guest in workload.guests {
-    if rng.below(3) > 0 {
-      guest.boost = min(rng.between(1, 2 * workload.slice), workload.slice)
-    }
-  }
-
-  workload
-}
-
-// Adds guests that sleep enough to have credit when they wake, and then boosts.
-fn with_counters(text: Str) -> Workload {
-  var rng = random.stream(parser.parse(text).seed, 1 << 61), counters = ""
-  for counter in 0..rng.between(1, 3) {
-    counters += "guest counter{counter} vcpus {rng.between(1, 4)} weight {100 * rng.between(1, 4)}\n"
-    counters += "tasks {rng.between(1, 4)}: sleep 1us..{rng.between(1, 100)}us, {short_steps(edit rng)}\n"
-  }
-
-  with_boosts(text + counters)
-}
-
-// Turns are so short that a counter often wakes just as one ends, and its locks outlast its boosts.
-fn hurried_workload(seed: u64) -> Text {
-  var rng = random.new(seed)
-  var text = "cores {rng.between(2, 4)}\nduration 600us\nseed {seed}\n"
-  text += "slice {rng.between(2, 4)}us\nspin-window 1us\n"
-  text += "guest batch vcpus 4 weight 500 quantum 7us\ntasks 6: {short_steps(edit rng)}\n"
-  text + "guest desk vcpus 3 weight 400\ntasks 3: sleep 1us..40us, lock x 1us..8us\n"
+  check_against_model(many_cores_workload(seed), donates, batch)
 }
 
 test "it agrees with the model when guests are boosted" (seed: u64, donates: Bool, batch: Batch) {
   set_time_limit(120s)
-  check_against_model(with_counters(crowded_workload(seed)), donates, batch)
-  check_against_model(with_counters(hurried_workload(seed)), donates, batch)
+  check_against_model(with_boosts(with_counters(crowded_workload(seed))), donates, batch)
+  check_against_model(with_boosts(with_counters(hurried_workload(seed))), donates, batch)
 }
 
 test "boosts on many cores agree with the model too" (seed: u64, donates: Bool, batch: Batch) {
   set_time_limit(120s)
-  check_against_model(with_counters(many_cores_workload(seed)), donates, batch)
-}
-
-// Turns have hundreds of steps, so processors are run ahead in several strides. The batch guest may
-// be steady or not, and may be alone with its lock.
-fn long_turns_workload(seed: u64) -> Text {
-  var rng = random.new(seed)
-  var text =
-    "cores {rng.between(1, 2)}\nduration 2ms\nslice {rng.between(30, 500)}us\nseed {seed}\n"
-  text += "guest batch vcpus {rng.between(1, 3)} quantum {rng.between(30, 500)}us\n"
-  for _ in 0..2 {
-    work = "compute 1us, syscall 1us..2us, ".repeat([1, 16, 40][rng.below(3)])
-    text += "tasks {rng.between(1, 2)}: {work}{short_steps(edit rng)}\n"
-  }
-
-  text + "guest desk weight 1000 boost 20us\ntasks 1: sleep 1us..300us, compute 5us\n"
+  check_against_model(with_boosts(with_counters(many_cores_workload(seed))), donates, batch)
 }
 
 test "so do turns of many steps that are interrupted" (seed: u64, donates: Bool, batch: Batch) {
   set_time_limit(120s)
-  check_against_model(parser.parse(long_turns_workload(seed)), donates, batch)
-}
-
-// The grace is usually a small part of the slice, but may be all of it.
-fn with_grace(workload: Workload) -> Workload {
-  var rng = random.stream(workload.seed, 1 << 59)
-  longest = rng.between(1, workload.slice)
-  Workload { ..workload, grace: rng.between(1, longest) }
+  check_against_model(long_turns_workload(seed), donates, batch)
 }
 
 test "it agrees with the model when turns have a grace" (seed: u64, donates: Bool, batch: Batch) {
   set_time_limit(120s)
-  check_against_model(with_grace(with_counters(crowded_workload(seed))), donates, batch)
-  check_against_model(with_grace(with_counters(hurried_workload(seed))), donates, batch)
+  check_against_model(
+    with_grace(with_boosts(with_counters(crowded_workload(seed)))),
+    donates,
+    batch,
+  )
+  check_against_model(
+    with_grace(with_boosts(with_counters(hurried_workload(seed)))),
+    donates,
+    batch,
+  )
 }
 
 test "graces on many cores agree with the model too" (seed: u64, donates: Bool, batch: Batch) {
   set_time_limit(120s)
-  check_against_model(with_grace(with_counters(many_cores_workload(seed))), donates, batch)
+  check_against_model(
+    with_grace(with_boosts(with_counters(many_cores_workload(seed)))),
+    donates,
+    batch,
+  )
 }
 
 fn events_of(workload: Workload) -> List<Event> {
@@ -327,7 +238,7 @@ fn events_of(workload: Workload) -> List<Event> {
 }
 
 test "no turn is interrupted before its grace is over" (seed: u64) {
-  workload = with_grace(with_counters(crowded_workload(seed)))
+  workload = with_grace(with_boosts(with_counters(crowded_workload(seed))))
   var began = List.filled(workload.cores, 0)
   for event in events_of(workload) {
     if event.change is :starts | :resumes | :is_boosted { began[event.core] = event.time }
@@ -336,9 +247,8 @@ test "no turn is interrupted before its grace is over" (seed: u64) {
 }
 
 test "a grace changes nothing without boosts, and one of a whole slice undoes them" (seed: u64) {
-  text = crowded_workload(seed)
-  plain = Workload { ..parser.parse(text), measures_delays: true }
-  boosted = Workload { ..with_boosts(text), grace: plain.slice, measures_delays: true }
+  plain = Workload { ..crowded_workload(seed), measures_delays: true }
+  boosted = Workload { ..with_boosts(plain), grace: plain.slice }
   for workload in [with_grace(plain), boosted] {
     expect events_of(workload) == events_of(plain) and compare(workload) == compare(plain)
   }
@@ -347,7 +257,7 @@ test "a grace changes nothing without boosts, and one of a whole slice undoes th
 test "hurried workloads interrupt all kinds of guest, even at once, and donate boosted turns" {
   var steady = 0, halting = 0, new = 0, resumed = 0, donated = 0
   for seed in 0..100 {
-    workload = with_counters(hurried_workload(u64(seed)))
+    workload = with_boosts(with_counters(hurried_workload(u64(seed))))
     var last_on_core = Map<Size, Event>()
     _ = simulate_with(
       workload,
@@ -369,7 +279,7 @@ test "hurried workloads interrupt all kinds of guest, even at once, and donate b
 test "large hosts have donations and halts past a mask's first word, and are full or not" {
   var donations = 0, halts = 0, full = 0
   for seed in 0..30 {
-    workload = parser.parse(many_cores_workload(u64(seed)))
+    workload = many_cores_workload(u64(seed))
     results = simulate_with(workload, true, event => {
       if event.change is :donates(sibling, _) and sibling >= 64 { donations += 1 }
       if event.change is :halts and event.core >= 64 { halts += 1 }
@@ -383,8 +293,8 @@ test "large hosts have donations and halts past a mask's first word, and are ful
 
 test "a comparison gives the results of two separate runs" (seed: u64, batch: Batch) {
   set_time_limit(120s)
-  check_comparison(parser.parse(crowded_workload(seed)), batch)
-  boosted = Workload { ..with_counters(crowded_workload(seed)), measures_delays: true }
+  check_comparison(crowded_workload(seed), batch)
+  boosted = Workload { ..with_boosts(with_counters(crowded_workload(seed))), measures_delays: true }
   check_comparison(boosted, batch)
   check_comparison(with_grace(boosted), batch)
 }
@@ -455,7 +365,7 @@ fn check_against_model(given: Workload, donates: Bool, batch: Batch) {
 
 test "those workloads are full of hits, misses and exits with no candidate" {
   guesses = List
-    .filled_by(100, seed => run(crowded_workload(u64(seed))))
+    .filled_by(100, seed => simulate(crowded_workload(u64(seed)), true))
     .flat_map(results => results.map(result => result.guesses))
   expect guesses.count(guest => guest.hits > 0) >= 30
   expect guesses.count(guest => guest.donations > guest.hits) >= 30
@@ -463,9 +373,8 @@ test "those workloads are full of hits, misses and exits with no candidate" {
 }
 
 test "they have guests that halt, and steady ones with and without tasks that sleep" {
-  guests = List
-    .filled_by(100, seed => parser.parse(crowded_workload(u64(seed))))
-    .flat_map(workload => workload.guests)
+  guests =
+    List.filled_by(100, seed => crowded_workload(u64(seed))).flat_map(workload => workload.guests)
   steady = guests.filter(guest => guest.is_steady() and not guest.programs.is_empty())
   sleepy = steady.count(guest => guest.programs.any(program => program.sleeps()))
   expect guests.count(guest => not guest.is_steady()) >= 30
@@ -524,38 +433,6 @@ test "beside sleepers, doubling a guest's weight can cut its time" {
   expect results[0].running() == seconds * 1_000_000
 }
 
-// Some twins, which have the same number of processors and never halt, among guests that keep
-// sleeping and waking and one that takes any spare core, in any order. The twins nearly fill the
-// cores, so they often earn more than they can spend.
-fn twins_workload(seed: u64) -> Text {
-  var rng = random.new(seed), guests = List<Text>()
-  (slice, twins, vcpus) = (rng.between(1, 10), rng.between(2, 4), rng.between(1, 3))
-
-  // The last kind isn't steady, but the run is over before it would sleep.
-  kinds = ["compute 1s", "compute 1us..9us, lock x 1us..9us", "compute 1s, sleep 1s"]
-  for twin in 0..twins {
-    steps = kinds[rng.below(3)]
-    guests.push(drawn_guest(edit rng, "twin{twin}", vcpus, steps))
-  }
-
-  for sleeper in 0..rng.between(1, 3) {
-    steps = "sleep 1us..{rng.between(1, 40 * slice)}us, compute 1us..{rng.between(1, 20 * slice)}us"
-    size = rng.between(1, 6)
-    guests.push(drawn_guest(edit rng, "sleeper{sleeper}", size, steps))
-  }
-
-  guests.push("guest background vcpus 6 weight {rng.between(1, 100)}\ntasks 6: compute 1s\n")
-  rng.shuffle(edit guests)
-  cores = if rng.below(4) == 0 { rng.between(1, 4) } else { twins * vcpus + rng.between(-1, 3) }
-  "cores {cores}\nduration {rng.between(1, 300 * slice)}us\nslice {slice}us\nspin-window 2us\n"
-    + "seed {seed}\n{guests.join("")}"
-}
-
-fn drawn_guest(edit rng: random.Rng, name: Str, vcpus: Int, steps: Str) -> Text {
-  weight = if rng.below(8) == 0 { [1, 65_535, 65_536][rng.below(3)] } else { rng.between(1, 1000) }
-  "guest {name} vcpus {vcpus} weight {weight}\ntasks {vcpus}: {steps}\n"
-}
-
 // How many more cores the event's guest is on.
 table cores_gained(change: Change) -> Int {
   :starts or :resumes or :is_boosted         => 1
@@ -565,23 +442,17 @@ table cores_gained(change: Change) -> Int {
 
 test "a heavier guest has never run for less time than its lighter twin" (seed: u64) {
   set_time_limit(120s)
-  check_twins(parser.parse(twins_workload(seed)))
+  check_twins(twins_workload(seed))
 }
 
 test "nor has it when boosts interrupt them" (seed: u64) {
   set_time_limit(120s)
-  check_twins(with_counters(twins_workload(seed)))
+  check_twins(with_boosts(with_counters(twins_workload(seed))))
 }
 
 test "nor when the lighter is passed over in its grace" (seed: u64) {
   set_time_limit(120s)
-  check_twins(with_grace(with_counters(twins_workload(seed))))
-}
-
-// Twins are closest early in a run.
-fn close_twins(seed: u64) -> Workload {
-  workload = with_grace(with_counters(twins_workload(seed)))
-  Workload { ..workload, duration: 30 * workload.slice }
+  check_twins(with_grace(with_boosts(with_counters(twins_workload(seed)))))
 }
 
 test "the turns that are shielded for that are the model's" (
@@ -590,12 +461,12 @@ test "the turns that are shielded for that are the model's" (
   batch: Batch,
 ) {
   set_time_limit(120s)
-  check_against_model(close_twins(seed), donates, batch)
+  check_against_model(close_twins_workload(seed), donates, batch)
 }
 
 // Few workloads have such a shield, and this is one.
 test "the host looks again when a shield ends between events" {
-  check_against_model(close_twins(7986), donates: true, batch: 8)
+  check_against_model(close_twins_workload(7986), donates: true, batch: 8)
 }
 
 // The light guest is interrupted at 30, and resumes at 40. So it's in its grace until 70, and the
@@ -694,30 +565,10 @@ test "a sleeper's processors beyond the cores don't lengthen its neighbor's wait
   expect longest_wait(workload) == 20_000 and wait_limit(workload, 0) == 45_001
 }
 
-// A busy guest, and others that save up while they sleep, and then wake at about the same time.
-// Some go on to halt in each turn, for the refunds.
-fn savers_workload(seed: u64) -> Text {
-  var rng = random.new(seed)
-  weights = [1, 3, 100, 100, 100, 250, 65_536]
-  slice = rng.between(1, 10)
-  var text = "cores {rng.between(1, 8)}\nduration {800 * slice}us\nslice {slice}us\nseed {seed}\n"
-  text += "guest busy vcpus {rng.between(1, 3)} weight {weights[rng.below(7)]}\n"
-  text += "tasks 3: compute 1s\n"
-  for guest in 0..rng.between(1, 4) {
-    vcpus = [1, 2, 8, 64, 150][rng.below(5)]
-    nap = ["", ", sleep 1us, compute 1us..9us".repeat(20), ", lock x 1s"][rng.below(3)]
-    text += "guest g{guest} vcpus {vcpus} weight {weights[rng.below(7)]}\n"
-    asleep = "{300 * slice}us..{300 * slice + rng.below(20)}us"
-    text += "tasks {vcpus}: sleep {asleep}{nap}, compute 1s\n"
-  }
-
-  text
-}
-
 test "whatever the others have saved, no guest waits for longer than its limit" (seed: u64) {
   set_time_limit(120s)
-  text = savers_workload(seed)
-  for workload in [parser.parse(text), with_boosts(text), with_grace(with_boosts(text))] {
+  plain = savers_workload(seed)
+  for workload in [plain, with_boosts(plain), with_grace(with_boosts(plain))] {
     expect longest_wait(workload) <= wait_limit(workload, 0)
   }
 }
@@ -725,7 +576,7 @@ test "whatever the others have saved, no guest waits for longer than its limit" 
 // Here the waiter may be anywhere in the file, and may have other processors on cores.
 test "heavier guests that go first don't keep a busy one waiting past its limit" (seed: u64) {
   set_time_limit(120s)
-  check_busy_waits(parser.parse(twins_workload(seed)))
+  check_busy_waits(twins_workload(seed))
 }
 
 test "nor do boosted ones" (seed: u64) {
@@ -756,7 +607,7 @@ fn check_busy_waits(workload: Workload) {
 // its rounding add a little to that. Only its weight can add more, and its size can't.
 test "however large the others are, a guest's wait is limited by the weights" (seed: u64) {
   set_time_limit(120s)
-  workload = parser.parse(savers_workload(seed))
+  workload = savers_workload(seed)
   guests = workload.guests[..]
   turns = guests[1..].sum(other => guests.size + 2 + other.weight.ceil_div(guests[0].weight))
   expect longest_wait(workload) <= (turns + 1) * workload.slice + 2 * guests.size
@@ -786,11 +637,7 @@ test "towns with no tasks at the end of a workload change no event, and no other
   idle_towns: [IdleTown; 2],
 ) {
   set_time_limit(120s)
-  for workload in [
-    parser.parse(crowded_workload(seed)),
-    parser.parse(savers_workload(seed)),
-    close_twins(seed),
-  ] {
+  for workload in [crowded_workload(seed), savers_workload(seed), close_twins_workload(seed)] {
     var longer = Workload { ..workload, measures_delays: true }
     (plain, donated) = compare(longer)
     for IdleTown { vcpus, weight, has_boost } in idle_towns {
