@@ -231,9 +231,9 @@ test "graces on many cores agree with the model too" (seed: u64, donates: Bool, 
   )
 }
 
-fn events_of(workload: Workload) -> List<Event> {
+fn events_of(workload: Workload, donates: Bool = true) -> List<Event> {
   var events = List<Event>()
-  _ = simulate_with(workload, true, event => events.push(event))
+  _ = simulate_with(workload, donates, event => events.push(event))
   events
 }
 
@@ -540,16 +540,17 @@ fn wait_limit(workload: Workload, waiter: Size) -> Int {
   workload.slice + leads / workload.cores
 }
 
-// The longest that the first guest, which always has work, went with no processor on a core.
-fn longest_wait(workload: Workload) -> Int {
-  var longest = 0, running = 0, since = 0
-  _ = simulate_with(workload, true, event => if event.guest == 0 {
-    if running == 0 { longest = max(longest, event.time - since) }
-    running += cores_gained(event.change)
-    since = event.time
-  })
+// The longest that a guest had a processor waiting, without starting a turn. All of its processors
+// have to have work for the whole run.
+fn longest_wait(workload: Workload, events: [Event], guest: Size) -> Int {
+  var longest = 0, waiting = Int(workload.guests[guest].vcpus), since = 0
+  for event in events.filter(event => event.guest == guest) {
+    if waiting > 0 { longest = max(longest, event.time - since) }
+    if waiting == 0 or cores_gained(event.change) > 0 { since = event.time }
+    waiting -= cores_gained(event.change)
+  }
 
-  if running == 0 { max(longest, workload.duration - since) } else { longest }
+  if waiting > 0 { max(longest, workload.duration - since) } else { longest }
 }
 
 test "a sleeper's processors beyond the cores don't lengthen its neighbor's wait" {
@@ -562,18 +563,19 @@ test "a sleeper's processors beyond the cores don't lengthen its neighbor's wait
     guest big vcpus {vcpus}
       tasks {vcpus}: sleep 20s, compute 20s
     """)
-  expect longest_wait(workload) == 20_000 and wait_limit(workload, 0) == 45_001
+  expect longest_wait(workload, events_of(workload), 0) == 20_000
+    and wait_limit(workload, 0) == 45_001
 }
 
 test "whatever the others have saved, no guest waits for longer than its limit" (seed: u64) {
   set_time_limit(120s)
   plain = savers_workload(seed)
   for workload in [plain, with_boosts(plain), with_grace(with_boosts(plain))] {
-    expect longest_wait(workload) <= wait_limit(workload, 0)
+    expect longest_wait(workload, events_of(workload), 0) <= wait_limit(workload, 0)
   }
 }
 
-// Here the waiter may be anywhere in the file, and may have other processors on cores.
+// Here the waiter may be anywhere in the file.
 test "heavier guests that go first don't keep a busy one waiting past its limit" (seed: u64) {
   set_time_limit(120s)
   check_busy_waits(twins_workload(seed))
@@ -587,19 +589,10 @@ test "nor do boosted ones" (seed: u64) {
 }
 
 fn check_busy_waits(workload: Workload) {
-  var events = List<Event>()
-  _ = simulate_with(workload, false, event => events.push(event))
+  events = events_of(workload, donates: false)
   for number, guest in workload.guests {
     if guest.name.starts_with("sleeper") { continue }
-    limit = wait_limit(workload, number)
-    var waiting = Int(guest.vcpus), since = 0
-    for event in events.filter(event => event.guest == number) {
-      if waiting > 0 { expect event.time - since <= limit }
-      if waiting == 0 or cores_gained(event.change) > 0 { since = event.time }
-      waiting -= cores_gained(event.change)
-    }
-
-    if waiting > 0 { expect workload.duration - since <= limit }
+    expect longest_wait(workload, events, number) <= wait_limit(workload, number)
   }
 }
 
@@ -610,7 +603,8 @@ test "however large the others are, a guest's wait is limited by the weights" (s
   workload = savers_workload(seed)
   guests = workload.guests[..]
   turns = guests[1..].sum(other => guests.size + 2 + other.weight.ceil_div(guests[0].weight))
-  expect longest_wait(workload) <= (turns + 1) * workload.slice + 2 * guests.size
+  expect longest_wait(workload, events_of(workload), 0)
+    <= (turns + 1) * workload.slice + 2 * guests.size
 }
 
 test "a town whose tasks only sleep still counts in the limit on savings" {
