@@ -53,7 +53,7 @@ test "a processor that's alone runs through its locks, until it might hold one a
   expect kernel.start(0) == :works(at(40)) and kernel.rounds() == 2
 }
 
-test "it isn't alone while a paused sibling holds a lock" {
+test "a processor isn't alone while a paused sibling holds a lock" {
   var kernel = boot("vcpus 2\ntasks 2: compute 10us, lock x 5us")
   kernel.expect_turn(instant.end_of(20))
   expect kernel.start(0, until: 12) == :works(at(10)) and kernel.run(0, at(10)) == :works(at(12))

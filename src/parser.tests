@@ -112,7 +112,7 @@ test "a boost can't be longer than the slice, wherever that's set" {
   expect problem("{header}guest a boost 5ms\nguest b boost 6ms\nslice 5ms") == "4: {too_long}"
 }
 
-test "nor can a grace" {
+test "a grace can't be longer than the slice, wherever that's set" {
   too_long = "a grace can't be longer than the slice"
   expect problem("{header}grace 10ms\nguest a") == "accepted"
   expect problem("{header}grace 10001us\nguest a") == "3: {too_long}"

@@ -68,7 +68,7 @@ test "without donations, a processor spins out its turn on a lock whose holder i
   expect result.times() == [(200, 100, 0), (100, 200, 0)]
 }
 
-test "with them, the holder gets the rest of that turn after one window" {
+test "a paused holder gets the rest of a spinner's turn after one window" {
   result = run(paused_holder)[0]
   expect result.spun == [0, 20] and result.stalled == 20
   expect result.guesses == Guesses { exits: 1, donations: 1, hits: 1 }
@@ -182,33 +182,33 @@ test "the most that a guest can save is within range" {
 
 type Batch = Int where 1 <= it <= 20
 
-test "it agrees with the plain model, event for event" (seed: u64, donates: Bool, batch: Batch) {
+test "crowded runs agree with the model" (seed: u64, donates: Bool, batch: Batch) {
   set_time_limit(120s)
   check_against_model(crowded_workload(seed), donates, batch)
 }
 
-test "it agrees with the model on many cores too" (seed: u64, donates: Bool, batch: Batch) {
+test "runs on many cores agree with the model" (seed: u64, donates: Bool, batch: Batch) {
   set_time_limit(120s)
   check_against_model(many_cores_workload(seed), donates, batch)
 }
 
-test "it agrees with the model when guests are boosted" (seed: u64, donates: Bool, batch: Batch) {
+test "boosts agree with the model" (seed: u64, donates: Bool, batch: Batch) {
   set_time_limit(120s)
   check_against_model(with_boosts(with_counters(crowded_workload(seed))), donates, batch)
   check_against_model(with_boosts(with_counters(hurried_workload(seed))), donates, batch)
 }
 
-test "boosts on many cores agree with the model too" (seed: u64, donates: Bool, batch: Batch) {
+test "boosts on many cores agree with the model" (seed: u64, donates: Bool, batch: Batch) {
   set_time_limit(120s)
   check_against_model(with_boosts(with_counters(many_cores_workload(seed))), donates, batch)
 }
 
-test "so do turns of many steps that are interrupted" (seed: u64, donates: Bool, batch: Batch) {
+test "interrupted long turns agree with the model" (seed: u64, donates: Bool, batch: Batch) {
   set_time_limit(120s)
   check_against_model(long_turns_workload(seed), donates, batch)
 }
 
-test "it agrees with the model when turns have a grace" (seed: u64, donates: Bool, batch: Batch) {
+test "graces agree with the model" (seed: u64, donates: Bool, batch: Batch) {
   set_time_limit(120s)
   check_against_model(
     with_grace(with_boosts(with_counters(crowded_workload(seed)))),
@@ -222,7 +222,7 @@ test "it agrees with the model when turns have a grace" (seed: u64, donates: Boo
   )
 }
 
-test "graces on many cores agree with the model too" (seed: u64, donates: Bool, batch: Batch) {
+test "graces on many cores agree with the model" (seed: u64, donates: Bool, batch: Batch) {
   set_time_limit(120s)
   check_against_model(
     with_grace(with_boosts(with_counters(many_cores_workload(seed)))),
@@ -304,7 +304,7 @@ fn check_comparison(workload: Workload, batch: Batch) {
     == (simulate_with(workload, false, _ => {}), simulate_with(workload, true, _ => {}))
 }
 
-test "that holds when a donation lets a guest halt sooner, and leave the core to a steady one" {
+test "a comparison matches two runs when a donation frees the core sooner for a steady guest" {
   workload = parser.parse("""
     cores 1
     duration 2ms
@@ -320,7 +320,7 @@ test "that holds when a donation lets a guest halt sooner, and leave the core to
   expect donated[1].running() - plain[1].running() == 70
 }
 
-test "the start of the example agrees with the plain model" {
+test "the start of the example office agrees with the model" {
   set_time_limit(120s)
   check_against_model(Workload { ..parser.parse(office), duration: 60_000 }, each(false, true), 8)
 }
@@ -363,7 +363,7 @@ fn check_against_model(given: Workload, donates: Bool, batch: Batch) {
   }
 }
 
-test "those workloads are full of hits, misses and exits with no candidate" {
+test "crowded workloads are full of hits, misses and exits with no candidate" {
   guesses = List
     .filled_by(100, seed => simulate(crowded_workload(u64(seed)), true))
     .flat_map(results => results.map(result => result.guesses))
@@ -372,7 +372,7 @@ test "those workloads are full of hits, misses and exits with no candidate" {
   expect guesses.count(guest => guest.exits > guest.donations) >= 30
 }
 
-test "they have guests that halt, and steady ones with and without tasks that sleep" {
+test "crowded workloads have guests that halt, and steady ones with and without tasks that sleep" {
   guests =
     List.filled_by(100, seed => crowded_workload(u64(seed))).flat_map(workload => workload.guests)
   steady = guests.filter(guest => guest.is_steady() and not guest.programs.is_empty())
@@ -445,21 +445,17 @@ test "a heavier guest has never run for less time than its lighter twin" (seed: 
   check_twins(twins_workload(seed))
 }
 
-test "nor has it when boosts interrupt them" (seed: u64) {
+test "boosts never put a heavier guest behind its lighter twin" (seed: u64) {
   set_time_limit(120s)
   check_twins(with_boosts(with_counters(twins_workload(seed))))
 }
 
-test "nor when the lighter is passed over in its grace" (seed: u64) {
+test "a grace never puts a heavier guest behind its lighter twin" (seed: u64) {
   set_time_limit(120s)
   check_twins(with_grace(with_boosts(with_counters(twins_workload(seed)))))
 }
 
-test "the turns that are shielded for that are the model's" (
-  seed: u64,
-  donates: Bool,
-  batch: Batch,
-) {
+test "shielded turns agree with the model" (seed: u64, donates: Bool, batch: Batch) {
   set_time_limit(120s)
   check_against_model(close_twins_workload(seed), donates, batch)
 }
@@ -581,7 +577,7 @@ test "heavier guests that go first don't keep a busy one waiting past its limit"
   check_busy_waits(twins_workload(seed))
 }
 
-test "nor do boosted ones" (seed: u64) {
+test "boosted guests don't keep a busy one waiting past its limit" (seed: u64) {
   set_time_limit(120s)
   workload = with_boosts(twins_workload(seed))
   check_busy_waits(workload)
@@ -647,7 +643,7 @@ test "towns with no tasks at the end of a workload change no event, and no other
 
 const office: [u8] = embed "../examples/office.txt"
 
-test "in the example, donations end nearly all stalls, and cost the other towns nothing" {
+test "in the example office, donations end nearly all stalls, and cost the other towns nothing" {
   workload = parser.parse(office)
   plain = simulate(workload, donates: false)
   donated = simulate(workload, donates: true)
