@@ -1,6 +1,144 @@
 // Spinning, and the turns that the host donates to end it.
+import random
 import server/scenarios
 import ../main { expect_report }
+import ../parser
+import ../results { Event, Guesses, Results }
+import ../simulation { simulate, simulate_with }
+import ./runs { office, run, times_of }
+
+// The first processor is paused at 100, with 50 to go in its lock. The second wants that lock at
+// 110, and is the only one on a core until 200.
+const paused_holder = """
+  cores 1
+  duration 300us
+  slice 100us
+  guest a vcpus 2
+    tasks 1: compute 90us, lock x 60us, compute 1s
+    tasks 1: compute 10us, lock x 5us, compute 1s
+  """
+
+test "without donations, a processor spins out its turn on a lock whose holder is paused" {
+  result = run(paused_holder, donates: false)[0]
+  expect result.spun == [0, 90] and result.stalled == 90
+  expect times_of(result) == [(200, 100, 0), (100, 200, 0)]
+}
+
+test "a paused holder gets the rest of a spinner's turn after one window" {
+  result = run(paused_holder)[0]
+  expect result.spun == [0, 20] and result.stalled == 20
+  expect result.guesses == Guesses { exits: 1, donations: 1, hits: 1 }
+  expect times_of(result) == [(270, 30, 0), (30, 270, 0)] and result.charged == 300
+}
+
+test "a turn isn't donated to another guest's processor" {
+  // The first guest is paused in kernel mode at 100, and the second then has both cores.
+  results = run("""
+    cores 2
+    duration 190us
+    slice 100us
+    guest a weight 1
+      tasks 1: lock x 1s
+    guest b vcpus 2
+      tasks 2: lock x 1s
+    """)
+  expect times_of(results[0]) == [(100, 90, 0)]
+  expect results[1].spun == [0, 90] and results[1].guesses == Guesses { exits: 4 }
+}
+
+test "spinning behind a holder that's running isn't a stall" {
+  result = run("cores 2\nduration 100us\nguest a vcpus 2\ntasks 2: lock x 30us")[0]
+  expect result.spun == [40, 60] and result.stalled == 0 and result.rounds == 3
+  expect result.guesses == Guesses { exits: 3 }
+}
+
+test "a spinner's windows keep their rhythm when its holder is paused later" {
+  // The second task spins from 33, so its first exit after the holder's turn ends is at 113.
+  result = run("""
+    cores 2
+    duration 130us
+    slice 100us
+    guest a vcpus 2 weight 1
+      tasks 1: lock x 1s
+      tasks 1: sleep 33us, lock x 1s
+    guest b
+      tasks 1: sleep 50us, compute 1s
+    """)[0]
+  expect result.spun == [0, 80] and result.stalled == 13
+  expect result.guesses == Guesses { exits: 4, donations: 1, hits: 1 }
+}
+
+test "a guest can't win time from its neighbor by spinning" {
+  neighbor = "cores 3\nduration 1s\nslice 1ms\nguest a vcpus 3\ntasks 3: compute 1ms"
+  results = run("{neighbor}\nguest b vcpus 8\ntasks 8: compute 1us..50us, lock x 300us")
+  expect results[1].guesses.donations > 100
+  expect results.map(result => result.running()) == [1_500_000, 1_500_000]
+}
+
+test "in the example office, donations end nearly all stalls, and cost the other towns nothing" {
+  workload = parser.parse(office)
+  plain = simulate(workload, donates: false)
+  donated = simulate(workload, donates: true)
+  for town in [0, 1] {
+    expect donated[town].stalled * 100 < plain[town].stalled
+    expect donated[town].rounds > plain[town].rounds
+  }
+
+  for town in [2, 3] { expect times_of(donated[town]) == times_of(plain[town]) }
+}
+
+// The first two processors are paused in kernel mode, and the third wants lock x at 210.
+fn guesses_with(first: Str, second: Str) -> Results {
+  run("""
+    cores 1
+    duration 290us
+    slice 100us
+    guest a vcpus 3
+      tasks 1: {first} 1s
+      tasks 1: {second} 1s
+      tasks 1: compute 10us, lock x 1us
+    """)[0]
+}
+
+test "the host makes the same guess whichever sibling holds the lock" {
+  other = each("lock y", "syscall")
+  right = guesses_with("lock x", other)
+  wrong = guesses_with(other, "lock x")
+  expect times_of(right) == times_of(wrong) and times_of(right)[0] == (160, 130, 0)
+  expect right.guesses == Guesses { exits: 1, donations: 1, hits: 1 }
+  expect wrong.guesses == Guesses { exits: 1, donations: 1, hits: 0 }
+}
+
+// All of the siblings but the last two stay in kernel mode, and one of them holds the lock that
+// those two want. Returns the events without their scores, and the guesses with them.
+fn run_with_holder(seed: u64, siblings: Int, holder: Int) -> (List<Event>, Guesses) {
+  var rng = random.new(seed)
+  var text = "cores {rng.between(1, 2)}\nduration {400 * siblings}us\nslice 100us\nseed {seed}\n"
+  text += "spin-window {rng.between(1, 30)}us\nguest a vcpus {siblings}\n"
+  for sibling in 0..siblings - 2 {
+    other = ["syscall", "lock own{sibling}"][rng.below(2)]
+    text += "tasks 1: {if sibling == holder { "lock x" } else { other }} 1s\n"
+  }
+
+  var events = List<Event>()
+  workload = parser.parse("{text}tasks 2: compute 1us..50us, lock x 1us")
+  results = simulate_with(workload, true, event => events.push(match event.change {
+    :donates(sibling, _) => Event { ..event, change: :donates(sibling, false) }
+    else => event
+  }))
+
+  (events, results[0].guesses)
+}
+
+type Siblings = Int where 4 <= it <= 140
+
+test "moving a lock changes none of the host's choices" (seed: u64, siblings: Siblings, moved: u8) {
+  (events, guesses) = run_with_holder(seed, siblings, 0)
+  expect guesses.donations > 0
+  expect run_with_holder(seed, siblings, 1 + Int(moved) % (siblings - 3)).0 == events
+}
+
+// From here on, each test runs the command, and compares all that it prints.
 
 test "a heavier guest that goes first donates its turns as usual" with scenarios {
   workload = """

@@ -2,6 +2,8 @@
 // draws it from that workload's own seed.
 import random
 import ../parser
+import ../results { Event }
+import ../simulation { simulate, simulate_with }
 import ../workload { Workload }
 
 // A workload whose times are so short that events often fall in the same microsecond. Now and then
@@ -168,4 +170,61 @@ fn short_steps(edit rng: random.Rng) -> Text {
 fn drawn_guest(edit rng: random.Rng, name: Str, vcpus: Int, steps: Str) -> Text {
   weight = if rng.below(8) == 0 { [1, 65_535, 65_536][rng.below(3)] } else { rng.between(1, 1000) }
   "guest {name} vcpus {vcpus} weight {weight}\ntasks {vcpus}: {steps}\n"
+}
+
+// These tests check that the workloads reach the cases that they were written for.
+
+test "crowded workloads are full of hits, misses and exits with no candidate" {
+  guesses = List
+    .filled_by(100, seed => simulate(crowded_workload(u64(seed)), true))
+    .flat_map(results => results.map(result => result.guesses))
+  expect guesses.count(guest => guest.hits > 0) >= 30
+  expect guesses.count(guest => guest.donations > guest.hits) >= 30
+  expect guesses.count(guest => guest.exits > guest.donations) >= 30
+}
+
+test "crowded workloads have guests that halt, and steady ones with and without tasks that sleep" {
+  guests =
+    List.filled_by(100, seed => crowded_workload(u64(seed))).flat_map(workload => workload.guests)
+  steady = guests.filter(guest => guest.is_steady() and not guest.programs.is_empty())
+  sleepy = steady.count(guest => guest.programs.any(program => program.sleeps()))
+  expect guests.count(guest => not guest.is_steady()) >= 30
+  expect sleepy >= 15 and steady.size - sleepy >= 30
+}
+
+test "large hosts have donations and halts past a mask's first word, and are full or not" {
+  var donations = 0, halts = 0, full = 0
+  for seed in 0..30 {
+    workload = many_cores_workload(u64(seed))
+    results = simulate_with(workload, true, event => {
+      if event.change is :donates(sibling, _) and sibling >= 64 { donations += 1 }
+      if event.change is :halts and event.core >= 64 { halts += 1 }
+    })
+
+    if results.sum(result => result.running()) == workload.cores * workload.duration { full += 1 }
+  }
+
+  expect donations >= 100 and halts >= 100 and 5 <= full <= 25
+}
+
+test "hurried workloads interrupt all kinds of guest, even at once, and donate boosted turns" {
+  var steady = 0, halting = 0, new = 0, resumed = 0, donated = 0
+  for seed in 0..100 {
+    workload = with_boosts(with_counters(hurried_workload(u64(seed))))
+    var last_on_core = Map<Size, Event>()
+    _ = simulate_with(
+      workload,
+      true,
+      event => if last_on_core.put(event.core, event) is some(last) {
+        if event.change is :donates(_, _) and last.change is :is_boosted { donated += 1 }
+        if event.change is :is_interrupted {
+          if workload.guests[event.guest].is_steady() { steady += 1 } else { halting += 1 }
+          if last.time == event.time and last.change is :starts { new += 1 }
+          if last.time == event.time and last.change is :resumes { resumed += 1 }
+        }
+      },
+    )
+  }
+
+  expect [steady, halting, new, resumed, donated].all(count => count >= 30)
 }

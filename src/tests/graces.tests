@@ -1,6 +1,65 @@
-// Graces, and the shields that keep twins in order when there is one.
+// Graces, and the shields that keep a grace from putting a heavier twin behind.
 import server/scenarios
 import ../main { expect_refusal, expect_report }
+import ../parser
+import ../simulation { compare }
+import ../workload { Workload }
+import ./generators { crowded_workload, with_boosts, with_counters, with_grace }
+import ./runs { events_of }
+
+test "no turn is interrupted before its grace is over" (seed: u64) {
+  workload = with_grace(with_boosts(with_counters(crowded_workload(seed))))
+  var began = List.filled(workload.cores, 0)
+  for event in events_of(workload) {
+    if event.change is :starts | :resumes | :is_boosted { began[event.core] = event.time }
+    if event.change is :is_interrupted { expect event.time - began[event.core] >= workload.grace }
+  }
+}
+
+test "a grace changes nothing without boosts, and one of a whole slice undoes them" (seed: u64) {
+  plain = Workload { ..crowded_workload(seed), measures_delays: true }
+  boosted = Workload { ..with_boosts(plain), grace: plain.slice }
+  for workload in [with_grace(plain), boosted] {
+    expect events_of(workload) == events_of(plain) and compare(workload) == compare(plain)
+  }
+}
+
+// The light guest is interrupted at 30, and resumes at 40. So it's in its grace until 70, and the
+// phone wakes at 50. Returns when the phone is boosted, and which guest that interrupts.
+fn second_interruption(heavy: Str) -> (Int, Int) {
+  events = events_of(parser.parse("""
+    cores 2
+    duration 100us
+    slice 100us
+    grace 30us
+    guest light
+      tasks 1: compute 1s
+    guest heavy {heavy}
+    guest desk boost 10us
+      tasks 1: sleep 30us, compute 10us, sleep 1s
+    guest phone boost 40us
+      tasks 1: sleep 50us, compute 1s
+    """))
+  event = events.filter(each => each.change is :is_interrupted)[1]
+  (event.time, event.guest)
+}
+
+test "a boost waits for a guest's grace to end, rather than put its heavier twin behind" {
+  steps = each("compute 1s", "compute 1s, sleep 1s")
+  expect second_interruption("weight 200\ntasks 1: {steps}") == (70, 0)
+}
+
+test "a guest isn't shielded if it has the same weight or another size, or has halted" {
+  heavy = each(
+    "weight 100\ntasks 1: compute 1s",
+    "weight 200 vcpus 2\ntasks 2: compute 1s",
+    "weight 200\ntasks 1: sleep 1us, compute 1s",
+    "weight 200\ntasks 1: compute 1us, sleep 1us, compute 1s",
+  )
+  expect second_interruption(heavy) == (50, 1)
+}
+
+// From here on, each test runs the command, and compares all that it prints.
 
 test "a grace cuts the payroll's interruptions, and lengthens the counter's delays" with scenarios {
   workload = """

@@ -1,6 +1,39 @@
 // Guests that have no tasks.
 import server/scenarios
 import ../main { expect_report }
+import ../simulation { compare }
+import ../units { Count }
+import ../workload { Guest, Workload }
+import ./generators { close_twins_workload, crowded_workload, savers_workload }
+import ./runs { events_of, run, times_of }
+
+test "a guest with no tasks is halted all its life" {
+  expect times_of(run("cores 1\nduration 1000000s\nguest a")[0]) == [(0, 0, 1_000_000_000_000)]
+}
+
+data IdleTown { vcpus: Few, weight: Count, has_boost: Bool }
+type Few = Int where 1 <= it <= 4
+
+test "towns with no tasks at the end of a workload change no event, and no other's results" (
+  seed: u64,
+  idle_towns: [IdleTown; 2],
+) {
+  set_time_limit(120s)
+  for workload in [crowded_workload(seed), savers_workload(seed), close_twins_workload(seed)] {
+    var longer = Workload { ..workload, measures_delays: true }
+    (plain, donated) = compare(longer)
+    for IdleTown { vcpus, weight, has_boost } in idle_towns {
+      boost: Int? = if has_boost { workload.slice } else { none }
+      longer.guests.push(Guest { name: "idle", vcpus, weight, boost })
+    }
+
+    expect events_of(longer) == events_of(workload)
+    (plain_with, donated_with) = compare(longer)
+    expect plain_with[..plain.size] == plain and donated_with[..donated.size] == donated
+  }
+}
+
+// From here on, each test runs the command, and compares all that it prints.
 
 test "a town with no tasks doesn't let a sleeper save up more" with scenarios {
   workload = """

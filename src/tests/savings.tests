@@ -1,6 +1,38 @@
-// How much credit a guest can save up, and how long that can keep the others waiting.
+// How much credit a guest can save up, and how it spends that.
 import server/scenarios
 import ../main { expect_report }
+import ./runs { run }
+
+test "the most that a guest can save is within range" {
+  results = run("""
+    cores {each(1, 65_536)}
+    duration 1000000s
+    slice 1000000s
+    guest heavy vcpus 65536 weight 65536 quantum 1000000s
+      tasks 1: compute 1000000s
+    guest light weight 1
+      tasks 1: sleep 1000000s
+    """)
+  expect results[0].charged == 1_000_000_000_000 and results[0].rounds == 1
+}
+
+test "a town whose tasks only sleep still counts in the limit on savings" {
+  results = run("""
+    cores 1
+    duration 60s
+    guest payroll
+      tasks 1: compute 50ms
+    guest clerks vcpus 2 weight 300
+      tasks 2: sleep 200ms, compute 100ms
+    guest archive
+      tasks 1: compute 100ms
+    guest dozing
+      tasks 1: sleep 1s
+    """)
+  expect results[0].running() == 12_170_000
+}
+
+// From here on, each test runs the command, and compares all that it prints.
 
 test "a light guest spends its savings ahead of a heavy one with no credit" with scenarios {
   workload = """

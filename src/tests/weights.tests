@@ -1,6 +1,92 @@
 // How guests share the cores by weight, and that a heavier twin never falls behind.
 import server/scenarios
 import ../main { expect_report }
+import ../simulation { simulate, simulate_with }
+import ../workload { Workload }
+import ./generators { twins_workload, with_boosts, with_counters, with_grace }
+import ./runs { cores_gained, run }
+
+test "a guest that halts all the time gets its share, and no more" {
+  results = run("""
+    cores 2
+    duration 2s
+    guest steady vcpus 2 weight 100
+      tasks 2: compute 1s
+    guest restless vcpus 4 weight 200
+      tasks 4: compute 50us..150us, sleep 1us
+    """)
+  two_turns = 20_000
+  expect (results[0].running() - 4_000_000 / 3).abs() <= two_turns
+}
+
+test "when a sleeper spends its savings, the heavier of two busy guests keeps its core" {
+  results = run("""
+    cores 3
+    duration 60s
+    guest background vcpus 2
+      tasks 2: compute 1s
+    guest light weight 400
+      tasks 1: compute 1s
+    guest heavy weight 1000
+      tasks 1: compute 1s
+    guest sleeper vcpus 2 weight 1000
+      tasks 2: sleep 50ms, compute 20ms
+    """)
+  expect (results[1].running(), results[2].running()) == (42_860_000, 60_000_000)
+}
+
+// README.md warns of this.
+test "beside sleepers, doubling a guest's weight can cut its time" {
+  (weight, seconds) = each((50, 80), (100, 60))
+  results = run("""
+    cores 2
+    duration 60s
+    guest batch vcpus 4 weight {weight}
+      tasks 4: compute 5ms
+    guest clerk weight 500
+      tasks 1: compute 5ms, sleep 2ms
+    guest desk weight 100
+      tasks 1: compute 5ms, sleep 2ms
+    """)
+  expect results[0].running() == seconds * 1_000_000
+}
+
+// Their times change at a steady rate between events, so this covers every moment of the run.
+fn check_twins(workload: Workload) {
+  guests = workload.guests[..]
+  twins = List.filled_by(guests.size, at => at).filter(at => guests[at].name.starts_with("twin"))
+  pairs = twins
+    .flat_map(heavy => twins.map(light => (heavy, light)))
+    .filter(((heavy, light)) => guests[heavy].weight > guests[light].weight)
+
+  var ran = List.filled(guests.size, 0), cores_held = List.filled(guests.size, 0), since = 0
+  _ = simulate_with(workload, true, event => {
+    for guest in twins { ran[guest] += cores_held[guest] * (event.time - since) }
+    for (heavy, light) in pairs { expect ran[heavy] >= ran[light] }
+    since = event.time
+    cores_held[event.guest] += cores_gained(event.change)
+  })
+
+  results = simulate(workload, true)
+  for (heavy, light) in pairs { expect results[heavy].running() >= results[light].running() }
+}
+
+test "a heavier guest has never run for less time than its lighter twin" (seed: u64) {
+  set_time_limit(120s)
+  check_twins(twins_workload(seed))
+}
+
+test "boosts never put a heavier guest behind its lighter twin" (seed: u64) {
+  set_time_limit(120s)
+  check_twins(with_boosts(with_counters(twins_workload(seed))))
+}
+
+test "a grace never puts a heavier guest behind its lighter twin" (seed: u64) {
+  set_time_limit(120s)
+  check_twins(with_grace(with_boosts(with_counters(twins_workload(seed)))))
+}
+
+// From here on, each test runs the command, and compares all that it prints.
 
 test "the heavier guest goes first at the start of a run" with scenarios {
   workload = """
