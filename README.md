@@ -1,36 +1,55 @@
 # vcredit
 
-Simulates a server whose cores are shared by many towns' virtual machines. The host awards time as
-credits, and each guest's kernel schedules its own tasks. When a virtual processor spins on a lock
-for too long, the host guesses which paused sibling holds it, and gives that one the rest of the
-turn. The report shows stolen time and wasted spinning.
+vcredit is for an office that hosts many towns' virtual machines on one server. You describe the
+server and each town's work, and it simulates them. Its report shows how much time each town got, how
+much it lost waiting for a core, and how much it wasted spinning on locks. So you can try a change of
+weights or sizes before you make it.
+
+The server is the *host*, and each town's virtual machine is a *guest*. Here and in the code, "town"
+and "guest" mean the same. A guest's kernel runs its *tasks* on its virtual *processors*, and those
+take *turns* on the host's *cores*. Guests pay for turns with credits, which the host awards by *weight*.
+
+A processor's turn may end while it holds a lock, and then its siblings spin as they wait for that lock.
+When one spins for too long, the host guesses which paused sibling is the holder, and *donates* the rest
+of the spinner's turn to it.
+
+## Running it
+
+This builds the command, and simulates two towns on four cores, with and without donations.
 
     stet build -o vcredit
-    ./vcredit examples/office.txt --compare
+    ./vcredit --compare <<'END'
+    cores 4
+    duration 10s
 
-prints
+    guest ashford vcpus 6 weight 300
+      tasks 6: compute 100us..300us, lock ledger 30us
 
-    6 cores for 10000.000 ms, 100.0% busy. Times are in ms.
+    guest carlow vcpus 2 weight 100
+      tasks 2: compute 5ms, sleep 1ms
+    END
 
-    guest       weight  vcpus  share    charged    running     stolen     halted  rounds
-    ashford        300      8  49.1%  29443.179  29443.179  50556.821      0.000  125433
-    brookfield     200      6  32.7%  19631.349  19631.349  40368.651      0.000   47047
-    carlow         100      2  16.4%   9812.014   9812.014  10187.986      0.000    1962
-    dunmore        100      2   1.9%   1113.458   1113.458   1837.273  17049.269     537
+It prints this report.
 
-    guest          spun  wasted  stalled  exits  donations  hits
-    ashford     557.883    1.9%    7.754  13760        420   364
-    brookfield   51.544    0.3%    4.463   1729        478   197
-    carlow        0.000    0.0%    0.000      0          0     0
-    dunmore       0.000    0.0%    0.000      0          0     0
+    4 cores for 10000.000 ms, 100.0% busy. Times are in ms.
+
+    guest    weight  vcpus  share    charged    running     stolen    halted  rounds
+    ashford     300      6  75.0%  30000.000  30000.000  30000.000     0.000  127982
+    carlow      100      2  25.0%  10000.000  10000.000   8001.000  1999.000    1999
+
+    guest       spun  wasted  stalled  exits  donations  hits
+    ashford  560.972    1.9%    7.832  14040        371   315
+    carlow     0.000    0.0%    0.000      0          0     0
 
     Without and with donated turns:
 
-    guest       spun without  spun with  rounds without  rounds with  change
-    ashford        11043.928    557.883           79959       125433  +56.9%
-    brookfield      3516.126     51.544           38790        47047  +21.3%
-    carlow             0.000      0.000            1962         1962    0.0%
-    dunmore            0.000      0.000             537          537    0.0%
+    guest    spun without  spun with  rounds without  rounds with  change
+    ashford      8493.374    560.972           93497       127982  +36.9%
+    carlow          0.000      0.000            1999         1999    0.0%
+
+Ashford has three times Carlow's weight, and gets three times as much of the cores. Its six tasks share
+one lock. Donations cut their spinning from 8.5 s to 0.6 s, so they get 37% more done, and that costs
+Carlow nothing.
 
 | Column | Meaning |
 |-|-|
@@ -43,31 +62,50 @@ prints
 | exits | How often a processor spun for a whole window, so that the host was told |
 | donations, hits | How often the host gave a sibling that turn, and how often the sibling held the lock |
 
-`--vcpus` adds a row for each processor, `--wakes` adds a table of delays, `--trace` lists each change
-on a core, and `--no-donations` leaves spinners to spin. With no file, it reads standard input. It exits
-with 1 for a mistake in the workload, with 2 for a wrong option or a file that can't be read, and with
-3 if output was lost.
+To read the workload from a file, name it, as in `./vcredit examples/office.txt`.
 
-## Workloads
+| Option | What it does |
+|-|-|
+| `--compare` | Runs the workload with and without donations, and shows what they change |
+| `--no-donations` | Leaves spinners to spin until their turns end |
+| `--vcpus` | Adds a row for each processor |
+| `--wakes` | Adds a table of how long woken processors waited |
+| `--trace` | First lists each change in what a core is running |
+
+The command exits with 1 for a mistake in the workload, with 2 for a wrong option or a file that can't be
+read, and with 3 if output was lost.
+
+## Writing a workload
+
+A workload has the host's settings and at least one guest. This one uses every part of the format.
 
     cores 2           # required
     duration 5s       # required
     slice 10ms        # a processor's turn on a core
     spin-window 20us  # how long it spins before the host is told
     grace 1ms         # how long a turn is safe from boosts
-    seed 1
+    seed 1            # decides the lengths that are drawn from ranges
 
-    guest ashford vcpus 4 weight 100 quantum 4ms
+    guest ashford vcpus 4 weight 100 quantum 4ms boost 1ms
       tasks 4: compute 100us..300us, lock ledger 30us
       tasks 1: sleep 20ms, syscall 50us
 
-The optional values above are the defaults, except that `vcpus` is 1 and there's no grace. `quantum`
-is a task's turn on a processor. Times are whole numbers of `us`, `ms` or `s`, and a step's may be a
-range to draw from. Each task repeats its steps until the run ends:
+A guest's line has its name, and then any of its four settings. `vcpus` is its number of processors,
+`weight` decides its share of the credits, and `quantum` is a task's turn on a processor. `boost` lets a
+processor that wakes interrupt another guest for that long. The optional values above are the defaults,
+except that `vcpus` is 1, and there's no grace or boost unless you give one.
+
+A `tasks` line gives the guest above it that many tasks, and a guest may have none. Each task repeats its
+steps until the run ends. A step takes a fixed time, or one that's drawn from a range.
 
 - `compute` works in user mode, and `syscall` in kernel mode.
 - `lock NAME` works in kernel mode while holding one of its guest's spinlocks.
 - `sleep` leaves the processor to another task, or halts it if there's none.
+
+Weights, and the numbers of cores, of a guest's processors and of a line's tasks, go from 1 to 65536. A time
+is a whole number of `us`, `ms` or `s`, from 1us to 1000000s, and neither a grace nor a boost can be longer
+than the slice. A seed goes from 0 to 18446744073709551615. It's a mistake to give a setting or a guest's
+name twice.
 
 A `#` starts a comment only at the start of a line, or just after a space or a tab. Anywhere else it's
 part of its word. So `ward#1` is a name, `book#1` and `book#2` are different locks, and `vcpus 2#two` is
@@ -109,16 +147,20 @@ runs. So before you change a weight, simulate the office both ways.
 
 A processor *wakes* when it's halted and gets a task, except at the run's very start or end. It's
 *woken* until it's next put on a core, and that wait is its *delay*. A guest's line may give
-`boost TIME`, of a slice at most, so that its woken processors needn't wait behind batch work:
+`boost TIME`, of a slice at most, so that its woken processors needn't wait behind batch work.
+In examples/counter.txt, a counter with a boost shares two cores with a payroll.
+
+    cores 2
+    duration 10s
+    slice 30ms
+
+    guest payroll vcpus 4
+      tasks 4: compute 5ms
 
     guest counter weight 1000 boost 1ms
       tasks 1: sleep 2ms, compute 100us
 
-In examples/counter.txt, that guest shares two cores with a payroll.
-
-    ./vcredit examples/counter.txt --wakes
-
-adds this after the table on spinning:
+`./vcredit examples/counter.txt --wakes` adds this table after the one on spinning.
 
     guest    wakes   mean    p99  longest  boosts  interrupted
     payroll      0      -      -        -       0         4729
@@ -166,110 +208,73 @@ examples/twins.txt shows a shield, and NOTES.md has the exact rule.
 
 ## Speed
 
+This simulates a minute of 100 towns, with 900 processors on 128 cores, with and without donations.
+
     examples/large-office.py | ./vcredit --compare
 
-simulates a minute of 100 towns, with 900 processors on 128 cores, both ways. It takes about 0.3 s on
-four cores or 1 s on one (`STET_CORES=1`), and 3.7 MB, of which about 2 MB is the program's own file.
+It takes about 0.3 s on four cores or 1 s on one (`STET_CORES=1`), and uses 3.7 MB of memory.
 `examples/large-office.py 60s 1ms` gives its sleepers a boost, and that takes two or three times as long.
 A grace adds about a tenth to that.
 
 The simulation jumps from event to event, and runs each processor ahead to the next thing that a
-sibling could see. A guest whose processors never halt can't affect the others' turns, so such guests
-are simulated in parallel. Those that halt run on one thread with the host, as all do under `--trace`.
+sibling could see. A guest is *steady* if it has no task that sleeps, or has one that never sleeps for each
+of its processors. Such guests can't affect the others' turns, so they're *detached* from the host and
+simulated in parallel. The others run on one thread with the host. Under `--trace`, no guest is detached.
 
 A longer slice doesn't slow a run, even with boosts. With a grace, an office of twins whose weights differ
 slightly takes at most about three times as long as one with equal weights, for up to a few thousand towns.
 test/speed.py times both kinds of run.
 
-It's much slower if a thousand processors spin on one lock and their turns end at different times.
-On 1,024 cores, a simulated second of that takes about 2.5 s. A grace is also slow with tens of thousands
-of twins, since a turn is checked against each lighter twin before it's interrupted. 30 ms of 65,536 towns
-on as many cores takes about 20 s, against 1 s with equal weights.
+Two kinds of run are still slow. In one, a thousand processors spin on one lock and their turns end at
+different times. On 1,024 cores, a simulated second of that takes about 2.5 s. The other has a grace and
+tens of thousands of twins, since a turn is checked against each lighter twin before it's interrupted.
+Simulating 30 ms of 65,536 towns on as many cores takes about 20 s, against 1 s with equal weights.
 
-## What's proved, and what's tested
+## What's proved, and what's only tested
 
-The proofs are about every run that finishes, with or without boosts or a grace, and with any options
-unless they say otherwise. The numbers are the rules' in NOTES.md.
+A proof covers every run that finishes, with any workload, and with any options unless this says otherwise.
 
-A *steady* guest has a task that never sleeps for each of its processors, or has no task that sleeps.
-Steady guests run in parallel, *apart* from the host, except under `--trace`. The others run *with* it.
+**Times add up.** It's proved that the results have every processor, and that its running, stolen and
+halted times add up exactly to the run's duration. Each moment is booked to the state that it was spent
+in, and no turn runs past its end. That tasks sleep and wake at the right times is only tested.
 
-That the file and the options mean what this page says, and that each number is printed in its cell, is
-only tested.
+**A guest pays for just what it ran.** That's proved, and includes donated, boosted and interrupted turns.
+It's also proved that a donated turn goes to a waiting sibling on the same core, ends when it would have,
+and changes nothing for any other guest or core.
 
-1. **Times add up.** Proved: the results have every guest and every processor, and each processor's
-   running, waiting and halted times add up exactly to the run's duration. After every event, its
-   timesheet says running just when its kernel has it on a core, and halted just when it has no task.
-   The time up to each event is booked to the state that it was spent in. No turn is overrun. Only
-   tested: that tasks sleep and wake at the right times.
-2. **A town pays for what it ran.** Proved: what the host takes from a guest's credit account, less
-   refunds, is exactly that guest's running time, including donated, boosted and interrupted turns. A
-   donated turn goes to a waiting sibling, on the same core, and ends when it would have. It changes
-   nobody's credits, no other guest and no other core.
-3. **The host doesn't read locks.** Proved: each guess is the next member of the guest's candidate
-   mask. A processor joins the mask just when its turn runs out or is interrupted in kernel mode, and
-   leaves when it runs. That mode is the same for a holder, a spinner and a system call. The compiler
-   checks that the host's code can't call a kernel (package.stet), and that only the function that
-   scores a guess asks a kernel for a lock's holder (src/main.stet). Only tested: that moving a lock
-   between siblings leaves every event the same, with its time.
-4. **No core is shared, or idle while a processor waits.** Proved: time never passes while the host
-   has a free core and counts a waiting processor. For a guest that runs with the host, that count is
-   right, each running processor has a core to itself, and each core that the host has given it has
-   one of its processors. That covers all guests under `--trace`. For a steady guest that runs apart,
-   those three are only tested, by getting the same results both ways.
-5. **Shares go by weight.** Proved, without `--trace`: of two guests with the same number of
-   processors, and a task that never sleeps for each of them, the heavier runs for at least as long,
-   whatever the duration and the other guests. Only tested: the same under `--trace`, and for guests
-   that have fewer such tasks but happen never to halt.
+**The host guesses without reading locks.** It's proved that each guess is the next candidate, and that
+the candidates follow from the processors' turns and modes alone. With donations on, it's also proved that
+a paused holder is always a candidate, and that while there's one, the host will hear from a spinner within
+a window. The compiler checks that the host's code can't call a guest's kernel. It's only tested that a
+lock has one holder, and that moving a lock between siblings changes none of the host's choices.
 
-   Proved, with any options: a new turn on a free core goes to the heaviest waiting guest that has
-   credit, with ties broken as NOTES.md says, and costs a slice. Awards are made only when no waiting
-   guest has credit, and only until one has. No guest is ever a whole turn in debt. Whenever one of its
-   processors wakes, is preempted or is interrupted, its savings are cut to a limit. That limit buys a
-   whole number of turns, and no more than the number of cores times the number of guests that have
-   tasks. Only tested: the exact number, which guests are counted, the longest wait that NOTES.md gives,
-   the shares when all guests are busy, and that spinning gains a guest nothing.
-6. **No paused holder is overlooked.** Proved, when donations are on: a processor that's paused partway
-   through holding a lock is a candidate, and a task never leaves its processor with a lock.
-   Candidates are tried in turn, and the host declines only if there are none. A spinner's exits are
-   skipped only while there's no candidate, and once there is one, its next exit is set within a
-   window. Only tested: that a lock has one holder, and the counts of exits, hits and spinning time.
-7. **The same workload gives the same report.** Only tested. The large office's output is pinned to
-   the byte, on one thread and on several.
-8. **A boost happens as soon as it's allowed.** Proved: time never passes while the host knows of a woken
-   processor whose guest has a boost and credit, and some turn could be interrupted. So no end of a grace
-   or a shield is missed. Guests are boosted, and turns are interrupted and resumed, in the orders given
-   above and in NOTES.md. A turn resumes with just the time that it had left, before any new turn or award.
+**No core is shared, or idle while a processor waits.** That's proved for guests that aren't detached,
+and so for all guests under `--trace`. That a detached guest gets the same results is only tested.
 
-   Only tested:
-   - A guest's `boost` takes effect, lasts for its TIME, and comes after the free cores are filled.
-   - The right processors count as woken, the earliest goes first, and a steady guest has none.
-   - Only twins are shielded. Guests aren't taken for twins if their sizes differ, or if either has had a
-     processor halted.
-   - The table of delays is right.
-9. **No turn is interrupted in its grace.** Proved: an interrupted turn has been on its core for the whole
-   grace since it started or last resumed. A donation doesn't restart the grace.
-10. **A grace changes nothing without boosts.** Only tested.
-11. **A town with no tasks changes nothing for the others,** if it's added at the end. Only tested.
-12. **A `#` inside a word never hides the rest of its line.** Only tested.
+**Shares go by weight.** Take two guests with the same number of processors, and a task that never sleeps
+for each. It's proved that the heavier runs for at least as long. That's only tested under `--trace`, and
+for other guests that happen never to halt. It's also proved that a new turn on a free core goes to the
+heaviest waiting guest with credit, that no guest is ever a whole turn in debt, and that a guest's savings
+are cut to a limit whenever one of its processors starts to wait. The exact limit, the longest wait and the
+shares of busy guests are only tested, and so is the rule that spinning gains a guest nothing.
 
-Also proved:
+**A boost comes as soon as it's allowed, and never during a grace.** It's proved that time never passes
+while the host knows of a woken processor that it could boost, and that an interrupted turn has had its
+whole grace. The orders in which guests are boosted, and turns are interrupted and resumed, are proved too,
+and a turn resumes with just the time that it had left. It's only tested that the right processors count
+as woken, that the earliest goes first, and that the right guests count as twins. So is the rule that a
+guest's `boost` takes effect, for its length, after the free cores are filled.
 
-- A steady guest's processor never halts once it has a task.
-- Events keep their times, their cores and their order, for all the numbers that a workload allows.
-- A search for the next candidate, event or waiting guest finds the one that's next.
-- Reading a workload never takes one of the reader's own indexes or conversions out of range, whatever
-  the file holds.
+**The rest is only tested.** That includes what the file and the options mean, the figures for rounds,
+spinning and delays, and the printing of the report. It also includes the rules that a workload always
+gives the same report, that a grace changes nothing without boosts, and that a guest with no tasks at the
+end of the file changes nothing for the others. On generated workloads of up to 130 cores, the program has
+to agree event for event with a plain model that steps through every microsecond.
 
-Checked as it runs: time never goes backward, no sum overflows, indexes are in range, a guest that's
-given a turn has a processor waiting, no boost is longer than the slice, and an interrupted turn has
-time left and is one that its guest is running. The proofs rely on those checks, and a run that broke
-one would stop with a panic. That none does is only tested, up to the largest numbers that a workload
-allows.
+The proofs rely on checks that are made as the program runs, such as that time never goes backward, no sum
+overflows and each index is in range. A run that failed one would stop with a panic. That none does is only
+tested, up to the largest numbers that a workload allows.
 
-The rest of the simulation is only tested. On generated workloads, with up to 130 cores, with and
-without boosts and graces, it has to agree event for event with a plain model that steps through every
-microsecond. Running guests in parallel, or both ways at once for `--compare`, has to give the same
-results.
-
-`stet prove --list-claims` lists the claims. The invariants behind them are in src/proofs/.
+`stet prove --list-claims` lists the claims, and `stet test --scripts` runs the tests. Those of the
+simulation's rules are in src/tests/, with a file for each subject. NOTES.md has the rules that must always
+hold, and the details that this page leaves out.

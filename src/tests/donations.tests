@@ -310,3 +310,34 @@ test "turns are donated among more than 64 processors" with scenarios {
     """
   expect_report("--compare", workload, expected)
 }
+
+test "the first example in README.md prints the report that it shows" with scenarios {
+  workload = """
+    cores 4
+    duration 10s
+
+    guest ashford vcpus 6 weight 300
+      tasks 6: compute 100us..300us, lock ledger 30us
+
+    guest carlow vcpus 2 weight 100
+      tasks 2: compute 5ms, sleep 1ms
+    """
+  expected = """
+    4 cores for 10000.000 ms, 100.0% busy. Times are in ms.
+
+    guest    weight  vcpus  share    charged    running     stolen    halted  rounds
+    ashford     300      6  75.0%  30000.000  30000.000  30000.000     0.000  127982
+    carlow      100      2  25.0%  10000.000  10000.000   8001.000  1999.000    1999
+
+    guest       spun  wasted  stalled  exits  donations  hits
+    ashford  560.972    1.9%    7.832  14040        371   315
+    carlow     0.000    0.0%    0.000      0          0     0
+
+    Without and with donated turns:
+
+    guest    spun without  spun with  rounds without  rounds with  change
+    ashford      8493.374    560.972           93497       127982  +36.9%
+    carlow          0.000      0.000            1999         1999    0.0%
+    """
+  expect_report("--compare", workload, expected)
+}
