@@ -44,7 +44,8 @@
 - A town can save up one turn for each core that it can be on at once, plus its weight over the
   lightest town's, rounded up. That's capped at those cores times the number of towns. The lightest
   and that number leave out towns with no tasks, but not those whose tasks only sleep. A town loses any
-  credit beyond the exact price of those turns when one of its processors starts to wait.
+  credit beyond the exact price of those turns when one of its processors wakes, is preempted or is
+  interrupted.
 
 ### Boosts and shields
 - Only a boost takes a core from another town before its turn ends, and a boost never causes an award.

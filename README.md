@@ -255,8 +255,9 @@ and so for all guests under `--trace`. That a detached guest gets the same resul
 for each. It's proved that the heavier runs for at least as long. That's only tested under `--trace`, and
 for other guests that happen never to halt. It's also proved that a new turn on a free core goes to the
 heaviest waiting guest with credit, that no guest is ever a whole turn in debt, and that a guest's savings
-are cut to a limit whenever one of its processors starts to wait. The exact limit, the longest wait and the
-shares of busy guests are only tested, and so is the rule that spinning gains a guest nothing.
+are cut to a limit whenever one of its processors wakes, is preempted or is interrupted. The exact limit,
+the longest wait and the shares of busy guests are only tested, and so is the rule that spinning gains a
+guest nothing.
 
 **A boost comes as soon as it's allowed, and never during a grace.** It's proved that time never passes
 while the host knows of a woken processor that it could boost, and that an interrupted turn has had its
