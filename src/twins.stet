@@ -237,7 +237,7 @@ pub fn Twins.stays_within(self, heavy: Size, light: Size, from: Size, margin: In
     if lighter.get(at - margin) is some(ends) and ends >= heavier[at] { continue }
 
     spec time = heavier[at] - 1
-    proof later_ends_come_first(heavier, time)
+    proof later_ends_come_first(heavier, time)  // So more than `at` of its turns end later.
     proof later_ends_come_first(lighter, time)
 
     // Just before this turn ends, the margin is exceeded.
